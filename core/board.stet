@@ -1,0 +1,138 @@
+// A board's description, with each rail's name replaced by its position. Nothing here changes once
+// the board is built, since a gap or an order comes from how the chips are made and wired.
+
+import ./ladder { Ladder, Millivolts }
+import ./parts { BadBoard, Chip, Gap, Rail, Supply }
+
+pub data Coupling { a: Size, b: Size, limit: Millivolts }
+
+pub fn Coupling.other(self, rail: Size) -> Size {
+  if rail == @a { @b } else { @a }
+}
+
+// `first` settles before `then` starts, and stays up until `then` is off.
+pub data Order { first: Size, then: Size }
+
+pub data WiredRail {
+  name: Text,
+  ladder: Ladder,
+  max_step: Millivolts,
+  timeout: Duration,
+  // The longest settling delay of any of its users.
+  settle: Duration,
+  // Just the rules that name this rail, so that a step needn't search the whole board's.
+  couplings: List<Coupling>,
+  orders: List<Order>,
+}
+
+pub type Board {
+  pub readonly rails: List<WiredRail>,
+  pub readonly couplings: List<Coupling>,
+  pub readonly orders: List<Order>,
+}
+  claim every c in @couplings { c.a < @rails.size and c.b < @rails.size }
+  claim every o in @orders { o.first < @rails.size and o.then < @rails.size }
+  claim every i, rail in @rails {
+    every c: Coupling {
+      rail.couplings.has(c) == (@couplings.has(c) and (c.a == i or c.b == i))
+    }
+  }
+  claim every i, rail in @rails {
+    every o: Order {
+      rail.orders.has(o) == (@orders.has(o) and (o.first == i or o.then == i))
+    }
+  }
+
+pub fn Board.new(rails: [Rail], chips: [Chip]) -> Board fails BadBoard {
+  // The rails keep their positions, and no chip's gap or order is lost.
+  claim if succeeds {
+    result.rails.size == rails.size and every i, rail in rails { result.rails[i].name == rail.name }
+  }
+
+  claim if succeeds {
+    every chip in chips { has_gaps(rails, result.couplings, chip.gaps) }
+  }
+
+  claim if succeeds {
+    every chip in chips { has_orders(rails, result.orders, chip.supplies) }
+  }
+
+  parts.validate(rails, chips)
+  couplings = couplings_of(rails, chips)
+  orders = orders_of(rails, chips)
+  settles = settles_of(rails, chips)
+  wired = List.filled_by(rails.size, i => WiredRail {
+    name: rails[i].name,
+    ladder: Ladder.new(rails[i].settings),
+    max_step: rails[i].max_step,
+    timeout: rails[i].timeout,
+    settle: settles[i],
+    couplings: couplings.filter(c => c.a == i or c.b == i),
+    orders: orders.filter(o => o.first == i or o.then == i),
+  })
+
+  Board { rails: wired, couplings, orders }
+}
+
+spec fn is_named(rails: [Rail], rail: Int, name: Str) -> Bool {
+  0 <= rail < rails.size and rails[rail].name == name
+}
+
+spec fn has_gaps(rails: [Rail], couplings: [Coupling], gaps: [Gap]) -> Bool {
+  every gap in gaps {
+    any c in couplings {
+      is_named(rails, c.a, gap.a) and is_named(rails, c.b, gap.b) and c.limit == gap.limit
+    }
+  }
+}
+
+spec fn has_order(rails: [Rail], orders: [Order], first: Str, then: Str) -> Bool {
+  any o in orders {
+    is_named(rails, o.first, first) and is_named(rails, o.then, then)
+  }
+}
+
+spec fn has_orders(rails: [Rail], orders: [Order], supplies: [Supply]) -> Bool {
+  every supply in supplies {
+    every first in supply.after { has_order(rails, orders, first, supply.rail) }
+  }
+}
+
+fn position(rails: [Rail], name: Str) -> Size {
+  claim is_named(rails, result, name)
+
+  rails.find_where(rail => rail.name == name) else panic("the description was validated")
+}
+
+fn couplings_of(rails: [Rail], chips: [Chip]) -> List<Coupling> {
+  claim every c in result { c.a < rails.size and c.b < rails.size }
+  claim every chip in chips { has_gaps(rails, result, chip.gaps) }
+
+  chips.flat_map(chip => chip.gaps.map(gap => Coupling {
+    a: position(rails, gap.a),
+    b: position(rails, gap.b),
+    limit: gap.limit,
+  }))
+}
+
+fn orders_of(rails: [Rail], chips: [Chip]) -> List<Order> {
+  claim every o in result { o.first < rails.size and o.then < rails.size }
+  claim every chip in chips { has_orders(rails, result, chip.supplies) }
+
+  chips.flat_map(chip => chip.supplies.flat_map(supply => supply.after.map(first => Order {
+    first: position(rails, first),
+    then: position(rails, supply.rail),
+  })))
+}
+
+fn settles_of(rails: [Rail], chips: [Chip]) -> List<Duration> {
+  var settles = List.filled(rails.size, 0s)
+  for chip in chips {
+    for supply in chip.supplies {
+      rail = position(rails, supply.rail)
+      settles[rail] = max(settles[rail], supply.settle)
+    }
+  }
+
+  settles
+}
