@@ -74,6 +74,17 @@ pub fn Board.new(rails: [Rail], chips: [Chip]) -> Board fails BadBoard {
   Board { rails: wired, couplings, orders }
 }
 
+// Whether there's a level for each rail, and it's one that the rail's regulator has.
+pub spec fn Board.can_give(self, levels: [Millivolts]) -> Bool {
+  levels.size == @rails.size and every i in 0..levels.size { @rails[i].ladder.rungs.has(levels[i]) }
+}
+
+// Whether no two coupled rails are further apart than their limit.
+pub spec fn Board.keeps_gaps(self, levels: [Millivolts]) -> Bool {
+  levels.size == @rails.size
+    and every c in @couplings { (levels[c.a] - levels[c.b]).abs() <= c.limit }
+}
+
 spec fn is_named(rails: [Rail], rail: Int, name: Str) -> Bool {
   0 <= rail < rails.size and rails[rail].name == name
 }

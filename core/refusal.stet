@@ -1,0 +1,16 @@
+// Why a request was refused. A refused request has changed nothing, and has sent no command.
+
+pub type Refusal =
+  // No setting of this rail is in the range of every chip that uses it.
+  | no_common_setting(Text)
+  // This rail can't be set close enough to a rail that it's coupled to.
+  | no_setting_within_gap(Text)
+
+Refusal is Shown {
+  fn text(self) -> Text {
+    match self {
+      :no_common_setting(rail) => "{rail} has no setting that all its users accept"
+      :no_setting_within_gap(rail) => "{rail} has no accepted setting that's within its gaps"
+    }
+  }
+}

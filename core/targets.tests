@@ -1,0 +1,40 @@
+import ./samples { chip, gap, rails_named, supply }
+
+// Returns the targets of the rails a, b and c, which have a setting every 50 mV up to 2000.
+fn targets(chips: [Chip]) -> List<Millivolts> fails Refusal | parts.BadBoard {
+  board = Board.new(rails_named(["a", "b", "c"]), chips)
+  lowest_accepted(board, demands_of(board, chips))
+}
+
+fn user_of_a(name: Str, low: Millivolts, high: Millivolts) -> Chip {
+  chip(name, [supply("a", low, high)])
+}
+
+test "a shared rail gets the lowest setting in every user's range, and an unused one stays off" {
+  expect targets([user_of_a("cpu", 800, 1200), user_of_a("ram", 1010, 1500)]) == [1050, 0, 0]
+  expect targets([user_of_a("cpu", 800, 1000), user_of_a("ram", 1000, 1500)]) == [1000, 0, 0]
+}
+
+test "a chip doesn't accept off, even if its range starts at 0" {
+  expect targets([user_of_a("cpu", 0, 500)]) == [100, 0, 0]
+}
+
+test "ranges with no setting in common are refused" {
+  (low, high) = each((1250, 1500), (1010, 1040), (1000, 900), (2001, 3000), (0, 0))
+  expect targets([user_of_a("cpu", 0, 1200), user_of_a("ram", low, high)]) fails :no_common_setting(
+    "a"
+  )
+}
+
+fn chain(a_high: Millivolts) -> Chip {
+  supplies = [supply("a", 500, a_high), supply("b", 500, 2000), supply("c", 1500, 1500)].list()
+  chip("cpu", supplies, [gap("a", "b", 220), gap("c", "b", 300)])
+}
+
+test "a gap raises a rail just far enough, and that can raise the next" {
+  expect targets([chain(1000)]) == [1000, 1200, 1500]
+}
+
+test "a gap can't raise a rail beyond what its users accept" {
+  expect targets([chain(999)]) fails :no_setting_within_gap("a")
+}
