@@ -85,6 +85,21 @@ pub spec fn Board.keeps_gaps(self, levels: [Millivolts]) -> Bool {
     and every c in @couplings { (levels[c.a] - levels[c.b]).abs() <= c.limit }
 }
 
+// Whether no rail is on without one that has to come before it.
+pub spec fn Board.keeps_orders(self, levels: [Millivolts]) -> Bool {
+  levels.size == @rails.size and every o in @orders { levels[o.then] == 0 or levels[o.first] > 0 }
+}
+
+pub spec fn Board.is_safe(self, levels: [Millivolts]) -> Bool {
+  @can_give(levels) and @keeps_gaps(levels) and @keeps_orders(levels)
+}
+
+pub fn Board.all_off(self) -> List<Millivolts> {
+  claim @is_safe(result) and every level in result { level == 0 }
+
+  List.filled(@rails.size, 0)
+}
+
 spec fn is_named(rails: [Rail], rail: Int, name: Str) -> Bool {
   0 <= rail < rails.size and rails[rail].name == name
 }

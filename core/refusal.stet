@@ -5,12 +5,15 @@ pub type Refusal =
   | no_common_setting(Text)
   // This rail can't be set close enough to a rail that it's coupled to.
   | no_setting_within_gap(Text)
+  // These rails can't get from off to their settings without breaking a gap or an order.
+  | no_safe_ramp(List<Text>)
 
 Refusal is Shown {
   fn text(self) -> Text {
     match self {
       :no_common_setting(rail) => "{rail} has no setting that all its users accept"
       :no_setting_within_gap(rail) => "{rail} has no accepted setting that's within its gaps"
+      :no_safe_ramp(rails) => "the gaps and orders leave no way to raise {rails.join(", ")}"
     }
   }
 }

@@ -1,0 +1,104 @@
+// Decides how far a rail may move next, without regard to time.
+//
+// No search is needed, because a safe step towards the goal is never a mistake. Given two safe sets
+// of levels, taking the higher of each rail's two is safe as well, and so is taking the lower. So a
+// safe route can be bent to pass through any step that has been taken, in either direction.
+
+import ./board { Board, Coupling, Order }
+import ./ladder { Millivolts }
+import ./refusal { Refusal }
+
+// Returns the level that a rail's next step reaches, or none if it's at its goal or has to wait for
+// another rail. The goal has to have every used rail on, or else every rail off.
+pub fn next_level(
+  board: Board,
+  levels: [Millivolts],
+  goal: [Millivolts],
+  rail: Size,
+) -> Millivolts? {
+  require levels.size == board.rails.size, goal.size == board.rails.size, rail < board.rails.size
+
+  claim if result is some(next) and board.is_safe(levels) {
+    board.is_safe(levels.with_item_at(rail, next))
+  }
+
+  // A rail never overshoots its goal, or moves away from it.
+  claim if result is some(next) and board.is_safe(levels) {
+    levels[rail] < next <= goal[rail] or goal[rail] <= next < levels[rail]
+  }
+
+  level = levels[rail]
+  if level == goal[rail] { return none }
+
+  wired = board.rails[rail]
+  if not wired.orders.all(order => order_allows(order, levels, goal, rail)) { return none }
+
+  wired.ladder.step(
+    level,
+    furthest_within_gaps(wired.couplings, levels, rail, goal[rail]),
+    wired.max_step,
+  )
+}
+
+// Returns how far a rail could go towards its goal while the others stay where they are.
+fn furthest_within_gaps(
+  couplings: [Coupling],
+  levels: [Millivolts],
+  rail: Size,
+  goal: Millivolts,
+) -> Millivolts {
+  require rail < levels.size
+
+  spec is_within = every c in couplings { (levels[rail] - levels[c.other(rail)]).abs() <= c.limit }
+
+  claim if is_within { min(levels[rail], goal) <= result <= max(levels[rail], goal) }
+  claim if is_within {
+    every c in couplings { (result - levels[c.other(rail)]).abs() <= c.limit }
+  }
+
+  var bound = goal
+  for c in couplings {
+    partner = levels[c.other(rail)]
+    bound = bound.clamp(partner - c.limit, partner + c.limit)
+  }
+
+  bound
+}
+
+// Returns the rail that an order makes this one wait for, if there is one.
+pub fn awaited(order: Order, levels: [Millivolts], goal: [Millivolts], rail: Size) -> Size? {
+  if rail == order.then and levels[rail] == 0 { return order.first }
+  if rail == order.first and goal[rail] == 0 { return order.then }
+  none
+}
+
+fn order_allows(order: Order, levels: [Millivolts], goal: [Millivolts], rail: Size) -> Bool {
+  other = awaited(order, levels, goal, rail) else return true
+  if goal[rail] == 0 {
+    levels[other] == 0
+  } else {
+    levels[other] > 0 and levels[other] == goal[other]
+  }
+}
+
+// Fails unless the rails can be ramped from off to the goal. The same steps in reverse then lead
+// back to off, and so there's also a way between any two goals that pass.
+pub fn check_reachable(board: Board, goal: [Millivolts]) fails Refusal {
+  require goal.size == board.rails.size
+
+  var levels = board.all_off(), has_moved = true
+  while has_moved {
+    has_moved = false
+    for rail in 0..levels.size {
+      levels[rail] = next_level(board, levels, goal, rail) else continue
+      has_moved = true
+    }
+  }
+
+  var stuck = List<Text>()
+  for i, rail in board.rails {
+    if levels[i] != goal[i] { stuck.push(rail.name) }
+  }
+
+  if not stuck.is_empty() { fail :no_safe_ramp(stuck) }
+}
