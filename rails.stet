@@ -3,5 +3,7 @@
 pub module
 
 import ./core/ladder
+import ./core/parts
 
 pub type Millivolts = ladder.Millivolts
+pub type Rail = parts.Rail
