@@ -1,0 +1,47 @@
+// The levels that the regulators were last given. This is the only code that commands them, so the
+// type's claim covers every command.
+
+import ../regulators { Regulators }
+import ./board { Board }
+import ./ladder { Millivolts }
+import ./steps
+
+// It's unique because a copy would go stale as soon as the original sent a command.
+pub unique type Outputs { pub readonly board: Board, pub readonly levels: List<Millivolts> }
+  claim @board.is_safe(@levels)
+
+pub fn Outputs.new(take board: Board) -> Outputs {
+  claim identical(result.board, board) and result.is_off()
+
+  levels = board.all_off()
+  Outputs { board, levels }
+}
+
+pub fn Outputs.is_off(self) -> Bool { @levels.all(level => level == 0) }
+
+// Commands a rail's next step towards its goal, if it can take one now, and returns its new level.
+pub fn Outputs.step(edit self, goal: [Millivolts], rail: Size) -> Millivolts? {
+  require goal.size == @levels.size, rail < @levels.size
+
+  // No command puts two coupled rails further apart than their limit.
+  claim before Regulators.set(commanded, level) {
+    spec after = (old @levels).with_item_at(commanded, level)
+    every c in (old @board).couplings { (after[c.a] - after[c.b]).abs() <= c.limit }
+  }
+
+  // The levels follow the commands exactly.
+  claim before Regulators.set(commanded, level) {
+    commanded == rail and steps.next_level(old @board, old @levels, goal, rail) == level
+  }
+
+  claim result == steps.next_level(@board, old @levels, goal, rail)
+  claim Regulators.set.calls.size == if result is none { 0 } else { 1 }
+  claim @levels
+    == if result is some(level) { (old @levels).with_item_at(rail, level) } else { old @levels }
+  claim identical(@board, old @board)
+
+  level = try steps.next_level(@board, @levels, goal, rail)
+  Regulators.set(rail, level)
+  @levels[rail] = level
+  level
+}
