@@ -2,8 +2,71 @@
 
 pub module
 
+import ./core/board { Board }
 import ./core/ladder
+import ./core/outputs { Outputs }
 import ./core/parts
+import ./core/ramp
+import ./core/refusal
+import ./core/steps
+import ./core/targets { Demand }
+import ./core/timeline
+import ./regulators { Regulators }
+
+// Every command goes through the one function that's proved to keep the gaps and the orders.
+claim never uses Regulators.set except [Outputs.step]
 
 pub type Millivolts = ladder.Millivolts
 pub type Rail = parts.Rail
+pub type Chip = parts.Chip
+pub type Supply = parts.Supply
+pub type Gap = parts.Gap
+pub type Pin = parts.Pin
+pub type BadBoard = parts.BadBoard
+pub type Refusal = refusal.Refusal
+pub type Timeline = timeline.Timeline
+pub type Event = timeline.Event
+pub type Happening = timeline.Happening
+
+// Returns the settings of a regulator that goes from `lowest` up to `highest` in equal steps.
+pub fn evenly_spaced(
+  lowest: Millivolts,
+  highest: Millivolts,
+  spacing: Millivolts,
+) -> List<Millivolts> {
+  require spacing > 0
+
+  ladder.evenly_spaced(lowest, highest, spacing)
+}
+
+pub unique type Sequencer { outputs: Outputs, demands: List<Demand> }
+
+// Sends no command. Every rail has to be off, and nothing else may command them from now on.
+pub fn Sequencer.new(rails: [Rail], chips: [Chip]) -> Sequencer fails BadBoard {
+  wired = Board.new(rails, chips)
+  demands = targets.demands_of(wired, chips)
+  Sequencer { outputs: Outputs.new(wired), demands }
+}
+
+// Returns the level that a rail was last given, or none if there's no such rail.
+pub fn Sequencer.level(self, rail: Str) -> Millivolts? {
+  @outputs.levels[try @outputs.board.rails.find_where(wired => wired.name == rail)]
+}
+
+// Raises each rail that a chip uses to the lowest setting that all its users accept.
+pub fn Sequencer.power_up(edit self) -> Timeline fails Refusal uses Regulators {
+  goal = plan(@outputs.board, @demands)
+  ramp.ramp(edit @outputs, goal)
+}
+
+// Turns every rail off, keeping the same gaps, and the orders in reverse.
+pub fn Sequencer.power_down(edit self) -> Timeline uses Regulators {
+  goal = @outputs.board.all_off()
+  ramp.ramp(edit @outputs, goal)
+}
+
+fn plan(wired: Board, demands: [Demand]) -> List<Millivolts> fails Refusal {
+  goal = targets.lowest_accepted(wired, demands)
+  steps.check_reachable(wired, goal)
+  goal
+}

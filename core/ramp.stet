@@ -1,0 +1,125 @@
+// Moves the rails to a goal, with as many of them moving at once as is safe.
+//
+// A step isn't over until its power-good arrives, and a rail holds still while a partner is in the
+// middle of one. So the real voltages keep the gaps too, however slow a regulator is.
+
+import ../regulators { Regulators, Wakeup }
+import ./ladder { Millivolts }
+import ./outputs { Outputs }
+import ./steps
+import ./timeline { Event, Happening, Timeline }
+
+// The time is when the phase runs out, on the regulators' clock.
+type Phase = steady | stepping(Duration) | settling(Duration)
+
+// What one call of a sequencer keeps track of.
+type Run {
+  began: Duration,
+  phases: List<Phase>,
+  // For each rail, how many steps had been taken in all when it last took one.
+  last_turns: List<Int>,
+  turns: Int = 0,
+  timeline: Timeline = Timeline {},
+}
+
+// Returns once every rail has settled at its goal, which has to be reachable.
+pub fn ramp(edit outputs: Outputs, goal: [Millivolts]) -> Timeline {
+  require goal.size == outputs.levels.size
+
+  var run = Run {
+    began: Regulators.now(),
+    phases: List.filled(goal.size, Phase.steady),
+    last_turns: List.filled(goal.size, 0),
+  }
+
+  run.move_to(edit outputs, goal)
+  take run.timeline
+}
+
+fn Run.move_to(edit self, edit outputs: Outputs, goal: [Millivolts]) {
+  var until = @began  // That has passed, so the first wait only collects what's pending.
+  loop {
+    wakeup = Regulators.wait(until)
+    @take_interrupts(outputs, goal, wakeup)
+    @end_phases(outputs, wakeup.at)
+    @start_steps(edit outputs, goal)
+    until = @next_deadline() else break
+  }
+
+  if outputs.levels != goal { panic("a reachable goal always leaves some rail a step") }
+}
+
+fn Run.take_interrupts(edit self, outputs: Outputs, goal: [Millivolts], wakeup: Wakeup) {
+  for interrupt in wakeup.interrupts {
+    :power_good(rail, level) = interrupt else continue
+
+    // Anything else is a repeat, a late answer, or from a regulator that isn't on our list.
+    if @phases.get(rail) is some(:stepping(_)) and level == outputs.levels[rail] {
+      @record(outputs, wakeup.at, rail, :power_good(level))
+      @phases[rail] = if level == goal[rail] and level > 0 {
+        :settling(wakeup.at + outputs.board.rails[rail].settle)
+      } else {
+        :steady
+      }
+    }
+  }
+}
+
+fn Run.end_phases(edit self, outputs: Outputs, now: Duration) {
+  for rail in 0..@phases.size {
+    if @phases[rail] is :settling(until) and until <= now {
+      @record(outputs, now, rail, :settled(outputs.levels[rail]))
+      @phases[rail] = :steady
+    }
+  }
+}
+
+fn Run.start_steps(edit self, edit outputs: Outputs, goal: [Millivolts]) {
+  for rail in 0..@phases.size {
+    if not @is_ready(outputs, goal, rail) or @must_yield(outputs, goal, rail) { continue }
+
+    level = outputs.step(goal, rail) else continue
+    now = Regulators.now()  // The time that the bus took doesn't count against the regulator.
+    @record(outputs, now, rail, :commanded(level))
+    @phases[rail] = :stepping(now + outputs.board.rails[rail].timeout)
+    @turns += 1
+    @last_turns[rail] = @turns
+  }
+}
+
+// Whether a rail has further to go, and neither it nor a rail that an order makes it wait for is
+// busy.
+fn Run.is_ready(self, outputs: Outputs, goal: [Millivolts], rail: Size) -> Bool {
+  @phases[rail] is :steady
+    and outputs.levels[rail] != goal[rail]
+    and outputs.board.rails[rail].orders.all(order => {
+      other = steps.awaited(order, outputs.levels, goal, rail) else return true
+      @phases[other] is :steady
+    })
+}
+
+// Whether a rail has a partner that's moving, or that has waited longer for a step that it can
+// take.
+fn Run.must_yield(self, outputs: Outputs, goal: [Millivolts], rail: Size) -> Bool {
+  outputs.board.rails[rail].couplings.any(coupling => {
+    partner = coupling.other(rail)
+    if @phases[partner] is :stepping(_) { return true }
+
+    @last_turns[partner] < @last_turns[rail]
+      and @is_ready(outputs, goal, partner)
+      and steps.next_level(outputs.board, outputs.levels, goal, partner) is not none
+  })
+}
+
+fn Run.next_deadline(self) -> Duration? {
+  var soonest: Duration? = none
+  for phase in @phases {
+    if phase is :stepping(until) | :settling(until) { soonest = min(soonest else until, until) }
+  }
+
+  soonest
+}
+
+fn Run.record(edit self, outputs: Outputs, now: Duration, rail: Size, what: Happening) {
+  @timeline.events.push(Event { at: now - @began, rail: outputs.board.rails[rail].name, what })
+}
