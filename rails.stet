@@ -53,13 +53,15 @@ pub fn Sequencer.level(self, rail: Str) -> Millivolts? {
   @outputs.levels[try @outputs.board.rails.find_where(wired => wired.name == rail)]
 }
 
-// Raises each rail that a chip uses to the lowest setting that all its users accept.
+// Raises each rail that a chip uses to the lowest setting that all its users accept. If a rail
+// fails, every rail is turned off, and the timeline's `first_failure` says which it was.
 pub fn Sequencer.power_up(edit self) -> Timeline fails Refusal uses Regulators {
   goal = plan(@outputs.board, @demands)
   ramp.ramp(edit @outputs, goal)
 }
 
-// Turns every rail off, keeping the same gaps, and the orders in reverse.
+// Turns every rail off, keeping the same gaps, and the orders in reverse. A failure is recorded,
+// but doesn't stop it.
 pub fn Sequencer.power_down(edit self) -> Timeline uses Regulators {
   goal = @outputs.board.all_off()
   ramp.ramp(edit @outputs, goal)

@@ -1,5 +1,6 @@
 import ./core/samples { chip, gap, rail, rails_named, supply }
-import ./simulator { Simulator }
+import ./regulators { Interrupt, Wakeup }
+import ./simulator { Fault, Simulator }
 
 // A step of 100 mV takes 10 us.
 const abc = rails_named(["a", "b", "c"])
@@ -100,4 +101,93 @@ test "a board whose order and gap contradict each other is refused before any ra
   )
   expect power.power_up() fails :no_safe_ramp(["a", "b"])
   expect Regulators.set never called
+}
+
+fn failure(story: Timeline) -> Text { "{story.first_failure() else return "none"}".trim() }
+
+test "a stalled rail holds back its partner, and after the timeout everything unwinds" {
+  Regulators.set_fault("b", :stalls_at(150))
+  var power =
+    one_chip([exactly("a", 900), exactly("b", 900), exactly("c", 100)], [gap("a", "b", 100)])
+  story = power.power_up()
+  expect failure(story) == "1030 us  b FAILED: no power-good at 200 mV"
+  expect commands(story)
+    == "a100@0 c100@0 b100@10 a200@20 b200@30 a100@1030 c0@1030 b100@1040 a0@1045 b0@1055"
+  expect ["a", "b", "c"].all(name => power.level(name) == 0 and Regulators.output(name) == 0)
+}
+
+test "a board can be powered up again once its fault has gone" {
+  Regulators.set_fault("a", each(Fault.silent, :stalls_at(0), :collapses_at(15us)))
+  var power = one_chip([exactly("a", 300)])
+  expect power.power_up().first_failure()?.rail == "a"
+  Regulators.set_fault("a", none)
+  expect failure(power.power_up()) == "none"
+  expect Regulators.output("a") == 300
+}
+
+test "a rail never starts if the one before it loses power while it settles" {
+  Regulators.set_fault("a", :collapses_at(each(50us, 310us)))
+  var power = one_chip([
+    Supply { ..exactly("a", 100), settle: 300us },
+    Supply { ..exactly("b", 100), after: ["a"] },
+  ])
+  story = power.power_up()
+  expect story.events.map(event => event.what)
+    == [:commanded(100), :power_good(100), :power_lost, :commanded(0), :power_good(0)]
+  expect story.events.all(event => event.rail == "a")
+}
+
+test "backing out doesn't wait for another rail's settling delay" {
+  Regulators.set_fault("b", :stalls_at(0))
+  var power = one_chip([Supply { ..exactly("a", 100), settle: 1s }, exactly("b", 100)])
+  expect commands(power.power_up()) == "a100@0 b100@0 a0@1000 b0@1000"
+}
+
+test "power-good right at the deadline is in time" {
+  Regulators.set_slew("a", 100)
+  Regulators.set_slew("b", 99)
+  var power = one_chip([exactly("a", 100), exactly("b", 100)])
+  story = power.power_up()
+  expect failure(story) == "1000 us  b FAILED: no power-good at 100 mV"
+  expect not story.events.any(event => event.rail == "a" and event.what.is_failure())
+}
+
+test "of two timeouts that are noticed together, the earlier is named" {
+  Regulators.wait.answer_next(Wakeup { at: 0s, interrupts: [] })
+  Regulators.wait.answer_next(Wakeup { at: 5ms, interrupts: [] })
+  rails = [rail("a"), Rail { ..rail("b"), timeout: 500us }]
+  var power = Sequencer.new(rails, [chip("cpu", [exactly("a", 100), exactly("b", 100)])])
+  expect power.power_up().first_failure()?.rail == "b"
+}
+
+test "a slow bus doesn't make a healthy rail time out"
+    with Regulators = Simulator.new(abc, command_time: 2ms) {
+  var power = one_chip([exactly("a", 200), exactly("b", 200), exactly("c", 200)])
+  expect failure(power.power_up()) == "none"
+}
+
+test "a stray interrupt doesn't pass for power-good, or for a failure" {
+  Regulators.set_fault("a", :stalls_at(0))
+  stray: List<Interrupt> = [
+    :power_good(0, 50),
+    :power_good(1, 0),
+    :power_good(7, 100),
+    :power_lost(1),
+    :power_lost(7),
+  ]
+  Regulators.wait.answer_next(Wakeup { at: 0s, interrupts: [:power_good(0, 100), :power_lost(0)] })
+  Regulators.wait.answer_next(Wakeup { at: 0s, interrupts: stray })
+  var power = one_chip([exactly("a", 200)])
+  story = power.power_up()
+  expect failure(story) == "1000 us  a FAILED: no power-good at 100 mV"
+  expect commands(story) == "a100@0 a0@1000"
+}
+
+test "powering down carries on past a rail that doesn't answer" {
+  var power = one_chip([exactly("a", 100), Supply { ..exactly("b", 200), after: ["a"] }])
+  _ = power.power_up()
+  Regulators.set_fault("b", :silent)
+  story = power.power_down()
+  expect failure(story) == "1000 us  b FAILED: no power-good at 100 mV"
+  expect commands(story) == "b100@0 b0@1000 a0@2000"
 }

@@ -20,9 +20,11 @@ type Run {
   last_turns: List<Int>,
   turns: Int = 0,
   timeline: Timeline = Timeline {},
+  has_failed: Bool = false,
 }
 
-// Returns once every rail has settled at its goal, which has to be reachable.
+// Returns once every rail has settled at its goal, which has to be reachable, or else once a rail
+// has failed and they have all been turned off.
 pub fn ramp(edit outputs: Outputs, goal: [Millivolts]) -> Timeline {
   require goal.size == outputs.levels.size
 
@@ -32,16 +34,32 @@ pub fn ramp(edit outputs: Outputs, goal: [Millivolts]) -> Timeline {
     last_turns: List.filled(goal.size, 0),
   }
 
+  start = outputs.levels
   run.move_to(edit outputs, goal)
+  if run.has_failed { run.back_out(edit outputs, start) }
   take run.timeline
 }
 
+// Turns every rail off, without raising any. The rails that this run has raised go back to where
+// they started first, since only the levels at either end of a ramp are known to have a way to off.
+fn Run.back_out(edit self, edit outputs: Outputs, start: [Millivolts]) {
+  lowered = List.filled_by(start.size, rail => Millivolts(min(start[rail], outputs.levels[rail])))
+  @move_to(edit outputs, lowered)
+  off = outputs.board.all_off()
+  @move_to(edit outputs, off)
+}
+
+// Stops short at the run's first failure. Later ones are recorded, but don't stop it.
 fn Run.move_to(edit self, edit outputs: Outputs, goal: [Millivolts]) {
+  is_backing_out = @has_failed
   var until = @began  // That has passed, so the first wait only collects what's pending.
   loop {
     wakeup = Regulators.wait(until)
     @take_interrupts(outputs, goal, wakeup)
-    @end_phases(outputs, wakeup.at)
+    @time_out_steps(outputs, wakeup.at)
+    @end_settling(outputs, wakeup.at)
+    if @has_failed and not is_backing_out { return }
+
     @start_steps(edit outputs, goal)
     until = @next_deadline() else break
   }
@@ -49,26 +67,43 @@ fn Run.move_to(edit self, edit outputs: Outputs, goal: [Millivolts]) {
   if outputs.levels != goal { panic("a reachable goal always leaves some rail a step") }
 }
 
+// Ignores an interrupt that's a repeat, a late answer, or from a regulator that isn't on our list.
 fn Run.take_interrupts(edit self, outputs: Outputs, goal: [Millivolts], wakeup: Wakeup) {
   for interrupt in wakeup.interrupts {
-    :power_good(rail, level) = interrupt else continue
-
-    // Anything else is a repeat, a late answer, or from a regulator that isn't on our list.
-    if @phases.get(rail) is some(:stepping(_)) and level == outputs.levels[rail] {
-      @record(outputs, wakeup.at, rail, :power_good(level))
-      @phases[rail] = if level == goal[rail] and level > 0 {
-        :settling(wakeup.at + outputs.board.rails[rail].settle)
-      } else {
-        :steady
+    match interrupt {
+      :power_good(rail, level) => if @phases.get(rail) is some(:stepping(_))
+          and level == outputs.levels[rail] {
+        @record(outputs, wakeup.at, rail, :power_good(level))
+        has_arrived = level == goal[rail] and level > 0
+        settle = outputs.board.rails[rail].settle
+        @phases[rail] = if has_arrived { :settling(wakeup.at + settle) } else { :steady }
+      }
+      // A rail that has been turned off is meant to lose power.
+      :power_lost(rail) => if outputs.levels.get(rail) is some(level) and level > 0 {
+        @record(outputs, wakeup.at, rail, :power_lost)
       }
     }
   }
 }
 
-fn Run.end_phases(edit self, outputs: Outputs, now: Duration) {
+fn Run.time_out_steps(edit self, outputs: Outputs, now: Duration) {
+  var overdue = List<(Duration, Size)>()
+  for rail, phase in @phases {
+    if phase is :stepping(deadline) and deadline <= now { overdue.push((deadline, rail)) }
+  }
+
+  overdue.sort()  // After a late wakeup, the rail that failed first still has to come first.
+  for (_, rail) in overdue {
+    @record(outputs, now, rail, :timed_out(outputs.levels[rail]))
+    @phases[rail] = :steady
+  }
+}
+
+// After a failure the rails are on their way to off, so nothing waits for them to settle.
+fn Run.end_settling(edit self, outputs: Outputs, now: Duration) {
   for rail in 0..@phases.size {
-    if @phases[rail] is :settling(until) and until <= now {
-      @record(outputs, now, rail, :settled(outputs.levels[rail]))
+    if @phases[rail] is :settling(until) and (until <= now or @has_failed) {
+      if not @has_failed { @record(outputs, now, rail, :settled(outputs.levels[rail])) }
       @phases[rail] = :steady
     }
   }
@@ -122,4 +157,5 @@ fn Run.next_deadline(self) -> Duration? {
 
 fn Run.record(edit self, outputs: Outputs, now: Duration, rail: Size, what: Happening) {
   @timeline.events.push(Event { at: now - @began, rail: outputs.board.rails[rail].name, what })
+  if what.is_failure() { @has_failed = true }
 }

@@ -7,12 +7,22 @@ pub type Happening =
   | power_good(Millivolts)
   // The rail has been good at its target for the whole of its settling delay.
   | settled(Millivolts)
+  // Power-good didn't come in time after the command for this level.
+  | timed_out(Millivolts)
+  | power_lost
+
+pub fn Happening.is_failure(self) -> Bool { self is :timed_out(_) | :power_lost }
 
 // `at` counts from the start of the call.
 pub data Event { at: Duration, rail: Text, what: Happening }
 
 // The events are oldest first.
 pub data Timeline { events: List<Event> = [] }
+
+// Returns the event that made the sequencer back out, or none if the call did what was asked.
+pub fn Timeline.first_failure(self) -> read Event? {
+  @events.first_where(event => event.what.is_failure())
+}
 
 // Returns the time of the last event.
 pub fn Timeline.duration(self) -> Duration { @events.last()?.at else 0s }
@@ -23,6 +33,8 @@ Event is Shown {
       :commanded(level) => "set to {level} mV"
       :power_good(level) => "good at {level} mV"
       :settled(level) => "settled at {level} mV"
+      :timed_out(level) => "FAILED: no power-good at {level} mV"
+      :power_lost => "FAILED: lost power"
     }
 
     "{"{@at.micros()}".pad_start(7)} us  {@rail} {what}"
