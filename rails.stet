@@ -23,6 +23,7 @@ pub type Supply = parts.Supply
 pub type Gap = parts.Gap
 pub type Pin = parts.Pin
 pub type BadBoard = parts.BadBoard
+pub type Request = targets.Request
 pub type Refusal = refusal.Refusal
 pub type Timeline = timeline.Timeline
 pub type Event = timeline.Event
@@ -60,6 +61,17 @@ pub fn Sequencer.power_up(edit self) -> Timeline fails Refusal uses Regulators {
   ramp.ramp(edit @outputs, goal)
 }
 
+// Changes some chips' ranges, all together, and moves the rails up or down to suit. If the board is
+// off it stays off, and the ranges apply when it's next powered up. If a rail fails, every rail is
+// turned off, and the old ranges stand.
+pub fn Sequencer.request(edit self, requests: [Request]) -> Timeline fails Refusal uses Regulators {
+  demands = targets.with_requests(@outputs.board, @demands, requests)
+  goal = plan(@outputs.board, demands)
+  story = if @outputs.is_off() { Timeline {} } else { ramp.ramp(edit @outputs, goal) }
+  if story.first_failure() is none { @demands = demands }
+  story
+}
+
 // Turns every rail off, keeping the same gaps, and the orders in reverse. A failure is recorded,
 // but doesn't stop it.
 pub fn Sequencer.power_down(edit self) -> Timeline uses Regulators {
@@ -67,6 +79,7 @@ pub fn Sequencer.power_down(edit self) -> Timeline uses Regulators {
   ramp.ramp(edit @outputs, goal)
 }
 
+// The goal has to be reachable from off even if the board is on, or there'd be no safe way down.
 fn plan(wired: Board, demands: [Demand]) -> List<Millivolts> fails Refusal {
   goal = targets.lowest_accepted(wired, demands)
   steps.check_reachable(wired, goal)

@@ -191,3 +191,102 @@ test "powering down carries on past a rail that doesn't answer" {
   expect failure(story) == "1000 us  b FAILED: no power-good at 100 mV"
   expect commands(story) == "b100@0 b0@1000 a0@2000"
 }
+
+fn wants(chip: Str, rail: Str, low: Millivolts, high: Millivolts) -> Request {
+  Request { chip, rail, low, high }
+}
+
+// Returns a running board on which a is shared at 600 mV, and b is at 500 and coupled to it.
+fn running_pair() -> Sequencer fails BadBoard | Refusal {
+  cpu = chip("cpu", [supply("a", 400, 1200), supply("b", 500, 900)], [gap("a", "b", 200)])
+  var power = Sequencer.new(abc, [cpu, chip("gpu", [supply("a", 600, 1200)])])
+  _ = power.power_up()
+  power
+}
+
+test "a shared rail follows its most demanding user, and takes its partner along" {
+  var power = running_pair()
+  expect commands(power.request([wants("cpu", "a", 900, 1200)]))
+    == "a700@0 b600@10 a800@20 b700@30 a900@40"
+  expect power.request([wants("gpu", "a", 450, 1200)]).events.is_empty()
+  expect commands(power.request([wants("cpu", "a", 400, 1200)]))
+    == "a800@0 b600@10 a700@20 b500@30 a600@40 a500@50 a450@60"
+}
+
+test "a refused request changes nothing, even the parts of it that were fine" {
+  var power = running_pair()
+  sent = Regulators.set.calls.size
+  fine = wants("cpu", "b", 700, 900)
+  expect power.request([fine, wants("cpu", "a", 400, 599)]) fails :no_common_setting("a")
+  expect power.request([fine, wants("gpu", "a", 1150, 1200)]) fails :no_setting_within_gap("b")
+  expect power.request([fine, wants("gpu", "b", 500, 900)]) fails :unknown_supply(Pin {
+    chip: "gpu",
+    rail: "b",
+  })
+
+  expect power.request([]).events.is_empty()
+  expect Regulators.set.calls.size == sent
+}
+
+test "changes that would each be refused alone are accepted together" {
+  var power = running_pair()
+  changes = [
+    wants("cpu", "a", 1300, 1400),
+    wants("gpu", "a", 1300, 1400),
+    wants("cpu", "b", 500, 1400),
+  ]
+  expect power.request([changes[each(0, 1)]]) fails :no_common_setting("a")
+  _ = power.request(changes)
+  expect power.level("a") == 1300 and power.level("b") == 1100
+}
+
+test "a request to a board that's off is checked and kept, but turns nothing on" {
+  var power = one_chip([exactly("a", 200)])
+  expect power.request([wants("cpu", "a", 210, 240)]) fails :no_common_setting("a")
+  expect power.request([wants("cpu", "a", 300, 300)]).events.is_empty()
+  expect Regulators.set never called
+  expect commands(power.power_up()) == "a100@0 a200@10 a300@20"
+}
+
+test "a request that would leave no safe way down is refused" {
+  var power = one_chip(
+    [exactly("a", 300), Supply { ..exactly("b", 300), after: ["a"] }],
+    [gap("a", "b", 300)],
+  )
+  _ = power.power_up()
+  expect power.request([wants("cpu", "a", 400, 400)]) fails :no_safe_ramp(["a", "b"])
+}
+
+test "a request that fails turns the board off, and the old ranges stand" {
+  var power = running_pair()
+  Regulators.set_fault("a", :stalls_at(750))
+  expect power.request([wants("gpu", "a", 900, 1200)]).first_failure()?.what == :timed_out(800)
+  expect Regulators.output("a") == 0 and Regulators.output("b") == 0
+  expect failure(power.power_up()) == "none"
+  expect power.level("a") == 600 and power.level("b") == 500
+}
+
+// With a and c both high, neither b nor d could be turned off, and each has to be before its own
+// first rail may fall.
+test "a request that fails halfway between two safe states still gets to off" {
+  rails = rails_named(["a", "b", "c", "d"])
+  supplies = [
+    exactly("a", 600),
+    Supply { ..exactly("b", 400), after: ["a"] },
+    exactly("c", 300),
+    Supply { ..exactly("d", 400), after: ["c"] },
+  ].list()
+  var power =
+    Sequencer.new(rails, [chip("cpu", supplies, [gap("a", "d", 300), gap("c", "b", 300)])])
+  var hardware = Simulator.new(rails)
+  with Regulators = edit hardware { expect failure(power.power_up()) == "none" }
+
+  hardware.set_fault("a", :silent)
+  story = with Regulators = edit hardware {
+    power.request([wants("cpu", "a", 300, 300), wants("cpu", "c", 600, 600)])
+  }
+
+  expect story.first_failure()?.rail == "a"
+  expect story.events.any(event => event.rail == "c" and event.what == :power_good(600))
+  expect rails.all(each_rail => hardware.output(each_rail.name) == 0)
+}

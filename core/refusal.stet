@@ -1,6 +1,10 @@
 // Why a request was refused. A refused request has changed nothing, and has sent no command.
 
+import ./parts { Pin }
+
 pub type Refusal =
+  // There's no such chip, or it doesn't use that rail.
+  | unknown_supply(Pin)
   // No setting of this rail is in the range of every chip that uses it.
   | no_common_setting(Text)
   // This rail can't be set close enough to a rail that it's coupled to.
@@ -11,6 +15,7 @@ pub type Refusal =
 Refusal is Shown {
   fn text(self) -> Text {
     match self {
+      :unknown_supply(pin) => "no chip named {pin.chip} uses {pin.rail}"
       :no_common_setting(rail) => "{rail} has no setting that all its users accept"
       :no_setting_within_gap(rail) => "{rail} has no accepted setting that's within its gaps"
       :no_safe_ramp(rails) => "the gaps and orders leave no way to raise {rails.join(", ")}"

@@ -2,7 +2,7 @@
 
 import ./board { Board }
 import ./ladder { Millivolts }
-import ./parts { Chip, Supply }
+import ./parts { Chip, Pin, Supply }
 import ./refusal { Refusal }
 
 // The range that one chip accepts on one rail.
@@ -39,6 +39,26 @@ spec fn states(board: Board, d: Demand, chip: Chip, supply: Supply) -> Bool {
     and board.rails[d.rail].name == supply.rail
     and d.low == supply.low
     and d.high == supply.high
+}
+
+// A chip's new range for one of its supplies.
+pub data Request { chip: Text, rail: Text, low: Millivolts, high: Millivolts }
+
+// Returns the demands with the requested ranges in place of the old ones.
+pub fn with_requests(board: Board, demands: [Demand], requests: [Request]) -> List<Demand>
+    fails Refusal {
+  require every d in demands { d.rail < board.rails.size }
+
+  var changed = copy demands
+  for request in requests {
+    edit demand = changed.first_where(
+      d => d.chip == request.chip and board.rails[d.rail].name == request.rail
+    ) else fail :unknown_supply(Pin { chip: request.chip, rail: request.rail })
+    demand.low = request.low
+    demand.high = request.high
+  }
+
+  changed
 }
 
 // Whether the regulators can give these voltages, and every chip accepts them.
