@@ -72,6 +72,12 @@ pub fn Sequencer.request(edit self, requests: [Request]) -> Timeline fails Refus
   story
 }
 
+// Watches the interrupts for some time, and turns every rail off if one loses power. Nothing
+// watches them between calls. With a duration of 0, it just looks at those that are pending.
+pub fn Sequencer.watch(edit self, duration: Duration) -> Timeline uses Regulators {
+  ramp.watch(edit @outputs, duration)
+}
+
 // Turns every rail off, keeping the same gaps, and the orders in reverse. A failure is recorded,
 // but doesn't stop it.
 pub fn Sequencer.power_down(edit self) -> Timeline uses Regulators {

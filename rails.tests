@@ -290,3 +290,31 @@ test "a request that fails halfway between two safe states still gets to off" {
   expect story.events.any(event => event.rail == "c" and event.what == :power_good(600))
   expect rails.all(each_rail => hardware.output(each_rail.name) == 0)
 }
+
+test "watching a healthy board takes the whole time, and sends nothing" {
+  var power = running_pair()
+  began = Regulators.now()
+  Regulators.wait.answer_next(Wakeup { at: began, interrupts: [:power_good(0, 600)] })
+  expect power.watch(5ms).events.is_empty()
+  expect Regulators.now() == began + 5ms and power.level("a") == 600
+}
+
+test "a rail that's lost while it's watched takes the board down" {
+  var power = running_pair()
+  Regulators.set_fault("b", :collapses_at(Regulators.now() + 2ms))
+  expect failure(power.watch(5ms)) == "2000 us  b FAILED: lost power"
+  expect power.level("a") == 0 and power.level("b") == 0
+}
+
+test "a rail that was lost between calls is noticed before anything is raised" {
+  var power = running_pair()
+  Regulators.set_fault("b", :collapses_at(0s))
+  story = match each(0, 1, 2) {
+    0 => power.watch(0s)
+    1 => power.power_up()
+    else => power.request([wants("gpu", "a", 900, 1200)])
+  }
+
+  expect failure(story) == "0 us  b FAILED: lost power"
+  expect commands(story).starts_with("a500@0 ") and power.level("a") == 0
+}

@@ -28,16 +28,35 @@ type Run {
 pub fn ramp(edit outputs: Outputs, goal: [Millivolts]) -> Timeline {
   require goal.size == outputs.levels.size
 
-  var run = Run {
-    began: Regulators.now(),
-    phases: List.filled(goal.size, Phase.steady),
-    last_turns: List.filled(goal.size, 0),
-  }
-
+  var run = Run.begin(goal.size)
   start = outputs.levels
   run.move_to(edit outputs, goal)
   if run.has_failed { run.back_out(edit outputs, start) }
   take run.timeline
+}
+
+// Holds the rails where they are for some time, unless one fails and they all have to be turned
+// off.
+pub fn watch(edit outputs: Outputs, duration: Duration) -> Timeline {
+  start = outputs.levels
+  var run = Run.begin(start.size)
+  until = run.began + duration
+  loop {
+    wakeup = Regulators.wait(until)
+    run.take_interrupts(outputs, start, wakeup)
+    if run.has_failed or wakeup.at >= until { break }
+  }
+
+  if run.has_failed { run.back_out(edit outputs, start) }
+  take run.timeline
+}
+
+fn Run.begin(rail_count: Size) -> Run {
+  Run {
+    began: Regulators.now(),
+    phases: List.filled(rail_count, Phase.steady),
+    last_turns: List.filled(rail_count, 0),
+  }
 }
 
 // Turns every rail off, without raising any. The rails that this run has raised go back to where
