@@ -1,0 +1,233 @@
+// Drives random boards through random calls and faults, as a user of the package would, and holds
+// every command to the rules in NOTES.md. It shares no logic with the package.
+
+import rails { Chip, Gap, Millivolts, Rail, Request, Sequencer, Supply, Timeline }
+import random { Rng }
+import rails/regulators { Regulators, Wakeup }
+import rails/simulator { Fault, Simulator }
+
+// Rails and chips are named after their positions.
+fn number(name: Str) -> Size { name.to_int() else panic("names are numbers") }
+
+fn random_rail(edit rng: Rng, name: Str) -> Rail {
+  settings = rails.evenly_spaced(rng.between(1, 2) * 100, 800, rng.between(1, 2) * 100)
+  Rail { name, settings, max_step: rng.between(0, 4) * 75, timeout: 1ms + rng.below(500) * 1us }
+}
+
+fn random_range(edit rng: Rng) -> (Millivolts, Millivolts) {
+  (rng.below(650), if rng.chance(0.15) { rng.below(800) } else { 800 })
+}
+
+fn random_chip(edit rng: Rng, name: Str, board: [Rail]) -> Chip {
+  var chip = Chip { name, supplies: [] }
+  for rail in rng.sample(board, rng.between(1, board.size)) {
+    (low, high) = random_range(edit rng)
+    var supply = Supply { rail: rail.name, low, high, settle: rng.below(3) * 100us }
+    for earlier in chip.supplies {
+      if rng.chance(0.15) { supply.after.push(earlier.rail) }
+      if rng.chance(0.3) {
+        chip.gaps.push(Gap { a: earlier.rail, b: rail.name, limit: rng.between(150, 700) })
+      }
+    }
+
+    chip.supplies.push(supply)
+  }
+
+  chip
+}
+
+fn random_fault(edit rng: Rng, now: Duration) -> Fault {
+  match rng.below(3) {
+    0 => :stalls_at(rng.below(800))
+    1 => :collapses_at(now + rng.below(1000) * 1us)
+    else => :silent
+  }
+}
+
+fn keeps_gaps(chips: [Chip], levels: [Millivolts]) -> Bool {
+  chips.all(
+    chip => chip.gaps.all(gap => (levels[number(gap.a)] - levels[number(gap.b)]).abs() <= gap.limit)
+  )
+}
+
+// Tries every combination of settings that are in range, and returns the lowest of each rail's.
+fn plain_targets(board: [Rail], chips: [Chip]) -> List<Millivolts>? {
+  var choices: List<List<Millivolts>> = [[]]
+  for rail in board {
+    users = chips.flat_map(chip => chip.supplies.filter(supply => supply.rail == rail.name))
+    var in_range = rail.settings.filter(level => users.all(user => user.low <= level <= user.high))
+    if users.is_empty() { in_range = [0] }
+    choices = choices.flat_map(choice => in_range.map(level => choice + [level]))
+  }
+
+  choices.retain(choice => keeps_gaps(chips, choice))
+  var lowest = List<Millivolts>()
+  for i in 0..board.size { lowest.push(try choices.map(choice => choice[i]).min()) }
+  lowest
+}
+
+data Command { at: Duration, rail: Size, from: Millivolts, to: Millivolts }
+
+// Stands between the sequencer and the simulator, and checks the voltages whenever they may have
+// changed.
+type Probe {
+  hardware: Simulator,
+  board: List<Rail>,
+  chips: List<Chip>,
+  commanded: List<Millivolts>,
+  commands: List<Command> = [],
+  // No sequencer can keep a real gap once a rail has collapsed.
+  may_collapse: Bool = false,
+}
+
+Probe is Regulators {
+  fn set(edit self, rail: Size, millivolts: Millivolts) {
+    with Regulators = edit @hardware { Regulators.set(rail, millivolts) }
+    @commands.push(Command { at: @time(), rail, from: @commanded[rail], to: millivolts })
+    @commanded[rail] = millivolts
+    @check()
+  }
+
+  fn now(self) -> Duration { @time() }
+
+  fn wait(edit self, until: Duration) -> Wakeup {
+    wakeup = with Regulators = edit @hardware { Regulators.wait(until) }
+    @check()
+    wakeup
+  }
+}
+
+fn Probe.time(self) -> Duration {
+  var hardware = copy @hardware
+  with Regulators = edit hardware { Regulators.now() }
+}
+
+fn Probe.real(self) -> List<Millivolts> { @board.map(rail => @hardware.output(rail.name)) }
+
+fn Probe.check(self) {
+  if not keeps_gaps(@chips, @commanded) { panic("a command broke a gap: {@commanded}") }
+  if @may_collapse { return }
+
+  real = @real()
+  if not keeps_gaps(@chips, real) { panic("the real voltages broke a gap: {real}") }
+  for chip in @chips {
+    for supply in chip.supplies {
+      if real[number(supply.rail)] > 0 and supply.after.any(first => real[number(first)] == 0) {
+        panic("rail {supply.rail} is on too early or too late: {real}")
+      }
+    }
+  }
+}
+
+// Checks what a call commanded and reported. It began at the time `began`.
+fn check_call(probe: Probe, story: Timeline, began: Duration) {
+  told = story.events.filter_map(event => {
+    :commanded(level) = event.what else return none
+    (began + event.at, number(event.rail), level)
+  })
+
+  expect told == probe.commands.map(command => (command.at, command.rail, command.to))
+  expect story.events.map(event => event.at).is_sorted()
+
+  for command in probe.commands {
+    rail = probe.board[command.rail]
+    (low, high) = (min(command.from, command.to), max(command.from, command.to))
+    expect high - low <= rail.max_step or not rail.settings.any(level => low < level < high)
+
+    if command.from == 0 {
+      check_start(probe.chips, story, rail.name, command.at - began)
+    }
+
+    if story.first_failure() is some(failure) and command.at > began + failure.at {
+      expect command.to < command.from
+    }
+  }
+}
+
+// A rail starts only when those before it have been good, at their last level, for long enough.
+fn check_start(chips: [Chip], story: Timeline, rail: Str, at: Duration) {
+  supplies = chips.flat_map(chip => chip.supplies)
+  for first in supplies.filter(supply => supply.rail == rail).flat_map(supply => supply.after) {
+    settled = story.events.first_where(event => event.rail == first and event.what is :settled(_))
+      else panic("rail {first} never settled")
+    good = story.events.last_where(
+      event => event.rail == first and event.what is :power_good(_) and event.at <= settled.at
+    ) else panic("rail {first} was never good")
+    expect supplies.all(supply => supply.rail != first or good.at + supply.settle <= at)
+  }
+}
+
+type Call = power_up | power_down | request | watch | break_a_rail | repair_all
+type Calls = List<Call> where it.size <= 12
+
+test "random boards keep every rule" (seed: u64, calls: Calls) {
+  var rng = random.new(seed)
+  board = List.filled_by(rng.between(1, 4), i => random_rail(edit rng, "{i}"))
+  var chips = List.filled_by(rng.between(1, 3), i => random_chip(edit rng, "{i}", board))
+  var hardware = Simulator.new(board, command_time: rng.below(3) * 7us)
+  for rail in board { hardware.set_slew(rail.name, rng.between(400, 5000)) }
+
+  off = List<Millivolts>.filled(board.size, 0)
+  var power = Sequencer.new(board, chips)
+  var probe = Probe { hardware, board, chips, commanded: off }
+  var broken = Set<Text>(), is_on = false
+  for call in [Call.power_up].list() + calls + [Call.power_up, :request, :power_down] {
+    var wanted = copy chips, requests = List<Request>()
+    match call {
+      :break_a_rail => {
+        rail = board[rng.below(board.size)].name
+        fault = random_fault(edit rng, probe.time())
+        probe.hardware.set_fault(rail, fault)
+        probe.may_collapse |= fault is :collapses_at(_)
+        broken.add(rail)
+        continue
+      }
+      :repair_all => {
+        for rail in board { probe.hardware.set_fault(rail.name, none) }
+        if not probe.may_collapse { broken.clear() }
+        continue
+      }
+      :request => for edit chip in wanted {
+        edit supply = chip.supplies[rng.below(chip.supplies.size)]
+        (supply.low, supply.high) = random_range(edit rng)
+        requests.push(Request {
+          chip: chip.name,
+          rail: supply.rail,
+          low: supply.low,
+          high: supply.high,
+        })
+      }
+      :power_up | :power_down | :watch => {}
+    }
+
+    targets = plain_targets(board, wanted)
+    began = probe.time()
+    probe.commands.clear()
+    story = with Regulators = edit probe {
+      match call {
+        :power_up => power.power_up()
+        :request => power.request(requests)
+        :watch => power.watch(1ms)
+        else => power.power_down()
+      }
+    } catch refusal {
+      // Whether a ramp exists is compared with a search in core/steps.tests.
+      expect (targets is not none) == (refusal is :no_safe_ramp(_))
+      expect probe.commands.is_empty()
+      continue
+    }
+
+    check_call(probe, story, began)
+    if story.first_failure() is some(failure) {
+      expect broken.has(failure.rail)
+      is_on = false
+    } else {
+      if call is :power_up | :request { expect targets is not none }
+      is_on = call is :power_up or (is_on and call is not :power_down)
+      chips = wanted
+    }
+
+    expect probe.commanded == if is_on { targets } else { off }
+    if not probe.may_collapse { expect probe.real() == probe.commanded }
+  }
+}
