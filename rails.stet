@@ -41,9 +41,18 @@ pub fn evenly_spaced(
 }
 
 pub unique type Sequencer { outputs: Outputs, demands: List<Demand> }
+  claim every d in @demands { d.rail < @outputs.board.rails.size }
+  // Between calls, the board is either off or at the lowest settings that its chips accept.
+  claim @outputs.is_off() or targets.is_lowest(@outputs.board, @demands, @outputs.levels)
 
 // Sends no command. Every rail has to be off, and nothing else may command them from now on.
 pub fn Sequencer.new(rails: [Rail], chips: [Chip]) -> Sequencer fails BadBoard {
+  claim if succeeds {
+    identical(result.outputs.board, Board.new(rails, chips))
+      and result.demands == targets.demands_of(result.outputs.board, chips)
+      and result.outputs.is_off()
+  }
+
   wired = Board.new(rails, chips)
   demands = targets.demands_of(wired, chips)
   Sequencer { outputs: Outputs.new(wired), demands }
@@ -57,6 +66,16 @@ pub fn Sequencer.level(self, rail: Str) -> Millivolts? {
 // Raises each rail that a chip uses to the lowest setting that all its users accept. If a rail
 // fails, every rail is turned off, and the timeline's `first_failure` says which it was.
 pub fn Sequencer.power_up(edit self) -> Timeline fails Refusal uses Regulators {
+  claim if fails { identical(self, old self) and Regulators.set never called }
+  claim @demands == old @demands
+  claim if succeeds {
+    if result.first_failure() is none {
+      targets.is_lowest(@outputs.board, @demands, @outputs.levels)
+    } else {
+      @outputs.is_off()
+    }
+  }
+
   goal = plan(@outputs.board, @demands)
   ramp.ramp(edit @outputs, goal)
 }
@@ -65,6 +84,20 @@ pub fn Sequencer.power_up(edit self) -> Timeline fails Refusal uses Regulators {
 // off it stays off, and the ranges apply when it's next powered up. If a rail fails, every rail is
 // turned off, and the old ranges stand.
 pub fn Sequencer.request(edit self, requests: [Request]) -> Timeline fails Refusal uses Regulators {
+  claim if fails { identical(self, old self) and Regulators.set never called }
+  claim if succeeds {
+    if result.first_failure() is none {
+      @demands == targets.with_requests(@outputs.board, old @demands, requests)
+        and if (old @outputs).is_off() {
+          @outputs.is_off()
+        } else {
+          targets.is_lowest(@outputs.board, @demands, @outputs.levels)
+        }
+    } else {
+      @demands == old @demands and @outputs.is_off()
+    }
+  }
+
   demands = targets.with_requests(@outputs.board, @demands, requests)
   goal = plan(@outputs.board, demands)
   story = if @outputs.is_off() { Timeline {} } else { ramp.ramp(edit @outputs, goal) }
@@ -75,18 +108,27 @@ pub fn Sequencer.request(edit self, requests: [Request]) -> Timeline fails Refus
 // Watches the interrupts for some time, and turns every rail off if one loses power. Nothing
 // watches them between calls. With a duration of 0, it just looks at those that are pending.
 pub fn Sequencer.watch(edit self, duration: Duration) -> Timeline uses Regulators {
+  claim if result.first_failure() is none { identical(self, old self) } else { @outputs.is_off() }
+
   ramp.watch(edit @outputs, duration)
 }
 
 // Turns every rail off, keeping the same gaps, and the orders in reverse. A failure is recorded,
 // but doesn't stop it.
 pub fn Sequencer.power_down(edit self) -> Timeline uses Regulators {
+  claim @outputs.is_off()
+
   goal = @outputs.board.all_off()
   ramp.ramp(edit @outputs, goal)
 }
 
 // The goal has to be reachable from off even if the board is on, or there'd be no safe way down.
 fn plan(wired: Board, demands: [Demand]) -> List<Millivolts> fails Refusal {
+  claim if succeeds { targets.is_lowest(wired, demands, result) }
+  claim if fails :no_common_setting(_) or fails :no_setting_within_gap(_) {
+    targets.accepts_nothing(wired, demands)
+  }
+
   goal = targets.lowest_accepted(wired, demands)
   steps.check_reachable(wired, goal)
   goal

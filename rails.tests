@@ -318,3 +318,9 @@ test "a rail that was lost between calls is noticed before anything is raised" {
   expect failure(story) == "0 us  b FAILED: lost power"
   expect commands(story).starts_with("a500@0 ") and power.level("a") == 0
 }
+
+test "of two requests for the same supply, the last counts" {
+  var power = running_pair()
+  _ = power.request([wants("gpu", "a", 900, 1200), wants("gpu", "a", 700, 1200)])
+  expect power.level("a") == 700
+}

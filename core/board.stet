@@ -57,6 +57,19 @@ pub fn Board.new(rails: [Rail], chips: [Chip]) -> Board fails BadBoard {
     every chip in chips { has_orders(rails, result.orders, chip.supplies) }
   }
 
+  // Nor is a setting or a gap made up, which could change what a rail settles at.
+  claim if succeeds {
+    every i, rail in rails {
+      every level: Millivolts {
+        result.rails[i].ladder.rungs.has(level) == (level == 0 or rail.settings.has(level))
+      }
+    }
+  }
+
+  claim if succeeds {
+    every c in result.couplings { is_asked_for(rails, chips, c) }
+  }
+
   parts.validate(rails, chips)
   couplings = couplings_of(rails, chips)
   orders = orders_of(rails, chips)
@@ -104,11 +117,19 @@ spec fn is_named(rails: [Rail], rail: Int, name: Str) -> Bool {
   0 <= rail < rails.size and rails[rail].name == name
 }
 
+spec fn states(rails: [Rail], c: Coupling, gap: Gap) -> Bool {
+  is_named(rails, c.a, gap.a) and is_named(rails, c.b, gap.b) and c.limit == gap.limit
+}
+
 spec fn has_gaps(rails: [Rail], couplings: [Coupling], gaps: [Gap]) -> Bool {
   every gap in gaps {
-    any c in couplings {
-      is_named(rails, c.a, gap.a) and is_named(rails, c.b, gap.b) and c.limit == gap.limit
-    }
+    any c in couplings { states(rails, c, gap) }
+  }
+}
+
+spec fn is_asked_for(rails: [Rail], chips: [Chip], c: Coupling) -> Bool {
+  any chip in chips {
+    any gap in chip.gaps { states(rails, c, gap) }
   }
 }
 
@@ -131,7 +152,7 @@ fn position(rails: [Rail], name: Str) -> Size {
 }
 
 fn couplings_of(rails: [Rail], chips: [Chip]) -> List<Coupling> {
-  claim every c in result { c.a < rails.size and c.b < rails.size }
+  claim every c in result { is_asked_for(rails, chips, c) }
   claim every chip in chips { has_gaps(rails, result, chip.gaps) }
 
   chips.flat_map(chip => chip.gaps.map(gap => Coupling {

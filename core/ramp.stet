@@ -22,11 +22,15 @@ type Run {
   timeline: Timeline = Timeline {},
   has_failed: Bool = false,
 }
+  claim @has_failed == @timeline.events.any(event => event.what.is_failure())
 
 // Returns once every rail has settled at its goal, which has to be reachable, or else once a rail
 // has failed and they have all been turned off.
 pub fn ramp(edit outputs: Outputs, goal: [Millivolts]) -> Timeline {
   require goal.size == outputs.levels.size
+
+  claim identical(outputs.board, old outputs.board)
+  claim if result.first_failure() is none { outputs.levels == goal } else { outputs.is_off() }
 
   var run = Run.begin(goal.size)
   start = outputs.levels
@@ -38,6 +42,13 @@ pub fn ramp(edit outputs: Outputs, goal: [Millivolts]) -> Timeline {
 // Holds the rails where they are for some time, unless one fails and they all have to be turned
 // off.
 pub fn watch(edit outputs: Outputs, duration: Duration) -> Timeline {
+  claim identical(outputs.board, old outputs.board)
+  claim if result.first_failure() is none {
+    identical(outputs, old outputs)
+  } else {
+    outputs.is_off()
+  }
+
   start = outputs.levels
   var run = Run.begin(start.size)
   until = run.began + duration
@@ -62,17 +73,40 @@ fn Run.begin(rail_count: Size) -> Run {
 // Turns every rail off, without raising any. The rails that this run has raised go back to where
 // they started first, since only the levels at either end of a ramp are known to have a way to off.
 fn Run.back_out(edit self, edit outputs: Outputs, start: [Millivolts]) {
+  require @has_failed
+
+  claim identical(outputs.board, old outputs.board)
+  claim @has_failed and outputs.is_off()
+  claim before Regulators.set(rail, level) { level <= (old outputs.levels)[rail] }
+
   lowered = List.filled_by(start.size, rail => Millivolts(min(start[rail], outputs.levels[rail])))
   @move_to(edit outputs, lowered)
   off = outputs.board.all_off()
   @move_to(edit outputs, off)
 }
 
+// Whether no rail is above both where it started and its goal.
+spec fn stays_below(levels: [Millivolts], start: [Millivolts], goal: [Millivolts]) -> Bool {
+  levels.size == start.size
+    and goal.size == start.size
+    and every i, level in levels { level <= max(start[i], goal[i]) }
+}
+
 // Stops short at the run's first failure. Later ones are recorded, but don't stop it.
 fn Run.move_to(edit self, edit outputs: Outputs, goal: [Millivolts]) {
+  require goal.size == outputs.levels.size
+
+  claim identical(outputs.board, old outputs.board)
+  claim before Regulators.set(rail, level) { level <= max((old outputs.levels)[rail], goal[rail]) }
+  claim stays_below(outputs.levels, old outputs.levels, goal)
+  claim if old @has_failed { @has_failed }
+  claim if @has_failed == old @has_failed { outputs.levels == goal }
+
   is_backing_out = @has_failed
   var until = @began  // That has passed, so the first wait only collects what's pending.
   loop {
+    invariant stays_below(outputs.levels, old outputs.levels, goal)
+
     wakeup = Regulators.wait(until)
     @take_interrupts(outputs, goal, wakeup)
     @time_out_steps(outputs, wakeup.at)
@@ -129,7 +163,14 @@ fn Run.end_settling(edit self, outputs: Outputs, now: Duration) {
 }
 
 fn Run.start_steps(edit self, edit outputs: Outputs, goal: [Millivolts]) {
+  require goal.size == outputs.levels.size
+
+  claim before Regulators.set(rail, level) { level <= max((old outputs.levels)[rail], goal[rail]) }
+  claim stays_below(outputs.levels, old outputs.levels, goal)
+
   for rail in 0..@phases.size {
+    invariant stays_below(outputs.levels, old outputs.levels, goal)
+
     if not @is_ready(outputs, goal, rail) or @must_yield(outputs, goal, rail) { continue }
 
     level = outputs.step(goal, rail) else continue

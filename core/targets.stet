@@ -44,32 +44,55 @@ spec fn states(board: Board, d: Demand, chip: Chip, supply: Supply) -> Bool {
 // A chip's new range for one of its supplies.
 pub data Request { chip: Text, rail: Text, low: Millivolts, high: Millivolts }
 
-// Returns the demands with the requested ranges in place of the old ones.
+// Returns the demands with the requested ranges in place of the old ones. If several requests name
+// the same supply, the last one counts.
 pub fn with_requests(board: Board, demands: [Demand], requests: [Request]) -> List<Demand>
     fails Refusal {
   require every d in demands { d.rail < board.rails.size }
 
-  var changed = copy demands
-  for request in requests {
-    edit demand = changed.first_where(
-      d => d.chip == request.chip and board.rails[d.rail].name == request.rail
-    ) else fail :unknown_supply(Pin { chip: request.chip, rail: request.rail })
-    demand.low = request.low
-    demand.high = request.high
+  claim fails == requests.any(request => not demands.any(d => d.is_named_by(board, request)))
+  claim if succeeds {
+    result.size == demands.size
+      and every i, d in demands { is_updated(board, requests, d, result[i]) }
   }
 
-  changed
+  for request in requests {
+    if not demands.any(d => d.is_named_by(board, request)) {
+      fail :unknown_supply(Pin { chip: request.chip, rail: request.rail })
+    }
+  }
+
+  demands.map(d => {
+    request = requests.last_where(request => d.is_named_by(board, request)) else return d
+    Demand { ..d, low: request.low, high: request.high }
+  })
+}
+
+fn Demand.is_named_by(self, board: Board, request: Request) -> Bool {
+  @chip == request.chip and board.rails[@rail].name == request.rail
+}
+
+// Whether a demand got a range that was requested for it, or stayed as it was if none was.
+spec fn is_updated(board: Board, requests: [Request], was: Demand, now: Demand) -> Bool {
+  own = requests.filter(r => r.chip == was.chip and r.rail == board.rails[was.rail].name)
+  now.chip == was.chip
+    and now.rail == was.rail
+    and if own.size == 0 {
+      now == was
+    } else {
+      any r in own { now.low == r.low and now.high == r.high }
+    }
 }
 
 // Whether the regulators can give these voltages, and every chip accepts them.
-pub spec fn is_accepted(board: Board, demands: [Demand], levels: [Millivolts]) -> Bool {
+spec fn is_accepted(board: Board, demands: [Demand], levels: [Millivolts]) -> Bool {
   board.can_give(levels) and board.keeps_gaps(levels) and every d in demands {
     d.rail < levels.size and levels[d.rail] > 0 and d.low <= levels[d.rail] <= d.high
   }
 }
 
 // Whether no accepted choice has any rail lower than these levels do.
-pub spec fn is_lower_bound(board: Board, demands: [Demand], levels: [Millivolts]) -> Bool {
+spec fn is_lower_bound(board: Board, demands: [Demand], levels: [Millivolts]) -> Bool {
   every other: List<Millivolts> {
     if is_accepted(board, demands, other) {
       levels.size == other.size and every i in 0..levels.size { levels[i] <= other[i] }
@@ -77,18 +100,20 @@ pub spec fn is_lower_bound(board: Board, demands: [Demand], levels: [Millivolts]
   }
 }
 
+pub spec fn is_lowest(board: Board, demands: [Demand], levels: [Millivolts]) -> Bool {
+  is_accepted(board, demands, levels) and is_lower_bound(board, demands, levels)
+}
+
+pub spec fn accepts_nothing(board: Board, demands: [Demand]) -> Bool {
+  every levels: List<Millivolts> { not is_accepted(board, demands, levels) }
+}
+
 // Returns the accepted choice in which every rail is as low as it can be. It starts with all the
 // rails off, and only raises one as far as some rule forces it to.
 pub fn lowest_accepted(board: Board, demands: [Demand]) -> List<Millivolts> fails Refusal {
   require every d in demands { d.rail < board.rails.size }
 
-  claim if succeeds {
-    is_accepted(board, demands, result) and is_lower_bound(board, demands, result)
-  }
-
-  claim if fails {
-    every other: List<Millivolts> { not is_accepted(board, demands, other) }
-  }
+  claim if succeeds { is_lowest(board, demands, result) } else { accepts_nothing(board, demands) }
 
   var levels = List<Millivolts>.filled(board.rails.size, 0)
   for done, d in demands {
