@@ -40,10 +40,14 @@ pub fn Simulator.new(rails: [Rail], slew: Slew = 10_000, command_time: Duration 
 
 // Returns the voltage that's really on a rail, which trails the commanded one.
 pub fn Simulator.output(self, rail: Str) -> Millivolts {
+  require @has_rail(rail)
+
   @regulators[@position(rail)].output(@clock)
 }
 
 pub fn Simulator.set_slew(edit self, rail: Str, slew: Slew) {
+  require @has_rail(rail)
+
   edit regulator = @regulators[@position(rail)]
   regulator.begin_move(@clock)
   regulator.slew = slew
@@ -51,15 +55,21 @@ pub fn Simulator.set_slew(edit self, rail: Str, slew: Slew) {
 
 // Gives a rail a fault from now on, or repairs it if that's none.
 pub fn Simulator.set_fault(edit self, rail: Str, fault: Fault?) {
+  require @has_rail(rail)
+
   edit regulator = @regulators[@position(rail)]
   regulator.begin_move(@clock)
   regulator.fault = fault
   regulator.owes_power_lost = fault is some(:collapses_at(_))
 }
 
+pub fn Simulator.has_rail(self, name: Str) -> Bool {
+  @regulators.any(regulator => regulator.rail.name == name)
+}
+
 fn Simulator.position(self, name: Str) -> Size {
   @regulators.find_where(regulator => regulator.rail.name == name)
-    else panic("no simulated rail is named {name}")
+    else panic("each caller requires the rail")
 }
 
 pub Simulator is Regulators {

@@ -38,3 +38,10 @@ test "a gap raises a rail just far enough, and that can raise the next" {
 test "a gap can't raise a rail beyond what its users accept" {
   expect targets([chain(999)]) fails :no_setting_within_gap("a")
 }
+
+test "a gap can't raise a rail beyond its highest setting" {
+  rails = [parts.Rail { ..samples.rail("a"), settings: [500] }, samples.rail("b")]
+  cpu = chip("cpu", [supply("a", 500, 2000), supply("b", 900, 900)], [gap("a", "b", 300)])
+  board = Board.new(rails, [cpu])
+  expect lowest_accepted(board, demands_of(board, [cpu])) fails :no_setting_within_gap("a")
+}
