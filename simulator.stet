@@ -3,7 +3,7 @@
 
 pub module
 
-import ./rails { Millivolts, Rail }
+import ./rails { BadBoard, Millivolts, Rail }
 import ./regulators { Interrupt, Regulators, Wakeup }
 
 // How fast an output moves, in millivolts per millisecond.
@@ -38,38 +38,30 @@ pub fn Simulator.new(rails: [Rail], slew: Slew = 10_000, command_time: Duration 
   Simulator { regulators: rails.map(rail => Regulator { rail, slew }), command_time }
 }
 
-// Returns the voltage that's really on a rail, which trails the commanded one.
-pub fn Simulator.output(self, rail: Str) -> Millivolts {
-  require @has_rail(rail)
-
-  @regulators[@position(rail)].output(@clock)
+// Returns the voltage that's really on a rail, which trails the commanded one, or none if there's
+// no such rail.
+pub fn Simulator.output(self, rail: Str) -> Millivolts? {
+  @regulators[try @position(rail)].output(@clock)
 }
 
-pub fn Simulator.set_slew(edit self, rail: Str, slew: Slew) {
-  require @has_rail(rail)
-
-  edit regulator = @regulators[@position(rail)]
+pub fn Simulator.set_slew(edit self, rail: Str, slew: Slew) fails BadBoard {
+  position = @position(rail) else fail :unknown_rail(rail)
+  edit regulator = @regulators[position]
   regulator.begin_move(@clock)
   regulator.slew = slew
 }
 
 // Gives a rail a fault from now on, or repairs it if that's none.
-pub fn Simulator.set_fault(edit self, rail: Str, fault: Fault?) {
-  require @has_rail(rail)
-
-  edit regulator = @regulators[@position(rail)]
+pub fn Simulator.set_fault(edit self, rail: Str, fault: Fault?) fails BadBoard {
+  position = @position(rail) else fail :unknown_rail(rail)
+  edit regulator = @regulators[position]
   regulator.begin_move(@clock)
   regulator.fault = fault
   regulator.owes_power_lost = fault is some(:collapses_at(_))
 }
 
-pub fn Simulator.has_rail(self, name: Str) -> Bool {
-  @regulators.any(regulator => regulator.rail.name == name)
-}
-
-fn Simulator.position(self, name: Str) -> Size {
+fn Simulator.position(self, name: Str) -> Size? {
   @regulators.find_where(regulator => regulator.rail.name == name)
-    else panic("each caller requires the rail")
 }
 
 pub Simulator is Regulators {

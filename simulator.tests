@@ -46,3 +46,9 @@ test "interrupts that are raised while the bus is busy arrive together, oldest f
   Regulators.set(2, 100)
   expect Regulators.wait(0s) == woke(300us, [:power_good(1, 100), :power_good(0, 100)])
 }
+
+test "a misspelled rail is reported" {
+  expect Regulators.output("z") is none
+  expect Regulators.set_slew("z", 1) fails :unknown_rail("z")
+  expect Regulators.set_fault("z", :silent) fails :unknown_rail("z")
+}

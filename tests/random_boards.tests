@@ -102,7 +102,9 @@ fn Probe.time(self) -> Duration {
   with Regulators = edit hardware { Regulators.now() }
 }
 
-fn Probe.real(self) -> List<Millivolts> { @board.map(rail => @hardware.output(rail.name)) }
+fn Probe.real(self) -> List<Millivolts> {
+  @board.map(rail => @hardware.output(rail.name) else panic("it has the same rails"))
+}
 
 fn Probe.check(self) {
   if not keeps_gaps(@chips, @commanded) { panic("a command broke a gap: {@commanded}") }
