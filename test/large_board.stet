@@ -1,0 +1,68 @@
+// Powers a large board up and down, checks the result, and prints how long the work took.
+// The argument is the number of chips, each of which has four rails.
+
+import rails { Chip, Gap, Rail, Sequencer, Supply, evenly_spaced }
+import rails/regulators { Regulators }
+import rails/simulator { Simulator }
+
+const rail_kinds: List<Text> = ["core", "sram", "pll", "io"]
+
+// Each chip shares its neighbor's io rail as well as using its own.
+fn chip(n: Int, chip_count: Int) -> Chip {
+  var supplies: List<Supply> = [
+    Supply { rail: "core{n}", low: 800, high: 1100, settle: 100us },
+    Supply { rail: "sram{n}", low: 1100, high: 1200 },
+    Supply { rail: "pll{n}", low: 1200, high: 1300 },
+    Supply { rail: "io{n}", low: 1700, high: 1900, after: ["core{n}"] },
+  ]
+
+  if n + 1 < chip_count {
+    supplies.push(Supply { rail: "io{n + 1}", low: 1800, high: 1900 })
+  }
+
+  Chip { name: "chip{n}", supplies, gaps: [Gap { a: "core{n}", b: "sram{n}", limit: 200 }] }
+}
+
+fn main() -> u8 {
+  chip_count = (Env.args().first() else "64").to_int() else 0
+  if chip_count < 2 {
+    Log.line("give a number of chips, from 2 up")
+    return 2
+  }
+
+  settings = evenly_spaced(10, 2000, 10)
+  var board = List<Rail>()
+  for n in 0..chip_count {
+    for kind in rail_kinds {
+      board.push(Rail { name: "{kind}{n}", settings, max_step: 20, timeout: 1ms })
+    }
+  }
+
+  // With many different speeds, few interrupts share a wakeup.
+  var hardware = Simulator.new(board)
+  for i, rail in board { hardware.set_slew(rail.name, 50 + i * 37 % 1000) }
+
+  began = Clock.monotonic()
+  var power = Sequencer.new(board, List.filled_by(chip_count, n => chip(n, chip_count)))
+  up = with Regulators = edit hardware { power.power_up() }
+  is_up = hardware.output("core1") == 900
+    and hardware.output("io0") == 1700
+    and hardware.output("io1") == 1800
+  down = with Regulators = edit hardware { power.power_down() }
+  took = Clock.monotonic() - began
+
+  is_down = board.all(rail => hardware.output(rail.name) == 0)
+  if not is_up
+      or not is_down
+      or up.first_failure() is not none
+      or down.first_failure() is not none {
+    Log.line("the board didn't go up and down as it should")
+    return 1
+  }
+
+  command_count = (up.events + down.events).count(event => event.what is :commanded(_))
+  Console.print(
+    "{board.size} rails, {command_count} commands, up in {up.duration()}, computed in {took}"
+  )
+  0
+}
