@@ -16,3 +16,27 @@
 5. Coupled rails take turns, and rails that have nothing to do with each other rise together.
 6. When a rail fails, nothing is raised any further, every rail is turned off, and the timeline
    names the rail that failed first.
+
+## Other rules
+- Every chip is wired to its rails all the time, so its gaps and orders always apply, and the board
+  is powered as a whole. A request can only change ranges.
+- A gap limits the difference in both directions, and a rail that's off counts as 0 mV.
+- A gap or an order has to be between two of that chip's own supplies, and a chip lists a rail once.
+- Voltages are whole millivolts, and can't be negative. No chip accepts off, even if its range starts
+  at 0. A rail that no chip uses stays off.
+- A step is larger than `max_step` only where the regulator has no setting in between, as from off
+  to its lowest setting. It still has to keep the gaps.
+- Each step has the rail's whole timeout, from when its command was sent. Power-good counts if it has
+  arrived by the time that the sequencer wakes.
+- A shared rail waits out the longest of its users' settling delays, whenever it reaches a new
+  target. There's no delay on the way to off.
+- Orders apply to turning on and off. While both rails are on, either may move.
+- A request is refused if its voltages couldn't be reached from off, even when the board is running,
+  since there would be no safe way down from them.
+- A request to a board that's off is checked and kept, and turns nothing on. If it names a supply
+  twice, the last range counts. If a rail fails during a request, the old ranges stand.
+- Backing out still waits for each step's power-good or timeout, even on the rail that failed, and
+  then carries on. So a dead rail costs one timeout for each of its steps, and the timeline has each.
+- Of failures that are noticed at the same wakeup, lost power comes first, and then timeouts in the
+  order of their deadlines.
+- An interrupt from a regulator that isn't on the board's list is ignored.
