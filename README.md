@@ -68,14 +68,15 @@ go silent. To drive something else, provide the three operations in regulators.s
   its users' ranges and gaps.
 - If there's no such setting, the request is refused, and it's never refused for lack of a setting
   when there is one. A refusal sends no command and changes nothing.
-- Backing out never sets a rail above where it was when the failure was noticed.
+- Once it has begun to back out, it never sets a rail above where that rail was then.
 
 ## What's checked on every call
 A ramp reaches its goal if no rail fails, and otherwise ends with every rail commanded off. The
 sequencer would panic if it ran out of safe steps before that. That it never does is only tested.
 
 ## What's only tested
-- Timing: settling delays, timeouts, coupled rails taking turns and independent ones rising together.
+- Timing: settling delays, timeouts, backing out as soon as a failure is noticed, coupled rails taking
+  turns, and independent ones rising together.
 - That a step is within `max_step`, that the timeline is right, and that it names the first failure.
 - That a request is refused for having no safe ramp exactly when there is none. This is compared
   with a search of every route on small boards.

@@ -67,6 +67,8 @@ pub fn Sequencer.level(self, rail: Str) -> Millivolts? {
 // fails, every rail is turned off, and the timeline's `first_failure` says which it was.
 pub fn Sequencer.power_up(edit self) -> Timeline fails Refusal uses Regulators {
   claim if fails { identical(self, old self) and Regulators.set never called }
+  claim (fails :no_common_setting(_) or fails :no_setting_within_gap(_))
+    == targets.accepts_nothing(@outputs.board, @demands)
   claim @demands == old @demands
   claim if succeeds {
     if result.first_failure() is none {
@@ -98,6 +100,11 @@ pub fn Sequencer.request(edit self, requests: [Request]) -> Timeline fails Refus
     }
   }
 
+  claim if targets.with_requests(old @outputs.board, old @demands, requests) returns wanted {
+    (fails :no_common_setting(_) or fails :no_setting_within_gap(_))
+      == targets.accepts_nothing(@outputs.board, wanted)
+  }
+
   demands = targets.with_requests(@outputs.board, @demands, requests)
   goal = plan(@outputs.board, demands)
   story = if @outputs.is_off() { Timeline {} } else { ramp.ramp(edit @outputs, goal) }
@@ -125,9 +132,8 @@ pub fn Sequencer.power_down(edit self) -> Timeline uses Regulators {
 // The goal has to be reachable from off even if the board is on, or there'd be no safe way down.
 fn plan(wired: Board, demands: [Demand]) -> List<Millivolts> fails Refusal {
   claim if succeeds { targets.is_lowest(wired, demands, result) }
-  claim if fails :no_common_setting(_) or fails :no_setting_within_gap(_) {
-    targets.accepts_nothing(wired, demands)
-  }
+  claim (fails :no_common_setting(_) or fails :no_setting_within_gap(_))
+    == targets.accepts_nothing(wired, demands)
 
   goal = targets.lowest_accepted(wired, demands)
   steps.check_reachable(wired, goal)
