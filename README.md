@@ -57,7 +57,8 @@ safe way to reach it. If a rail times out or loses power during any call, every 
 and the call still returns its timeline, so **always look at `first_failure()`**.
 
 `Simulator` has its own clock, and lets you set each rail's slew rate, or make it stall, collapse or
-go silent. To drive something else, provide the three operations in regulators.stet.
+go silent. To drive something else, provide the three operations in regulators.stet. A ramp can't
+be canceled halfway, so `wait` may not sleep as a task does, and on a real clock it has to poll.
 
 ## What's proved
 - No command puts two coupled rails further apart than their limit, or leaves a rail on without one
