@@ -6,6 +6,9 @@
   900 mV. The other reading would refuse that board, though it has a safe setting.
 - **How far does a failure unwind?** We turn every rail off, even if the board was running before
   the call, since its chips can't be trusted to run with a supply that has failed.
+- **What if a rail doesn't confirm a step on the way down?** We record it and carry on to off. If
+  that rail is really stuck high, its partners fall away from it. The other choice would leave a
+  failed board powered.
 
 ## Rules that must always hold
 1. No commanded step puts two coupled rails further apart than their limit, going up or down.

@@ -81,8 +81,9 @@ sequencer would panic if it ran out of safe steps before that. That it never doe
 - That a step is within `max_step`, that the timeline is right, and that it names the first failure.
 - That a request is refused for having no safe ramp exactly when there is none. This is compared
   with a search of every route on small boards.
-- That the simulated voltages, which trail the commands, keep the gaps and orders too, unless a rail
-  collapses. Random boards are driven through random calls and faults for this.
+- That the simulated voltages, which trail the commands, keep the gaps and orders too, even if a rail
+  stalls or goes silent. Random boards are driven through random calls and faults for this. It doesn't
+  hold for a rail that collapses, or that takes longer than its timeout to fall.
 
 ## Speed
 test/large_board.stet times a board going up and down, with the simulator's own work included. A

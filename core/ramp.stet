@@ -1,7 +1,8 @@
 // Moves the rails to a goal, with as many of them moving at once as is safe.
 //
 // A step isn't over until its power-good arrives, and a rail holds still while a partner is in the
-// middle of one. So the real voltages keep the gaps too, however slow a regulator is.
+// middle of one. So the real voltages keep the gaps too, as long as each step is done within its
+// timeout.
 
 import ../regulators { Regulators, Wakeup }
 import ./ladder { Millivolts }

@@ -117,6 +117,7 @@ pub fn lowest_accepted(board: Board, demands: [Demand]) -> List<Millivolts> fail
 
   var levels = List<Millivolts>.filled(board.rails.size, 0)
   for done, d in demands {
+    // No rail is ever raised past a choice that's accepted, which is why the result is the lowest.
     invariant board.can_give(levels) and is_lower_bound(board, demands, levels)
     invariant every e in demands[..done] { levels[e.rail] >= max(e.low, 1) }
 
