@@ -324,3 +324,22 @@ test "of two requests for the same supply, the last counts" {
   _ = power.request([wants("gpu", "a", 900, 1200), wants("gpu", "a", 700, 1200)])
   expect power.level("a") == 700
 }
+
+test "a board with no rails has nothing to do" {
+  var power = Sequencer.new([], [])
+  expect power.power_up().duration() == 0s and power.power_down().events.is_empty()
+}
+
+test "the largest voltages and an endless timeout don't overflow" {
+  top: Millivolts = (1 << 32) - 1
+  endless = Duration.from_seconds(Int.max_value())
+  rails = abc.map(small => Rail { ..small, settings: [1, top], max_step: top, timeout: endless })
+  var power = Sequencer.new(rails, [
+    chip("cpu", [exactly("a", top), supply("b", 0, top)], [gap("a", "b", top)]),
+  ])
+  with Regulators = Simulator.new(rails) {
+    expect failure(power.power_up()) == "none"
+    expect power.level("a") == top and power.level("b") == 1
+    expect failure(power.power_down()) == "none"
+  }
+}
