@@ -67,7 +67,21 @@ pub fn Board.new(rails: [Rail], chips: [Chip]) -> Board fails BadBoard {
   }
 
   claim if succeeds {
-    every c in result.couplings { is_asked_for(rails, chips, c) }
+    every c in result.couplings { is_gap_asked_for(rails, chips, c) }
+  }
+
+  // Nor is an order, which could hold a rail back or get the board refused.
+  claim if succeeds {
+    every o in result.orders { is_order_asked_for(rails, chips, o) }
+  }
+
+  // Each rail keeps its step size and its timeout, and gets its users' longest settling delay.
+  claim if succeeds {
+    every i, rail in rails {
+      result.rails[i].max_step == rail.max_step
+        and result.rails[i].timeout == rail.timeout
+        and is_longest_settle(chips, rail.name, result.rails[i].settle)
+    }
   }
 
   parts.validate(rails, chips)
@@ -127,7 +141,7 @@ spec fn has_gaps(rails: [Rail], couplings: [Coupling], gaps: [Gap]) -> Bool {
   }
 }
 
-spec fn is_asked_for(rails: [Rail], chips: [Chip], c: Coupling) -> Bool {
+spec fn is_gap_asked_for(rails: [Rail], chips: [Chip], c: Coupling) -> Bool {
   any chip in chips {
     any gap in chip.gaps { states(rails, c, gap) }
   }
@@ -145,6 +159,30 @@ spec fn has_orders(rails: [Rail], orders: [Order], supplies: [Supply]) -> Bool {
   }
 }
 
+spec fn is_order_asked_for(rails: [Rail], chips: [Chip], o: Order) -> Bool {
+  any chip in chips {
+    any supply in chip.supplies {
+      is_named(rails, o.then, supply.rail)
+        and any first in supply.after { is_named(rails, o.first, first) }
+    }
+  }
+}
+
+spec fn is_long_enough(supplies: [Supply], rail: Str, settle: Duration) -> Bool {
+  every supply in supplies { supply.rail != rail or supply.settle <= settle }
+}
+
+spec fn is_settle_asked_for(chips: [Chip], rail: Str, settle: Duration) -> Bool {
+  settle == 0s or any chip in chips {
+    any supply in chip.supplies { supply.rail == rail and supply.settle == settle }
+  }
+}
+
+spec fn is_longest_settle(chips: [Chip], rail: Str, settle: Duration) -> Bool {
+  is_settle_asked_for(chips, rail, settle)
+    and every chip in chips { is_long_enough(chip.supplies, rail, settle) }
+}
+
 fn position(rails: [Rail], name: Str) -> Size {
   claim is_named(rails, result, name)
 
@@ -152,7 +190,7 @@ fn position(rails: [Rail], name: Str) -> Size {
 }
 
 fn couplings_of(rails: [Rail], chips: [Chip]) -> List<Coupling> {
-  claim every c in result { is_asked_for(rails, chips, c) }
+  claim every c in result { is_gap_asked_for(rails, chips, c) }
   claim every chip in chips { has_gaps(rails, result, chip.gaps) }
 
   chips.flat_map(chip => chip.gaps.map(gap => Coupling {
@@ -163,7 +201,7 @@ fn couplings_of(rails: [Rail], chips: [Chip]) -> List<Coupling> {
 }
 
 fn orders_of(rails: [Rail], chips: [Chip]) -> List<Order> {
-  claim every o in result { o.first < rails.size and o.then < rails.size }
+  claim every o in result { is_order_asked_for(rails, chips, o) }
   claim every chip in chips { has_orders(rails, result, chip.supplies) }
 
   chips.flat_map(chip => chip.supplies.flat_map(supply => supply.after.map(first => Order {
@@ -173,9 +211,28 @@ fn orders_of(rails: [Rail], chips: [Chip]) -> List<Order> {
 }
 
 fn settles_of(rails: [Rail], chips: [Chip]) -> List<Duration> {
+  proved require parts.has_distinct_names(rails)
+
+  claim result.size == rails.size
+  claim every i, rail in rails { is_longest_settle(chips, rail.name, result[i]) }
+
   var settles = List.filled(rails.size, 0s)
-  for chip in chips {
-    for supply in chip.supplies {
+  for chips_done, chip in chips {
+    invariant every i, r in rails { is_settle_asked_for(chips, r.name, settles[i]) }
+    invariant every i, r in rails {
+      every earlier in chips[..chips_done] { is_long_enough(earlier.supplies, r.name, settles[i]) }
+    }
+
+    for done, supply in chip.supplies {
+      invariant every i, r in rails { is_settle_asked_for(chips, r.name, settles[i]) }
+      invariant every i, r in rails {
+        every earlier in chips[..chips_done] {
+          is_long_enough(earlier.supplies, r.name, settles[i])
+        }
+      }
+
+      invariant every i, r in rails { is_long_enough(chip.supplies[..done], r.name, settles[i]) }
+
       rail = position(rails, supply.rail)
       settles[rail] = max(settles[rail], supply.settle)
     }

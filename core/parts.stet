@@ -58,10 +58,19 @@ BadBoard is Shown {
   }
 }
 
+pub spec fn has_distinct_names(rails: [Rail]) -> Bool {
+  every j in 0..rails.size, i in 0..j { rails[i].name != rails[j].name }
+}
+
 // Fails with the first mistake in a description.
 pub fn validate(rails: [Rail], chips: [Chip]) fails BadBoard {
+  claim if succeeds { has_distinct_names(rails) }
+
   var rail_names = Set<Text>(), chip_names = Set<Text>()
-  for rail in rails {
+  for done, rail in rails {
+    invariant has_distinct_names(rails[..done])
+    invariant every i in 0..done { rail_names.has(rails[i].name) }
+
     if not rail_names.add(rail.name) { fail :repeated_rail(rail.name) }
     if rail.timeout <= 0s { fail :timeout_not_positive(rail.name) }
   }
