@@ -44,6 +44,8 @@ pub unique type Sequencer { outputs: Outputs, demands: List<Demand> }
   claim every d in @demands { d.rail < @outputs.board.rails.size }
   // Between calls, the board is either off or at the lowest settings that its chips accept.
   claim @outputs.is_off() or targets.is_lowest(@outputs.board, @demands, @outputs.levels)
+  // No call changes the board, so the gaps and orders that it keeps are the ones that were given.
+  claim every pub method { identical(@outputs.board, old @outputs.board) }
 
 // Sends no command. Every rail has to be off, and nothing else may command them from now on.
 pub fn Sequencer.new(rails: [Rail], chips: [Chip]) -> Sequencer fails BadBoard {
@@ -60,6 +62,14 @@ pub fn Sequencer.new(rails: [Rail], chips: [Chip]) -> Sequencer fails BadBoard {
 
 // Returns the level that a rail was last given, or none if there's no such rail.
 pub fn Sequencer.level(self, rail: Str) -> Millivolts? {
+  spec rails = @outputs.board.rails
+
+  claim if result is some(level) {
+    any i, wired in rails { wired.name == rail and level == @outputs.levels[i] }
+  } else {
+    every wired in rails { wired.name != rail }
+  }
+
   @outputs.levels[try @outputs.board.rails.find_where(wired => wired.name == rail)]
 }
 
@@ -116,6 +126,7 @@ pub fn Sequencer.request(edit self, requests: [Request]) -> Timeline fails Refus
 // watches them between calls. With a duration of 0, it just looks at those that are pending.
 pub fn Sequencer.watch(edit self, duration: Duration) -> Timeline uses Regulators {
   claim if result.first_failure() is none { identical(self, old self) } else { @outputs.is_off() }
+  claim @demands == old @demands
 
   ramp.watch(edit @outputs, duration)
 }
@@ -123,7 +134,7 @@ pub fn Sequencer.watch(edit self, duration: Duration) -> Timeline uses Regulator
 // Turns every rail off, keeping the same gaps, and the orders in reverse. A failure is recorded,
 // but doesn't stop it.
 pub fn Sequencer.power_down(edit self) -> Timeline uses Regulators {
-  claim @outputs.is_off()
+  claim @outputs.is_off() and @demands == old @demands
 
   goal = @outputs.board.all_off()
   ramp.ramp(edit @outputs, goal)

@@ -72,16 +72,12 @@ fn Demand.is_named_by(self, board: Board, request: Request) -> Bool {
   @chip == request.chip and board.rails[@rail].name == request.rail
 }
 
-// Whether a demand got a range that was requested for it, or stayed as it was if none was.
+// Whether a demand got the last range that was requested for it, or stayed as it was if none was.
 spec fn is_updated(board: Board, requests: [Request], was: Demand, now: Demand) -> Bool {
-  own = requests.filter(r => r.chip == was.chip and r.rail == board.rails[was.rail].name)
+  last = requests.last_where(r => r.chip == was.chip and r.rail == board.rails[was.rail].name)
   now.chip == was.chip
     and now.rail == was.rail
-    and if own.size == 0 {
-      now == was
-    } else {
-      any r in own { now.low == r.low and now.high == r.high }
-    }
+    and if last is some(r) { now.low == r.low and now.high == r.high } else { now == was }
 }
 
 // Whether the regulators can give these voltages, and every chip accepts them.
