@@ -5,9 +5,7 @@ import rails { Chip, Gap, Millivolts, Rail, Request, Sequencer, Supply, Timeline
 import random { Rng }
 import rails/regulators { Regulators, Wakeup }
 import rails/simulator { Fault, Simulator }
-
-// Rails and chips are named after their positions.
-fn number(name: Str) -> Size { name.to_int() else panic("names are numbers") }
+import ./referee { Referee, number }
 
 fn random_rail(edit rng: Rng, name: Str) -> Rail {
   settings = rails.evenly_spaced(rng.between(1, 2) * 100, 800, rng.between(1, 2) * 100)
@@ -75,6 +73,9 @@ type Probe {
   board: List<Rail>,
   chips: List<Chip>,
   commanded: List<Millivolts>,
+  referee: Referee,
+  // How long the sequencer oversleeps, so that several things can happen before it wakes.
+  lateness: Duration,
   commands: List<Command> = [],
   // No sequencer can keep a real gap once a rail has collapsed.
   may_collapse: Bool = false,
@@ -85,16 +86,30 @@ Probe is Regulators {
     with Regulators = edit @hardware { Regulators.set(rail, millivolts) }
     @commands.push(Command { at: @time(), rail, from: @commanded[rail], to: millivolts })
     @commanded[rail] = millivolts
+    @referee.see_command(@time(), rail, millivolts)
     @check()
   }
 
   fn now(self) -> Duration { @time() }
 
   fn wait(edit self, until: Duration) -> Wakeup {
-    wakeup = with Regulators = edit @hardware { Regulators.wait(until) }
-    @check()
+    @referee.see_wait(@time(), until)
+    var wakeup = @sleep(until)
+    awake_at = wakeup.at + @lateness
+    while wakeup.at < awake_at {
+      more = @sleep(awake_at)
+      wakeup = Wakeup { at: more.at, interrupts: wakeup.interrupts + more.interrupts }
+    }
+
+    @referee.see_wakeup(wakeup)
     wakeup
   }
+}
+
+fn Probe.sleep(edit self, until: Duration) -> Wakeup {
+  wakeup = with Regulators = edit @hardware { Regulators.wait(until) }
+  @check()
+  wakeup
 }
 
 fn Probe.time(self) -> Duration {
@@ -163,6 +178,19 @@ type Call = power_up | power_down | request | watch | break_a_rail | repair_all
 type Calls = List<Call> where it.size <= 12
 
 test "random boards keep every rule" (seed: u64, calls: Calls) {
+  check_board(seed, [Call.power_up].list() + calls + [Call.power_up, :request, :power_down])
+}
+
+// Few of the generated lists have a rail fail while others are still on their way.
+test "random boards keep every rule when rails break just before a ramp" {
+  ramp = each(Call.power_up, :request, :power_down)
+  first = if ramp is :power_up { Call.power_down } else { :power_up }
+  for seed in 0..500 {
+    check_board(u64(seed), [first, :break_a_rail, :break_a_rail, ramp])
+  }
+}
+
+fn check_board(seed: u64, calls: [Call]) {
   var rng = random.new(seed)
   board = List.filled_by(rng.between(1, 4), i => random_rail(edit rng, "{i}"))
   var chips = List.filled_by(rng.between(1, 3), i => random_chip(edit rng, "{i}", board))
@@ -171,9 +199,11 @@ test "random boards keep every rule" (seed: u64, calls: Calls) {
 
   off = List<Millivolts>.filled(board.size, 0)
   var power = Sequencer.new(board, chips)
-  var probe = Probe { hardware, board, chips, commanded: off }
+  referee = Referee.new(board, chips, 0s, off, off)
+  lateness = if rng.chance(0.3) { rng.below(400) * 1us } else { 0s }
+  var probe = Probe { hardware, board, chips, commanded: off, referee, lateness }
   var broken = Set<Text>(), is_on = false
-  for call in [Call.power_up].list() + calls + [Call.power_up, :request, :power_down] {
+  for call in calls {
     var wanted = copy chips, requests = List<Request>()
     match call {
       :break_a_rail => {
@@ -204,6 +234,9 @@ test "random boards keep every rule" (seed: u64, calls: Calls) {
 
     targets = plain_targets(board, wanted)
     began = probe.time()
+    ends_on = call is :power_up or (is_on and call is not :power_down)
+    goal = if ends_on { targets else off } else { off }
+    probe.referee = Referee.new(board, chips, began, probe.commanded, goal)
     probe.commands.clear()
     story = with Regulators = edit probe {
       match call {
@@ -220,12 +253,13 @@ test "random boards keep every rule" (seed: u64, calls: Calls) {
     }
 
     check_call(probe, story, began)
+    probe.referee.see_return(story)
     if story.first_failure() is some(failure) {
       expect broken.has(failure.rail)
       is_on = false
     } else {
       if call is :power_up | :request { expect targets is not none }
-      is_on = call is :power_up or (is_on and call is not :power_down)
+      is_on = ends_on
       chips = wanted
     }
 

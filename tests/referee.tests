@@ -1,0 +1,195 @@
+// Follows one call of a sequencer from the regulators' side, and holds it to the rules about time.
+// It sees only the commands, waits and interrupts, so it doesn't rely on the call's own timeline.
+
+import rails { Chip, Event, Happening, Millivolts, Rail, Supply, Timeline }
+import rails/regulators { Wakeup }
+
+// Rails and chips are named after their positions.
+pub fn number(name: Str) -> Size { name.to_int() else panic("names are numbers") }
+
+pub type Referee {
+  board: List<Rail>,
+  chips: List<Chip>,
+  began: Duration,
+  tracks: List<Track>,
+  // The rail that got each command, oldest first.
+  turns: List<Size> = [],
+  // What the timeline has to say.
+  events: List<Event> = [],
+  has_failed: Bool = false,
+  // Whether all that the call raised before it failed has come back down.
+  is_undone: Bool = false,
+}
+
+data Track {
+  start: Millivolts,
+  level: Millivolts,
+  goal: Millivolts,
+  good_by: Duration? = none,
+  settled_at: Duration? = none,
+}
+
+pub fn Referee.new(
+  board: [Rail],
+  chips: [Chip],
+  began: Duration,
+  start: [Millivolts],
+  goal: [Millivolts],
+) -> Referee {
+  tracks =
+    List.filled_by(board.size, i => Track { start: start[i], level: start[i], goal: goal[i] })
+  Referee { board, chips, began, tracks }
+}
+
+pub fn Referee.see_command(edit self, now: Duration, rail: Size, level: Millivolts) {
+  // This goes by the order of the calls, so it covers a command at the very time of the failure.
+  if @has_failed and level >= @tracks[rail].level { @foul("rail {rail} rose after a failure") }
+  if not @could_step(rail) { @foul("rail {rail} should have waited") }
+  if @partner_with_the_turn(rail) is some(partner) {
+    @foul("rail {rail} took the turn of rail {partner}")
+  }
+
+  @tracks[rail].level = level
+  @tracks[rail].good_by = now + @board[rail].timeout
+  @turns.push(rail)
+  @note(now, rail, :commanded(level))
+}
+
+pub fn Referee.see_wait(self, now: Duration, until: Duration) {
+  if until <= now { return }
+
+  for rail, track in @tracks {
+    if (track.good_by else track.settled_at) is some(due) and due < until {
+      @foul("it would sleep past {due}, when rail {rail} is due")
+    }
+
+    if @could_step(rail) and @partner_with_the_turn(rail) is none {
+      @foul("rail {rail} was left waiting for no reason")
+    }
+  }
+}
+
+pub fn Referee.see_wakeup(edit self, wakeup: Wakeup) {
+  @see_interrupts(wakeup)
+  for rail in List
+      .filled_by(@tracks.size, i => Size(i))
+      .sorted_by(i => @tracks[i].good_by else 0s) {
+    if @tracks[rail].good_by is some(due) and due <= wakeup.at {
+      @tracks[rail].good_by = none
+      @note(wakeup.at, rail, :timed_out(@tracks[rail].level))
+      @has_failed = true
+    }
+  }
+
+  if @has_failed { @aim_for_off() }
+  for rail in 0..@tracks.size {
+    if @tracks[rail].settled_at is some(due) and due <= wakeup.at {
+      @tracks[rail].settled_at = none
+      @note(wakeup.at, rail, :settled(@tracks[rail].level))
+    }
+  }
+}
+
+// Checks that the call left nothing unfinished, and that its timeline tells just what happened.
+pub fn Referee.see_return(self, story: Timeline) {
+  for rail, track in @tracks {
+    expect track.level == track.goal and not track.is_busy()
+    expect story.events.filter(event => number(event.rail) == rail)
+      == @events.filter(event => number(event.rail) == rail)
+  }
+
+  failures = @events.filter(event => event.what is :timed_out(_) | :power_lost)
+  expect story.first_failure() == failures.first()
+}
+
+fn Referee.see_interrupts(edit self, wakeup: Wakeup) {
+  for interrupt in wakeup.interrupts {
+    match interrupt {
+      :power_good(rail, level) => {
+        if @tracks[rail].good_by is none or level != @tracks[rail].level { continue }
+
+        @tracks[rail].good_by = none
+        @note(wakeup.at, rail, :power_good(level))
+        if level == @tracks[rail].goal and level > 0 {
+          @tracks[rail].settled_at = @users(rail).map(user => wakeup.at + user.settle).max()
+        }
+      }
+      :power_lost(rail) => if @tracks[rail].level > 0 {
+        @note(wakeup.at, rail, :power_lost)
+        @has_failed = true
+      }
+    }
+  }
+}
+
+// What the call has raised goes back first, and then everything goes off.
+fn Referee.aim_for_off(edit self) {
+  for edit track in @tracks { track.settled_at = none }
+  if @tracks.all(track => track.level <= track.start and not track.is_busy()) { @is_undone = true }
+  for edit track in @tracks {
+    track.goal = if @is_undone { 0 } else { min(track.start, track.level) }
+  }
+}
+
+fn Track.is_busy(self) -> Bool { @good_by is not none or @settled_at is not none }
+
+// Whether a rail is idle, and its gaps and orders leave it some setting that's nearer its goal.
+fn Referee.could_step(self, rail: Size) -> Bool {
+  track = @tracks[rail]
+  if track.is_busy() or @is_held_by_an_order(rail) { return false }
+
+  partners = @partners(rail)
+  (@board[rail].settings + [0]).any(next => {
+    (track.level < next <= track.goal or track.goal <= next < track.level)
+      and partners.all(((partner, limit)) => (next - @tracks[partner].level).abs() <= limit)
+  })
+}
+
+fn Referee.is_held_by_an_order(self, rail: Size) -> Bool {
+  for chip in @chips {
+    for supply in chip.supplies {
+      for earlier in supply.after {
+        (first, then) = (@tracks[number(earlier)], @tracks[number(supply.rail)])
+        is_starting = rail == number(supply.rail) and then.level == 0
+        is_stopping = rail == number(earlier) and first.goal == 0
+        if is_starting and (first.level != first.goal or first.is_busy()) { return true }
+        if is_stopping and (then.level != 0 or then.is_busy()) { return true }
+      }
+    }
+  }
+
+  false
+}
+
+// Returns a coupled rail that's in the middle of a step, or that could take one and hasn't had a
+// turn since this rail's last.
+fn Referee.partner_with_the_turn(self, rail: Size) -> Size? {
+  own_turn = @turns.find_last_where(turn => turn == rail)
+  for (partner, _) in @partners(rail) {
+    is_owed = own_turn is some(turn) and not @turns[turn..].has(partner) and @could_step(partner)
+    if is_owed or @tracks[partner].good_by is not none { return partner }
+  }
+
+  none
+}
+
+// Returns each rail that this one is coupled to, with their limit.
+fn Referee.partners(self, rail: Size) -> List<(Size, Millivolts)> {
+  @chips.flat_map(chip => chip.gaps.filter_map(gap => {
+    if number(gap.a) == rail { return (number(gap.b), gap.limit) }
+    if number(gap.b) == rail { return (number(gap.a), gap.limit) }
+    none
+  }))
+}
+
+fn Referee.users(self, rail: Size) -> List<Supply> {
+  @chips.flat_map(chip => chip.supplies.filter(supply => number(supply.rail) == rail))
+}
+
+fn Referee.note(edit self, now: Duration, rail: Size, what: Happening) {
+  @events.push(Event { at: now - @began, rail: @board[rail].name, what })
+}
+
+fn Referee.foul(self, what: Str) -> never {
+  panic("{what}, after:\n{Timeline { events: @events }}")
+}
