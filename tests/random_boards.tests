@@ -174,7 +174,7 @@ fn check_start(chips: [Chip], story: Timeline, rail: Str, at: Duration) {
   }
 }
 
-type Call = power_up | power_down | request | watch | break_a_rail | repair_all
+type Call = power_up | power_down | request | watch | break_a_rail | silence_all | repair_all
 type Calls = List<Call> where it.size <= 12
 
 test "random boards keep every rule" (seed: u64, calls: Calls) {
@@ -185,9 +185,8 @@ test "random boards keep every rule" (seed: u64, calls: Calls) {
 test "random boards keep every rule when rails break just before a ramp" {
   ramp = each(Call.power_up, :request, :power_down)
   first = if ramp is :power_up { Call.power_down } else { :power_up }
-  for seed in 0..500 {
-    check_board(u64(seed), [first, :break_a_rail, :break_a_rail, ramp])
-  }
+  damage = each(Call.break_a_rail, :silence_all)
+  for seed in 0..500 { check_board(u64(seed), [first, damage, :break_a_rail, ramp]) }
 }
 
 fn check_board(seed: u64, calls: [Call]) {
@@ -212,6 +211,14 @@ fn check_board(seed: u64, calls: [Call]) {
         probe.hardware.set_fault(rail, fault)
         probe.may_collapse |= fault is :collapses_at(_)
         broken.add(rail)
+        continue
+      }
+      :silence_all => {
+        for rail in board {
+          probe.hardware.set_fault(rail.name, :silent)
+          broken.add(rail.name)
+        }
+
         continue
       }
       :repair_all => {
