@@ -8,6 +8,7 @@ import ./core/outputs { Outputs }
 import ./core/parts
 import ./core/ramp
 import ./core/refusal
+import ./core/routes
 import ./core/steps
 import ./core/targets { Demand }
 import ./core/timeline
@@ -79,6 +80,7 @@ pub fn Sequencer.power_up(edit self) -> Timeline fails Refusal uses Regulators {
   claim if fails { identical(self, old self) and Regulators.set never called }
   claim (fails :no_common_setting(_) or fails :no_setting_within_gap(_))
     == targets.accepts_nothing(@outputs.board, @demands)
+  claim succeeds == can_meet(@outputs.board, @demands)
   claim @demands == old @demands
   claim if succeeds {
     if result.first_failure() is none {
@@ -115,6 +117,10 @@ pub fn Sequencer.request(edit self, requests: [Request]) -> Timeline fails Refus
       == targets.accepts_nothing(@outputs.board, wanted)
   }
 
+  claim if targets.with_requests(old @outputs.board, old @demands, requests) returns wanted {
+    succeeds == can_meet(@outputs.board, wanted)
+  }
+
   demands = targets.with_requests(@outputs.board, @demands, requests)
   goal = plan(@outputs.board, demands)
   story = if @outputs.is_off() { Timeline {} } else { ramp.ramp(edit @outputs, goal) }
@@ -140,13 +146,27 @@ pub fn Sequencer.power_down(edit self) -> Timeline uses Regulators {
   ramp.ramp(edit @outputs, goal)
 }
 
+// Whether there are lowest settings that the chips accept, and a safe route from off to them.
+spec fn can_meet(wired: Board, demands: [Demand]) -> Bool {
+  opaque
+
+  any goal: List<Millivolts> {
+    targets.is_lowest(wired, demands, goal) and routes.is_reachable(wired, goal)
+  }
+}
+
 // The goal has to be reachable from off even if the board is on, or there'd be no safe way down.
 fn plan(wired: Board, demands: [Demand]) -> List<Millivolts> fails Refusal {
   claim if succeeds { targets.is_lowest(wired, demands, result) }
   claim (fails :no_common_setting(_) or fails :no_setting_within_gap(_))
     == targets.accepts_nothing(wired, demands)
+  claim succeeds == can_meet(wired, demands)
 
   goal = targets.lowest_accepted(wired, demands)
+  prove every other: List<Millivolts> {
+    if targets.is_lowest(wired, demands, other) { other == goal }
+  }
+
   steps.check_reachable(wired, goal)
   goal
 }

@@ -30,8 +30,10 @@ pub type Board {
   pub readonly couplings: List<Coupling>,
   pub readonly orders: List<Order>,
 }
-  claim every c in @couplings { c.a < @rails.size and c.b < @rails.size }
-  claim every o in @orders { o.first < @rails.size and o.then < @rails.size }
+  claim every c in @couplings { c.a < @rails.size and c.b < @rails.size and c.a != c.b }
+  claim every o in @orders {
+    o.first < @rails.size and o.then < @rails.size and o.first != o.then
+  }
   claim every i, rail in @rails {
     every c: Coupling {
       rail.couplings.has(c) == (@couplings.has(c) and (c.a == i or c.b == i))

@@ -62,9 +62,16 @@ pub spec fn has_distinct_names(rails: [Rail]) -> Bool {
   every j in 0..rails.size, i in 0..j { rails[i].name != rails[j].name }
 }
 
+pub spec fn Chip.ties_distinct_rails(self) -> Bool {
+  (every gap in @gaps { gap.a != gap.b })
+    and every supply in @supplies { not supply.after.has(supply.rail) }
+}
+
 // Fails with the first mistake in a description.
 pub fn validate(rails: [Rail], chips: [Chip]) fails BadBoard {
-  claim if succeeds { has_distinct_names(rails) }
+  claim if succeeds {
+    has_distinct_names(rails) and every chip in chips { chip.ties_distinct_rails() }
+  }
 
   var rail_names = Set<Text>(), chip_names = Set<Text>()
   for done, rail in rails {
@@ -82,6 +89,8 @@ pub fn validate(rails: [Rail], chips: [Chip]) fails BadBoard {
 }
 
 fn Chip.validate(self, rail_names: Set<Text>) fails BadBoard {
+  claim if succeeds { @ties_distinct_rails() }
+
   var own_rails = Set<Text>()
   for supply in @supplies {
     if not rail_names.has(supply.rail) { fail :unknown_rail(supply.rail) }

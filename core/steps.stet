@@ -7,6 +7,7 @@
 import ./board { Board, Coupling, Order }
 import ./ladder { Millivolts }
 import ./refusal { Refusal }
+import ./routes
 
 // Returns the level that a rail's next step reaches, or none if it's at its goal or has to wait for
 // another rail. The goal has to have every used rail on, or else every rail off.
@@ -25,6 +26,15 @@ pub fn next_level(
   // A rail never overshoots its goal, or moves away from it.
   claim if result is some(next) and board.is_safe(levels) {
     levels[rail] < next <= goal[rail] or goal[rail] <= next < levels[rail]
+  }
+
+  // It only waits if the rules leave it no step at all.
+  claim if board.is_safe(levels) {
+    (result is not none) == routes.has_step(board, levels, goal, rail)
+  }
+
+  claim if result is some(next) and board.is_safe(levels) {
+    routes.may_step(board, levels, goal, rail, next)
   }
 
   level = levels[rail]
@@ -54,6 +64,12 @@ fn furthest_within_gaps(
   claim if is_within { min(levels[rail], goal) <= result <= max(levels[rail], goal) }
   claim if is_within {
     every c in couplings { (result - levels[c.other(rail)]).abs() <= c.limit }
+  }
+
+  claim every level: Millivolts {
+    if every c in couplings { (level - levels[c.other(rail)]).abs() <= c.limit } {
+      min(level, goal) <= result <= max(level, goal)
+    }
   }
 
   var bound = goal
@@ -86,19 +102,40 @@ fn order_allows(order: Order, levels: [Millivolts], goal: [Millivolts], rail: Si
 pub fn check_reachable(board: Board, goal: [Millivolts]) fails Refusal {
   require goal.size == board.rails.size
 
+  claim succeeds == routes.is_reachable(board, goal)
+
   var levels = board.all_off(), has_moved = true
+  proof routes.route_starts(board, goal, levels)
   while has_moved {
+    invariant routes.gets_to(board, goal, levels) and every i, level in levels { level <= goal[i] }
+    invariant has_moved or not routes.can_move(board, levels, goal)
+
     has_moved = false
     for rail in 0..levels.size {
-      levels[rail] = next_level(board, levels, goal, rail) else continue
+      invariant routes.gets_to(board, goal, levels)
+        and every i, level in levels { level <= goal[i] }
+      invariant has_moved or every i in 0..rail { not routes.has_step(board, levels, goal, i) }
+
+      next = next_level(board, levels, goal, rail) else continue
+      proof routes.route_goes_on(board, goal, levels, rail, next)
+      levels[rail] = next
       has_moved = true
     }
   }
 
+  prove every i in 0..levels.size {
+    if routes.is_reachable(board, goal) { levels[i] == goal[i] }
+  } by {
+    routes.can_rise(board, levels, goal, i)
+  }
+
   var stuck = List<Text>()
   for i, rail in board.rails {
+    invariant stuck.is_empty() == every j in 0..i { levels[j] == goal[j] }
+
     if levels[i] != goal[i] { stuck.push(rail.name) }
   }
 
+  prove stuck.is_empty() == (levels == goal)
   if not stuck.is_empty() { fail :no_safe_ramp(stuck) }
 }

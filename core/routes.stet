@@ -1,0 +1,162 @@
+// What it means for a goal to be reachable, and why a ramp to or from one never gets stuck. This is
+// all for proofs, and none of it runs.
+
+import ./board { Board }
+import ./ladder { Millivolts }
+
+// The levels before the first command, and after each one.
+pub spec data Route { stops: List<List<Millivolts>> }
+
+// Whether levels are safe, and no rail is on until those before it are at their goals.
+pub spec fn is_allowed(board: Board, goal: [Millivolts], levels: [Millivolts]) -> Bool {
+  board.is_safe(levels)
+    and goal.size == levels.size
+    and every o in board.orders { levels[o.then] == 0 or levels[o.first] == goal[o.first] }
+}
+
+spec fn is_one_command(from: [Millivolts], to: [Millivolts]) -> Bool {
+  from.size == to.size
+    and every i in 0..to.size, j in 0..to.size { i == j or from[i] == to[i] or from[j] == to[j] }
+}
+
+// A route starts from off. Its commands may be of any size, and in either direction.
+spec fn Route.is_valid(self, board: Board, goal: [Millivolts]) -> Bool {
+  @stops.size > 0
+    and (every level in @stops[0] { level == 0 })
+    and (every stop in @stops { is_allowed(board, goal, stop) })
+    and every k in 1..@stops.size { is_one_command(@stops[k - 1], @stops[k]) }
+}
+
+spec fn Route.leads_to(self, board: Board, goal: [Millivolts], levels: [Millivolts]) -> Bool {
+  @is_valid(board, goal) and @stops[@stops.size - 1] == levels
+}
+
+// Whether some route towards the goal gets as far as these levels.
+pub spec fn gets_to(board: Board, goal: [Millivolts], levels: [Millivolts]) -> Bool {
+  opaque
+
+  claim if result { is_allowed(board, goal, levels) }
+
+  any route: Route { route.leads_to(board, goal, levels) }
+}
+
+// Whether any sequence of commands at all takes the board safely from off to the goal.
+pub spec fn is_reachable(board: Board, goal: [Millivolts]) -> Bool { gets_to(board, goal, goal) }
+
+// Whether `next` is a setting nearer to a rail's goal, and the gaps and orders let it go there now.
+pub spec fn may_step(
+  board: Board,
+  levels: [Millivolts],
+  goal: [Millivolts],
+  rail: Int,
+  next: Millivolts,
+) -> Bool {
+  levels.size == board.rails.size
+    and goal.size == levels.size
+    and 0 <= rail < levels.size
+    and board.rails[rail].ladder.rungs.has(next)
+    and (levels[rail] < next <= goal[rail] or goal[rail] <= next < levels[rail])
+    and (every c in board.couplings {
+      (c.a != rail or (next - levels[c.b]).abs() <= c.limit)
+        and (c.b != rail or (next - levels[c.a]).abs() <= c.limit)
+    })
+    and every o in board.orders {
+      (o.then != rail or levels[rail] > 0 or 0 < levels[o.first] == goal[o.first])
+        and (o.first != rail or goal[rail] > 0 or levels[o.then] == 0)
+    }
+}
+
+pub spec fn has_step(board: Board, levels: [Millivolts], goal: [Millivolts], rail: Int) -> Bool {
+  opaque
+
+  any next: Millivolts { may_step(board, levels, goal, rail, next) }
+}
+
+pub spec fn can_move(board: Board, levels: [Millivolts], goal: [Millivolts]) -> Bool {
+  any rail in 0..levels.size { has_step(board, levels, goal, rail) }
+}
+
+pub proof fn route_starts(board: Board, goal: [Millivolts], off: [Millivolts]) {
+  require board.is_safe(off), goal.size == off.size, every level in off { level == 0 }
+
+  claim gets_to(board, goal, off)
+
+  prove Route { stops: [off] }.leads_to(board, goal, off)
+}
+
+pub proof fn route_goes_on(
+  board: Board,
+  goal: [Millivolts],
+  levels: [Millivolts],
+  rail: Int,
+  next: Millivolts,
+) {
+  require gets_to(board, goal, levels), may_step(board, levels, goal, rail, next)
+
+  claim gets_to(board, goal, levels.with_item_at(rail, next))
+
+  after = levels.with_item_at(rail, next)
+  prove is_allowed(board, goal, after) and is_one_command(levels, after)
+  prove every route: Route {
+    if route.leads_to(board, goal, levels) { gets_to(board, goal, after) }
+  } by {
+    prove Route { stops: route.stops + [after] }.leads_to(board, goal, after)
+  }
+}
+
+// While some rail is below a reachable goal, one of them can move.
+pub proof fn can_rise(board: Board, levels: [Millivolts], goal: [Millivolts], low: Int) {
+  require is_reachable(board, goal), board.is_safe(levels), starts_from_below(board, levels, goal)
+  require 0 <= low < levels.size, levels[low] < goal[low]
+
+  claim can_move(board, levels, goal)
+
+  prove every route: Route {
+    if route.leads_to(board, goal, goal) { can_move(board, levels, goal) }
+  } by {
+    rises_along(board, levels, goal, route, route.stops.size - 1, low)
+  }
+}
+
+// Whether no rail that's waiting to start comes after one that's above its goal.
+pub spec fn starts_from_below(board: Board, levels: [Millivolts], goal: [Millivolts]) -> Bool {
+  levels.size == board.rails.size and goal.size == levels.size and every o in board.orders {
+    if levels[o.then] == 0 and goal[o.then] > 0 { levels[o.first] <= goal[o.first] }
+  }
+}
+
+// Go back along the route to the command that first takes a rail above these levels. All the other
+// rails are at least as high now as they were then, so that rail can take the same step now.
+proof fn rises_along(
+  board: Board,
+  levels: [Millivolts],
+  goal: [Millivolts],
+  route: Route,
+  k: Int,
+  rail: Int,
+) {
+  require route.is_valid(board, goal), board.is_safe(goal)
+  require board.is_safe(levels), starts_from_below(board, levels, goal)
+  require 0 <= k < route.stops.size, 0 <= rail < levels.size
+  require levels[rail] < min(route.stops[k][rail], goal[rail])
+  decreases k
+
+  claim can_move(board, levels, goal)
+
+  prove k > 0
+
+  (before, after) = (route.stops[k - 1], route.stops[k])
+  prove is_allowed(board, goal, before) and is_allowed(board, goal, after)
+  prove every i in 0..levels.size {
+    if levels[i] < min(before[i], goal[i]) { can_move(board, levels, goal) }
+  } by {
+    rises_along(board, levels, goal, route, k - 1, i)
+  }
+
+  if not can_move(board, levels, goal) {
+    prove is_one_command(before, after) and before[rail] != after[rail]
+    prove every i in 0..levels.size { i == rail or levels[i] >= min(after[i], goal[i]) }
+    prove may_step(board, levels, goal, rail, min(after[rail], goal[rail]))
+    prove has_step(board, levels, goal, rail)
+  }
+}
