@@ -45,6 +45,9 @@ pub unique type Sequencer { outputs: Outputs, demands: List<Demand> }
   claim every d in @demands { d.rail < @outputs.board.rails.size }
   // Between calls, the board is either off or at the lowest settings that its chips accept.
   claim @outputs.is_off() or targets.is_lowest(@outputs.board, @demands, @outputs.levels)
+  // Wherever a call leaves the board, there's a safe route between that and off.
+  claim routes.is_reachable(@outputs.board, @outputs.levels)
+  claim targets.covers_orders(@outputs.board, @demands)
   // No call changes the board, so the gaps and orders that it keeps are the ones that were given.
   claim every pub method { identical(@outputs.board, old @outputs.board) }
 
@@ -58,6 +61,7 @@ pub fn Sequencer.new(rails: [Rail], chips: [Chip]) -> Sequencer fails BadBoard {
 
   wired = Board.new(rails, chips)
   demands = targets.demands_of(wired, chips)
+  prove targets.covers_orders(wired, demands)
   Sequencer { outputs: Outputs.new(wired), demands }
 }
 
@@ -122,6 +126,7 @@ pub fn Sequencer.request(edit self, requests: [Request]) -> Timeline fails Refus
   }
 
   demands = targets.with_requests(@outputs.board, @demands, requests)
+  prove targets.covers_orders(@outputs.board, demands)
   goal = plan(@outputs.board, demands)
   story = if @outputs.is_off() { Timeline {} } else { ramp.ramp(edit @outputs, goal) }
   if story.first_failure() is none { @demands = demands }
@@ -143,6 +148,7 @@ pub fn Sequencer.power_down(edit self) -> Timeline uses Regulators {
   claim @outputs.is_off() and @demands == old @demands
 
   goal = @outputs.board.all_off()
+  proof routes.route_starts(@outputs.board, goal, goal)
   ramp.ramp(edit @outputs, goal)
 }
 
@@ -157,7 +163,10 @@ spec fn can_meet(wired: Board, demands: [Demand]) -> Bool {
 
 // The goal has to be reachable from off even if the board is on, or there'd be no safe way down.
 fn plan(wired: Board, demands: [Demand]) -> List<Millivolts> fails Refusal {
-  claim if succeeds { targets.is_lowest(wired, demands, result) }
+  claim if succeeds {
+    targets.is_lowest(wired, demands, result) and routes.is_reachable(wired, result)
+  }
+
   claim (fails :no_common_setting(_) or fails :no_setting_within_gap(_))
     == targets.accepts_nothing(wired, demands)
   claim succeeds == can_meet(wired, demands)

@@ -4,6 +4,7 @@
 import ../regulators { Regulators }
 import ./board { Board }
 import ./ladder { Millivolts }
+import ./routes
 import ./steps
 
 // It's unique because a copy would go stale as soon as the original sent a command.
@@ -12,8 +13,10 @@ pub unique type Outputs { pub readonly board: Board, pub readonly levels: List<M
 
 pub fn Outputs.new(take board: Board) -> Outputs {
   claim identical(result.board, board) and result.is_off()
+  claim routes.is_reachable(board, result.levels)
 
   levels = board.all_off()
+  proof routes.route_starts(board, levels, levels)
   Outputs { board, levels }
 }
 

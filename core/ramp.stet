@@ -7,6 +7,7 @@
 import ../regulators { Regulators, Wakeup }
 import ./ladder { Millivolts }
 import ./outputs { Outputs }
+import ./routes { has_step, is_between, is_reachable }
 import ./steps
 import ./timeline { Event, Happening, Timeline }
 
@@ -17,9 +18,8 @@ type Phase = steady | stepping(Duration) | settling(Duration)
 type Run {
   began: Duration,
   phases: List<Phase>,
-  // For each rail, how many steps had been taken in all when it last took one.
-  last_turns: List<Int>,
-  turns: Int = 0,
+  // For each rail, how long the timeline was just after its latest command.
+  last_turns: List<Size>,
   timeline: Timeline = Timeline {},
   has_failed: Bool = false,
 }
@@ -29,21 +29,28 @@ type Run {
 // has failed and they have all been turned off.
 pub fn ramp(edit outputs: Outputs, goal: [Millivolts]) -> Timeline {
   require goal.size == outputs.levels.size
+  proved require is_reachable(outputs.board, outputs.levels), is_reachable(outputs.board, goal)
+  proved require routes.starts_from_below(outputs.board, outputs.levels, goal)
 
   claim identical(outputs.board, old outputs.board)
+  claim is_reachable(outputs.board, outputs.levels)
   claim if result.first_failure() is none { outputs.levels == goal } else { outputs.is_off() }
 
   var run = Run.begin(goal.size)
   start = outputs.levels
+  proof routes.ramp_never_sticks(outputs.board, start, goal)
   run.move_to(edit outputs, goal)
-  if run.has_failed { run.back_out(edit outputs, start) }
+  if run.has_failed { run.back_out(edit outputs, start, proof_only(goal)) }
   take run.timeline
 }
 
 // Holds the rails where they are for some time, unless one fails and they all have to be turned
 // off.
 pub fn watch(edit outputs: Outputs, duration: Duration) -> Timeline {
+  proved require is_reachable(outputs.board, outputs.levels)
+
   claim identical(outputs.board, old outputs.board)
+  claim is_reachable(outputs.board, outputs.levels)
   claim if result.first_failure() is none {
     identical(outputs, old outputs)
   } else {
@@ -59,7 +66,7 @@ pub fn watch(edit outputs: Outputs, duration: Duration) -> Timeline {
     if run.has_failed or wakeup.at >= until { break }
   }
 
-  if run.has_failed { run.back_out(edit outputs, start) }
+  if run.has_failed { run.back_out(edit outputs, start, proof_only(start)) }
   take run.timeline
 }
 
@@ -73,40 +80,53 @@ fn Run.begin(rail_count: Size) -> Run {
 
 // Turns every rail off, without raising any. The rails that this run has raised go back to where
 // they started first, since only the levels at either end of a ramp are known to have a way to off.
-fn Run.back_out(edit self, edit outputs: Outputs, start: [Millivolts]) {
+fn Run.back_out(
+  edit self,
+  edit outputs: Outputs,
+  start: [Millivolts],
+  goal: ProofOnly<List<Millivolts>>,
+) {
   require @has_failed
+  proved require @fits(outputs), is_between(outputs.levels, start, goal)
+  proved require is_reachable(outputs.board, start), is_reachable(outputs.board, goal)
 
   claim identical(outputs.board, old outputs.board)
-  claim @has_failed and outputs.is_off()
+  claim @has_failed and outputs.is_off() and is_reachable(outputs.board, outputs.levels)
   claim before Regulators.set(rail, level) { level <= (old outputs.levels)[rail] }
 
   lowered = List.filled_by(start.size, rail => Millivolts(min(start[rail], outputs.levels[rail])))
+  proof routes.fall_never_sticks(outputs.board, goal, outputs.levels, lowered)
   @move_to(edit outputs, lowered)
   off = outputs.board.all_off()
+  proof routes.fall_never_sticks(outputs.board, start, outputs.levels, off)
   @move_to(edit outputs, off)
+  proof routes.route_starts(outputs.board, off, off)
 }
 
-// Whether no rail is above both where it started and its goal.
-spec fn stays_below(levels: [Millivolts], start: [Millivolts], goal: [Millivolts]) -> Bool {
-  levels.size == start.size
-    and goal.size == start.size
-    and every i, level in levels { level <= max(start[i], goal[i]) }
+spec fn Run.fits(self, outputs: Outputs) -> Bool {
+  @phases.size == outputs.levels.size and @last_turns.size == outputs.levels.size
+}
+
+spec fn Run.is_idle(self) -> Bool {
+  every phase in @phases { phase is :steady }
 }
 
 // Stops short at the run's first failure. Later ones are recorded, but don't stop it.
 fn Run.move_to(edit self, edit outputs: Outputs, goal: [Millivolts]) {
   require goal.size == outputs.levels.size
+  proved require @fits(outputs), routes.never_sticks(outputs.board, outputs.levels, goal)
 
   claim identical(outputs.board, old outputs.board)
   claim before Regulators.set(rail, level) { level <= max((old outputs.levels)[rail], goal[rail]) }
-  claim stays_below(outputs.levels, old outputs.levels, goal)
+  claim is_between(outputs.levels, old outputs.levels, goal)
   claim if old @has_failed { @has_failed }
   claim if @has_failed == old @has_failed { outputs.levels == goal }
 
   is_backing_out = @has_failed
   var until = @began  // That has passed, so the first wait only collects what's pending.
   loop {
-    invariant stays_below(outputs.levels, old outputs.levels, goal)
+    invariant @fits(outputs)
+    invariant is_between(outputs.levels, old outputs.levels, goal)
 
     wakeup = Regulators.wait(until)
     @take_interrupts(outputs, goal, wakeup)
@@ -118,7 +138,10 @@ fn Run.move_to(edit self, edit outputs: Outputs, goal: [Millivolts]) {
     until = @next_deadline() else break
   }
 
-  if outputs.levels != goal { panic("a reachable goal always leaves some rail a step") }
+  prove not routes.can_move(outputs.board, outputs.levels, goal)
+  prove outputs.levels == goal by {
+    unfold routes.never_sticks(outputs.board, old outputs.levels, goal)
+  }
 }
 
 // Ignores an interrupt that's a repeat, a late answer, or from a regulator that isn't on our list.
@@ -165,12 +188,22 @@ fn Run.end_settling(edit self, outputs: Outputs, now: Duration) {
 
 fn Run.start_steps(edit self, edit outputs: Outputs, goal: [Millivolts]) {
   require goal.size == outputs.levels.size
+  proved require @fits(outputs)
 
   claim before Regulators.set(rail, level) { level <= max((old outputs.levels)[rail], goal[rail]) }
-  claim stays_below(outputs.levels, old outputs.levels, goal)
+  claim is_between(outputs.levels, old outputs.levels, goal)
+
+  // The rails never all wait for each other.
+  claim if @is_idle() { not routes.can_move(outputs.board, outputs.levels, goal) }
 
   for rail in 0..@phases.size {
-    invariant stays_below(outputs.levels, old outputs.levels, goal)
+    invariant if @is_idle() {
+      identical(self, old self)
+        and identical(outputs, old outputs)
+        and every i in 0..rail { is_excused(old outputs, old @last_turns, goal, i) }
+    }
+
+    invariant is_between(outputs.levels, old outputs.levels, goal)
 
     if not @is_ready(outputs, goal, rail) or @must_yield(outputs, goal, rail) { continue }
 
@@ -178,8 +211,42 @@ fn Run.start_steps(edit self, edit outputs: Outputs, goal: [Millivolts]) {
     now = Regulators.now()  // The time that the bus took doesn't count against the regulator.
     @record(outputs, now, rail, :commanded(level))
     @phases[rail] = :stepping(now + outputs.board.rails[rail].timeout)
-    @turns += 1
-    @last_turns[rail] = @turns
+    @last_turns[rail] = @timeline.events.size
+    prove @phases[rail] is not :steady and not @is_idle()
+  }
+
+  prove every i in 0..@phases.size {
+    if @is_idle() { not has_step(outputs.board, outputs.levels, goal, i) }
+  } by {
+    someone_goes_first(outputs, @last_turns, goal, i)
+  }
+}
+
+// Whether a rail has no step, or else one that has waited longer has a step too.
+spec fn is_excused(outputs: Outputs, last_turns: [Size], goal: [Millivolts], rail: Int) -> Bool {
+  0 <= rail < last_turns.size
+    and (not has_step(outputs.board, outputs.levels, goal, rail)
+      or any other in 0..last_turns.size {
+        last_turns[other] < last_turns[rail]
+          and has_step(outputs.board, outputs.levels, goal, other)
+      })
+}
+
+// Of the rails that have a step, the one that has waited longest has no excuse.
+proof fn someone_goes_first(outputs: Outputs, last_turns: [Size], goal: [Millivolts], rail: Int) {
+  require 0 <= rail < last_turns.size
+  require every i in 0..last_turns.size { is_excused(outputs, last_turns, goal, i) }
+  decreases last_turns[rail]
+
+  claim not has_step(outputs.board, outputs.levels, goal, rail)
+
+  prove is_excused(outputs, last_turns, goal, rail)
+  prove every other in 0..last_turns.size {
+    if last_turns[other] < last_turns[rail] {
+      not has_step(outputs.board, outputs.levels, goal, other)
+    }
+  } by {
+    someone_goes_first(outputs, last_turns, goal, other)
   }
 }
 
@@ -197,6 +264,10 @@ fn Run.is_ready(self, outputs: Outputs, goal: [Millivolts], rail: Size) -> Bool 
 // Whether a rail has a partner that's moving, or that has waited longer for a step that it can
 // take.
 fn Run.must_yield(self, outputs: Outputs, goal: [Millivolts], rail: Size) -> Bool {
+  proved require @fits(outputs), rail < @phases.size
+
+  claim if result and @is_idle() { is_excused(outputs, @last_turns, goal, rail) }
+
   outputs.board.rails[rail].couplings.any(coupling => {
     partner = coupling.other(rail)
     if @phases[partner] is :stepping(_) { return true }
@@ -208,6 +279,8 @@ fn Run.must_yield(self, outputs: Outputs, goal: [Millivolts], rail: Size) -> Boo
 }
 
 fn Run.next_deadline(self) -> Duration? {
+  claim (result is none) == @is_idle()
+
   var soonest: Duration? = none
   for phase in @phases {
     if phase is :stepping(until) | :settling(until) { soonest = min(soonest else until, until) }

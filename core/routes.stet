@@ -160,3 +160,125 @@ proof fn rises_along(
     prove has_step(board, levels, goal, rail)
   }
 }
+
+// On the way down from reachable levels to any safe ones, some rail can always move.
+proof fn can_fall(
+  board: Board,
+  top: [Millivolts],
+  levels: [Millivolts],
+  goal: [Millivolts],
+  high: Int,
+) {
+  require is_reachable(board, top), board.is_safe(levels), board.is_safe(goal)
+  require every i, level in levels { goal[i] <= level <= max(top[i], goal[i]) }
+  require 0 <= high < levels.size, levels[high] > goal[high]
+
+  claim can_move(board, levels, goal)
+
+  prove every route: Route {
+    if route.leads_to(board, top, top) { can_move(board, levels, goal) }
+  } by {
+    falls_along(board, top, levels, goal, route, route.stops.size - 1, high)
+  }
+}
+
+// Go back along the route to the command that brought the last of the rails up to these levels.
+// That rail can undo it now, or stop at its goal if that's higher.
+proof fn falls_along(
+  board: Board,
+  top: [Millivolts],
+  levels: [Millivolts],
+  goal: [Millivolts],
+  route: Route,
+  k: Int,
+  high: Int,
+) {
+  require route.is_valid(board, top), board.is_safe(levels), board.is_safe(goal)
+  require every i, level in levels { goal[i] <= level <= max(top[i], goal[i]) }
+  require 0 <= high < levels.size, levels[high] > goal[high]
+  require 0 <= k < route.stops.size
+  require every i, level in levels { level <= max(route.stops[k][i], goal[i]) }
+  decreases k
+
+  claim can_move(board, levels, goal)
+
+  prove k > 0
+
+  (before, after) = (route.stops[k - 1], route.stops[k])
+  prove is_allowed(board, top, before) and is_allowed(board, top, after)
+  prove every rail in 0..levels.size {
+    if levels[rail] > max(before[rail], goal[rail]) { can_move(board, levels, goal) }
+  } by {
+    prove is_one_command(before, after) and before[rail] != after[rail]
+    prove every i in 0..levels.size { i == rail or levels[i] <= max(before[i], goal[i]) }
+    prove may_step(board, levels, goal, rail, max(before[rail], goal[rail]))
+    prove has_step(board, levels, goal, rail)
+  }
+
+  if not can_move(board, levels, goal) { falls_along(board, top, levels, goal, route, k - 1, high) }
+}
+
+pub spec fn is_between(levels: [Millivolts], start: [Millivolts], goal: [Millivolts]) -> Bool {
+  levels.size == start.size
+    and goal.size == start.size
+    and every i, level in levels { min(start[i], goal[i]) <= level <= max(start[i], goal[i]) }
+}
+
+// Whether some rail has a step wherever a ramp from `start` has got to, until it's at the goal. So
+// it doesn't matter which rail moves when.
+pub spec fn never_sticks(board: Board, start: [Millivolts], goal: [Millivolts]) -> Bool {
+  opaque
+
+  every levels: List<Millivolts> {
+    if board.is_safe(levels) and is_between(levels, start, goal) {
+      levels == goal or can_move(board, levels, goal)
+    }
+  }
+}
+
+pub proof fn ramp_never_sticks(board: Board, start: [Millivolts], goal: [Millivolts]) {
+  require is_reachable(board, start), is_reachable(board, goal)
+  require starts_from_below(board, start, goal)
+
+  claim never_sticks(board, start, goal)
+
+  prove every levels: List<Millivolts> {
+    if board.is_safe(levels)
+        and is_between(levels, start, goal)
+        and not can_move(board, levels, goal) {
+      levels == goal
+    }
+  } by {
+    prove starts_from_below(board, levels, goal)
+    prove every i in 0..levels.size { levels[i] >= goal[i] } by { can_rise(board, levels, goal, i) }
+    prove every i in 0..levels.size { levels[i] <= goal[i] } by {
+      can_fall(board, start, levels, goal, i)
+    }
+  }
+}
+
+// Backing out starts from levels that may not be reachable themselves, so it follows the route to
+// some that are.
+pub proof fn fall_never_sticks(
+  board: Board,
+  top: [Millivolts],
+  start: [Millivolts],
+  goal: [Millivolts],
+) {
+  require is_reachable(board, top), board.is_safe(goal), start.size == goal.size
+  require every i, level in start { goal[i] <= level <= max(top[i], goal[i]) }
+
+  claim never_sticks(board, start, goal)
+
+  prove every levels: List<Millivolts> {
+    if board.is_safe(levels)
+        and is_between(levels, start, goal)
+        and not can_move(board, levels, goal) {
+      levels == goal
+    }
+  } by {
+    prove every i in 0..levels.size { levels[i] <= goal[i] } by {
+      can_fall(board, top, levels, goal, i)
+    }
+  }
+}

@@ -41,6 +41,13 @@ spec fn states(board: Board, d: Demand, chip: Chip, supply: Supply) -> Bool {
     and d.high == supply.high
 }
 
+// Whether each rail that comes after another has a user, and so is on whenever the board is.
+pub spec fn covers_orders(board: Board, demands: [Demand]) -> Bool {
+  every o in board.orders {
+    any d in demands { d.rail == o.then }
+  }
+}
+
 // A chip's new range for one of its supplies.
 pub data Request { chip: Text, rail: Text, low: Millivolts, high: Millivolts }
 
