@@ -2,6 +2,9 @@
 
 pub module
 
+// A panic in the middle of a ramp would leave the board half powered.
+must only panic explicitly
+
 import ./core/board { Board }
 import ./core/ladder
 import ./core/outputs { Outputs }
@@ -163,6 +166,8 @@ spec fn can_meet(wired: Board, demands: [Demand]) -> Bool {
 
 // The goal has to be reachable from off even if the board is on, or there'd be no safe way down.
 fn plan(wired: Board, demands: [Demand]) -> List<Millivolts> fails Refusal {
+  proved require every d in demands { d.rail < wired.rails.size }
+
   claim if succeeds {
     targets.is_lowest(wired, demands, result) and routes.is_reachable(wired, result)
   }

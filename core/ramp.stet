@@ -146,6 +146,8 @@ fn Run.move_to(edit self, edit outputs: Outputs, goal: [Millivolts]) {
 
 // Ignores an interrupt that's a repeat, a late answer, or from a regulator that isn't on our list.
 fn Run.take_interrupts(edit self, outputs: Outputs, goal: [Millivolts], wakeup: Wakeup) {
+  proved require @fits(outputs), goal.size == @phases.size
+
   for interrupt in wakeup.interrupts {
     match interrupt {
       :power_good(rail, level) => if @phases.get(rail) is some(:stepping(_))
@@ -164,6 +166,8 @@ fn Run.take_interrupts(edit self, outputs: Outputs, goal: [Millivolts], wakeup: 
 }
 
 fn Run.time_out_steps(edit self, outputs: Outputs, now: Duration) {
+  proved require @fits(outputs)
+
   var overdue = List<(Duration, Size)>()
   for rail, phase in @phases {
     if phase is :stepping(deadline) and deadline <= now { overdue.push((deadline, rail)) }
@@ -178,6 +182,8 @@ fn Run.time_out_steps(edit self, outputs: Outputs, now: Duration) {
 
 // After a failure the rails are on their way to off, so nothing waits for them to settle.
 fn Run.end_settling(edit self, outputs: Outputs, now: Duration) {
+  proved require @fits(outputs)
+
   for rail in 0..@phases.size {
     if @phases[rail] is :settling(until) and (until <= now or @has_failed) {
       if not @has_failed { @record(outputs, now, rail, :settled(outputs.levels[rail])) }
@@ -253,6 +259,8 @@ proof fn someone_goes_first(outputs: Outputs, last_turns: [Size], goal: [Millivo
 // Whether a rail has further to go, and neither it nor a rail that an order makes it wait for is
 // busy.
 fn Run.is_ready(self, outputs: Outputs, goal: [Millivolts], rail: Size) -> Bool {
+  proved require @fits(outputs), goal.size == @phases.size, rail < @phases.size
+
   @phases[rail] is :steady
     and outputs.levels[rail] != goal[rail]
     and outputs.board.rails[rail].orders.all(order => {
@@ -264,7 +272,7 @@ fn Run.is_ready(self, outputs: Outputs, goal: [Millivolts], rail: Size) -> Bool 
 // Whether a rail has a partner that's moving, or that has waited longer for a step that it can
 // take.
 fn Run.must_yield(self, outputs: Outputs, goal: [Millivolts], rail: Size) -> Bool {
-  proved require @fits(outputs), rail < @phases.size
+  proved require @fits(outputs), goal.size == @phases.size, rail < @phases.size
 
   claim if result and @is_idle() { is_excused(outputs, @last_turns, goal, rail) }
 
@@ -290,6 +298,8 @@ fn Run.next_deadline(self) -> Duration? {
 }
 
 fn Run.record(edit self, outputs: Outputs, now: Duration, rail: Size, what: Happening) {
+  proved require rail < outputs.levels.size
+
   @timeline.events.push(Event { at: now - @began, rail: outputs.board.rails[rail].name, what })
   if what.is_failure() { @has_failed = true }
 }

@@ -58,6 +58,7 @@ fn furthest_within_gaps(
   goal: Millivolts,
 ) -> Millivolts {
   require rail < levels.size
+  proved require every c in couplings { c.a < levels.size and c.b < levels.size }
 
   spec is_within = every c in couplings { (levels[rail] - levels[c.other(rail)]).abs() <= c.limit }
 
@@ -83,12 +84,17 @@ fn furthest_within_gaps(
 
 // Returns the rail that an order makes this one wait for, if there is one.
 pub fn awaited(order: Order, levels: [Millivolts], goal: [Millivolts], rail: Size) -> Size? {
+  require rail < levels.size, goal.size == levels.size
+
   if rail == order.then and levels[rail] == 0 { return order.first }
   if rail == order.first and goal[rail] == 0 { return order.then }
   none
 }
 
 fn order_allows(order: Order, levels: [Millivolts], goal: [Millivolts], rail: Size) -> Bool {
+  require rail < levels.size, goal.size == levels.size
+  proved require order.first < levels.size, order.then < levels.size
+
   other = awaited(order, levels, goal, rail) else return true
   if goal[rail] == 0 {
     levels[other] == 0

@@ -55,7 +55,7 @@ pub data Request { chip: Text, rail: Text, low: Millivolts, high: Millivolts }
 // the same supply, the last one counts.
 pub fn with_requests(board: Board, demands: [Demand], requests: [Request]) -> List<Demand>
     fails Refusal {
-  require every d in demands { d.rail < board.rails.size }
+  proved require every d in demands { d.rail < board.rails.size }
 
   claim fails == requests.any(request => not demands.any(d => d.is_named_by(board, request)))
   claim if succeeds {
@@ -76,6 +76,8 @@ pub fn with_requests(board: Board, demands: [Demand], requests: [Request]) -> Li
 }
 
 fn Demand.is_named_by(self, board: Board, request: Request) -> Bool {
+  require @rail < board.rails.size
+
   @chip == request.chip and board.rails[@rail].name == request.rail
 }
 
@@ -114,7 +116,7 @@ pub spec fn accepts_nothing(board: Board, demands: [Demand]) -> Bool {
 // Returns the accepted choice in which every rail is as low as it can be. It starts with all the
 // rails off, and only raises one as far as some rule forces it to.
 pub fn lowest_accepted(board: Board, demands: [Demand]) -> List<Millivolts> fails Refusal {
-  require every d in demands { d.rail < board.rails.size }
+  proved require every d in demands { d.rail < board.rails.size }
 
   claim if succeeds { is_lowest(board, demands, result) } else { accepts_nothing(board, demands) }
 
@@ -151,5 +153,7 @@ pub fn lowest_accepted(board: Board, demands: [Demand]) -> List<Millivolts> fail
 }
 
 fn first_exceeded(demands: [Demand], levels: [Millivolts]) -> read Demand? {
+  proved require every d in demands { d.rail < levels.size }
+
   demands.first_where(d => levels[d.rail] > d.high)
 }
