@@ -32,12 +32,22 @@ pub fn Outputs.step(edit self, goal: [Millivolts], rail: Size) -> Millivolts? {
     every c in (old @board).couplings { (after[c.a] - after[c.b]).abs() <= c.limit }
   }
 
+  // No rail starts until those before it are at their goals.
+  claim before Regulators.set(commanded, _) {
+    every o in (old @board).orders {
+      if o.then == commanded and (old @levels)[commanded] == 0 {
+        0 < (old @levels)[o.first] == goal[o.first]
+      }
+    }
+  }
+
   // The levels follow the commands exactly.
   claim before Regulators.set(commanded, level) {
     commanded == rail and steps.next_level(old @board, old @levels, goal, rail) == level
   }
 
   claim result == steps.next_level(@board, old @levels, goal, rail)
+  claim if result is some(level) { Regulators.set(rail, level) called }
   claim Regulators.set.calls.size == if result is none { 0 } else { 1 }
   claim @levels
     == if result is some(level) { (old @levels).with_item_at(rail, level) } else { old @levels }

@@ -5,6 +5,7 @@
 // timeout.
 
 import ../regulators { Regulators, Wakeup }
+import ./board { Board }
 import ./ladder { Millivolts }
 import ./outputs { Outputs }
 import ./routes { has_step, is_between, is_reachable }
@@ -35,6 +36,16 @@ pub fn ramp(edit outputs: Outputs, goal: [Millivolts]) -> Timeline {
   claim identical(outputs.board, old outputs.board)
   claim is_reachable(outputs.board, outputs.levels)
   claim if result.first_failure() is none { outputs.levels == goal } else { outputs.is_off() }
+
+  // No rail starts until those before it have reached their goals and settled there.
+  claim before Regulators.set(rail, _) {
+    may_start(old outputs.board, old outputs.levels, goal, rail)
+  }
+
+  // Nor does the call return until every rail has settled, unless one fails.
+  claim if result.first_failure() is none {
+    every rail, level in goal { level == 0 or has_settled(outputs.board, rail, level) }
+  }
 
   var run = Run.begin(goal.size)
   start = outputs.levels
@@ -68,6 +79,42 @@ pub fn watch(edit outputs: Outputs, duration: Duration) -> Timeline {
 
   if run.has_failed { run.back_out(edit outputs, start, proof_only(start)) }
   take run.timeline
+}
+
+// Whether a rail has reported power-good at this level since its latest command, and its settling
+// delay has then passed. It goes by what the regulators said, and not by the run's own notes.
+spec fn has_settled(board: Board, rail: Size, level: Millivolts) -> Bool {
+  after Regulators.set(commanded, _) returned _ {
+    commanded != rail
+      or any Regulators.wait(_) returned good {
+        good.interrupts.has(:power_good(rail, level))
+          and any Regulators.wait(_) returned later {
+            later.at >= good.at + board.rails[rail].settle
+          }
+      }
+  }
+}
+
+spec fn settles_at(board: Board, rail: Size, level: Millivolts, until: Duration) -> Bool {
+  after Regulators.set(commanded, _) returned _ {
+    commanded != rail
+      or any Regulators.wait(_) returned good {
+        good.interrupts.has(:power_good(rail, level))
+          and until == good.at + board.rails[rail].settle
+      }
+  }
+}
+
+// Whether a rail has started already, or each rail before it has been set to its goal and settled.
+spec fn may_start(board: Board, start: [Millivolts], goal: [Millivolts], rail: Size) -> Bool {
+  start[rail] > 0 or Regulators.set(rail) called or every o in board.orders {
+    o.then != rail
+      or (is_set_to(start, o.first, goal[o.first]) and has_settled(board, o.first, goal[o.first]))
+  }
+}
+
+spec fn is_set_to(start: [Millivolts], rail: Size, level: Millivolts) -> Bool {
+  start[rail] == level or Regulators.set(rail, level) called
 }
 
 fn Run.begin(rail_count: Size) -> Run {
@@ -121,12 +168,32 @@ fn Run.move_to(edit self, edit outputs: Outputs, goal: [Millivolts]) {
   claim is_between(outputs.levels, old outputs.levels, goal)
   claim if old @has_failed { @has_failed }
   claim if @has_failed == old @has_failed { outputs.levels == goal }
+  claim every rail, level in outputs.levels { is_set_to(old outputs.levels, rail, level) }
+  claim before Regulators.set(rail, _) {
+    old @has_failed or may_start(old outputs.board, old outputs.levels, goal, rail)
+  }
+
+  claim if not @has_failed {
+    every rail, level in goal { level == 0 or has_settled(outputs.board, rail, level) }
+  }
 
   is_backing_out = @has_failed
   var until = @began  // That has passed, so the first wait only collects what's pending.
   loop {
     invariant @fits(outputs)
     invariant is_between(outputs.levels, old outputs.levels, goal)
+    invariant every rail, level in outputs.levels { is_set_to(old outputs.levels, rail, level) }
+    invariant every rail, phase in @phases {
+      if not @has_failed and phase is :settling(end) {
+        settles_at(outputs.board, rail, goal[rail], end)
+      }
+    }
+
+    invariant every rail, phase in @phases {
+      if not @has_failed and phase is :steady and 0 < outputs.levels[rail] == goal[rail] {
+        has_settled(outputs.board, rail, goal[rail])
+      }
+    }
 
     wakeup = Regulators.wait(until)
     @take_interrupts(outputs, goal, wakeup)
@@ -148,6 +215,17 @@ fn Run.move_to(edit self, edit outputs: Outputs, goal: [Millivolts]) {
 fn Run.take_interrupts(edit self, outputs: Outputs, goal: [Millivolts], wakeup: Wakeup) {
   proved require @fits(outputs), goal.size == @phases.size
 
+  claim @fits(outputs) and if old @has_failed { @has_failed }
+  claim every rail, phase in @phases {
+    phase == (old @phases)[rail]
+      or (wakeup.interrupts.has(:power_good(rail, outputs.levels[rail]))
+        and if 0 < outputs.levels[rail] == goal[rail] {
+          phase is :settling(end) and end == wakeup.at + outputs.board.rails[rail].settle
+        } else {
+          phase is :steady
+        })
+  }
+
   for interrupt in wakeup.interrupts {
     match interrupt {
       :power_good(rail, level) => if @phases.get(rail) is some(:stepping(_))
@@ -168,6 +246,9 @@ fn Run.take_interrupts(edit self, outputs: Outputs, goal: [Millivolts], wakeup: 
 fn Run.time_out_steps(edit self, outputs: Outputs, now: Duration) {
   proved require @fits(outputs)
 
+  claim @fits(outputs) and if old @has_failed { @has_failed }
+  claim @has_failed or @phases == old @phases
+
   var overdue = List<(Duration, Size)>()
   for rail, phase in @phases {
     if phase is :stepping(deadline) and deadline <= now { overdue.push((deadline, rail)) }
@@ -184,6 +265,13 @@ fn Run.time_out_steps(edit self, outputs: Outputs, now: Duration) {
 fn Run.end_settling(edit self, outputs: Outputs, now: Duration) {
   proved require @fits(outputs)
 
+  claim @fits(outputs) and @has_failed == old @has_failed
+  claim every rail, phase in @phases {
+    @has_failed
+      or phase == (old @phases)[rail]
+      or (phase is :steady and (old @phases)[rail] is :settling(end) and end <= now)
+  }
+
   for rail in 0..@phases.size {
     if @phases[rail] is :settling(until) and (until <= now or @has_failed) {
       if not @has_failed { @record(outputs, now, rail, :settled(outputs.levels[rail])) }
@@ -199,6 +287,23 @@ fn Run.start_steps(edit self, edit outputs: Outputs, goal: [Millivolts]) {
   claim before Regulators.set(rail, level) { level <= max((old outputs.levels)[rail], goal[rail]) }
   claim is_between(outputs.levels, old outputs.levels, goal)
 
+  claim @has_failed == old @has_failed
+  claim every rail, level in outputs.levels { is_set_to(old outputs.levels, rail, level) }
+  claim every rail, phase in @phases {
+    phase is :stepping(_)
+      or (phase == (old @phases)[rail]
+        and outputs.levels[rail] == (old outputs.levels)[rail]
+        and not Regulators.set(rail) called)
+  }
+
+  claim before Regulators.set(rail, _) {
+    every o in (old outputs.board).orders {
+      if o.then == rail and (old outputs.levels)[rail] == 0 {
+        0 < (old outputs.levels)[o.first] == goal[o.first] and (old @phases)[o.first] is :steady
+      }
+    }
+  }
+
   // The rails never all wait for each other.
   claim if @is_idle() { not routes.can_move(outputs.board, outputs.levels, goal) }
 
@@ -210,6 +315,13 @@ fn Run.start_steps(edit self, edit outputs: Outputs, goal: [Millivolts]) {
     }
 
     invariant is_between(outputs.levels, old outputs.levels, goal)
+    invariant every i, level in outputs.levels { is_set_to(old outputs.levels, i, level) }
+    invariant every i, phase in @phases {
+      phase is :stepping(_)
+        or (phase == (old @phases)[i]
+          and outputs.levels[i] == (old outputs.levels)[i]
+          and not Regulators.set(i) called)
+    }
 
     if not @is_ready(outputs, goal, rail) or @must_yield(outputs, goal, rail) { continue }
 
