@@ -41,6 +41,12 @@ pub fn Outputs.step(edit self, goal: [Millivolts], rail: Size) -> Millivolts? {
     }
   }
 
+  // A command moves its rail towards the goal, and never past it.
+  claim before Regulators.set(commanded, level) {
+    spec was = (old @levels)[commanded]
+    was < level <= goal[commanded] or goal[commanded] <= level < was
+  }
+
   // The levels follow the commands exactly.
   claim before Regulators.set(commanded, level) {
     commanded == rail and steps.next_level(old @board, old @levels, goal, rail) == level

@@ -36,6 +36,7 @@ pub fn ramp(edit outputs: Outputs, goal: [Millivolts]) -> Timeline {
   claim identical(outputs.board, old outputs.board)
   claim is_reachable(outputs.board, outputs.levels)
   claim if result.first_failure() is none { outputs.levels == goal } else { outputs.is_off() }
+  claim every rail, level in outputs.levels { is_set_to(old outputs.levels, rail, level) }
 
   // No rail starts until those before it have reached their goals and settled there.
   claim before Regulators.set(rail, _) {
@@ -46,6 +47,14 @@ pub fn ramp(edit outputs: Outputs, goal: [Millivolts]) -> Timeline {
   claim if result.first_failure() is none {
     every rail, level in goal { level == 0 or has_settled(outputs.board, rail, level) }
   }
+
+  // From the wakeup that brings a failure, every command lowers its rail.
+  claim before Regulators.set(rail, level) {
+    is_all_well(old outputs.levels, goal) or is_lowering(old outputs.levels, rail, level)
+  }
+
+  // No failure is kept from the caller.
+  claim if result.first_failure() is none { is_all_well(old outputs.levels, goal) }
 
   var run = Run.begin(goal.size)
   start = outputs.levels
@@ -68,10 +77,21 @@ pub fn watch(edit outputs: Outputs, duration: Duration) -> Timeline {
     outputs.is_off()
   }
 
+  claim every rail, level in outputs.levels { is_set_to(old outputs.levels, rail, level) }
+
+  // It never raises a rail, and never misses one that reports lost power.
+  claim before Regulators.set(rail, level) { is_lowering(old outputs.levels, rail, level) }
+  claim if result.first_failure() is none {
+    every rail, level in old outputs.levels { level == 0 or is_never_lost(rail) }
+  }
+
   start = outputs.levels
   var run = Run.begin(start.size)
   until = run.began + duration
   loop {
+    invariant every rail, level in outputs.levels { is_set_to(old outputs.levels, rail, level) }
+    invariant every rail, level in start { level == 0 or is_never_lost(rail) }
+
     wakeup = Regulators.wait(until)
     run.take_interrupts(outputs, start, wakeup)
     if run.has_failed or wakeup.at >= until { break }
@@ -113,8 +133,35 @@ spec fn may_start(board: Board, start: [Millivolts], goal: [Millivolts], rail: S
   }
 }
 
+// Whether this is the level of a rail's latest command, or where it started if it has had none.
 spec fn is_set_to(start: [Millivolts], rail: Size, level: Millivolts) -> Bool {
-  start[rail] == level or Regulators.set(rail, level) called
+  (start[rail] == level and not Regulators.set(rail) called)
+    or (last Regulators.set(rail, latest) returned _ and latest == level)
+}
+
+spec fn is_lowering(start: [Millivolts], rail: Size, level: Millivolts) -> Bool {
+  (level < start[rail] and not Regulators.set(rail) called)
+    or (last Regulators.set(rail, latest) returned _ and level < latest)
+}
+
+// Whether no failure has been recorded, and no rail that's meant to stay on has reported lost power
+// since it was turned on.
+spec fn is_all_well(start: [Millivolts], goal: [Millivolts]) -> Bool {
+  not is_failure_recorded()
+    and every rail, level in goal { level == 0 or has_kept_power(start, rail) }
+}
+
+spec fn is_failure_recorded() -> Bool {
+  any Run.record(what: what) returned _ { what is :timed_out(_) | :power_lost }
+}
+
+spec fn has_kept_power(start: [Millivolts], rail: Size) -> Bool {
+  (start[rail] == 0 or is_never_lost(rail))
+    and after Regulators.set(commanded, _) returned _ { commanded != rail or is_never_lost(rail) }
+}
+
+spec fn is_never_lost(rail: Size) -> Bool {
+  every Regulators.wait(_) returned wakeup { not wakeup.interrupts.has(:power_lost(rail)) }
 }
 
 fn Run.begin(rail_count: Size) -> Run {
@@ -139,7 +186,9 @@ fn Run.back_out(
 
   claim identical(outputs.board, old outputs.board)
   claim @has_failed and outputs.is_off() and is_reachable(outputs.board, outputs.levels)
+  claim every rail, level in outputs.levels { is_set_to(old outputs.levels, rail, level) }
   claim before Regulators.set(rail, level) { level <= (old outputs.levels)[rail] }
+  claim before Regulators.set(rail, level) { is_lowering(old outputs.levels, rail, level) }
 
   lowered = List.filled_by(start.size, rail => Millivolts(min(start[rail], outputs.levels[rail])))
   proof routes.fall_never_sticks(outputs.board, goal, outputs.levels, lowered)
@@ -156,6 +205,17 @@ spec fn Run.fits(self, outputs: Outputs) -> Bool {
 
 spec fn Run.is_idle(self) -> Bool {
   every phase in @phases { phase is :steady }
+}
+
+spec fn Run.is_overdue(self, now: Duration) -> Bool {
+  any phase in @phases { phase is :stepping(deadline) and deadline <= now }
+}
+
+// Whether each rail that has been commanded is on, unless its goal is off.
+spec fn stays_on(levels: [Millivolts], goal: [Millivolts]) -> Bool {
+  levels.size == goal.size and every rail, level in levels {
+    level > 0 or goal[rail] == 0 or not Regulators.set(rail) called
+  }
 }
 
 // Stops short at the run's first failure. Later ones are recorded, but don't stop it.
@@ -177,10 +237,27 @@ fn Run.move_to(edit self, edit outputs: Outputs, goal: [Millivolts]) {
     every rail, level in goal { level == 0 or has_settled(outputs.board, rail, level) }
   }
 
+  claim if not @has_failed { is_all_well(old outputs.levels, goal) }
+  claim before Regulators.set(_, _) { old @has_failed or is_all_well(old outputs.levels, goal) }
+  claim before Regulators.set(rail, level) {
+    goal[rail] > (old outputs.levels)[rail] or is_lowering(old outputs.levels, rail, level)
+  }
+
+  // Every step that's overdue at a wakeup has been timed out before any command is sent.
+  claim before Run.start_steps(run, _, _) {
+    last Regulators.wait returned wakeup and not run.is_overdue(wakeup.at)
+  }
+
   is_backing_out = @has_failed
   var until = @began  // That has passed, so the first wait only collects what's pending.
   loop {
     invariant @fits(outputs)
+    invariant stays_on(outputs.levels, goal)
+    invariant @has_failed or not is_failure_recorded()
+    invariant every rail, level in goal {
+      @has_failed or level == 0 or has_kept_power(old outputs.levels, rail)
+    }
+
     invariant is_between(outputs.levels, old outputs.levels, goal)
     invariant every rail, level in outputs.levels { is_set_to(old outputs.levels, rail, level) }
     invariant every rail, phase in @phases {
@@ -226,6 +303,11 @@ fn Run.take_interrupts(edit self, outputs: Outputs, goal: [Millivolts], wakeup: 
         })
   }
 
+  claim if is_failure_recorded() { @has_failed }
+  claim every rail, level in outputs.levels {
+    if level > 0 and wakeup.interrupts.has(:power_lost(rail)) { @has_failed }
+  }
+
   for interrupt in wakeup.interrupts {
     match interrupt {
       :power_good(rail, level) => if @phases.get(rail) is some(:stepping(_))
@@ -246,16 +328,25 @@ fn Run.take_interrupts(edit self, outputs: Outputs, goal: [Millivolts], wakeup: 
 fn Run.time_out_steps(edit self, outputs: Outputs, now: Duration) {
   proved require @fits(outputs)
 
-  claim @fits(outputs) and if old @has_failed { @has_failed }
-  claim @has_failed or @phases == old @phases
+  claim @fits(outputs) and not @is_overdue(now)
+  claim @has_failed == (old @has_failed or (old self).is_overdue(now))
+  claim @has_failed or (@phases == old @phases and not is_failure_recorded())
 
   var overdue = List<(Duration, Size)>()
   for rail, phase in @phases {
+    invariant every i in 0..rail {
+      if @phases[i] is :stepping(due) and due <= now { overdue.has((due, i)) }
+    }
+
     if phase is :stepping(deadline) and deadline <= now { overdue.push((deadline, rail)) }
   }
 
   overdue.sort()  // After a late wakeup, the rail that failed first still has to come first.
-  for (_, rail) in overdue {
+  for done, (_, rail) in overdue {
+    invariant every i, phase in @phases {
+      if phase is :stepping(due) and due <= now { overdue[done..].has((due, i)) }
+    }
+
     @record(outputs, now, rail, :timed_out(outputs.levels[rail]))
     @phases[rail] = :steady
   }
@@ -265,7 +356,8 @@ fn Run.time_out_steps(edit self, outputs: Outputs, now: Duration) {
 fn Run.end_settling(edit self, outputs: Outputs, now: Duration) {
   proved require @fits(outputs)
 
-  claim @fits(outputs) and @has_failed == old @has_failed
+  claim @fits(outputs) and @has_failed == old @has_failed and not is_failure_recorded()
+  claim if @is_overdue(now) { (old self).is_overdue(now) }
   claim every rail, phase in @phases {
     @has_failed
       or phase == (old @phases)[rail]
@@ -287,7 +379,13 @@ fn Run.start_steps(edit self, edit outputs: Outputs, goal: [Millivolts]) {
   claim before Regulators.set(rail, level) { level <= max((old outputs.levels)[rail], goal[rail]) }
   claim is_between(outputs.levels, old outputs.levels, goal)
 
-  claim @has_failed == old @has_failed
+  claim @has_failed == old @has_failed and not is_failure_recorded()
+  claim stays_on(outputs.levels, goal)
+  claim before Regulators.set(rail, level) {
+    not Regulators.set(rail) called
+      and (goal[rail] > (old outputs.levels)[rail] or level < (old outputs.levels)[rail])
+  }
+
   claim every rail, level in outputs.levels { is_set_to(old outputs.levels, rail, level) }
   claim every rail, phase in @phases {
     phase is :stepping(_)
@@ -321,6 +419,11 @@ fn Run.start_steps(edit self, edit outputs: Outputs, goal: [Millivolts]) {
         or (phase == (old @phases)[i]
           and outputs.levels[i] == (old outputs.levels)[i]
           and not Regulators.set(i) called)
+    }
+
+    invariant stays_on(outputs.levels, goal)
+    invariant every i in rail..@phases.size {
+      outputs.levels[i] == (old outputs.levels)[i] and not Regulators.set(i) called
     }
 
     if not @is_ready(outputs, goal, rail) or @must_yield(outputs, goal, rail) { continue }

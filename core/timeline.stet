@@ -11,7 +11,11 @@ pub type Happening =
   | timed_out(Millivolts)
   | power_lost
 
-pub fn Happening.is_failure(self) -> Bool { self is :timed_out(_) | :power_lost }
+pub fn Happening.is_failure(self) -> Bool {
+  claim result == (self is not :commanded(_) | :power_good(_) | :settled(_))
+
+  self is :timed_out(_) | :power_lost
+}
 
 // `at` counts from the start of the call.
 pub data Event { at: Duration, rail: Text, what: Happening }
@@ -21,6 +25,16 @@ pub data Timeline { events: List<Event> = [] }
 
 // Returns the event that made the sequencer back out, or none if the call did what was asked.
 pub fn Timeline.first_failure(self) -> read Event? {
+  claim if result is some(found) {
+    any i, event in @events {
+      event == found
+        and event.what.is_failure()
+        and every j in 0..i { not @events[j].what.is_failure() }
+    }
+  } else {
+    every event in @events { not event.what.is_failure() }
+  }
+
   @events.first_where(event => event.what.is_failure())
 }
 
