@@ -4,6 +4,8 @@
 // middle of one. So the real voltages keep the gaps too, as long as each step is done within its
 // timeout.
 
+part ramp_proofs
+
 import ../regulators { Regulators, Wakeup }
 import ./board { Board }
 import ./ladder { Millivolts }
@@ -11,6 +13,7 @@ import ./outputs { Outputs }
 import ./routes { has_step, is_between, is_reachable }
 import ./steps
 import ./timeline { Event, Happening, Timeline }
+import ./traffic { has_kept_power, has_settled, is_lowering, is_never_lost, is_set_to, may_start }
 
 // The time is when the phase runs out, on the regulators' clock.
 type Phase = steady | stepping(Duration) | settling(Duration)
@@ -101,49 +104,6 @@ pub fn watch(edit outputs: Outputs, duration: Duration) -> Timeline {
   take run.timeline
 }
 
-// Whether a rail has reported power-good at this level since its latest command, and its settling
-// delay has then passed. It goes by what the regulators said, and not by the run's own notes.
-spec fn has_settled(board: Board, rail: Size, level: Millivolts) -> Bool {
-  after Regulators.set(commanded, _) returned _ {
-    commanded != rail
-      or any Regulators.wait(_) returned good {
-        good.interrupts.has(:power_good(rail, level))
-          and any Regulators.wait(_) returned later {
-            later.at >= good.at + board.rails[rail].settle
-          }
-      }
-  }
-}
-
-spec fn settles_at(board: Board, rail: Size, level: Millivolts, until: Duration) -> Bool {
-  after Regulators.set(commanded, _) returned _ {
-    commanded != rail
-      or any Regulators.wait(_) returned good {
-        good.interrupts.has(:power_good(rail, level))
-          and until == good.at + board.rails[rail].settle
-      }
-  }
-}
-
-// Whether a rail has started already, or each rail before it has been set to its goal and settled.
-spec fn may_start(board: Board, start: [Millivolts], goal: [Millivolts], rail: Size) -> Bool {
-  start[rail] > 0 or Regulators.set(rail) called or every o in board.orders {
-    o.then != rail
-      or (is_set_to(start, o.first, goal[o.first]) and has_settled(board, o.first, goal[o.first]))
-  }
-}
-
-// Whether this is the level of a rail's latest command, or where it started if it has had none.
-spec fn is_set_to(start: [Millivolts], rail: Size, level: Millivolts) -> Bool {
-  (start[rail] == level and not Regulators.set(rail) called)
-    or (last Regulators.set(rail, latest) returned _ and latest == level)
-}
-
-spec fn is_lowering(start: [Millivolts], rail: Size, level: Millivolts) -> Bool {
-  (level < start[rail] and not Regulators.set(rail) called)
-    or (last Regulators.set(rail, latest) returned _ and level < latest)
-}
-
 // Whether no failure has been recorded, and no rail that's meant to stay on has reported lost power
 // since it was turned on.
 spec fn is_all_well(start: [Millivolts], goal: [Millivolts]) -> Bool {
@@ -153,15 +113,6 @@ spec fn is_all_well(start: [Millivolts], goal: [Millivolts]) -> Bool {
 
 spec fn is_failure_recorded() -> Bool {
   any Run.record(what: what) returned _ { what is :timed_out(_) | :power_lost }
-}
-
-spec fn has_kept_power(start: [Millivolts], rail: Size) -> Bool {
-  (start[rail] == 0 or is_never_lost(rail))
-    and after Regulators.set(commanded, _) returned _ { commanded != rail or is_never_lost(rail) }
-}
-
-spec fn is_never_lost(rail: Size) -> Bool {
-  every Regulators.wait(_) returned wakeup { not wakeup.interrupts.has(:power_lost(rail)) }
 }
 
 fn Run.begin(rail_count: Size) -> Run {
@@ -199,23 +150,8 @@ fn Run.back_out(
   proof routes.route_starts(outputs.board, off, off)
 }
 
-spec fn Run.fits(self, outputs: Outputs) -> Bool {
-  @phases.size == outputs.levels.size and @last_turns.size == outputs.levels.size
-}
-
-spec fn Run.is_idle(self) -> Bool {
-  every phase in @phases { phase is :steady }
-}
-
 spec fn Run.is_overdue(self, now: Duration) -> Bool {
   any phase in @phases { phase is :stepping(deadline) and deadline <= now }
-}
-
-// Whether each rail that has been commanded is on, unless its goal is off.
-spec fn stays_on(levels: [Millivolts], goal: [Millivolts]) -> Bool {
-  levels.size == goal.size and every rail, level in levels {
-    level > 0 or goal[rail] == 0 or not Regulators.set(rail) called
-  }
 }
 
 // Stops short at the run's first failure. Later ones are recorded, but don't stop it.
@@ -440,34 +376,6 @@ fn Run.start_steps(edit self, edit outputs: Outputs, goal: [Millivolts]) {
     if @is_idle() { not has_step(outputs.board, outputs.levels, goal, i) }
   } by {
     someone_goes_first(outputs, @last_turns, goal, i)
-  }
-}
-
-// Whether a rail has no step, or else one that has waited longer has a step too.
-spec fn is_excused(outputs: Outputs, last_turns: [Size], goal: [Millivolts], rail: Int) -> Bool {
-  0 <= rail < last_turns.size
-    and (not has_step(outputs.board, outputs.levels, goal, rail)
-      or any other in 0..last_turns.size {
-        last_turns[other] < last_turns[rail]
-          and has_step(outputs.board, outputs.levels, goal, other)
-      })
-}
-
-// Of the rails that have a step, the one that has waited longest has no excuse.
-proof fn someone_goes_first(outputs: Outputs, last_turns: [Size], goal: [Millivolts], rail: Int) {
-  require 0 <= rail < last_turns.size
-  require every i in 0..last_turns.size { is_excused(outputs, last_turns, goal, i) }
-  decreases last_turns[rail]
-
-  claim not has_step(outputs.board, outputs.levels, goal, rail)
-
-  prove is_excused(outputs, last_turns, goal, rail)
-  prove every other in 0..last_turns.size {
-    if last_turns[other] < last_turns[rail] {
-      not has_step(outputs.board, outputs.levels, goal, other)
-    }
-  } by {
-    someone_goes_first(outputs, last_turns, goal, other)
   }
 }
 

@@ -1,0 +1,57 @@
+// The words and lemmas that only the proofs in ramp.stet need.
+
+part of ramp
+
+spec fn Run.fits(self, outputs: Outputs) -> Bool {
+  @phases.size == outputs.levels.size and @last_turns.size == outputs.levels.size
+}
+
+spec fn Run.is_idle(self) -> Bool {
+  every phase in @phases { phase is :steady }
+}
+
+// Whether each rail that has been commanded is on, unless its goal is off.
+spec fn stays_on(levels: [Millivolts], goal: [Millivolts]) -> Bool {
+  levels.size == goal.size and every rail, level in levels {
+    level > 0 or goal[rail] == 0 or not Regulators.set(rail) called
+  }
+}
+
+// Whether a rail's settling delay ends at `until`, counted from a power-good at this level.
+spec fn settles_at(board: Board, rail: Size, level: Millivolts, until: Duration) -> Bool {
+  after Regulators.set(commanded, _) returned _ {
+    commanded != rail
+      or any Regulators.wait(_) returned good {
+        good.interrupts.has(:power_good(rail, level))
+          and until == good.at + board.rails[rail].settle
+      }
+  }
+}
+
+// Whether a rail has no step, or else one that has waited longer has a step too.
+spec fn is_excused(outputs: Outputs, last_turns: [Size], goal: [Millivolts], rail: Int) -> Bool {
+  0 <= rail < last_turns.size
+    and (not has_step(outputs.board, outputs.levels, goal, rail)
+      or any other in 0..last_turns.size {
+        last_turns[other] < last_turns[rail]
+          and has_step(outputs.board, outputs.levels, goal, other)
+      })
+}
+
+// Of the rails that have a step, the one that has waited longest has no excuse.
+proof fn someone_goes_first(outputs: Outputs, last_turns: [Size], goal: [Millivolts], rail: Int) {
+  require 0 <= rail < last_turns.size
+  require every i in 0..last_turns.size { is_excused(outputs, last_turns, goal, i) }
+  decreases last_turns[rail]
+
+  claim not has_step(outputs.board, outputs.levels, goal, rail)
+
+  prove is_excused(outputs, last_turns, goal, rail)
+  prove every other in 0..last_turns.size {
+    if last_turns[other] < last_turns[rail] {
+      not has_step(outputs.board, outputs.levels, goal, other)
+    }
+  } by {
+    someone_goes_first(outputs, last_turns, goal, other)
+  }
+}
