@@ -20,7 +20,11 @@ pub fn Outputs.new(take board: Board) -> Outputs {
   Outputs { board, levels }
 }
 
-pub fn Outputs.is_off(self) -> Bool { @levels.all(level => level == 0) }
+pub fn Outputs.is_off(self) -> Bool {
+  claim result == every level in @levels { level == 0 }
+
+  @levels.all(level => level == 0)
+}
 
 // Commands a rail's next step towards its goal, if it can take one now, and returns its new level.
 pub fn Outputs.step(edit self, goal: [Millivolts], rail: Size) -> Millivolts? {
@@ -45,6 +49,14 @@ pub fn Outputs.step(edit self, goal: [Millivolts], rail: Size) -> Millivolts? {
   claim before Regulators.set(commanded, level) {
     spec was = (old @levels)[commanded]
     was < level <= goal[commanded] or goal[commanded] <= level < was
+  }
+
+  // A step is only larger than `max_step` where there's no setting in between.
+  claim before Regulators.set(commanded, level) {
+    spec was = (old @levels)[commanded]
+    spec wired = (old @board).rails[commanded]
+    (level - was).abs() <= wired.max_step
+      or every rung in wired.ladder.rungs { not min(was, level) < rung < max(was, level) }
   }
 
   // The levels follow the commands exactly.

@@ -338,6 +338,13 @@ fn Run.start_steps(edit self, edit outputs: Outputs, goal: [Millivolts]) {
     }
   }
 
+  // No rail is commanded while a partner is in the middle of a step.
+  claim before Regulators.set(rail, _) {
+    every c in (old outputs.board).rails[rail].couplings {
+      (old @phases)[c.other(rail)] is not :stepping(_) and not Regulators.set(c.other(rail)) called
+    }
+  }
+
   // The rails never all wait for each other.
   claim if @is_idle() { not routes.can_move(outputs.board, outputs.levels, goal) }
 
@@ -358,6 +365,10 @@ fn Run.start_steps(edit self, edit outputs: Outputs, goal: [Millivolts]) {
     }
 
     invariant stays_on(outputs.levels, goal)
+    invariant every i, phase in old @phases {
+      if phase is :stepping(_) { @phases[i] == phase }
+    }
+
     invariant every i in rail..@phases.size {
       outputs.levels[i] == (old outputs.levels)[i] and not Regulators.set(i) called
     }
@@ -398,6 +409,9 @@ fn Run.must_yield(self, outputs: Outputs, goal: [Millivolts], rail: Size) -> Boo
   proved require @fits(outputs), goal.size == @phases.size, rail < @phases.size
 
   claim if result and @is_idle() { is_excused(outputs, @last_turns, goal, rail) }
+  claim every c in outputs.board.rails[rail].couplings {
+    result or @phases[c.other(rail)] is not :stepping(_)
+  }
 
   outputs.board.rails[rail].couplings.any(coupling => {
     partner = coupling.other(rail)
