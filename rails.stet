@@ -20,6 +20,9 @@ import ./regulators { Regulators }
 // Every command goes through the one function that's proved to keep the gaps and the orders.
 claim never uses Regulators.set except [Outputs.step]
 
+// Its only callers are those that are proved to wait for settling, and to stop at a failure.
+claim never uses Outputs.step except [ramp.ramp, ramp.watch]
+
 pub type Millivolts = ladder.Millivolts
 pub type Rail = parts.Rail
 pub type Chip = parts.Chip
@@ -53,6 +56,8 @@ pub unique type Sequencer { outputs: Outputs, demands: List<Demand> }
   claim targets.covers_orders(@outputs.board, @demands)
   // No call changes the board, so the gaps and orders that it keeps are the ones that were given.
   claim every pub method { identical(@outputs.board, old @outputs.board) }
+  // A call is at most one ramp or one watch, so what those claim holds for the whole call.
+  claim every pub method { ramp.ramp.calls.size + ramp.watch.calls.size <= 1 }
 
 // Sends no command. Every rail has to be off, and nothing else may command them from now on.
 pub fn Sequencer.new(rails: [Rail], chips: [Chip]) -> Sequencer fails BadBoard {
@@ -97,6 +102,8 @@ pub fn Sequencer.power_up(edit self) -> Timeline fails Refusal uses Regulators {
     }
   }
 
+  claim before ramp.ramp(_, aim) { targets.is_lowest(old @outputs.board, old @demands, aim) }
+
   goal = plan(@outputs.board, @demands)
   ramp.ramp(edit @outputs, goal)
 }
@@ -128,6 +135,8 @@ pub fn Sequencer.request(edit self, requests: [Request]) -> Timeline fails Refus
     succeeds == can_meet(@outputs.board, wanted)
   }
 
+  claim before ramp.ramp(_, aim) { last plan returned planned and aim == planned }
+
   demands = targets.with_requests(@outputs.board, @demands, requests)
   prove targets.covers_orders(@outputs.board, demands)
   goal = plan(@outputs.board, demands)
@@ -141,6 +150,7 @@ pub fn Sequencer.request(edit self, requests: [Request]) -> Timeline fails Refus
 pub fn Sequencer.watch(edit self, duration: Duration) -> Timeline uses Regulators {
   claim if result.first_failure() is none { identical(self, old self) } else { @outputs.is_off() }
   claim @demands == old @demands
+  claim never uses ramp.ramp
 
   ramp.watch(edit @outputs, duration)
 }
@@ -149,6 +159,7 @@ pub fn Sequencer.watch(edit self, duration: Duration) -> Timeline uses Regulator
 // but doesn't stop it.
 pub fn Sequencer.power_down(edit self) -> Timeline uses Regulators {
   claim @outputs.is_off() and @demands == old @demands
+  claim before ramp.ramp(_, aim) { aim.all(level => level == 0) }
 
   goal = @outputs.board.all_off()
   proof routes.route_starts(@outputs.board, goal, goal)
