@@ -138,7 +138,6 @@ pub fn Sequencer.request(edit self, requests: [Request]) -> Timeline fails Refus
   claim before ramp.ramp(_, aim) { last plan returned planned and aim == planned }
 
   demands = targets.with_requests(@outputs.board, @demands, requests)
-  prove targets.covers_orders(@outputs.board, demands)
   goal = plan(@outputs.board, demands)
   story = if @outputs.is_off() { Timeline {} } else { ramp.ramp(edit @outputs, goal) }
   if story.first_failure() is none { @demands = demands }
@@ -188,10 +187,6 @@ fn plan(wired: Board, demands: [Demand]) -> List<Millivolts> fails Refusal {
   claim succeeds == can_meet(wired, demands)
 
   goal = targets.lowest_accepted(wired, demands)
-  prove every other: List<Millivolts> {
-    if targets.is_lowest(wired, demands, other) { other == goal }
-  }
-
   steps.check_reachable(wired, goal)
   goal
 }

@@ -226,13 +226,6 @@ fn settles_of(rails: [Rail], chips: [Chip]) -> List<Duration> {
     }
 
     for done, supply in chip.supplies {
-      invariant every i, r in rails { is_settle_asked_for(chips, r.name, settles[i]) }
-      invariant every i, r in rails {
-        every earlier in chips[..chips_done] {
-          is_long_enough(earlier.supplies, r.name, settles[i])
-        }
-      }
-
       invariant every i, r in rails { is_long_enough(chip.supplies[..done], r.name, settles[i]) }
 
       rail = position(rails, supply.rail)

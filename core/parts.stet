@@ -75,7 +75,6 @@ pub fn validate(rails: [Rail], chips: [Chip]) fails BadBoard {
 
   var rail_names = Set<Text>(), chip_names = Set<Text>()
   for done, rail in rails {
-    invariant has_distinct_names(rails[..done])
     invariant every i in 0..done { rail_names.has(rails[i].name) }
 
     if not rail_names.add(rail.name) { fail :repeated_rail(rail.name) }

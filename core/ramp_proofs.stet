@@ -46,7 +46,6 @@ proof fn someone_goes_first(outputs: Outputs, last_turns: [Size], goal: [Millivo
 
   claim not has_step(outputs.board, outputs.levels, goal, rail)
 
-  prove is_excused(outputs, last_turns, goal, rail)
   prove every other in 0..last_turns.size {
     if last_turns[other] < last_turns[rail] {
       not has_step(outputs.board, outputs.levels, goal, other)

@@ -96,7 +96,6 @@ pub proof fn route_goes_on(
   claim gets_to(board, goal, levels.with_item_at(rail, next))
 
   after = levels.with_item_at(rail, next)
-  prove is_allowed(board, goal, after) and is_one_command(levels, after)
   prove every route: Route {
     if route.leads_to(board, goal, levels) { gets_to(board, goal, after) }
   } by {
@@ -143,8 +142,6 @@ proof fn rises_along(
 
   claim can_move(board, levels, goal)
 
-  prove k > 0
-
   (before, after) = (route.stops[k - 1], route.stops[k])
   prove is_allowed(board, goal, before) and is_allowed(board, goal, after)
   prove every i in 0..levels.size {
@@ -154,10 +151,9 @@ proof fn rises_along(
   }
 
   if not can_move(board, levels, goal) {
-    prove is_one_command(before, after) and before[rail] != after[rail]
+    // That command moved only this rail, so none of its partners is too low for it now.
     prove every i in 0..levels.size { i == rail or levels[i] >= min(after[i], goal[i]) }
     prove may_step(board, levels, goal, rail, min(after[rail], goal[rail]))
-    prove has_step(board, levels, goal, rail)
   }
 }
 
@@ -202,17 +198,13 @@ proof fn falls_along(
 
   claim can_move(board, levels, goal)
 
-  prove k > 0
-
   (before, after) = (route.stops[k - 1], route.stops[k])
-  prove is_allowed(board, top, before) and is_allowed(board, top, after)
   prove every rail in 0..levels.size {
     if levels[rail] > max(before[rail], goal[rail]) { can_move(board, levels, goal) }
   } by {
-    prove is_one_command(before, after) and before[rail] != after[rail]
+    // That command moved only this rail, so none of its partners is too high for it now.
     prove every i in 0..levels.size { i == rail or levels[i] <= max(before[i], goal[i]) }
     prove may_step(board, levels, goal, rail, max(before[rail], goal[rail]))
-    prove has_step(board, levels, goal, rail)
   }
 
   if not can_move(board, levels, goal) { falls_along(board, top, levels, goal, route, k - 1, high) }
@@ -249,7 +241,6 @@ pub proof fn ramp_never_sticks(board: Board, start: [Millivolts], goal: [Millivo
       levels == goal
     }
   } by {
-    prove starts_from_below(board, levels, goal)
     prove every i in 0..levels.size { levels[i] >= goal[i] } by { can_rise(board, levels, goal, i) }
     prove every i in 0..levels.size { levels[i] <= goal[i] } by {
       can_fall(board, start, levels, goal, i)

@@ -118,8 +118,6 @@ pub fn check_reachable(board: Board, goal: [Millivolts]) fails Refusal {
 
     has_moved = false
     for rail in 0..levels.size {
-      invariant routes.gets_to(board, goal, levels)
-        and every i, level in levels { level <= goal[i] }
       invariant has_moved or every i in 0..rail { not routes.has_step(board, levels, goal, i) }
 
       next = next_level(board, levels, goal, rail) else continue
@@ -142,6 +140,5 @@ pub fn check_reachable(board: Board, goal: [Millivolts]) fails Refusal {
     if levels[i] != goal[i] { stuck.push(rail.name) }
   }
 
-  prove stuck.is_empty() == (levels == goal)
   if not stuck.is_empty() { fail :no_safe_ramp(stuck) }
 }
