@@ -9,6 +9,10 @@
 - **What if a rail doesn't confirm a step on the way down?** We record it and carry on to off. If
   that rail is really stuck high, its partners fall away from it. The other choice would leave a
   failed board powered.
+- **Should interrupts be read between one command and the next?** We read them at each wakeup, and
+  then send every command that's due. So on a slow bus, if a rail loses power during such a round,
+  the others may each still start or rise by one step. Reading after each command would narrow that
+  to one command, at the cost of a `wait` for each.
 
 ## Rules that must always hold
 1. No commanded step puts two coupled rails further apart than their limit, going up or down.
@@ -40,6 +44,7 @@
   twice, the last range counts. If a rail fails during a request, the old ranges stand.
 - Backing out still waits for each step's power-good or timeout, even on the rail that failed, and
   then carries on. So a dead rail costs one timeout for each of its steps, and the timeline has each.
+- Backing out first returns the rails that the call raised to where they were, and then turns all off.
 - Of failures that are noticed at the same wakeup, lost power comes first, and then timeouts in the
   order of their deadlines.
 - An interrupt from a regulator that isn't on the board's list is ignored.

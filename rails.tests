@@ -166,6 +166,15 @@ test "a slow bus doesn't make a healthy rail time out"
   expect failure(power.power_up()) == "none"
 }
 
+test "a rail that's lost during a round of commands is noticed when the round ends"
+    with Regulators = Simulator.new(abc, command_time: 100us) {
+  Regulators.set_fault("a", :collapses_at(150us))
+  var power = one_chip([exactly("a", 300), exactly("b", 300), exactly("c", 300)])
+  story = power.power_up()
+  expect failure(story) == "300 us  a FAILED: lost power"
+  expect commands(story) == "a100@100 b100@200 c100@300 a0@400 b0@500 c0@600"
+}
+
 test "a stray interrupt doesn't pass for power-good, or for a failure" {
   Regulators.set_fault("a", :stalls_at(0))
   stray: List<Interrupt> = [
