@@ -61,29 +61,52 @@ go silent. To drive something else, provide the three operations in regulators.s
 be canceled halfway, so `wait` may not sleep as a task does, and on a real clock it has to poll.
 
 ## What's proved
-- No command puts two coupled rails further apart than their limit, or leaves a rail on without one
-  that has to come before it. That holds going up, going down and backing out, whatever interrupts
-  arrive. It's about the commanded voltages, counted from a board that's off.
-- Every command is one of its regulator's settings, or off.
-- Between calls, the board is either off, or has each rail at the lowest setting that's within all
-  its users' ranges and gaps.
-- If there's no such setting, the request is refused, and it's never refused for lack of a setting
-  when there is one. A refusal sends no command and changes nothing.
-- Once it has begun to back out, it never sets a rail above where that rail was then.
+The proofs are about the commands that are sent and the interrupts that are delivered, counted from
+a board that's off. They hold whatever interrupts arrive.
 
-## What's checked on every call
-A ramp reaches its goal if no rail fails, and otherwise ends with every rail commanded off. The
-sequencer would panic if it ran out of safe steps before that. That it never does is only tested.
+- **The board.** A sequencer has just the settings, ranges, gaps and orders that you described. Each
+  rail keeps its step size and timeout, and gets its users' longest settling delay. No call changes
+  any of that, except that an accepted request changes its ranges.
+- **Each command** is one of its regulator's settings, or off. It's within `max_step` unless there's
+  no setting in between. It never puts two coupled rails further apart than their limit, or leaves a
+  rail on without one that has to come before it, going up, going down or backing out.
+- **Orders.** A rail doesn't start until each rail before it has been set to its target, has then
+  reported power-good there, and has had its settling delay since, by the regulators' clock. A call
+  that reports no failure has waited like that for every rail that it moved and left on.
+- **Targets.** Between calls, the board is either off, or has each rail at the lowest setting that's
+  within all its users' ranges and gaps.
+- **Refusals.** `power_up`, or a request that names real supplies, is refused exactly when there's no
+  such setting, or no sequence of commands gets there safely from off. The refusal says which of the
+  two it was. It sends no command and changes nothing.
+- **It never runs out of safe steps.** A ramp ends at its goal, or else reports a failure and ends
+  with every rail commanded off. No index or sum in the sequencer can panic. Its only two `panic`
+  lines are lookups in `Sequencer.new`, of names that it has just validated.
+- **Failures.** Once a failure is recorded, every command in that call lowers its rail. The same
+  holds from the wakeup that says a rail has lost power, if it's on and meant to stay on, and the
+  call then reports a failure. A step that's past its deadline at a wakeup counts as a failure before
+  any more commands are sent. `watch` never raises a rail.
+- **Coupled rails.** No rail is commanded while the sequencer is waiting on a partner's step.
+
+## Where the proofs stop
+- A failure counts from the wakeup that brings it. If a rail is lost while a round of commands is
+  being sent, the rest of that round still goes out, which is at most one step for each rail.
+- They don't say that a call returns. One whose provider's clock stands still could wait forever.
+- Nothing is proved about the simulator, or about real voltages.
 
 ## What's only tested
-- Timing: settling delays, timeouts, backing out as soon as a failure is noticed, coupled rails taking
-  turns, and independent ones rising together.
-- That a step is within `max_step`, that the timeline is right, and that it names the first failure.
-- That a request is refused for having no safe ramp exactly when there is none. This is compared
-  with a search of every route on small boards.
+Random boards are driven through random calls, faults and late wakeups, while a referee follows each
+call from the regulators' side (tests/referee.tests). Along with fixed cases, they test:
+- That coupled rails take turns, and that no rail waits without a reason, so independent ones rise
+  together.
+- That a step's deadline is its rail's timeout after the command, and that the sequencer never sleeps
+  past a deadline or the end of a settling delay.
+- That on the way down, a rail waits for those after it to confirm that they're off, or time out.
+- That the timeline is right, names the rail that failed first, and never blames a healthy one.
 - That the simulated voltages, which trail the commands, keep the gaps and orders too, even if a rail
-  stalls or goes silent. Random boards are driven through random calls and faults for this. It doesn't
-  hold for a rail that collapses, or that takes longer than its timeout to fall.
+  stalls or goes silent. It doesn't hold for a rail that collapses, or that takes longer than its
+  timeout to fall.
+
+Fixed cases alone test which descriptions `Sequencer.new` refuses, and which rails a refusal names.
 
 ## Speed
 test/large_board.stet times a board going up and down, with the simulator's own work included. A
