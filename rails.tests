@@ -166,13 +166,39 @@ test "a slow bus doesn't make a healthy rail time out"
   expect failure(power.power_up()) == "none"
 }
 
-test "a rail that's lost during a round of commands is noticed when the round ends"
-    with Regulators = Simulator.new(abc, command_time: 100us) {
+fn slow_bus() -> Simulator { Simulator.new(abc, command_time: 100us) }
+
+// Returns three independent rails that each take one step. The first has only 50 us to answer.
+fn hurried_a() -> Sequencer fails BadBoard {
+  rails = [Rail { ..rail("a"), timeout: 50us }, rail("b"), rail("c")]
+  Sequencer.new(rails, [chip("cpu", [exactly("a", 100), exactly("b", 100), exactly("c", 100)])])
+}
+
+test "a rail never starts if the one before it was lost while another command was being sent"
+    with Regulators = slow_bus() {
   Regulators.set_fault("a", :collapses_at(150us))
-  var power = one_chip([exactly("a", 300), exactly("b", 300), exactly("c", 300)])
+  var power = one_chip([
+    exactly("a", 100),
+    Supply { ..exactly("b", 100), after: ["a"] },
+    Supply { ..exactly("c", 100), after: ["a"] },
+  ])
   story = power.power_up()
-  expect failure(story) == "300 us  a FAILED: lost power"
-  expect commands(story) == "a100@100 b100@200 c100@300 a0@400 b0@500 c0@600"
+  expect commands(story) == "a100@100 b100@210 b0@320 a0@430"
+  expect failure(story) == "210 us  a FAILED: lost power"
+}
+
+test "a late rail doesn't get extra time because others have commands due"
+    with Regulators = slow_bus() {
+  Regulators.set_slew("a", 625)  // Its step takes 160 us.
+  var power = hurried_a()
+  expect failure(power.power_up()) == "200 us  a FAILED: no power-good at 100 mV"
+}
+
+test "a timeout is named ahead of a loss that comes a command later" with Regulators = slow_bus() {
+  Regulators.set_fault("a", :stalls_at(0))
+  Regulators.set_fault("b", :collapses_at(250us))
+  var power = hurried_a()
+  expect power.power_up().first_failure()?.rail == "a"
 }
 
 test "a stray interrupt doesn't pass for power-good, or for a failure" {
