@@ -13,7 +13,9 @@ import ./outputs { Outputs }
 import ./routes { has_step, is_between, is_reachable }
 import ./steps
 import ./timeline { Event, Happening, Timeline }
-import ./traffic { has_kept_power, has_settled, is_lowering, is_never_lost, is_set_to, may_start }
+import ./traffic {
+  has_fresh_news, has_kept_power, has_settled, is_lowering, is_never_lost, is_set_to, may_start,
+}
 
 // The time is when the phase runs out, on the regulators' clock.
 type Phase = steady | stepping(Duration) | settling(Duration)
@@ -51,6 +53,9 @@ pub fn ramp(edit outputs: Outputs, goal: [Millivolts]) -> Timeline {
     every rail, level in goal { level == 0 or has_settled(outputs.board, rail, level) }
   }
 
+  // No command is sent blind, however many are due.
+  claim before Regulators.set(_, _) { has_fresh_news() }
+
   // From the wakeup that brings a failure, every command lowers its rail.
   claim before Regulators.set(rail, level) {
     is_all_well(old outputs.levels, goal) or is_lowering(old outputs.levels, rail, level)
@@ -81,6 +86,7 @@ pub fn watch(edit outputs: Outputs, duration: Duration) -> Timeline {
   }
 
   claim every rail, level in outputs.levels { is_set_to(old outputs.levels, rail, level) }
+  claim before Regulators.set(_, _) { has_fresh_news() }
 
   // It never raises a rail, and never misses one that reports lost power.
   claim before Regulators.set(rail, level) { is_lowering(old outputs.levels, rail, level) }

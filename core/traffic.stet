@@ -18,6 +18,11 @@ pub spec fn is_lowering(start: [Millivolts], rail: Size, level: Millivolts) -> B
     or (last Regulators.set(rail, latest) returned _ and level < latest)
 }
 
+// Whether the interrupts have been read, and no command has been sent since.
+pub spec fn has_fresh_news() -> Bool {
+  Regulators.wait called and after Regulators.set(_, _) returned _ { Regulators.wait called }
+}
+
 // Whether a rail has reported power-good at this level since its latest command, and its settling
 // delay has then passed.
 pub spec fn has_settled(board: Board, rail: Size, level: Millivolts) -> Bool {
