@@ -9,10 +9,6 @@
 - **What if a rail doesn't confirm a step on the way down?** We record it and carry on to off. If
   that rail is really stuck high, its partners fall away from it. The other choice would leave a
   failed board powered.
-- **Should interrupts be read between one command and the next?** We read them at each wakeup, and
-  then send every command that's due. So on a slow bus, if a rail loses power during such a round,
-  the others may each still start or rise by one step. Reading after each command would narrow that
-  to one command, at the cost of a `wait` for each.
 
 ## Rules that must always hold
 1. No commanded step puts two coupled rails further apart than their limit, going up or down.
@@ -33,6 +29,8 @@
   at 0. A rail that no chip uses stays off.
 - A step is larger than `max_step` only where the regulator has no setting in between, as from off
   to its lowest setting. It still has to keep the gaps.
+- The interrupts are read before every command, so a failure is noticed at most one command late.
+- Of the rails that could take a step, the one that has waited longest gets the next command.
 - Each step has the rail's whole timeout, from when its command was sent. Power-good counts if it has
   arrived by the time that the sequencer wakes.
 - A shared rail waits out the longest of its users' settling delays, whenever it reaches a new

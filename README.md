@@ -81,15 +81,16 @@ a board that's off. They hold whatever interrupts arrive.
 - **It never runs out of safe steps.** A ramp ends at its goal, or else reports a failure and ends
   with every rail commanded off. No index or sum in the sequencer can panic. Its only two `panic`
   lines are lookups in `Sequencer.new`, of names that it has just validated.
-- **Failures.** Once a failure is recorded, every command in that call lowers its rail. The same
-  holds from the wakeup that says a rail has lost power, if it's on and meant to stay on, and the
-  call then reports a failure. A step that's past its deadline at a wakeup counts as a failure before
-  any more commands are sent. `watch` never raises a rail.
+- **Failures.** The interrupts are read before every command. Once a failure is recorded, every
+  command in that call lowers its rail. The same holds from the wakeup that says a rail has lost
+  power, if it's on and meant to stay on, and the call then reports a failure. A step that's past its
+  deadline at a wakeup counts as a failure before any more commands are sent. `watch` never raises a
+  rail.
 - **Coupled rails.** No rail is commanded while the sequencer is waiting on a partner's step.
 
 ## Where the proofs stop
-- A failure counts from the wakeup that brings it. If a rail is lost while a round of commands is
-  being sent, the rest of that round still goes out, which is at most one step for each rail.
+- A failure counts from the wakeup that brings it. If a rail is lost just after a wakeup, the one
+  command that follows it still goes out.
 - They don't say that a call returns. One whose provider's clock stands still could wait forever.
 - Nothing is proved about the simulator, or about real voltages.
 
@@ -97,7 +98,7 @@ a board that's off. They hold whatever interrupts arrive.
 Random boards are driven through random calls, faults and late wakeups, while a referee follows each
 call from the regulators' side (tests/referee.tests). Along with fixed cases, they test:
 - That coupled rails take turns, and that no rail waits without a reason, so independent ones rise
-  together.
+  together, and share a slow bus evenly.
 - That a step's deadline is its rail's timeout after the command, and that the sequencer never sleeps
   past a deadline or the end of a settling delay.
 - That on the way down, a rail waits for those after it to confirm that they're off, or time out.
@@ -110,5 +111,5 @@ Fixed cases alone test which descriptions `Sequencer.new` refuses, and which rai
 
 ## Speed
 test/large_board.stet times a board going up and down, with the simulator's own work included. A
-command took about 1 us of processor time with 32 rails, and 4 us with 1,000. Each wakeup looks at
-every rail.
+command took about 2 us of processor time with 32 rails, and 30 us with 1,000. Each wakeup looks at
+every rail, and there's one before each command.

@@ -112,7 +112,7 @@ test "a stalled rail holds back its partner, and after the timeout everything un
   story = power.power_up()
   expect failure(story) == "1030 us  b FAILED: no power-good at 200 mV"
   expect commands(story)
-    == "a100@0 c100@0 b100@10 a200@20 b200@30 a100@1030 c0@1030 b100@1040 a0@1045 b0@1055"
+    == "a100@0 c100@0 b100@10 a200@20 b200@30 c0@1030 a100@1030 b100@1040 a0@1045 b0@1055"
   expect ["a", "b", "c"].all(name => power.level(name) == 0 and Regulators.output(name) == 0)
 }
 
@@ -153,8 +153,8 @@ test "power-good right at the deadline is in time" {
 }
 
 test "of two timeouts that are noticed together, the earlier is named" {
-  Regulators.wait.answer_next(Wakeup { at: 0s, interrupts: [] })
-  Regulators.wait.answer_next(Wakeup { at: 5ms, interrupts: [] })
+  // There's a wakeup before each of the two commands, and then a late one.
+  for at in [0s, 0s, 5ms] { Regulators.wait.answer_next(Wakeup { at, interrupts: [] }) }
   rails = [rail("a"), Rail { ..rail("b"), timeout: 500us }]
   var power = Sequencer.new(rails, [chip("cpu", [exactly("a", 100), exactly("b", 100)])])
   expect power.power_up().first_failure()?.rail == "b"
@@ -172,6 +172,11 @@ fn slow_bus() -> Simulator { Simulator.new(abc, command_time: 100us) }
 fn hurried_a() -> Sequencer fails BadBoard {
   rails = [Rail { ..rail("a"), timeout: 50us }, rail("b"), rail("c")]
   Sequencer.new(rails, [chip("cpu", [exactly("a", 100), exactly("b", 100), exactly("c", 100)])])
+}
+
+test "independent rails share a slow bus evenly" with Regulators = slow_bus() {
+  var power = one_chip([exactly("a", 200), exactly("b", 200), exactly("c", 200)])
+  expect commands(power.power_up()) == "a100@100 b100@200 c100@300 a200@400 b200@500 c200@600"
 }
 
 test "a rail never starts if the one before it was lost while another command was being sent"

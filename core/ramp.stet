@@ -3,6 +3,9 @@
 // A step isn't over until its power-good arrives, and a rail holds still while a partner is in the
 // middle of one. So the real voltages keep the gaps too, as long as each step is done within its
 // timeout.
+//
+// Each wakeup sends at most one command, since a command takes time on a bus, and a rail may fail
+// meanwhile.
 
 part ramp_proofs
 
@@ -186,12 +189,12 @@ fn Run.move_to(edit self, edit outputs: Outputs, goal: [Millivolts]) {
   }
 
   // Every step that's overdue at a wakeup has been timed out before any command is sent.
-  claim before Run.start_steps(run, _, _) {
+  claim before Run.start_step(run, _, _, _) {
     last Regulators.wait returned wakeup and not run.is_overdue(wakeup.at)
   }
 
   is_backing_out = @has_failed
-  var until = @began  // That has passed, so the first wait only collects what's pending.
+  var until = @began  // That has passed, so a wait for it only collects what's pending.
   loop {
     invariant @fits(outputs)
     invariant stays_on(outputs.levels, goal)
@@ -220,8 +223,12 @@ fn Run.move_to(edit self, edit outputs: Outputs, goal: [Millivolts]) {
     @end_settling(outputs, wakeup.at)
     if @has_failed and not is_backing_out { return }
 
-    @start_steps(edit outputs, goal)
-    until = @next_deadline() else break
+    if @next_rail(outputs, goal) is some(rail) {
+      @start_step(edit outputs, goal, rail)
+      until = @began
+    } else {
+      until = @next_deadline() else break
+    }
   }
 
   prove not routes.can_move(outputs.board, outputs.levels, goal)
@@ -314,86 +321,57 @@ fn Run.end_settling(edit self, outputs: Outputs, now: Duration) {
   }
 }
 
-fn Run.start_steps(edit self, edit outputs: Outputs, goal: [Millivolts]) {
-  require goal.size == outputs.levels.size
-  proved require @fits(outputs)
+// Returns the rail that has waited longest, of those that may take a step now. That keeps any from
+// hogging a slow bus.
+fn Run.next_rail(self, outputs: Outputs, goal: [Millivolts]) -> Size? {
+  proved require @fits(outputs), goal.size == @phases.size
 
-  claim before Regulators.set(rail, level) { level <= max((old outputs.levels)[rail], goal[rail]) }
-  claim is_between(outputs.levels, old outputs.levels, goal)
-
-  claim @has_failed == old @has_failed and not is_failure_recorded()
-  claim stays_on(outputs.levels, goal)
-  claim before Regulators.set(rail, level) {
-    not Regulators.set(rail) called
-      and (goal[rail] > (old outputs.levels)[rail] or level < (old outputs.levels)[rail])
-  }
-
-  claim every rail, level in outputs.levels { is_set_to(old outputs.levels, rail, level) }
-  claim every rail, phase in @phases {
-    phase is :stepping(_)
-      or (phase == (old @phases)[rail]
-        and outputs.levels[rail] == (old outputs.levels)[rail]
-        and not Regulators.set(rail) called)
-  }
-
-  claim before Regulators.set(rail, _) {
-    every o in (old outputs.board).orders {
-      if o.then == rail and (old outputs.levels)[rail] == 0 {
-        0 < (old outputs.levels)[o.first] == goal[o.first] and (old @phases)[o.first] is :steady
-      }
-    }
-  }
-
-  // No rail is commanded while a partner is in the middle of a step.
-  claim before Regulators.set(rail, _) {
-    every c in (old outputs.board).rails[rail].couplings {
-      (old @phases)[c.other(rail)] is not :stepping(_) and not Regulators.set(c.other(rail)) called
-    }
-  }
+  claim if result is some(rail) { @may_go(outputs, goal, rail) }
 
   // The rails never all wait for each other.
-  claim if @is_idle() { not routes.can_move(outputs.board, outputs.levels, goal) }
+  claim if result is none and @is_idle() {
+    not routes.can_move(outputs.board, outputs.levels, goal)
+  }
 
-  for rail in 0..@phases.size {
-    invariant if @is_idle() {
-      identical(self, old self)
-        and identical(outputs, old outputs)
-        and every i in 0..rail { is_excused(old outputs, old @last_turns, goal, i) }
+  var chosen: Size? = none
+  for rail, turn in @last_turns {
+    invariant if chosen is some(other) { @may_go(outputs, goal, other) }
+    invariant if chosen is none and @is_idle() {
+      every i in 0..rail { is_excused(outputs, @last_turns, goal, i) }
     }
 
-    invariant is_between(outputs.levels, old outputs.levels, goal)
-    invariant every i, level in outputs.levels { is_set_to(old outputs.levels, i, level) }
-    invariant every i, phase in @phases {
-      phase is :stepping(_)
-        or (phase == (old @phases)[i]
-          and outputs.levels[i] == (old outputs.levels)[i]
-          and not Regulators.set(i) called)
-    }
-
-    invariant stays_on(outputs.levels, goal)
-    invariant every i, phase in old @phases {
-      if phase is :stepping(_) { @phases[i] == phase }
-    }
-
-    invariant every i in rail..@phases.size {
-      outputs.levels[i] == (old outputs.levels)[i] and not Regulators.set(i) called
-    }
-
+    if chosen is some(other) and @last_turns[other] <= turn { continue }
     if not @is_ready(outputs, goal, rail) or @must_yield(outputs, goal, rail) { continue }
-
-    level = outputs.step(goal, rail) else continue
-    now = Regulators.now()  // The time that the bus took doesn't count against the regulator.
-    @record(outputs, now, rail, :commanded(level))
-    @phases[rail] = :stepping(now + outputs.board.rails[rail].timeout)
-    @last_turns[rail] = @timeline.events.size
-    prove @phases[rail] is not :steady and not @is_idle()
+    if steps.next_level(outputs.board, outputs.levels, goal, rail) is not none { chosen = rail }
   }
 
   prove every i in 0..@phases.size {
-    if @is_idle() { not has_step(outputs.board, outputs.levels, goal, i) }
+    if chosen is none and @is_idle() { not has_step(outputs.board, outputs.levels, goal, i) }
   } by {
     someone_goes_first(outputs, @last_turns, goal, i)
   }
+
+  chosen
+}
+
+fn Run.start_step(edit self, edit outputs: Outputs, goal: [Millivolts], rail: Size) {
+  proved require @fits(outputs), goal.size == @phases.size, @may_go(outputs, goal, rail)
+
+  claim Regulators.set.calls.size == 1
+  claim Regulators.set(rail) called and @phases[rail] is :stepping(_)
+
+  // No rail is commanded while a partner is in the middle of a step.
+  claim before Regulators.set(commanded, _) {
+    every c in (old outputs.board).rails[commanded].couplings {
+      (old @phases)[c.other(commanded)] is not :stepping(_)
+    }
+  }
+
+  level = outputs.step(goal, rail) else return  // The first claim rules this out.
+  now = Regulators.now()  // The time that the bus took doesn't count against the regulator.
+  @record(outputs, now, rail, :commanded(level))
+  @phases[rail] = :stepping(now + outputs.board.rails[rail].timeout)
+  @last_turns[rail] = @timeline.events.size
 }
 
 // Whether a rail has further to go, and neither it nor a rail that an order makes it wait for is

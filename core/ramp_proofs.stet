@@ -10,6 +10,18 @@ spec fn Run.is_idle(self) -> Bool {
   every phase in @phases { phase is :steady }
 }
 
+// Whether a rail has a step, and need not wait for a rail before it or for a partner's step.
+spec fn Run.may_go(self, outputs: Outputs, goal: [Millivolts], rail: Size) -> Bool {
+  rail < @phases.size
+    and has_step(outputs.board, outputs.levels, goal, rail)
+    and (every o in outputs.board.orders {
+      if o.then == rail and outputs.levels[rail] == 0 { @phases[o.first] is :steady }
+    })
+    and every c in outputs.board.rails[rail].couplings {
+      @phases[c.other(rail)] is not :stepping(_)
+    }
+}
+
 // Whether each rail that has been commanded is on, unless its goal is off.
 spec fn stays_on(levels: [Millivolts], goal: [Millivolts]) -> Bool {
   levels.size == goal.size and every rail, level in levels {

@@ -49,6 +49,12 @@ pub fn Referee.see_command(edit self, now: Duration, rail: Size, level: Millivol
     @foul("rail {rail} took the turn of rail {partner}")
   }
 
+  for other in 0..@tracks.size {
+    if @last_turn(other) < @last_turn(rail) and @is_free_to_go(other) {
+      @foul("rail {rail} took the bus from rail {other}, which had waited longer")
+    }
+  }
+
   @tracks[rail].level = level
   @tracks[rail].good_by = now + @board[rail].timeout
   @turns.push(rail)
@@ -63,9 +69,7 @@ pub fn Referee.see_wait(self, now: Duration, until: Duration) {
       @foul("it would sleep past {due}, when rail {rail} is due")
     }
 
-    if @could_step(rail) and @partner_with_the_turn(rail) is none {
-      @foul("rail {rail} was left waiting for no reason")
-    }
+    if @is_free_to_go(rail) { @foul("rail {rail} was left waiting for no reason") }
   }
 }
 
@@ -132,6 +136,15 @@ fn Referee.aim_for_off(edit self) {
 }
 
 fn Track.is_busy(self) -> Bool { @good_by is not none or @settled_at is not none }
+
+fn Referee.is_free_to_go(self, rail: Size) -> Bool {
+  @could_step(rail) and @partner_with_the_turn(rail) is none
+}
+
+// Returns the position of a rail's latest command, or -1 if it has had none.
+fn Referee.last_turn(self, rail: Size) -> Int {
+  @turns.find_last_where(turn => turn == rail) else -1
+}
 
 // Whether a rail is idle, and its gaps and orders leave it some setting that's nearer its goal.
 fn Referee.could_step(self, rail: Size) -> Bool {
