@@ -45,3 +45,13 @@ test "a gap can't raise a rail beyond its highest setting" {
   board = Board.new(rails, [cpu])
   expect lowest_accepted(board, demands_of(board, [cpu])) fails :no_setting_within_gap("a")
 }
+
+// No setting that a's users accept is close enough to b, whether or not c is on the board.
+test "a refusal doesn't blame a rail that's only coupled to the one at fault" {
+  coarse = parts.Rail { ..samples.rail("a"), settings: [500, 2000] }
+  supplies = [supply("c", 100, 1000), supply("a", 500, each(600, 2000)), supply("b", 900, 900)]
+  gaps = [gap("a", "b", 300), gap("a", "c", 600)]
+  cpu = chip("cpu", supplies.list(), if each(true, false) { gaps.list() } else { gaps.reversed() })
+  board = Board.new([coarse, samples.rail("b"), samples.rail("c")], [cpu])
+  expect lowest_accepted(board, demands_of(board, [cpu])) fails :no_setting_within_gap("a")
+}
