@@ -1,5 +1,7 @@
 // Chooses the voltage that each rail settles at.
 
+part targets_proofs
+
 import ./board { Board }
 import ./ladder { Millivolts }
 import ./parts { Chip, Pin, Supply }
@@ -119,6 +121,10 @@ pub fn lowest_accepted(board: Board, demands: [Demand]) -> List<Millivolts> fail
   proved require every d in demands { d.rail < board.rails.size }
 
   claim if succeeds { is_lowest(board, demands, result) } else { accepts_nothing(board, demands) }
+
+  // A refusal names a rail that's part of the conflict.
+  claim if fails :no_common_setting(name) { has_no_common_setting(board, demands, name) }
+  claim if fails :no_setting_within_gap(name) { has_impossible_gap(board, demands, name) }
 
   var levels = List<Millivolts>.filled(board.rails.size, 0)
   for done, d in demands {
