@@ -38,6 +38,8 @@
 - Orders apply to turning on and off. While both rails are on, either may move.
 - A request is refused if its voltages couldn't be reached from off, even when the board is running,
   since there would be no safe way down from them.
+- When the gaps can't all be met, the refusal goes by the first one, in the chips' order, that can't
+  be met along with those before it, and names the lower of its two rails.
 - A request to a board that's off is checked and kept, and turns nothing on. If it names a supply
   twice, the last range counts. If a rail fails during a request, the old ranges stand.
 - Backing out still waits for each step's power-good or timeout, even on the rail that failed, and

@@ -77,7 +77,8 @@ a board that's off. They hold whatever interrupts arrive.
   within all its users' ranges and gaps.
 - **Refusals.** `power_up`, or a request that names real supplies, is refused exactly when there's no
   such setting, or no sequence of commands gets there safely from off. The refusal says which of the
-  two it was. It sends no command and changes nothing.
+  two it was, and if there's no such setting, it names a rail that's part of the conflict. It sends no
+  command and changes nothing.
 - **It never runs out of safe steps.** A ramp ends at its goal, or else reports a failure and ends
   with every rail commanded off. No index or sum in the sequencer can panic. Its only two `panic`
   lines are lookups in `Sequencer.new`, of names that it has just validated.
@@ -107,7 +108,8 @@ call from the regulators' side (tests/referee.tests). Along with fixed cases, th
   stalls or goes silent. It doesn't hold for a rail that collapses, or that takes longer than its
   timeout to fall.
 
-Fixed cases alone test which descriptions `Sequencer.new` refuses, and which rails a refusal names.
+Fixed cases alone test which descriptions `Sequencer.new` refuses, and which rails `no_safe_ramp`
+names.
 
 ## Speed
 test/large_board.stet times a board going up and down, with the simulator's own work included. A

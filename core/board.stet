@@ -10,6 +10,13 @@ pub fn Coupling.other(self, rail: Size) -> Size {
   if rail == @a { @b } else { @a }
 }
 
+// Returns whichever of the two rails is at the lower level.
+pub fn Coupling.lower(self, levels: [Millivolts]) -> Size {
+  require @a < levels.size, @b < levels.size
+
+  if levels[@a] < levels[@b] { @a } else { @b }
+}
+
 // `first` settles before `then` starts, and stays up until `then` is off.
 pub data Order { first: Size, then: Size }
 

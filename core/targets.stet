@@ -128,8 +128,11 @@ pub fn lowest_accepted(board: Board, demands: [Demand]) -> List<Millivolts> fail
 
   var levels = List<Millivolts>.filled(board.rails.size, 0)
   for done, d in demands {
-    // No rail is ever raised past a choice that's accepted, which is why the result is the lowest.
-    invariant board.can_give(levels) and is_lower_bound(board, demands, levels)
+    // No rail is ever raised past a setting that its users accept, so the result is the lowest.
+    invariant board.can_give(levels) and every i, rail in board.rails {
+      every rung in rail.ladder.rungs { rung >= levels[i] or is_ruled_out(demands, i, rung) }
+    }
+
     invariant every e in demands[..done] { levels[e.rail] >= max(e.low, 1) }
 
     rail = board.rails[d.rail]
@@ -141,21 +144,45 @@ pub fn lowest_accepted(board: Board, demands: [Demand]) -> List<Millivolts> fail
     fail :no_common_setting(board.rails[d.rail].name)
   }
 
-  while board.couplings.first_where(c => (levels[c.a] - levels[c.b]).abs() > c.limit) is some(c) {
-    invariant board.can_give(levels) and is_lower_bound(board, demands, levels)
-    invariant every e in demands { levels[e.rail] >= max(e.low, 1) }
+  // The gaps are added one at a time, to find the one that makes a board impossible.
+  for done, c in board.couplings {
+    invariant is_lowest_to_suit(board, demands, done, levels)
 
-    lower = if levels[c.a] < levels[c.b] { c.a } else { c.b }
-    rail = board.rails[lower]
-    floor = levels[c.other(lower)] - c.limit
-    levels[lower] = rail.ladder.at_least(floor) else fail :no_setting_within_gap(rail.name)
+    rail = board.rails[c.lower(levels)]
+    if not close_gaps(board, demands, done + 1, edit levels) {
+      fail :no_setting_within_gap(rail.name)
+    }
   }
 
-  if first_exceeded(demands, levels) is some(d) {
-    fail :no_setting_within_gap(board.rails[d.rail].name)
+  prove every other: List<Millivolts> {
+    is_accepted(board, demands, other) == suits(board, demands, board.couplings.size, other)
   }
 
   levels
+}
+
+// Raises rails just far enough to meet the first `count` gaps, given levels that meet all but the
+// last of them. Returns false if no settings that the chips accept do.
+fn close_gaps(board: Board, demands: [Demand], count: Size, edit levels: List<Millivolts>) -> Bool {
+  proved require count <= board.couplings.size, is_lowest_to_suit(board, demands, count - 1, levels)
+
+  claim if result {
+    is_lowest_to_suit(board, demands, count, levels)
+  } else {
+    every other: List<Millivolts> { not suits(board, demands, count, other) }
+  }
+
+  gaps = board.couplings[..count]
+  while gaps.first_where(c => (levels[c.a] - levels[c.b]).abs() > c.limit) is some(c) {
+    invariant board.can_give(levels) and is_below_all(board, demands, count, levels)
+    invariant every e in demands { levels[e.rail] >= max(e.low, 1) }
+
+    lower = c.lower(levels)
+    floor = levels[c.other(lower)] - c.limit
+    levels[lower] = board.rails[lower].ladder.at_least(floor) else return false
+  }
+
+  first_exceeded(demands, levels) is none
 }
 
 fn first_exceeded(demands: [Demand], levels: [Millivolts]) -> read Demand? {

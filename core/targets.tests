@@ -36,7 +36,8 @@ test "a gap raises a rail just far enough, and that can raise the next" {
 }
 
 test "a gap can't raise a rail beyond what its users accept" {
-  expect targets([chain(999)]) fails :no_setting_within_gap("a")
+  // It's b that can't be close enough to both a and c.
+  expect targets([chain(999)]) fails :no_setting_within_gap("b")
 }
 
 test "a gap can't raise a rail beyond its highest setting" {

@@ -23,8 +23,28 @@ spec fn has_impossible_gap(board: Board, demands: [Demand], name: Str) -> Bool {
 // Whether each of this rail's settings is off, or is outside the range of one of its users.
 spec fn has_no_common_setting(board: Board, demands: [Demand], name: Str) -> Bool {
   any i, rail in board.rails {
-    rail.name == name and every level in rail.ladder.rungs {
-      any d in demands { d.rail == i and not max(d.low, 1) <= level <= d.high }
+    rail.name == name and every level in rail.ladder.rungs { is_ruled_out(demands, i, level) }
+  }
+}
+
+spec fn is_ruled_out(demands: [Demand], rail: Int, level: Millivolts) -> Bool {
+  any d in demands { d.rail == rail and not max(d.low, 1) <= level <= d.high }
+}
+
+// Whether no choice that suits the chips has any rail lower than these levels do.
+spec fn is_below_all(board: Board, demands: [Demand], count: Int, levels: [Millivolts]) -> Bool {
+  every other: List<Millivolts> {
+    if suits(board, demands, count, other) {
+      levels.size == other.size and every i in 0..levels.size { levels[i] <= other[i] }
     }
   }
+}
+
+spec fn is_lowest_to_suit(
+  board: Board,
+  demands: [Demand],
+  count: Int,
+  levels: [Millivolts],
+) -> Bool {
+  suits(board, demands, count, levels) and is_below_all(board, demands, count, levels)
 }
