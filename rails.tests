@@ -359,6 +359,14 @@ test "a rail that was lost between calls is noticed before anything is raised" {
   expect commands(story).starts_with("a500@0 ") and power.level("a") == 0
 }
 
+test "a rail that collapsed is reported, even if it was repaired before anyone looked" {
+  var power = running_pair()
+  Regulators.set_fault("b", :collapses_at(Regulators.now()))
+  Regulators.set_fault("b", none)
+  expect Regulators.output("b") == 0
+  expect failure(power.watch(1ms)) == "0 us  b FAILED: lost power"
+}
+
 test "of two requests for the same supply, the last counts" {
   var power = running_pair()
   _ = power.request([wants("gpu", "a", 900, 1200), wants("gpu", "a", 700, 1200)])
