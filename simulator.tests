@@ -52,3 +52,39 @@ test "a misspelled rail is reported" {
   expect Regulators.set_slew("z", 1) fails :unknown_rail("z")
   expect Regulators.set_fault("z", :silent) fails :unknown_rail("z")
 }
+
+type Two = Int where 0 <= it < 2
+type Tenths = Int where 0 <= it <= 10
+type Change = set(Tenths) | slew(Tenths) | stall(Tenths) | collapse(Tenths) | silence | repair
+
+// Makes some changes on a slow bus, and returns each rail's interrupts in the order they came.
+fn interrupts_after(changes: [(Two, Change)], is_polled: Bool) -> List<List<Interrupt>> {
+  names = ["a", "b"]
+  var hardware = Simulator.new(rails_named(names), command_time: 30us), heard = List<Interrupt>()
+  for (rail, change) in changes {
+    name = names[rail]
+    match change {
+      :set(n) => with Regulators = edit hardware { Regulators.set(rail, n * 100) }
+      :slew(n) => hardware.set_slew(name, (n + 1) * 2000)
+      :stall(n) => hardware.set_fault(name, :stalls_at(n * 100))
+      :collapse(n) => hardware.set_fault(name, :collapses_at(n * 20us))
+      :silence => hardware.set_fault(name, :silent)
+      :repair => hardware.set_fault(name, none)
+    }
+
+    if is_polled {
+      heard += with Regulators = edit hardware { Regulators.wait(0s).interrupts }
+    }
+  }
+
+  heard += with Regulators = edit hardware { Regulators.wait(0s).interrupts }
+  List.filled_by(2, rail => heard.filter(interrupt => match interrupt {
+    :power_good(from, _) | :power_lost(from) => from == rail
+  }))
+}
+
+test "a driver that looks once hears all that it would by looking after every change" (
+  changes: List<(Two, Change)>,
+) {
+  expect interrupts_after(changes, false) == interrupts_after(changes, true)
+}
