@@ -17,7 +17,13 @@ pub type Fault =
   // The output works, but its interrupts never arrive.
   | silent
 
-pub type Simulator { regulators: List<Regulator>, command_time: Duration, clock: Duration = 0s }
+pub type Simulator {
+  regulators: List<Regulator>,
+  command_time: Duration,
+  clock: Duration = 0s,
+  // The interrupts that have been raised but not delivered, each with its time.
+  pending: List<(Duration, Interrupt)> = [],
+}
 
 type Regulator {
   rail: Rail,
@@ -28,7 +34,7 @@ type Regulator {
   origin: Millivolts = 0,
   since: Duration = 0s,
   owes_power_good: Bool = false,
-  owes_power_lost: Bool = false,
+  power_lost_at: Duration? = none,
 }
 
 // Every rail starts off. `command_time` is how long the bus takes to deliver one command.
@@ -46,18 +52,17 @@ pub fn Simulator.output(self, rail: Str) -> Millivolts? {
 
 pub fn Simulator.set_slew(edit self, rail: Str, slew: Slew) fails BadBoard {
   position = @position(rail) else fail :unknown_rail(rail)
-  edit regulator = @regulators[position]
-  regulator.begin_move(@clock)
-  regulator.slew = slew
+  @begin_move(position)
+  @regulators[position].slew = slew
 }
 
 // Gives a rail a fault from now on, or repairs it if that's none.
 pub fn Simulator.set_fault(edit self, rail: Str, fault: Fault?) fails BadBoard {
   position = @position(rail) else fail :unknown_rail(rail)
+  @begin_move(position)
   edit regulator = @regulators[position]
-  regulator.begin_move(@clock)
   regulator.fault = fault
-  regulator.owes_power_lost = fault is some(:collapses_at(_))
+  regulator.power_lost_at = if fault is some(:collapses_at(at)) { max(at, @clock) } else { none }
 }
 
 fn Simulator.position(self, name: Str) -> Size? {
@@ -67,12 +72,12 @@ fn Simulator.position(self, name: Str) -> Size? {
 pub Simulator is Regulators {
   fn set(edit self, rail: Size, millivolts: Millivolts) {
     @clock += @command_time
+    @begin_move(rail)
     edit regulator = @regulators[rail]
     if millivolts != 0 and not regulator.rail.settings.has(millivolts) {
       panic("{regulator.rail.name} has no setting of {millivolts} mV")
     }
 
-    regulator.begin_move(@clock)
     regulator.commanded = millivolts
     regulator.owes_power_good = true
   }
@@ -80,34 +85,39 @@ pub Simulator is Regulators {
   fn now(self) -> Duration { @clock }
 
   fn wait(edit self, until: Duration) -> Wakeup {
-    var wake_at = until
+    var wake_at = if @pending.is_empty() { until } else { @clock }
     for regulator in @regulators {
       if regulator.power_good_at() is some(at) { wake_at = min(wake_at, at) }
-      if regulator.power_lost_at() is some(at) { wake_at = min(wake_at, at) }
+      if regulator.power_lost_at is some(at) { wake_at = min(wake_at, at) }
     }
 
     @clock = max(@clock, wake_at)
-    var raised = List<(Duration, Interrupt)>()
-    for rail, edit regulator in @regulators {
-      if regulator.power_good_at() is some(at) and at <= @clock {
-        regulator.owes_power_good = false
-        raised.push((at, :power_good(rail, regulator.commanded)))
-      }
-
-      if regulator.power_lost_at() is some(at) and at <= @clock {
-        regulator.owes_power_lost = false
-        raised.push((at, :power_lost(rail)))
-      }
-    }
-
+    for rail in 0..@regulators.size { @raise_due(rail) }
+    var raised = replace(edit @pending, [])
     raised.sort_by(((at, _)) => at)
     Wakeup { at: @clock, interrupts: raised.map(((_, interrupt)) => interrupt) }
   }
 }
 
-fn Regulator.begin_move(edit self, now: Duration) {
-  @origin = @output(now)
-  @since = now
+// This comes before any change to a regulator, so that the change can't undo what has happened.
+fn Simulator.begin_move(edit self, rail: Size) {
+  @raise_due(rail)
+  edit regulator = @regulators[rail]
+  regulator.origin = regulator.output(@clock)
+  regulator.since = @clock
+}
+
+fn Simulator.raise_due(edit self, rail: Size) {
+  edit regulator = @regulators[rail]
+  if regulator.power_good_at() is some(at) and at <= @clock {
+    regulator.owes_power_good = false
+    @pending.push((at, :power_good(rail, regulator.commanded)))
+  }
+
+  if regulator.power_lost_at is some(at) and at <= @clock {
+    regulator.power_lost_at = none
+    @pending.push((at, :power_lost(rail)))
+  }
 }
 
 // Where the output is heading.
@@ -136,8 +146,4 @@ fn Regulator.power_good_at(self) -> Duration? {
 
   at = @arrives_at()
   if @output(at) == @commanded { at } else { none }
-}
-
-fn Regulator.power_lost_at(self) -> Duration? {
-  if @owes_power_lost and @fault is some(:collapses_at(at)) { at } else { none }
 }
