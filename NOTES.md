@@ -7,8 +7,20 @@
 - **How far does a failure unwind?** We turn every rail off, even if the board was running before
   the call, since its chips can't be trusted to run with a supply that has failed.
 - **What if a rail doesn't confirm a step on the way down?** We record it and carry on to off. If
-  that rail is really stuck high, its partners fall away from it. The other choice would leave a
-  failed board powered.
+  that rail is really stuck high, its partners and the rails before it fall away from it: a slow core
+  was left at 764 mV with its partner at 0, against a gap of 200. The next `power_up` takes it to be
+  off, too. The other choice would leave a failed board powered.
+- **Should backing out wait for a rail that has lost power?** It does, for a whole timeout at each
+  step, in case the rail has come back. With steps of 20 mV and timeouts of 1 ms, a board that powers
+  down in 0.3 ms took 35 ms, and the dead rail's partner was too far above it for 20 ms. When it died
+  during a request, the rail after it stayed on for 11 ms. Not waiting would be far quicker, but
+  could break a gap if the rail had only dipped.
+- **Which failed first, if one wakeup brings both a timeout and lost power?** We name the lost power,
+  which may be wrong by up to one command's time, or by however late the wakeup was. To tell, each
+  interrupt would need its own time, which every provider would have to supply.
+- **Should a new sequencer be able to take over a running board?** It can't, since the port can't
+  read a rail's level. After a restart, `power_down` sends nothing, and `power_up` drops each live
+  rail to its first step, whatever the gaps. The caller has to cut the power first.
 
 ## Rules that must always hold
 1. No commanded step puts two coupled rails further apart than their limit, going up or down.
@@ -43,7 +55,7 @@
 - A request to a board that's off is checked and kept, and turns nothing on. If it names a supply
   twice, the last range counts. If a rail fails during a request, the old ranges stand.
 - Backing out still waits for each step's power-good or timeout, even on the rail that failed, and
-  then carries on. So a dead rail costs one timeout for each of its steps, and the timeline has each.
+  the timeline has each timeout.
 - Backing out first returns the rails that the call raised to where they were, and then turns all off.
 - Of failures that are noticed at the same wakeup, lost power comes first, and then timeouts in the
   order of their deadlines.

@@ -54,7 +54,8 @@ Voltages are in millivolts. For a longer demo, with a shared rail, a refusal and
 
 `power_up` and `request` fail with a `Refusal` if there's no setting that the chips accept, or no
 safe way to reach it. If a rail times out or loses power during any call, every rail is turned off,
-and the call still returns its timeline, so **always look at `first_failure()`**.
+and the call still returns its timeline, so **always look at `first_failure()`**. A rail that times
+out on the way down may still be on.
 
 `Simulator` has its own clock, and lets you set each rail's slew rate, or make it stall, collapse or
 go silent. To drive something else, provide the three operations in regulators.stet. A ramp can't
@@ -93,6 +94,7 @@ a board that's off. They hold whatever interrupts arrive.
 - A failure counts from the wakeup that brings it. If a rail is lost just after a wakeup, the one
   command that follows it still goes out.
 - They don't say that a call returns. One whose provider's clock stands still could wait forever.
+- They don't say that a healthy board comes up, since they would allow a failure that's made up.
 - Nothing is proved about the simulator, or about real voltages.
 
 ## What's only tested
@@ -103,15 +105,18 @@ call from the regulators' side (tests/referee.tests). Along with fixed cases, th
 - That a step's deadline is its rail's timeout after the command, and that the sequencer never sleeps
   past a deadline or the end of a settling delay.
 - That on the way down, a rail waits for those after it to confirm that they're off, or time out.
-- That the timeline is right, names the rail that failed first, and never blames a healthy one.
+- That the timeline is right, names the rail that failed first, and never blames a healthy one. If
+  one wakeup brings both lost power and a timeout, it names the lost power.
 - That the simulated voltages, which trail the commands, keep the gaps and orders too, even if a rail
   stalls or goes silent. It doesn't hold for a rail that collapses, or that takes longer than its
   timeout to fall.
+
+Drawn changes test that the simulator keeps each interrupt until it's read.
 
 Fixed cases alone test which descriptions `Sequencer.new` refuses, and which rails `no_safe_ramp`
 names.
 
 ## Speed
 test/large_board.stet times a board going up and down, with the simulator's own work included. A
-command took about 2 us of processor time with 32 rails, and 30 us with 1,000. Each wakeup looks at
+command took about 3 us of processor time with 32 rails, and 40 us with 1,000. Each wakeup looks at
 every rail, and there's one before each command.
