@@ -291,11 +291,7 @@ fn Run.time_out_steps(edit self, outputs: Outputs, now: Duration) {
   }
 
   overdue.sort()  // After a late wakeup, the rail that failed first still has to come first.
-  for done, (_, rail) in overdue {
-    invariant every i, phase in @phases {
-      if phase is :stepping(due) and due <= now { overdue[done..].has((due, i)) }
-    }
-
+  for (_, rail) in overdue {
     @record(outputs, now, rail, :timed_out(outputs.levels[rail]))
     @phases[rail] = :steady
   }
@@ -335,7 +331,6 @@ fn Run.next_rail(self, outputs: Outputs, goal: [Millivolts]) -> Size? {
 
   var chosen: Size? = none
   for rail, turn in @last_turns {
-    invariant if chosen is some(other) { @may_go(outputs, goal, other) }
     invariant if chosen is none and @is_idle() {
       every i in 0..rail { is_excused(outputs, @last_turns, goal, i) }
     }

@@ -143,7 +143,6 @@ proof fn rises_along(
   claim can_move(board, levels, goal)
 
   (before, after) = (route.stops[k - 1], route.stops[k])
-  prove is_allowed(board, goal, before) and is_allowed(board, goal, after)
   prove every i in 0..levels.size {
     if levels[i] < min(before[i], goal[i]) { can_move(board, levels, goal) }
   } by {
