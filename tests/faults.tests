@@ -1,0 +1,95 @@
+// What becomes of a running processor board when one of its rails dies, or won't go off.
+
+import rails { Chip, Event, Gap, Millivolts, Rail, Request, Sequencer, Supply, Timeline }
+import rails/regulators { Regulators, Wakeup }
+import rails/simulator { Simulator }
+
+const board: List<Rail> = [
+  Rail { name: "core", settings: rails.evenly_spaced(100, 1000, 100), max_step: 100, timeout: 1ms },
+  Rail { name: "sram", settings: rails.evenly_spaced(100, 1000, 100), max_step: 100, timeout: 1ms },
+  Rail { name: "io", settings: [1800], max_step: 1800, timeout: 1ms },
+]
+
+const cpu = Chip {
+  name: "cpu",
+  supplies: [
+    Supply { rail: "core", low: 900, high: 1000 },
+    Supply { rail: "sram", low: 900, high: 1000 },
+    Supply { rail: "io", low: 1800, high: 1800, after: ["core"] },
+  ],
+  gaps: [Gap { a: "core", b: "sram", limit: 200 }],
+}
+
+const faster_core = Request { chip: "cpu", rail: "core", low: 1000, high: 1000 }
+
+with Regulators = Simulator.new(board)
+
+fn running() -> Sequencer {
+  var power = Sequencer.new(board, [cpu])
+  expect power.power_up().first_failure() is none
+  power
+}
+
+fn failures(story: Timeline) -> List<Event> {
+  story.events.filter(event => event.what.is_failure())
+}
+
+fn core_lost(at: Duration) -> Event { Event { at, rail: "core", what: :power_lost } }
+
+fn levels_sent(story: Timeline, rail: Str) -> List<Millivolts> {
+  story.events.filter_map(event => {
+    if event.rail == rail and event.what is :commanded(level) { level } else { none }
+  })
+}
+
+test "a shorted rail is stepped down in its order, and isn't waited for" {
+  var power = running()
+  Regulators.set_fault("core", :collapses_at(Regulators.now()))
+  story = power.watch(100us)
+  expect failures(story) == [core_lost(0us)]
+  expect levels_sent(story, "core") == [800, 700, 600, 500, 400, 300, 200, 100, 0]
+  io_off = story.events.find_where(event => event.rail == "io" and event.what == :power_good(0))
+    else panic("io never went off")
+  expect not story.events[..io_off].any(
+    event => event.rail == "core" and event.what is :commanded(_)
+  )
+  expect story.duration() <= 340us and board.all(rail => Regulators.output(rail.name) == 0)
+}
+
+test "a step that's under way isn't waited for once its rail is lost" {
+  var power = running()
+  Regulators.set_fault("core", :collapses_at(Regulators.now() + 5us))
+  story = power.request([faster_core])
+  expect failures(story) == [core_lost(5us)]
+  expect story.duration() <= 400us and board.all(rail => Regulators.output(rail.name) == 0)
+}
+
+test "powering down doesn't wait for a shorted rail, and the next call trusts it again" {
+  var power = running()
+  Regulators.set_fault("core", :collapses_at(Regulators.now()))
+  down = power.power_down()
+  expect failures(down) == [core_lost(0us)]
+  expect down.duration() <= 340us and board.all(rail => Regulators.output(rail.name) == 0)
+
+  Regulators.set_fault("core", none)
+  up = power.power_up()
+  expect failures(up).is_empty() and not up.events.any(event => event.what == :commanded(0))
+  expect up.events.count(event => event.rail == "core" and event.what is :power_good(_)) == 9
+  expect board.map(rail => Regulators.output(rail.name) else 0) == [900, 900, 1800]
+}
+
+test "a lost rail's step to off is still waited for" {
+  var power = running()
+  Regulators.set_fault("core", :silent)
+  Regulators.wait.answer_next(Wakeup { at: Regulators.now(), interrupts: [:power_lost(0)] })
+  story = power.watch(100us)
+  expect failures(story).map(event => event.what) == [:power_lost, :timed_out(0)]
+}
+
+test "every step of a rail that has only timed out is waited for" {
+  var power = running()
+  Regulators.set_fault("sram", :silent)
+  story = power.power_down()
+  expect failures(story).map(event => event.rail) == List<Text>.filled(9, "sram")
+  expect story.duration() == 9090us
+}
