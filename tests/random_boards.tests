@@ -174,7 +174,16 @@ fn check_start(chips: [Chip], story: Timeline, rail: Str, at: Duration) {
   }
 }
 
-type Call = power_up | power_down | request | watch | break_a_rail | silence_all | repair_all
+type Call =
+  | power_up
+  | power_down
+  | request
+  | watch
+  | break_a_rail
+  | dip_a_rail
+  | silence_all
+  | repair_all
+
 type Calls = List<Call> where it.size <= 12
 
 test "random boards keep every rule" (seed: u64, calls: Calls) {
@@ -185,7 +194,7 @@ test "random boards keep every rule" (seed: u64, calls: Calls) {
 test "random boards keep every rule when rails break just before a ramp" {
   ramp = each(Call.power_up, :request, :power_down)
   first = if ramp is :power_up { Call.power_down } else { :power_up }
-  damage = each(Call.break_a_rail, :silence_all)
+  damage = each(Call.break_a_rail, :dip_a_rail, :silence_all)
   for seed in 0..500 { check_board(u64(seed), [first, damage, :break_a_rail, ramp]) }
 }
 
@@ -210,6 +219,15 @@ fn check_board(seed: u64, calls: [Call]) {
         fault = random_fault(edit rng, probe.time())
         probe.hardware.set_fault(rail, fault)
         probe.may_collapse |= fault is :collapses_at(_)
+        broken.add(rail)
+        continue
+      }
+      // It reports lost power, and then goes on answering its commands.
+      :dip_a_rail => {
+        rail = board[rng.below(board.size)].name
+        probe.hardware.set_fault(rail, :collapses_at(probe.time()))
+        probe.hardware.set_fault(rail, none)
+        probe.may_collapse = true
         broken.add(rail)
         continue
       }

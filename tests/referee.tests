@@ -27,6 +27,7 @@ data Track {
   goal: Millivolts,
   good_by: Duration? = none,
   settled_at: Duration? = none,
+  has_lost_power: Bool = false,
 }
 
 pub fn Referee.new(
@@ -56,13 +57,21 @@ pub fn Referee.see_command(edit self, now: Duration, rail: Size, level: Millivol
   }
 
   @tracks[rail].level = level
-  @tracks[rail].good_by = now + @board[rail].timeout
+  if level == 0 or not @tracks[rail].has_lost_power {
+    @tracks[rail].good_by = now + @board[rail].timeout
+  }
+
   @turns.push(rail)
   @note(now, rail, :commanded(level))
 }
 
 pub fn Referee.see_wait(self, now: Duration, until: Duration) {
   if until <= now { return }
+
+  is_watching = not @has_failed and @turns.is_empty()
+  if not is_watching and not @tracks.any(track => track.is_busy()) {
+    @foul("it would sleep with nothing to wait for")
+  }
 
   for rail, track in @tracks {
     if (track.good_by else track.settled_at) is some(due) and due < until {
@@ -119,6 +128,8 @@ fn Referee.see_interrupts(edit self, wakeup: Wakeup) {
         }
       }
       :power_lost(rail) => if @tracks[rail].level > 0 {
+        @tracks[rail].has_lost_power = true
+        @tracks[rail].good_by = none
         @note(wakeup.at, rail, :power_lost)
         @has_failed = true
       }
