@@ -10,11 +10,6 @@
   that rail is really stuck high, its partners and the rails before it fall away from it: a slow core
   was left at 764 mV with its partner at 0, against a gap of 200. The next `power_up` takes it to be
   off, too. The other choice would leave a failed board powered.
-- **Should backing out wait for a rail that has lost power?** It does, for a whole timeout at each
-  step, in case the rail has come back. With steps of 20 mV and timeouts of 1 ms, a board that powers
-  down in 0.3 ms took 35 ms, and the dead rail's partner was too far above it for 20 ms. When it died
-  during a request, the rail after it stayed on for 11 ms. Not waiting would be far quicker, but
-  could break a gap if the rail had only dipped.
 - **Which failed first, if one wakeup brings both a timeout and lost power?** We name the lost power,
   which may be wrong by up to one command's time, or by however late the wakeup was. To tell, each
   interrupt would need its own time, which every provider would have to supply.
@@ -31,6 +26,7 @@
 5. Coupled rails take turns, and rails that have nothing to do with each other rise together.
 6. When a rail fails, nothing is raised any further, every rail is turned off, and the timeline
    names the rail that failed first.
+7. Once a rail has lost power, nothing in that call waits for it, except for its step to off.
 
 ## Other rules
 - Every chip is wired to its rails all the time, so its gaps and orders always apply, and the board
@@ -54,8 +50,10 @@
   be met along with those before it, and names the lower of its two rails.
 - A request to a board that's off is checked and kept, and turns nothing on. If it names a supply
   twice, the last range counts. If a rail fails during a request, the old ranges stand.
-- Backing out still waits for each step's power-good or timeout, even on the rail that failed, and
-  the timeline has each timeout.
+- A rail that has lost power is still commanded down in small steps. Those above 0 mV, including one
+  that was under way, get no power-good or timeout in the timeline. A rail that has only timed out
+  is waited for at every step, and the timeline has each timeout.
+- Lost power only counts for a rail that's commanded on, since one that's off is meant to have none.
 - Backing out first returns the rails that the call raised to where they were, and then turns all off.
 - Of failures that are noticed at the same wakeup, lost power comes first, and then timeouts in the
   order of their deadlines.

@@ -57,6 +57,10 @@ safe way to reach it. If a rail times out or loses power during any call, every 
 and the call still returns its timeline, so **always look at `first_failure()`**. A rail that times
 out on the way down may still be on.
 
+A rail that has lost power is stepped down without waiting for it, except in its step to off, so a
+short doesn't hold the board on. The limit is that **a rail that only dipped may trail its commands,
+so its real voltage may leave a gap.**
+
 `Simulator` has its own clock, and lets you set each rail's slew rate, or make it stall, collapse or
 go silent. To drive something else, provide the three operations in regulators.stet. A ramp can't
 be canceled halfway, so `wait` may not sleep as a task does, and on a real clock it has to poll.
@@ -88,6 +92,8 @@ a board that's off. They hold whatever interrupts arrive.
   power, if it's on and meant to stay on, and the call then reports a failure. A step that's past its
   deadline at a wakeup counts as a failure before any more commands are sent. `watch` never raises a
   rail.
+- **Lost rails.** From the wakeup that says a rail that's on has lost power, the sequencer isn't
+  waiting on any step of that rail but the one to off, for the rest of the call.
 - **Coupled rails.** No rail is commanded while the sequencer is waiting on a partner's step.
 
 ## Where the proofs stop
@@ -103,13 +109,13 @@ call from the regulators' side (tests/referee.tests). Along with fixed cases, th
 - That coupled rails take turns, and that no rail waits without a reason, so independent ones rise
   together, and share a slow bus evenly.
 - That a step's deadline is its rail's timeout after the command, and that the sequencer never sleeps
-  past a deadline or the end of a settling delay.
+  past a deadline or the end of a settling delay, or with nothing to wait for.
 - That on the way down, a rail waits for those after it to confirm that they're off, or time out.
 - That the timeline is right, names the rail that failed first, and never blames a healthy one. If
   one wakeup brings both lost power and a timeout, it names the lost power.
 - That the simulated voltages, which trail the commands, keep the gaps and orders too, even if a rail
-  stalls or goes silent. It doesn't hold for a rail that collapses, or that takes longer than its
-  timeout to fall.
+  stalls or goes silent. It doesn't hold for a rail that collapses or dips, or that takes longer
+  than its timeout to fall.
 
 Drawn changes test that the simulator keeps each interrupt until it's read.
 

@@ -2,7 +2,8 @@
 //
 // A step isn't over until its power-good arrives, and a rail holds still while a partner is in the
 // middle of one. So the real voltages keep the gaps too, as long as each step is done within its
-// timeout.
+// timeout. The exception is a rail that has lost power, which may never answer, and is only waited
+// for in its step to off.
 //
 // Each wakeup sends at most one command, since a command takes time on a bus, and a rail may fail
 // meanwhile.
@@ -29,10 +30,13 @@ type Run {
   phases: List<Phase>,
   // For each rail, how long the timeline was just after its latest command.
   last_turns: List<Size>,
+  has_lost_power: List<Bool>,
   timeline: Timeline = Timeline {},
   has_failed: Bool = false,
 }
   claim @has_failed == @timeline.events.any(event => event.what.is_failure())
+  // A rail that has lost power is never trusted again in the same call.
+  claim every method { (old self).has_no_loss_beyond(self) }
 
 // Returns once every rail has settled at its goal, which has to be reachable, or else once a rail
 // has failed and they have all been turned off.
@@ -129,6 +133,7 @@ fn Run.begin(rail_count: Size) -> Run {
     began: Regulators.now(),
     phases: List.filled(rail_count, Phase.steady),
     last_turns: List.filled(rail_count, 0),
+    has_lost_power: List.filled(rail_count, false),
   }
 }
 
@@ -244,6 +249,7 @@ fn Run.take_interrupts(edit self, outputs: Outputs, goal: [Millivolts], wakeup: 
   claim @fits(outputs) and if old @has_failed { @has_failed }
   claim every rail, phase in @phases {
     phase == (old @phases)[rail]
+      or (@has_failed and outputs.levels[rail] > 0 and phase is :steady)
       or (wakeup.interrupts.has(:power_good(rail, outputs.levels[rail]))
         and if 0 < outputs.levels[rail] == goal[rail] {
           phase is :settling(end) and end == wakeup.at + outputs.board.rails[rail].settle
@@ -254,7 +260,7 @@ fn Run.take_interrupts(edit self, outputs: Outputs, goal: [Millivolts], wakeup: 
 
   claim if is_failure_recorded() { @has_failed }
   claim every rail, level in outputs.levels {
-    if level > 0 and wakeup.interrupts.has(:power_lost(rail)) { @has_failed }
+    if level > 0 and wakeup.interrupts.has(:power_lost(rail)) { @has_lost_power[rail] }
   }
 
   for interrupt in wakeup.interrupts {
@@ -269,6 +275,8 @@ fn Run.take_interrupts(edit self, outputs: Outputs, goal: [Millivolts], wakeup: 
       // A rail that has been turned off is meant to lose power.
       :power_lost(rail) => if outputs.levels.get(rail) is some(level) and level > 0 {
         @record(outputs, wakeup.at, rail, :power_lost)
+        @has_lost_power[rail] = true
+        @phases[rail] = :steady
       }
     }
   }
@@ -353,7 +361,8 @@ fn Run.start_step(edit self, edit outputs: Outputs, goal: [Millivolts], rail: Si
   proved require @fits(outputs), goal.size == @phases.size, @may_go(outputs, goal, rail)
 
   claim Regulators.set.calls.size == 1
-  claim Regulators.set(rail) called and @phases[rail] is :stepping(_)
+  claim Regulators.set(rail) called
+  claim (@phases[rail] is :stepping(_)) == (outputs.levels[rail] == 0 or not @has_lost_power[rail])
 
   // No rail is commanded while a partner is in the middle of a step.
   claim before Regulators.set(commanded, _) {
@@ -365,7 +374,13 @@ fn Run.start_step(edit self, edit outputs: Outputs, goal: [Millivolts], rail: Si
   level = outputs.step(goal, rail) else return  // The first claim rules this out.
   now = Regulators.now()  // The time that the bus took doesn't count against the regulator.
   @record(outputs, now, rail, :commanded(level))
-  @phases[rail] = :stepping(now + outputs.board.rails[rail].timeout)
+  is_awaited = level == 0 or not @has_lost_power[rail]
+  @phases[rail] = if is_awaited {
+    :stepping(now + outputs.board.rails[rail].timeout)
+  } else {
+    :steady
+  }
+
   @last_turns[rail] = @timeline.events.size
 }
 

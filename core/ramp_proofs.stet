@@ -2,8 +2,22 @@
 
 part of ramp
 
+// What's true of a run whenever it waits, times a step out, or chooses a rail. It has an entry for
+// each rail, and isn't waiting for one that has lost power, except in its step to off.
 spec fn Run.fits(self, outputs: Outputs) -> Bool {
-  @phases.size == outputs.levels.size and @last_turns.size == outputs.levels.size
+  @phases.size == outputs.levels.size
+    and @last_turns.size == outputs.levels.size
+    and @has_lost_power.size == outputs.levels.size
+    and every rail, is_lost in @has_lost_power {
+      if is_lost {
+        @has_failed and (outputs.levels[rail] == 0 or @phases[rail] is :steady)
+      }
+    }
+}
+
+spec fn Run.has_no_loss_beyond(self, later: Run) -> Bool {
+  later.has_lost_power.size == @has_lost_power.size
+    and every rail, is_lost in @has_lost_power { not is_lost or later.has_lost_power[rail] }
 }
 
 spec fn Run.is_idle(self) -> Bool {
