@@ -1,6 +1,6 @@
 // What becomes of a running processor board when one of its rails dies, or won't go off.
 
-import rails { Chip, Event, Gap, Millivolts, Rail, Request, Sequencer, Supply, Timeline }
+import rails { Chip, Event, Gap, Happening, Millivolts, Rail, Request, Sequencer, Supply, Timeline }
 import rails/regulators { Regulators, Wakeup }
 import rails/simulator { Simulator }
 
@@ -92,4 +92,108 @@ test "every step of a rail that has only timed out is waited for" {
   story = power.power_down()
   expect failures(story).map(event => event.rail) == List<Text>.filled(9, "sram")
   expect story.duration() == 9090us
+}
+
+// Lists the commands, each as in "sram0@10", which sets sram to 0 mV at 10 us.
+fn commands(story: Timeline) -> List<Text> {
+  story.events.filter_map(event => {
+    :commanded(level) = event.what else return none
+    "{event.rail}{level}@{event.at.micros()}"
+  })
+}
+
+fn sram(at: Duration, what: Happening) -> Event { Event { at, rail: "sram", what } }
+
+test "nothing is raised over a rail that never went off, until it confirms a repeated off" {
+  var power = running()
+  Regulators.set_slew("sram", 10)
+  _ = power.power_down()
+  expect power.power_up().events == [sram(0us, :commanded(0)), sram(1000us, :timed_out(0))]
+  expect Regulators.output("sram") == 800
+
+  Regulators.set_slew("sram", 10_000)
+  story = power.power_up()
+  expect story.events[..2] == [sram(0us, :commanded(0)), sram(80us, :power_good(0))]
+  expect commands(story)[1] == "core100@80" and failures(story).is_empty()
+  expect board.map(rail => Regulators.output(rail.name) else 0) == [900, 900, 1800]
+}
+
+test "requests and watches neither repeat an off nor confirm one, and powering down does both" {
+  var power = running()
+  Regulators.set_fault("sram", :silent)
+  _ = power.power_down()
+  sent = Regulators.set.calls.size
+  expect power.request([faster_core]).events.is_empty()
+  expect power.request([Request { ..faster_core, high: 900 }]) fails :no_common_setting("core")
+  expect power.watch(100us).events.is_empty()
+
+  Regulators.set_fault("sram", none)  // It now answers the old command.
+  if each(false, true) { expect power.watch(100us).events.is_empty() }
+  expect Regulators.set.calls.size == sent
+
+  expect power.power_down().events == [sram(0us, :commanded(0)), sram(0us, :power_good(0))]
+  expect power.power_down().events.is_empty() and Regulators.set.calls.size == sent + 1
+}
+
+test "each unconfirmed rail gets its repeated off, even after another has timed out" {
+  var power = running()
+  for rail in ["core", "sram"] { Regulators.set_fault(rail, :silent) }
+  _ = power.power_down()
+  story = power.power_up()
+  expect commands(story) == ["sram0@0", "core0@1000"]
+  expect failures(story)
+    == [sram(1000us, :timed_out(0)), Event { at: 2000us, rail: "core", what: :timed_out(0) }]
+}
+
+test "a rail that confirms its repeated off is trusted again, though another doesn't" {
+  var power = running()
+  for rail in ["core", "sram"] { Regulators.set_fault(rail, :silent) }
+  _ = power.power_down()
+  Regulators.set_fault("core", none)
+  expect commands(power.power_up()) == ["sram0@0", "core0@1000"]
+  expect commands(power.power_up()) == ["sram0@0"]
+}
+
+test "only a power-good at 0 mV that's read after the repeated off confirms a rail" {
+  var power = running()
+  Regulators.set_fault("sram", :silent)
+  _ = power.power_down()
+  at = Regulators.now()
+  Regulators.wait.answer_next(Wakeup { at, interrupts: [:power_good(1, 0)] })
+  Regulators.wait.answer_next(Wakeup {
+    at,
+    interrupts: [:power_good(1, 100), :power_good(0, 0), :power_lost(1)],
+  })
+
+  expect power.power_up().events == [sram(0us, :commanded(0)), sram(1000us, :timed_out(0))]
+}
+
+test "repeated offs keep the orders in reverse, and unrelated ones go together" {
+  var power = running()
+  for rail in ["core", "sram", "io"] { Regulators.set_fault(rail, :silent) }
+  _ = power.power_down()
+  expect commands(power.power_down()) == ["io0@0", "sram0@0", "core0@1000"]
+}
+
+test "an off that timed out is remembered, whichever call was backing out" {
+  var power = running()
+  Regulators.set_fault("io", :silent)
+  Regulators.set_fault("sram", :collapses_at(Regulators.now()))
+  _ = match each(0, 1, 2) {
+    0 => power.watch(0us)
+    1 => power.request([faster_core])
+    else => power.power_up()
+  }
+
+  expect commands(power.power_up()) == ["io0@0"]
+}
+
+test "once every off is confirmed, the rails rise just as they did the first time" {
+  var power = Sequencer.new(board, [cpu])
+  first = power.power_up().events
+  rail = each("core", "sram", "io")
+  Regulators.set_fault(rail, :silent)
+  _ = power.power_down()
+  Regulators.set_fault(rail, none)
+  expect power.power_up().events[2..] == first
 }
