@@ -77,12 +77,17 @@ type Probe {
   // How long the sequencer oversleeps, so that several things can happen before it wakes.
   lateness: Duration,
   commands: List<Command> = [],
-  // No sequencer can keep a real gap once a rail has collapsed.
-  may_collapse: Bool = false,
+  // No sequencer can keep a real gap once a rail has collapsed, or is too slow for its timeout.
+  may_stray: Bool = false,
 }
 
 Probe is Regulators {
   fn set(edit self, rail: Size, millivolts: Millivolts) {
+    is_starting_up = millivolts > 0 and @commanded.all(level => level == 0)
+    if is_starting_up and @real().any(level => level > 0) {
+      panic("the board was powered up over a live rail: {@real()}")
+    }
+
     with Regulators = edit @hardware { Regulators.set(rail, millivolts) }
     @commands.push(Command { at: @time(), rail, from: @commanded[rail], to: millivolts })
     @commanded[rail] = millivolts
@@ -123,7 +128,7 @@ fn Probe.real(self) -> List<Millivolts> {
 
 fn Probe.check(self) {
   if not keeps_gaps(@chips, @commanded) { panic("a command broke a gap: {@commanded}") }
-  if @may_collapse { return }
+  if @may_stray { return }
 
   real = @real()
   if not keeps_gaps(@chips, real) { panic("the real voltages broke a gap: {real}") }
@@ -151,12 +156,12 @@ fn check_call(probe: Probe, story: Timeline, began: Duration) {
     (low, high) = (min(command.from, command.to), max(command.from, command.to))
     expect high - low <= rail.max_step or not rail.settings.any(level => low < level < high)
 
-    if command.from == 0 {
+    if command.from == 0 and command.to > 0 {
       check_start(probe.chips, story, rail.name, command.at - began)
     }
 
     if story.first_failure() is some(failure) and command.at > began + failure.at {
-      expect command.to < command.from
+      expect command.to < command.from or command.to == 0
     }
   }
 }
@@ -181,6 +186,7 @@ type Call =
   | watch
   | break_a_rail
   | dip_a_rail
+  | slow_a_rail
   | silence_all
   | repair_all
 
@@ -196,6 +202,16 @@ test "random boards keep every rule when rails break just before a ramp" {
   first = if ramp is :power_up { Call.power_down } else { :power_up }
   damage = each(Call.break_a_rail, :dip_a_rail, :silence_all)
   for seed in 0..500 { check_board(u64(seed), [first, damage, :break_a_rail, ramp]) }
+}
+
+// Nor do many of them retry after a power-down that left rails unconfirmed.
+test "random boards keep every rule when a failed power-down is followed by retries" {
+  damage = each(Call.slow_a_rail, :silence_all)
+  between = each(Call.watch, :request, :power_down, :repair_all)
+  calls = [Call.power_up, damage, :slow_a_rail, :power_down, between, :power_up, :repair_all]
+  for seed in 0..200 {
+    check_board(u64(seed), calls.list() + [Call.power_up, :power_up])
+  }
 }
 
 fn check_board(seed: u64, calls: [Call]) {
@@ -218,7 +234,7 @@ fn check_board(seed: u64, calls: [Call]) {
         rail = board[rng.below(board.size)].name
         fault = random_fault(edit rng, probe.time())
         probe.hardware.set_fault(rail, fault)
-        probe.may_collapse |= fault is :collapses_at(_)
+        probe.may_stray |= fault is :collapses_at(_)
         broken.add(rail)
         continue
       }
@@ -227,7 +243,14 @@ fn check_board(seed: u64, calls: [Call]) {
         rail = board[rng.below(board.size)].name
         probe.hardware.set_fault(rail, :collapses_at(probe.time()))
         probe.hardware.set_fault(rail, none)
-        probe.may_collapse = true
+        probe.may_stray = true
+        broken.add(rail)
+        continue
+      }
+      :slow_a_rail => {
+        rail = board[rng.below(board.size)].name
+        probe.hardware.set_slew(rail, rng.between(10, 150))
+        probe.may_stray = true
         broken.add(rail)
         continue
       }
@@ -241,7 +264,7 @@ fn check_board(seed: u64, calls: [Call]) {
       }
       :repair_all => {
         for rail in board { probe.hardware.set_fault(rail.name, none) }
-        if not probe.may_collapse { broken.clear() }
+        if not probe.may_stray { broken.clear() }
         continue
       }
       :request => for edit chip in wanted {
@@ -261,7 +284,8 @@ fn check_board(seed: u64, calls: [Call]) {
     began = probe.time()
     ends_on = call is :power_up or (is_on and call is not :power_down)
     goal = if ends_on { targets else off } else { off }
-    probe.referee = Referee.new(board, chips, began, probe.commanded, goal)
+    previous = replace(edit probe.referee, Referee.new(board, chips, began, probe.commanded, goal))
+    probe.referee.follow(previous, must_repeat: call is :power_up | :power_down)
     probe.commands.clear()
     story = with Regulators = edit probe {
       match call {
@@ -289,6 +313,6 @@ fn check_board(seed: u64, calls: [Call]) {
     }
 
     expect probe.commanded == if is_on { targets } else { off }
-    if not probe.may_collapse { expect probe.real() == probe.commanded }
+    if not probe.may_stray { expect probe.real() == probe.commanded }
   }
 }

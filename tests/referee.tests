@@ -28,6 +28,9 @@ data Track {
   good_by: Duration? = none,
   settled_at: Duration? = none,
   has_lost_power: Bool = false,
+  // Whether a command to off has timed out, in any call, and none has been answered since.
+  is_unconfirmed: Bool = false,
+  owes_repeat: Bool = false,
 }
 
 pub fn Referee.new(
@@ -42,7 +45,39 @@ pub fn Referee.new(
   Referee { board, chips, began, tracks }
 }
 
+// Takes over the rails that the previous call left unconfirmed.
+pub fn Referee.follow(edit self, previous: Referee, must_repeat: Bool) {
+  for rail, track in previous.tracks {
+    @tracks[rail].is_unconfirmed = track.is_unconfirmed
+    @tracks[rail].owes_repeat = track.is_unconfirmed and must_repeat
+  }
+}
+
 pub fn Referee.see_command(edit self, now: Duration, rail: Size, level: Millivolts) {
+  if level > @tracks[rail].level and @has_unconfirmed_rail() {
+    @foul("rail {rail} rose while a rail was unconfirmed")
+  }
+
+  if @tracks[rail].owes_repeat { @see_repeat(rail, level) } else { @see_step(rail, level) }
+  @tracks[rail].level = level
+  if level == 0 or not @tracks[rail].has_lost_power {
+    @tracks[rail].good_by = now + @board[rail].timeout
+  }
+
+  @note(now, rail, :commanded(level))
+}
+
+fn Referee.see_repeat(edit self, rail: Size, level: Millivolts) {
+  if level != 0 { @foul("rail {rail} should have been commanded off again") }
+  if @partners(rail).any(((partner, _)) => @tracks[partner].is_busy())
+      or @followers(rail).any(then => @tracks[then].is_due_to_answer()) {
+    @foul("the repeated off of rail {rail} should have waited")
+  }
+
+  @tracks[rail].owes_repeat = false
+}
+
+fn Referee.see_step(edit self, rail: Size, level: Millivolts) {
   // This goes by the order of the calls, so it covers a command at the very time of the failure.
   if @has_failed and level >= @tracks[rail].level { @foul("rail {rail} rose after a failure") }
   if not @could_step(rail) { @foul("rail {rail} should have waited") }
@@ -56,13 +91,7 @@ pub fn Referee.see_command(edit self, now: Duration, rail: Size, level: Millivol
     }
   }
 
-  @tracks[rail].level = level
-  if level == 0 or not @tracks[rail].has_lost_power {
-    @tracks[rail].good_by = now + @board[rail].timeout
-  }
-
   @turns.push(rail)
-  @note(now, rail, :commanded(level))
 }
 
 pub fn Referee.see_wait(self, now: Duration, until: Duration) {
@@ -79,6 +108,9 @@ pub fn Referee.see_wait(self, now: Duration, until: Duration) {
     }
 
     if @is_free_to_go(rail) { @foul("rail {rail} was left waiting for no reason") }
+    if track.owes_repeat and not @has_reason_to_delay_repeat(rail) {
+      @foul("the repeated off of rail {rail} was left waiting for no reason")
+    }
   }
 }
 
@@ -89,6 +121,7 @@ pub fn Referee.see_wakeup(edit self, wakeup: Wakeup) {
       .sorted_by(i => @tracks[i].good_by else 0s) {
     if @tracks[rail].good_by is some(due) and due <= wakeup.at {
       @tracks[rail].good_by = none
+      if @tracks[rail].level == 0 { @tracks[rail].is_unconfirmed = true }
       @note(wakeup.at, rail, :timed_out(@tracks[rail].level))
       @has_failed = true
     }
@@ -106,7 +139,7 @@ pub fn Referee.see_wakeup(edit self, wakeup: Wakeup) {
 // Checks that the call left nothing unfinished, and that its timeline tells just what happened.
 pub fn Referee.see_return(self, story: Timeline) {
   for rail, track in @tracks {
-    expect track.level == track.goal and not track.is_busy()
+    expect track.level == track.goal and not track.is_due_to_answer()
     expect story.events.filter(event => number(event.rail) == rail)
       == @events.filter(event => number(event.rail) == rail)
   }
@@ -122,6 +155,7 @@ fn Referee.see_interrupts(edit self, wakeup: Wakeup) {
         if @tracks[rail].good_by is none or level != @tracks[rail].level { continue }
 
         @tracks[rail].good_by = none
+        if level == 0 { @tracks[rail].is_unconfirmed = false }
         @note(wakeup.at, rail, :power_good(level))
         if level == @tracks[rail].goal and level > 0 {
           @tracks[rail].settled_at = @users(rail).map(user => wakeup.at + user.settle).max()
@@ -148,6 +182,15 @@ fn Referee.aim_for_off(edit self) {
 
 fn Track.is_busy(self) -> Bool { @good_by is not none or @settled_at is not none }
 
+fn Track.is_due_to_answer(self) -> Bool { @is_busy() or @owes_repeat }
+
+fn Referee.has_unconfirmed_rail(self) -> Bool { @tracks.any(track => track.is_unconfirmed) }
+
+fn Referee.has_reason_to_delay_repeat(self, rail: Size) -> Bool {
+  @partners(rail).any(((partner, _)) => @tracks[partner].is_due_to_answer())
+    or @followers(rail).any(then => @tracks[then].is_due_to_answer())
+}
+
 fn Referee.is_free_to_go(self, rail: Size) -> Bool {
   @could_step(rail) and @partner_with_the_turn(rail) is none
 }
@@ -161,6 +204,7 @@ fn Referee.last_turn(self, rail: Size) -> Int {
 fn Referee.could_step(self, rail: Size) -> Bool {
   track = @tracks[rail]
   if track.is_busy() or @is_held_by_an_order(rail) { return false }
+  if track.goal > track.level and @has_unconfirmed_rail() { return false }
 
   partners = @partners(rail)
   (@board[rail].settings + [0]).any(next => {
@@ -203,6 +247,13 @@ fn Referee.partners(self, rail: Size) -> List<(Size, Millivolts)> {
     if number(gap.a) == rail { return (number(gap.b), gap.limit) }
     if number(gap.b) == rail { return (number(gap.a), gap.limit) }
     none
+  }))
+}
+
+// Returns each rail that has to come after this one.
+fn Referee.followers(self, rail: Size) -> List<Size> {
+  @chips.flat_map(chip => chip.supplies.filter_map(supply => {
+    if supply.after.any(first => number(first) == rail) { number(supply.rail) } else { none }
   }))
 }
 
