@@ -1,21 +1,7 @@
 # Notes
 
 ## Open questions about the spec
-- **Does a chip "accept" a setting that's in its range, but breaks one of its gaps?** We say no. If
-  the core may be 800 to 1000 mV and has to stay within 200 mV of a rail at 1100 mV, it settles at
-  900 mV. The other reading would refuse that board, though it has a safe setting.
-- **How far does a failure unwind?** We turn every rail off, even if the board was running before
-  the call, since its chips can't be trusted to run with a supply that has failed.
-- **What if a rail doesn't confirm a step on the way down?** We record it and carry on to off. If
-  that rail is really stuck high, its partners and the rails before it fall away from it: a slow core
-  was left at 764 mV with its partner at 0, against a gap of 200. The next `power_up` takes it to be
-  off, too. The other choice would leave a failed board powered.
-- **Which failed first, if one wakeup brings both a timeout and lost power?** We name the lost power,
-  which may be wrong by up to one command's time, or by however late the wakeup was. To tell, each
-  interrupt would need its own time, which every provider would have to supply.
-- **Should a new sequencer be able to take over a running board?** It can't, since the port can't
-  read a rail's level. After a restart, `power_down` sends nothing, and `power_up` drops each live
-  rail to its first step, whatever the gaps. The caller has to cut the power first.
+None.
 
 ## Rules that must always hold
 1. No commanded step puts two coupled rails further apart than their limit, going up or down.
@@ -27,10 +13,14 @@
 6. When a rail fails, nothing is raised any further, every rail is turned off, and the timeline
    names the rail that failed first.
 7. Once a rail has lost power, nothing in that call waits for it, except for its step to off.
+8. No rail is raised while any rail is unconfirmed, which it is from when its command to off times
+   out until it answers a repeated one.
 
 ## Other rules
 - Every chip is wired to its rails all the time, so its gaps and orders always apply, and the board
   is powered as a whole. A request can only change ranges.
+- A chip accepts a setting only if it also keeps the chip's gaps. If the core may be 800 to 1000 mV
+  and has to stay within 200 mV of a rail at 1100 mV, it settles at 900 mV.
 - A gap limits the difference in both directions, and a rail that's off counts as 0 mV.
 - A gap or an order has to be between two of that chip's own supplies, and a chip lists a rail once.
 - Voltages are whole millivolts, and can't be negative. No chip accepts off, even if its range starts
@@ -50,11 +40,18 @@
   be met along with those before it, and names the lower of its two rails.
 - A request to a board that's off is checked and kept, and turns nothing on. If it names a supply
   twice, the last range counts. If a rail fails during a request, the old ranges stand.
+- A failure turns the whole board off, even if it was running before the call.
+- Going down carries on past a step that isn't confirmed. If that rail is really stuck high, its
+  partners and the rails before it fall away from it.
 - A rail that has lost power is still commanded down in small steps. Those above 0 mV, including one
   that was under way, get no power-good or timeout in the timeline. A rail that has only timed out
   is waited for at every step, and the timeline has each timeout.
 - Lost power only counts for a rail that's commanded on, since one that's off is meant to have none.
 - Backing out first returns the rails that the call raised to where they were, and then turns all off.
 - Of failures that are noticed at the same wakeup, lost power comes first, and then timeouts in the
-  order of their deadlines.
+  order of their deadlines. So lost power is named even if the timeout really came a little earlier.
+- Offs are repeated in the order that they timed out. As with any step, a rail waits for a partner's
+  answer or timeout, and for those of the rails that come after it. Unrelated rails go together.
+- A repeated off doesn't count as a rail's turn, so the ramp that follows is the usual one.
+- A new sequencer can't take over a running board, since the port can't read a rail's level.
 - An interrupt from a regulator that isn't on the board's list is ignored.

@@ -54,16 +54,27 @@ Voltages are in millivolts. For a longer demo, with a shared rail, a refusal and
 
 `power_up` and `request` fail with a `Refusal` if there's no setting that the chips accept, or no
 safe way to reach it. If a rail times out or loses power during any call, every rail is turned off,
-and the call still returns its timeline, so **always look at `first_failure()`**. A rail that times
-out on the way down may still be on.
+and the call still returns its timeline, so **always look at `first_failure()`**.
+
+A rail whose command to off times out may still be on, and the sequencer remembers it as
+*unconfirmed*. `power_up` and `power_down` first command each such rail off again, once, and give it
+its whole timeout. Only a power-good at 0 mV that's read after that command confirms it. If one times
+out again, that's the call's failure, and nothing is raised. `request`, `watch` and a refused call
+repeat nothing and confirm nothing.
 
 A rail that has lost power is stepped down without waiting for it, except in its step to off, so a
 short doesn't hold the board on. The limit is that **a rail that only dipped may trail its commands,
 so its real voltage may leave a gap.**
 
+A new sequencer takes every rail to be off, and can't take over a running board. **After a restart,
+cut the power first.** Otherwise `power_down` sends nothing, and `power_up` drops each live rail to
+its first step, whatever the gaps.
+
 `Simulator` has its own clock, and lets you set each rail's slew rate, or make it stall, collapse or
 go silent. To drive something else, provide the three operations in regulators.stet. A ramp can't
 be canceled halfway, so `wait` may not sleep as a task does, and on a real clock it has to poll.
+**A repeated off has to be answered too,** with a new power-good at 0 mV, even if the rail is off
+already. Otherwise the board can't be powered up again.
 
 ## What's proved
 The proofs are about the commands that are sent and the interrupts that are delivered, counted from
@@ -111,6 +122,8 @@ call from the regulators' side (tests/referee.tests). Along with fixed cases, th
 - That a step's deadline is its rail's timeout after the command, and that the sequencer never sleeps
   past a deadline or the end of a settling delay, or with nothing to wait for.
 - That on the way down, a rail waits for those after it to confirm that they're off, or time out.
+- That each unconfirmed rail gets just one repeated off, in its turn, and that no board is started
+  while a simulated rail still has a voltage on it.
 - That the timeline is right, names the rail that failed first, and never blames a healthy one. If
   one wakeup brings both lost power and a timeout, it names the lost power.
 - That the simulated voltages, which trail the commands, keep the gaps and orders too, even if a rail

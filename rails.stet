@@ -17,11 +17,12 @@ import ./core/targets { Demand }
 import ./core/timeline
 import ./regulators { Regulators }
 
-// Every command goes through the one function that's proved to keep the gaps and the orders.
-claim never uses Regulators.set except [Outputs.step]
+// Every command goes through the two functions that are proved to keep the gaps and the orders.
+claim never uses Regulators.set except [Outputs.step, Outputs.repeat_off]
 
-// Its only callers are those that are proved to wait for settling, and to stop at a failure.
+// Their only callers are those that are proved to wait for settling, and to stop at a failure.
 claim never uses Outputs.step except [ramp.ramp, ramp.watch]
+claim never uses Outputs.repeat_off except [ramp.ramp]
 
 pub type Millivolts = ladder.Millivolts
 pub type Rail = parts.Rail
@@ -47,7 +48,13 @@ pub fn evenly_spaced(
   ladder.evenly_spaced(lowest, highest, spacing)
 }
 
-pub unique type Sequencer { outputs: Outputs, demands: List<Demand> }
+pub unique type Sequencer {
+  outputs: Outputs,
+  demands: List<Demand>,
+  // The rails whose latest command to off timed out, so that they may still be on.
+  unconfirmed: List<Size> = [],
+}
+  claim @outputs.may_be_unconfirmed(@unconfirmed)
   claim every d in @demands { d.rail < @outputs.board.rails.size }
   // Between calls, the board is either off or at the lowest settings that its chips accept.
   claim @outputs.is_off() or targets.is_lowest(@outputs.board, @demands, @outputs.levels)
@@ -87,7 +94,9 @@ pub fn Sequencer.level(self, rail: Str) -> Millivolts? {
 }
 
 // Raises each rail that a chip uses to the lowest setting that all its users accept. If a rail
-// fails, every rail is turned off, and the timeline's `first_failure` says which it was.
+// fails, every rail is turned off, and the timeline's `first_failure` says which it was. Any
+// rail whose off has timed out is first commanded off again, and nothing is raised until it
+// answers.
 pub fn Sequencer.power_up(edit self) -> Timeline fails Refusal uses Regulators {
   claim if fails { identical(self, old self) and Regulators.set never called }
   claim (fails :no_common_setting(_) or fails :no_setting_within_gap(_))
@@ -102,10 +111,10 @@ pub fn Sequencer.power_up(edit self) -> Timeline fails Refusal uses Regulators {
     }
   }
 
-  claim before ramp.ramp(_, aim) { targets.is_lowest(old @outputs.board, old @demands, aim) }
+  claim before ramp.ramp(_, _, aim) { targets.is_lowest(old @outputs.board, old @demands, aim) }
 
   goal = plan(@outputs.board, @demands)
-  ramp.ramp(edit @outputs, goal)
+  ramp.ramp(edit @outputs, edit @unconfirmed, goal)
 }
 
 // Changes some chips' ranges, all together, and moves the rails up or down to suit. If the board is
@@ -135,11 +144,16 @@ pub fn Sequencer.request(edit self, requests: [Request]) -> Timeline fails Refus
     succeeds == can_meet(@outputs.board, wanted)
   }
 
-  claim before ramp.ramp(_, aim) { last plan returned planned and aim == planned }
+  claim before ramp.ramp(_, _, aim) { last plan returned planned and aim == planned }
 
   demands = targets.with_requests(@outputs.board, @demands, requests)
   goal = plan(@outputs.board, demands)
-  story = if @outputs.is_off() { Timeline {} } else { ramp.ramp(edit @outputs, goal) }
+  story = if @outputs.is_off() {
+    Timeline {}
+  } else {
+    ramp.ramp(edit @outputs, edit @unconfirmed, goal)
+  }
+
   if story.first_failure() is none { @demands = demands }
   story
 }
@@ -151,18 +165,18 @@ pub fn Sequencer.watch(edit self, duration: Duration) -> Timeline uses Regulator
   claim @demands == old @demands
   claim never uses ramp.ramp
 
-  ramp.watch(edit @outputs, duration)
+  ramp.watch(edit @outputs, edit @unconfirmed, duration)
 }
 
 // Turns every rail off, keeping the same gaps, and the orders in reverse. A failure is recorded,
-// but doesn't stop it.
+// but doesn't stop it. Any rail whose off timed out in an earlier call is commanded off again.
 pub fn Sequencer.power_down(edit self) -> Timeline uses Regulators {
   claim @outputs.is_off() and @demands == old @demands
-  claim before ramp.ramp(_, aim) { aim.all(level => level == 0) }
+  claim before ramp.ramp(_, _, aim) { aim.all(level => level == 0) }
 
   goal = @outputs.board.all_off()
   proof routes.route_starts(@outputs.board, goal, goal)
-  ramp.ramp(edit @outputs, goal)
+  ramp.ramp(edit @outputs, edit @unconfirmed, goal)
 }
 
 // Whether there are lowest settings that the chips accept, and a safe route from off to them.

@@ -6,7 +6,8 @@ import ./rails { Millivolts }
 
 pub port Regulators {
   // Starts moving a rail to one of its settings, or turns it off if that's 0. A command that's lost
-  // needs no report, since its power-good won't come.
+  // needs no report, since its power-good won't come. An off may be repeated, and has to be
+  // answered with a new power-good each time, even if the rail is off already.
   set(rail: Size, millivolts: Millivolts)
 
   // The time since any fixed moment. It never goes backward.

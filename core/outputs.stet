@@ -26,6 +26,21 @@ pub fn Outputs.is_off(self) -> Bool {
   @levels.all(level => level == 0)
 }
 
+// Whether these are rails of the board, and the board is off if there are any.
+pub spec fn Outputs.may_be_unconfirmed(self, rails: [Size]) -> Bool {
+  (rails.is_empty() or @is_off()) and every rail in rails { rail < @levels.size }
+}
+
+// Commands a rail off again, in case it didn't get there.
+pub fn Outputs.repeat_off(self, rail: Size) {
+  proved require rail < @levels.size, @is_off()
+
+  // It changes no level, so it can't break a gap or an order.
+  claim before Regulators.set(commanded, level) { commanded == rail and level == @levels[rail] }
+
+  Regulators.set(rail, 0)
+}
+
 // Commands a rail's next step towards its goal, if it can take one now, and returns its new level.
 pub fn Outputs.step(edit self, goal: [Millivolts], rail: Size) -> Millivolts? {
   require goal.size == @levels.size, rail < @levels.size

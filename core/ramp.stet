@@ -7,6 +7,9 @@
 //
 // Each wakeup sends at most one command, since a command takes time on a bus, and a rail may fail
 // meanwhile.
+//
+// A rail whose step to off timed out is unconfirmed, and may still be on. Those rails are listed in
+// the order that they timed out, so each is behind any that has to go off before it.
 
 part ramp_proofs
 
@@ -28,26 +31,60 @@ type Phase = steady | stepping(Duration) | settling(Duration)
 type Run {
   began: Duration,
   phases: List<Phase>,
-  // For each rail, how long the timeline was just after its latest command.
+  // For each rail, how long the timeline was just after its latest step. A repeated off isn't one.
   last_turns: List<Size>,
   has_lost_power: List<Bool>,
+  // The rails whose step to off has timed out in this call.
+  unconfirmed: List<Size> = [],
   timeline: Timeline = Timeline {},
   has_failed: Bool = false,
 }
   claim @has_failed == @timeline.events.any(event => event.what.is_failure())
+  claim @has_failed or @unconfirmed.is_empty()
+  claim every rail in @unconfirmed { rail < @phases.size }
   // A rail that has lost power is never trusted again in the same call.
   claim every method { (old self).has_no_loss_beyond(self) }
 
 // Returns once every rail has settled at its goal, which has to be reachable, or else once a rail
-// has failed and they have all been turned off.
-pub fn ramp(edit outputs: Outputs, goal: [Millivolts]) -> Timeline {
+// has failed and they have all been turned off. Nothing moves until every unconfirmed rail has
+// answered a repeated off.
+pub fn ramp(edit outputs: Outputs, edit unconfirmed: List<Size>, goal: [Millivolts]) -> Timeline {
   require goal.size == outputs.levels.size
+  proved require outputs.may_be_unconfirmed(unconfirmed)
   proved require is_reachable(outputs.board, outputs.levels), is_reachable(outputs.board, goal)
   proved require routes.starts_from_below(outputs.board, outputs.levels, goal)
 
   claim identical(outputs.board, old outputs.board)
   claim is_reachable(outputs.board, outputs.levels)
   claim if result.first_failure() is none { outputs.levels == goal } else { outputs.is_off() }
+  claim every rail, level in outputs.levels { is_set_to(old outputs.levels, rail, level) }
+  claim outputs.may_be_unconfirmed(unconfirmed)
+  claim if result.first_failure() is none { unconfirmed.is_empty() }
+
+  // No command is sent blind, however many are due.
+  claim before Regulators.set(_, _) { has_fresh_news() }
+
+  // Only `reach` changes a level, so what it claims holds from the first step to the last.
+  claim never uses Outputs.step except [Run.reach]
+  claim Run.reach.calls.size <= 1
+  claim if result.first_failure() is none { Run.reach called }
+
+  var run = Run.begin(goal.size)
+  if not unconfirmed.is_empty() { run.repeat_offs(outputs, unconfirmed) }
+  if not run.has_failed { run.reach(edit outputs, goal) }
+  unconfirmed = run.unconfirmed
+  take run.timeline
+}
+
+fn Run.reach(edit self, edit outputs: Outputs, goal: [Millivolts]) {
+  require goal.size == outputs.levels.size
+  proved require @fits(outputs), @is_idle(), not @has_failed
+  proved require is_reachable(outputs.board, outputs.levels), is_reachable(outputs.board, goal)
+  proved require routes.starts_from_below(outputs.board, outputs.levels, goal)
+
+  claim identical(outputs.board, old outputs.board)
+  claim is_reachable(outputs.board, outputs.levels)
+  claim if @has_failed { outputs.is_off() } else { outputs.levels == goal }
   claim every rail, level in outputs.levels { is_set_to(old outputs.levels, rail, level) }
 
   // No rail starts until those before it have reached their goals and settled there.
@@ -56,12 +93,9 @@ pub fn ramp(edit outputs: Outputs, goal: [Millivolts]) -> Timeline {
   }
 
   // Nor does the call return until every rail has settled, unless one fails.
-  claim if result.first_failure() is none {
+  claim if not @has_failed {
     every rail, level in goal { level == 0 or has_settled(outputs.board, rail, level) }
   }
-
-  // No command is sent blind, however many are due.
-  claim before Regulators.set(_, _) { has_fresh_news() }
 
   // From the wakeup that brings a failure, every command lowers its rail.
   claim before Regulators.set(rail, level) {
@@ -69,29 +103,29 @@ pub fn ramp(edit outputs: Outputs, goal: [Millivolts]) -> Timeline {
   }
 
   // No failure is kept from the caller.
-  claim if result.first_failure() is none { is_all_well(old outputs.levels, goal) }
+  claim if not @has_failed { is_all_well(old outputs.levels, goal) }
 
-  var run = Run.begin(goal.size)
   start = outputs.levels
   proof routes.ramp_never_sticks(outputs.board, start, goal)
-  run.move_to(edit outputs, goal)
-  if run.has_failed { run.back_out(edit outputs, start, proof_only(goal)) }
-  take run.timeline
+  @move_to(edit outputs, goal)
+  if @has_failed { @back_out(edit outputs, start, proof_only(goal)) }
 }
 
 // Holds the rails where they are for some time, unless one fails and they all have to be turned
 // off.
-pub fn watch(edit outputs: Outputs, duration: Duration) -> Timeline {
+pub fn watch(edit outputs: Outputs, edit unconfirmed: List<Size>, duration: Duration) -> Timeline {
+  proved require outputs.may_be_unconfirmed(unconfirmed)
   proved require is_reachable(outputs.board, outputs.levels)
 
   claim identical(outputs.board, old outputs.board)
   claim is_reachable(outputs.board, outputs.levels)
   claim if result.first_failure() is none {
-    identical(outputs, old outputs)
+    identical(outputs, old outputs) and unconfirmed == old unconfirmed
   } else {
     outputs.is_off()
   }
 
+  claim outputs.may_be_unconfirmed(unconfirmed)
   claim every rail, level in outputs.levels { is_set_to(old outputs.levels, rail, level) }
   claim before Regulators.set(_, _) { has_fresh_news() }
 
@@ -114,6 +148,7 @@ pub fn watch(edit outputs: Outputs, duration: Duration) -> Timeline {
   }
 
   if run.has_failed { run.back_out(edit outputs, start, proof_only(start)) }
+  unconfirmed.extend(run.unconfirmed)
   take run.timeline
 }
 
@@ -135,6 +170,52 @@ fn Run.begin(rail_count: Size) -> Run {
     last_turns: List.filled(rail_count, 0),
     has_lost_power: List.filled(rail_count, false),
   }
+}
+
+// Commands each of these rails off again, once, and waits for it to answer or time out.
+fn Run.repeat_offs(edit self, outputs: Outputs, rails: [Size]) {
+  proved require @fits(outputs), outputs.is_off(), outputs.may_be_unconfirmed(rails)
+
+  claim @fits(outputs) and @is_idle()
+
+  var queue = copy rails, until = @began
+  loop {
+    invariant @fits(outputs) and outputs.may_be_unconfirmed(queue)
+
+    wakeup = Regulators.wait(until)
+    @take_interrupts(outputs, outputs.levels, wakeup)
+    @time_out_steps(outputs, wakeup.at)
+    if @next_repeat(outputs, queue) is some(place) {
+      rail = queue.remove(place)
+      outputs.repeat_off(rail)
+      @note_command(outputs, rail)
+      until = @began
+    } else {
+      until = @next_deadline() else break
+    }
+  }
+}
+
+// Returns the first place in the queue whose rail may be commanded now. A command that was lost
+// takes effect when it's repeated, so this waits for partners and orders as any step to off does.
+fn Run.next_repeat(self, outputs: Outputs, queue: [Size]) -> Size? {
+  proved require @fits(outputs), outputs.may_be_unconfirmed(queue)
+
+  claim if result is some(place) { place < queue.size }
+  claim if result is none and @is_idle() { queue.is_empty() }
+
+  var is_ahead = List.filled(@phases.size, false)
+  for place, rail in queue {
+    wired = outputs.board.rails[rail]
+    if wired.couplings.all(coupling => @phases[coupling.other(rail)] is :steady)
+        and wired.orders.all(order => @phases[order.then] is :steady and not is_ahead[order.then]) {
+      return place
+    }
+
+    is_ahead[rail] = true
+  }
+
+  none
 }
 
 // Turns every rail off, without raising any. The rails that this run has raised go back to where
@@ -301,6 +382,7 @@ fn Run.time_out_steps(edit self, outputs: Outputs, now: Duration) {
   overdue.sort()  // After a late wakeup, the rail that failed first still has to come first.
   for (_, rail) in overdue {
     @record(outputs, now, rail, :timed_out(outputs.levels[rail]))
+    if outputs.levels[rail] == 0 { @unconfirmed.push(rail) }
     @phases[rail] = :steady
   }
 }
@@ -371,7 +453,16 @@ fn Run.start_step(edit self, edit outputs: Outputs, goal: [Millivolts], rail: Si
     }
   }
 
-  level = outputs.step(goal, rail) else return  // The first claim rules this out.
+  if outputs.step(goal, rail) is none { return }  // The first claim rules this out.
+  @note_command(outputs, rail)
+  @last_turns[rail] = @timeline.events.size
+}
+
+// Records the command that a rail has just been given, and starts its timeout.
+fn Run.note_command(edit self, outputs: Outputs, rail: Size) {
+  proved require @fits(outputs), rail < @phases.size
+
+  level = outputs.levels[rail]
   now = Regulators.now()  // The time that the bus took doesn't count against the regulator.
   @record(outputs, now, rail, :commanded(level))
   is_awaited = level == 0 or not @has_lost_power[rail]
@@ -380,8 +471,6 @@ fn Run.start_step(edit self, edit outputs: Outputs, goal: [Millivolts], rail: Si
   } else {
     :steady
   }
-
-  @last_turns[rail] = @timeline.events.size
 }
 
 // Whether a rail has further to go, and neither it nor a rail that an order makes it wait for is
