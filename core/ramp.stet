@@ -108,6 +108,7 @@ fn Run.reach(edit self, edit outputs: Outputs, goal: [Millivolts]) {
   start = outputs.levels
   proof routes.ramp_never_sticks(outputs.board, start, goal)
   @move_to(edit outputs, goal)
+  prove every rail, level in outputs.levels { is_set_to(start, rail, level) }
   if @has_failed { @back_out(edit outputs, start, proof_only(goal)) }
 }
 
@@ -233,7 +234,8 @@ fn Run.back_out(
   claim identical(outputs.board, old outputs.board)
   claim @has_failed and outputs.is_off() and is_reachable(outputs.board, outputs.levels)
   claim every rail, level in outputs.levels { is_set_to(old outputs.levels, rail, level) }
-  claim before Regulators.set(rail, level) { level <= (old outputs.levels)[rail] }
+  claim before Regulators.set(rail, level) { level < (old outputs.levels)[rail] }
+  claim before Regulators.set(_, _) { has_fresh_news() }
   claim before Regulators.set(rail, level) { is_lowering(old outputs.levels, rail, level) }
 
   lowered = List.filled_by(start.size, rail => Millivolts(min(start[rail], outputs.levels[rail])))
@@ -254,7 +256,7 @@ fn Run.move_to(edit self, edit outputs: Outputs, goal: [Millivolts]) {
   require goal.size == outputs.levels.size
   proved require @fits(outputs), routes.never_sticks(outputs.board, outputs.levels, goal)
 
-  claim identical(outputs.board, old outputs.board)
+  claim identical(outputs.board, old outputs.board) and @fits(outputs)
   claim before Regulators.set(rail, level) { level <= max((old outputs.levels)[rail], goal[rail]) }
   claim is_between(outputs.levels, old outputs.levels, goal)
   claim if old @has_failed { @has_failed }
@@ -273,6 +275,8 @@ fn Run.move_to(edit self, edit outputs: Outputs, goal: [Millivolts]) {
   claim before Regulators.set(rail, level) {
     goal[rail] > (old outputs.levels)[rail] or is_lowering(old outputs.levels, rail, level)
   }
+
+  claim before Regulators.set(_, _) { has_fresh_news() }
 
   // Every step that's overdue at a wakeup has been timed out before any command is sent.
   claim before Run.start_step(run, _, _, _) {
@@ -372,6 +376,7 @@ fn Run.time_out_steps(edit self, outputs: Outputs, now: Duration) {
 
   var overdue = List<(Duration, Size)>()
   for rail, phase in @phases {
+    invariant overdue.is_empty() or @is_overdue(now)
     invariant every i in 0..rail {
       if @phases[i] is :stepping(due) and due <= now { overdue.has((due, i)) }
     }
@@ -445,6 +450,7 @@ fn Run.start_step(edit self, edit outputs: Outputs, goal: [Millivolts], rail: Si
   claim Regulators.set.calls.size == 1
   claim Regulators.set(rail) called
   claim (@phases[rail] is :stepping(_)) == (outputs.levels[rail] == 0 or not @has_lost_power[rail])
+  claim @fits(outputs)
 
   // No rail is commanded while a partner is in the middle of a step.
   claim before Regulators.set(commanded, _) {
@@ -461,6 +467,14 @@ fn Run.start_step(edit self, edit outputs: Outputs, goal: [Millivolts], rail: Si
 // Records the command that a rail has just been given, and starts its timeout.
 fn Run.note_command(edit self, outputs: Outputs, rail: Size) {
   proved require @fits(outputs), rail < @phases.size
+
+  claim @fits(outputs) and @has_failed == old @has_failed and not is_failure_recorded()
+  claim @phases == (old @phases).with_item_at(rail, @phases[rail])
+  claim if outputs.levels[rail] > 0 and @has_lost_power[rail] {
+    @phases[rail] is :steady
+  } else {
+    @phases[rail] is :stepping(_)
+  }
 
   level = outputs.levels[rail]
   now = Regulators.now()  // The time that the bus took doesn't count against the regulator.

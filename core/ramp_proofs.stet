@@ -24,9 +24,10 @@ spec fn Run.is_idle(self) -> Bool {
   every phase in @phases { phase is :steady }
 }
 
-// Whether a rail has a step, and need not wait for a rail before it or for a partner's step.
+// Whether a rail has a step, and need not wait for its last one, a rail before it or a partner.
 spec fn Run.may_go(self, outputs: Outputs, goal: [Millivolts], rail: Size) -> Bool {
   rail < @phases.size
+    and @phases[rail] is :steady
     and has_step(outputs.board, outputs.levels, goal, rail)
     and (every o in outputs.board.orders {
       if o.then == rail and outputs.levels[rail] == 0 { @phases[o.first] is :steady }
