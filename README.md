@@ -99,12 +99,17 @@ a board that's off. They hold whatever interrupts arrive.
   with every rail commanded off. No index or sum in the sequencer can panic. Its only two `panic`
   lines are lookups in `Sequencer.new`, of names that it has just validated.
 - **Failures.** The interrupts are read before every command. Once a failure is recorded, every
-  command in that call lowers its rail. The same holds from the wakeup that says a rail has lost
+  command in that call lowers its rail or repeats an off. The same holds from the wakeup that says a rail has lost
   power, if it's on and meant to stay on, and the call then reports a failure. A step that's past its
   deadline at a wakeup counts as a failure before any more commands are sent. `watch` never raises a
   rail.
 - **Lost rails.** From the wakeup that says a rail that's on has lost power, the sequencer isn't
   waiting on any step of that rail but the one to off, for the rest of the call.
+- **Unconfirmed rails.** After any call, each rail that it commanded off has reported power-good at
+  0 mV since, or is remembered as unconfirmed. `power_down`, and a `power_up` that isn't refused,
+  command each unconfirmed rail off again, and repeat no other. No rail's level changes until they
+  have all reported power-good at 0 mV after that. `request` and `watch` repeat no off, and confirm
+  no rail.
 - **Coupled rails.** No rail is commanded while the sequencer is waiting on a partner's step.
 
 ## Where the proofs stop
@@ -122,8 +127,9 @@ call from the regulators' side (tests/referee.tests). Along with fixed cases, th
 - That a step's deadline is its rail's timeout after the command, and that the sequencer never sleeps
   past a deadline or the end of a settling delay, or with nothing to wait for.
 - That on the way down, a rail waits for those after it to confirm that they're off, or time out.
-- That each unconfirmed rail gets just one repeated off, in its turn, and that no board is started
-  while a simulated rail still has a voltage on it.
+  That includes repeated offs.
+- That a rail is only unconfirmed if its off timed out, that it gets just one repeated off in a call,
+  and that no board is started while a simulated rail still has a voltage on it.
 - That the timeline is right, names the rail that failed first, and never blames a healthy one. If
   one wakeup brings both lost power and a timeout, it names the lost power.
 - That the simulated voltages, which trail the commands, keep the gaps and orders too, even if a rail

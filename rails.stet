@@ -15,6 +15,7 @@ import ./core/routes
 import ./core/steps
 import ./core/targets { Demand }
 import ./core/timeline
+import ./core/traffic
 import ./regulators { Regulators }
 
 // Every command goes through the two functions that are proved to keep the gaps and the orders.
@@ -65,6 +66,15 @@ pub unique type Sequencer {
   claim every pub method { identical(@outputs.board, old @outputs.board) }
   // A call is at most one ramp or one watch, so what those claim holds for the whole call.
   claim every pub method { ramp.ramp.calls.size + ramp.watch.calls.size <= 1 }
+  // No call takes a rail to be off unless it has said so, or confirms one without a new command.
+  claim every pub method {
+    every rail, level in @outputs.levels {
+      level > 0 or @unconfirmed.has(rail) or traffic.has_answered_off(rail)
+    }
+  }
+  claim every pub method {
+    every rail in old @unconfirmed { @unconfirmed.has(rail) or Regulators.set(rail) called }
+  }
 
 // Sends no command. Every rail has to be off, and nothing else may command them from now on.
 pub fn Sequencer.new(rails: [Rail], chips: [Chip]) -> Sequencer fails BadBoard {
@@ -94,9 +104,8 @@ pub fn Sequencer.level(self, rail: Str) -> Millivolts? {
 }
 
 // Raises each rail that a chip uses to the lowest setting that all its users accept. If a rail
-// fails, every rail is turned off, and the timeline's `first_failure` says which it was. Any
-// rail whose off has timed out is first commanded off again, and nothing is raised until it
-// answers.
+// fails, every rail is turned off, and the timeline's `first_failure` says which it was. A rail
+// whose off has timed out is first commanded off again, and nothing is raised until it answers.
 pub fn Sequencer.power_up(edit self) -> Timeline fails Refusal uses Regulators {
   claim if fails { identical(self, old self) and Regulators.set never called }
   claim (fails :no_common_setting(_) or fails :no_setting_within_gap(_))
@@ -112,6 +121,8 @@ pub fn Sequencer.power_up(edit self) -> Timeline fails Refusal uses Regulators {
   }
 
   claim before ramp.ramp(_, _, aim) { targets.is_lowest(old @outputs.board, old @demands, aim) }
+  claim before ramp.ramp(_, repeats, _) { repeats == old @unconfirmed }
+  claim if succeeds { ramp.ramp called }
 
   goal = plan(@outputs.board, @demands)
   ramp.ramp(edit @outputs, edit @unconfirmed, goal)
@@ -144,6 +155,10 @@ pub fn Sequencer.request(edit self, requests: [Request]) -> Timeline fails Refus
     succeeds == can_meet(@outputs.board, wanted)
   }
 
+  claim if (old @outputs).is_off() {
+    @unconfirmed == old @unconfirmed and Regulators.set never called
+  }
+
   claim before ramp.ramp(_, _, aim) { last plan returned planned and aim == planned }
 
   demands = targets.with_requests(@outputs.board, @demands, requests)
@@ -173,6 +188,8 @@ pub fn Sequencer.watch(edit self, duration: Duration) -> Timeline uses Regulator
 pub fn Sequencer.power_down(edit self) -> Timeline uses Regulators {
   claim @outputs.is_off() and @demands == old @demands
   claim before ramp.ramp(_, _, aim) { aim.all(level => level == 0) }
+  claim before ramp.ramp(_, repeats, _) { repeats == old @unconfirmed }
+  claim ramp.ramp called
 
   goal = @outputs.board.all_off()
   proof routes.route_starts(@outputs.board, goal, goal)

@@ -21,7 +21,8 @@ import ./routes { has_step, is_between, is_reachable }
 import ./steps
 import ./timeline { Event, Happening, Timeline }
 import ./traffic {
-  has_fresh_news, has_kept_power, has_settled, is_lowering, is_never_lost, is_set_to, may_start,
+  has_answered_off, has_fresh_news, has_kept_power, has_reported_off, has_settled, is_lowering,
+  is_never_lost, is_set_to, may_start,
 }
 
 // The time is when the phase runs out, on the regulators' clock.
@@ -44,6 +45,10 @@ type Run {
   claim every rail in @unconfirmed { rail < @phases.size }
   // A rail that has lost power is never trusted again in the same call.
   claim every method { (old self).has_no_loss_beyond(self) }
+  // Nor is one whose off has timed out.
+  claim every method {
+    every rail in old @unconfirmed { @unconfirmed.has(rail) }
+  }
 
 // Returns once every rail has settled at its goal, which has to be reachable, or else once a rail
 // has failed and they have all been turned off. Nothing moves until every unconfirmed rail has
@@ -61,6 +66,20 @@ pub fn ramp(edit outputs: Outputs, edit unconfirmed: List<Size>, goal: [Millivol
   claim outputs.may_be_unconfirmed(unconfirmed)
   claim if result.first_failure() is none { unconfirmed.is_empty() }
 
+  // No level changes until every unconfirmed rail has been commanded off again, and has answered.
+  claim before Run.reach(_, _, _) {
+    every rail in old unconfirmed { Regulators.set(rail) called and has_answered_off(rail) }
+  }
+
+  // They all get their repeated off, even after a failure, and no other rail gets one.
+  claim every rail in old unconfirmed { Regulators.set(rail) called }
+  claim before Outputs.repeat_off(_, rail) { (old unconfirmed).has(rail) }
+
+  // No rail is taken to be off unless it has said so.
+  claim every rail, level in outputs.levels {
+    level > 0 or unconfirmed.has(rail) or has_answered_off(rail)
+  }
+
   // No command is sent blind, however many are due.
   claim before Regulators.set(_, _) { has_fresh_news() }
 
@@ -76,6 +95,7 @@ pub fn ramp(edit outputs: Outputs, edit unconfirmed: List<Size>, goal: [Millivol
   take run.timeline
 }
 
+// Takes every rail to its goal, or else backs out to off at the first failure.
 fn Run.reach(edit self, edit outputs: Outputs, goal: [Millivolts]) {
   require goal.size == outputs.levels.size
   proved require @fits(outputs), @is_idle(), not @has_failed
@@ -86,6 +106,10 @@ fn Run.reach(edit self, edit outputs: Outputs, goal: [Millivolts]) {
   claim is_reachable(outputs.board, outputs.levels)
   claim if @has_failed { outputs.is_off() } else { outputs.levels == goal }
   claim every rail, level in outputs.levels { is_set_to(old outputs.levels, rail, level) }
+
+  claim every rail, level in outputs.levels {
+    level > 0 or @unconfirmed.has(rail) or has_answered_off(rail)
+  }
 
   // No rail starts until those before it have reached their goals and settled there.
   claim before Regulators.set(rail, _) {
@@ -129,6 +153,12 @@ pub fn watch(edit outputs: Outputs, edit unconfirmed: List<Size>, duration: Dura
   claim outputs.may_be_unconfirmed(unconfirmed)
   claim every rail, level in outputs.levels { is_set_to(old outputs.levels, rail, level) }
   claim before Regulators.set(_, _) { has_fresh_news() }
+
+  // No rail is taken to be off unless it has said so.
+  claim every rail in old unconfirmed { unconfirmed.has(rail) }
+  claim every rail, level in outputs.levels {
+    level > 0 or unconfirmed.has(rail) or has_answered_off(rail)
+  }
 
   // It never raises a rail, and never misses one that reports lost power.
   claim before Regulators.set(rail, level) { is_lowering(old outputs.levels, rail, level) }
@@ -178,10 +208,28 @@ fn Run.repeat_offs(edit self, outputs: Outputs, rails: [Size]) {
   proved require @fits(outputs), outputs.is_off(), outputs.may_be_unconfirmed(rails)
 
   claim @fits(outputs) and @is_idle()
+  claim before Outputs.repeat_off(_, rail) { rails.has(rail) }
+  claim every rail in rails { Regulators.set(rail) called }
+  claim every rail, level in outputs.levels { is_set_to(outputs.levels, rail, level) }
+  claim every rail in 0..outputs.levels.size { @unconfirmed.has(rail) or has_answered_off(rail) }
+  claim @has_failed or every rail in rails { has_answered_off(rail) }
+
+  // As with any step, no timeout is overlooked, and no partner is in the middle of a step.
+  claim before Run.note_command(run, _, rail) {
+    last Regulators.wait returned wakeup
+      and not run.is_overdue(wakeup.at)
+      and every c in outputs.board.rails[rail].couplings { run.phases[c.other(rail)] is :steady }
+  }
 
   var queue = copy rails, until = @began
   loop {
     invariant @fits(outputs) and outputs.may_be_unconfirmed(queue)
+    invariant every rail in queue { rails.has(rail) }
+    invariant every rail in rails { queue.has(rail) or Regulators.set(rail) called }
+    invariant every rail, level in outputs.levels { is_set_to(outputs.levels, rail, level) }
+    invariant every rail, phase in @phases {
+      phase is :stepping(_) or @unconfirmed.has(rail) or has_answered_off(rail)
+    }
 
     wakeup = Regulators.wait(until)
     @take_interrupts(outputs, outputs.levels, wakeup)
@@ -194,6 +242,10 @@ fn Run.repeat_offs(edit self, outputs: Outputs, rails: [Size]) {
     } else {
       until = @next_deadline() else break
     }
+  }
+
+  prove every rail in rails {
+    @phases[rail] is :steady and (@unconfirmed.has(rail) or has_answered_off(rail))
   }
 }
 
@@ -234,6 +286,7 @@ fn Run.back_out(
   claim identical(outputs.board, old outputs.board)
   claim @has_failed and outputs.is_off() and is_reachable(outputs.board, outputs.levels)
   claim every rail, level in outputs.levels { is_set_to(old outputs.levels, rail, level) }
+  claim @is_idle() and @follows_offs(outputs, old outputs.levels, old @phases)
   claim before Regulators.set(rail, level) { level < (old outputs.levels)[rail] }
   claim before Regulators.set(_, _) { has_fresh_news() }
   claim before Regulators.set(rail, level) { is_lowering(old outputs.levels, rail, level) }
@@ -260,7 +313,8 @@ fn Run.move_to(edit self, edit outputs: Outputs, goal: [Millivolts]) {
   claim before Regulators.set(rail, level) { level <= max((old outputs.levels)[rail], goal[rail]) }
   claim is_between(outputs.levels, old outputs.levels, goal)
   claim if old @has_failed { @has_failed }
-  claim if @has_failed == old @has_failed { outputs.levels == goal }
+  claim if @has_failed == old @has_failed { outputs.levels == goal and @is_idle() }
+  claim @follows_offs(outputs, old outputs.levels, old @phases)
   claim every rail, level in outputs.levels { is_set_to(old outputs.levels, rail, level) }
   claim before Regulators.set(rail, _) {
     old @has_failed or may_start(old outputs.board, old outputs.levels, goal, rail)
@@ -278,6 +332,13 @@ fn Run.move_to(edit self, edit outputs: Outputs, goal: [Millivolts]) {
 
   claim before Regulators.set(_, _) { has_fresh_news() }
 
+  // From the wakeup that says a rail has lost power, only its step to off is awaited or timed out.
+  claim before Run.time_out_steps(run, held, _) {
+    every rail, level in held.levels {
+      level == 0 or run.phases[rail] is :steady or has_kept_power(old outputs.levels, rail)
+    }
+  }
+
   // Every step that's overdue at a wakeup has been timed out before any command is sent.
   claim before Run.start_step(run, _, _, _) {
     last Regulators.wait returned wakeup and not run.is_overdue(wakeup.at)
@@ -287,6 +348,11 @@ fn Run.move_to(edit self, edit outputs: Outputs, goal: [Millivolts]) {
   var until = @began  // That has passed, so a wait for it only collects what's pending.
   loop {
     invariant @fits(outputs)
+    invariant @follows_offs(outputs, old outputs.levels, old @phases)
+    invariant every rail, level in outputs.levels {
+      level == 0 or @has_lost_power[rail] or has_kept_power(old outputs.levels, rail)
+    }
+
     invariant stays_on(outputs.levels, goal)
     invariant @has_failed or not is_failure_recorded()
     invariant every rail, level in goal {
@@ -370,9 +436,13 @@ fn Run.take_interrupts(edit self, outputs: Outputs, goal: [Millivolts], wakeup: 
 fn Run.time_out_steps(edit self, outputs: Outputs, now: Duration) {
   proved require @fits(outputs)
 
-  claim @fits(outputs) and not @is_overdue(now)
+  claim @fits(outputs) and not @is_overdue(now) and @has_lost_power == old @has_lost_power
   claim @has_failed == (old @has_failed or (old self).is_overdue(now))
   claim @has_failed or (@phases == old @phases and not is_failure_recorded())
+  claim every rail, phase in @phases {
+    phase == (old @phases)[rail]
+      or (phase is :steady and (outputs.levels[rail] > 0 or @unconfirmed.has(rail)))
+  }
 
   var overdue = List<(Duration, Size)>()
   for rail, phase in @phases {
@@ -398,6 +468,10 @@ fn Run.end_settling(edit self, outputs: Outputs, now: Duration) {
 
   claim @fits(outputs) and @has_failed == old @has_failed and not is_failure_recorded()
   claim if @is_overdue(now) { (old self).is_overdue(now) }
+  claim every rail, phase in old @phases {
+    if phase is :stepping(_) { @phases[rail] == phase }
+  }
+
   claim every rail, phase in @phases {
     @has_failed
       or phase == (old @phases)[rail]

@@ -20,6 +20,21 @@ spec fn Run.has_no_loss_beyond(self, later: Run) -> Bool {
     and every rail, is_lost in @has_lost_power { not is_lost or later.has_lost_power[rail] }
 }
 
+// Whether each rail that's commanded off is still awaited, is unconfirmed, or has answered. That
+// includes the steps that were under way in `phases`, when the rails were at `start`.
+spec fn Run.follows_offs(self, outputs: Outputs, start: [Millivolts], phases: [Phase]) -> Bool {
+  start.size == @phases.size
+    and phases.size == @phases.size
+    and @fits(outputs)
+    and every rail, level in outputs.levels {
+      level > 0
+        or @phases[rail] is :stepping(_)
+        or @unconfirmed.has(rail)
+        or (has_answered_off(rail)
+          and (start[rail] > 0 or phases[rail] is not :stepping(_) or has_reported_off(rail)))
+    }
+}
+
 spec fn Run.is_idle(self) -> Bool {
   every phase in @phases { phase is :steady }
 }

@@ -54,3 +54,12 @@ pub spec fn has_kept_power(start: [Millivolts], rail: Size) -> Bool {
 pub spec fn is_never_lost(rail: Size) -> Bool {
   every Regulators.wait(_) returned wakeup { not wakeup.interrupts.has(:power_lost(rail)) }
 }
+
+// Whether every command that a rail has had was followed by a power-good at 0 mV.
+pub spec fn has_answered_off(rail: Size) -> Bool {
+  after Regulators.set(commanded, _) returned _ { commanded != rail or has_reported_off(rail) }
+}
+
+pub spec fn has_reported_off(rail: Size) -> Bool {
+  any Regulators.wait(_) returned wakeup { wakeup.interrupts.has(:power_good(rail, 0)) }
+}
