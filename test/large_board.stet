@@ -1,4 +1,5 @@
-// Powers a large board up and down, checks the result, and prints how long the work took.
+// Powers a large board up and down, checks the result, and prints how long the work took. It then
+// does the same with faults on every rail.
 // The argument is the number of chips, each of which has four rails.
 
 import rails { Chip, Gap, Rail, Sequencer, Supply, evenly_spaced }
@@ -21,6 +22,26 @@ fn chip(n: Int, chip_count: Int) -> Chip {
   }
 
   Chip { name: "chip{n}", supplies, gaps: [Gap { a: "core{n}", b: "sram{n}", limit: 200 }] }
+}
+
+// Has every rail lose power and then miss its off, and returns whether the board comes back.
+fn recovers(edit power: Sequencer, edit hardware: Simulator, board: [Rail]) -> Bool {
+  _ = with Regulators = edit hardware { power.power_up() }
+  for rail in board {
+    hardware.set_fault(rail.name, :collapses_at(0s))
+    hardware.set_fault(rail.name, :silent)
+  }
+
+  short = with Regulators = edit hardware { power.watch(0s) }
+  retry = with Regulators = edit hardware { power.power_up() }
+  for rail in board { hardware.set_fault(rail.name, none) }
+  up = with Regulators = edit hardware { power.power_up() }
+
+  short.events.count(event => event.what is :timed_out(_)) == board.size
+    and retry.events.count(event => event.what is :commanded(_)) == board.size
+    and retry.events.count(event => event.what == :timed_out(0)) == board.size
+    and up.first_failure() is none
+    and hardware.output("core1") == 900
 }
 
 fn main() -> u8 {
@@ -64,5 +85,13 @@ fn main() -> u8 {
   Console.print(
     "{board.size} rails, {command_count} commands, up in {up.duration()}, computed in {took}"
   )
+
+  faults_began = Clock.monotonic()
+  if not recovers(edit power, edit hardware, board) {
+    Log.line("the board didn't back out and come back as it should")
+    return 1
+  }
+
+  Console.print("backed out and came back, computed in {Clock.monotonic() - faults_began}")
   0
 }
