@@ -1,7 +1,10 @@
 # Notes
 
 ## Open questions about the spec
-None.
+- **Has a rail "lost power" if it says so while it's commanded off?** We say no, since it's meant to
+  have none. So a rail that shorts while the board is off is raised by the next `power_up`, and that
+  first step is waited for and times out. The other reading would fail a `power_up` over an old
+  interrupt from a rail that has since been repaired.
 
 ## Rules that must always hold
 1. No commanded step puts two coupled rails further apart than their limit, going up or down.
@@ -46,7 +49,6 @@ None.
 - A rail that has lost power is still commanded down in small steps. Those above 0 mV, including one
   that was under way, get no power-good or timeout in the timeline. A rail that has only timed out
   is waited for at every step, and the timeline has each timeout.
-- Lost power only counts for a rail that's commanded on, since one that's off is meant to have none.
 - Backing out first returns the rails that the call raised to where they were, and then turns all off.
 - Of failures that are noticed at the same wakeup, lost power comes first, and then timeouts in the
   order of their deadlines. So lost power is named even if the timeout really came a little earlier.

@@ -99,10 +99,10 @@ a board that's off. They hold whatever interrupts arrive.
   with every rail commanded off. No index or sum in the sequencer can panic. Its only two `panic`
   lines are lookups in `Sequencer.new`, of names that it has just validated.
 - **Failures.** The interrupts are read before every command. Once a failure is recorded, every
-  command in that call lowers its rail or repeats an off. The same holds from the wakeup that says a rail has lost
-  power, if it's on and meant to stay on, and the call then reports a failure. A step that's past its
-  deadline at a wakeup counts as a failure before any more commands are sent. `watch` never raises a
-  rail.
+  command in that call lowers its rail or repeats an off. The same holds from the wakeup that says a
+  rail has lost power, if it's on and meant to stay on, and the call then reports a failure. A step
+  that's past its deadline at a wakeup counts as a failure before any more commands are sent. `watch`
+  never raises a rail.
 - **Lost rails.** From the wakeup that says a rail that's on has lost power, the sequencer isn't
   waiting on any step of that rail but the one to off, for the rest of the call.
 - **Unconfirmed rails.** After any call, each rail that it commanded off has reported power-good at
