@@ -1,33 +1,42 @@
 # Notes
 
 ## Open questions about the spec
-- **Has a rail "lost power" if it says so while it's commanded off?** We say no, since it's meant to
-  have none. So a rail that shorts while the board is off is raised by the next `power_up`, and that
-  first step is waited for and times out. The other reading would fail a `power_up` over an old
-  interrupt from a rail that has since been repaired.
+None.
 
 ## Rules that must always hold
 1. No commanded step puts two coupled rails further apart than their limit, going up or down.
-2. A shared rail settles at the lowest setting that all its users accept.
-3. A request with no such setting is refused and changes nothing.
+2. A shared rail settles at the lowest setting that all its users accept. Between calls on a running
+   board, each rail is at the lowest level that the switches, ranges, gaps and orders allow.
+3. A request with no such setting is refused and changes nothing. `request` and `power_up` are judged
+   as if every chip were switched on, so a switch is only ever refused for an unknown name.
 4. A rail is never on without the rails that have to come before it, and it doesn't start until they
    have settled.
-5. Coupled rails take turns, and rails that have nothing to do with each other rise together.
+5. Coupled rails take turns, and rails that have nothing to do with each other move together.
 6. When a rail fails, nothing is raised any further, every rail is turned off, and the timeline
    names the rail that failed first.
 7. Once a rail has lost power, nothing in that call waits for it, except for its step to off.
 8. No rail is raised while any rail is unconfirmed, which it is from when its command to off times
    out until it answers a repeated one.
+9. Unless a rail fails, no command goes to a rail whose target hasn't changed, apart from a repeated
+   off. So switching one chip never takes another that stays on out of its ranges.
+10. Every command keeps the gaps and orders of every chip, switched on or off.
 
 ## Other rules
-- Every chip is wired to its rails all the time, so its gaps and orders always apply, and the board
-  is powered as a whole. A request can only change ranges.
+- Every chip is wired to its rails all the time, so its gaps, orders and settling delays always apply.
+  A request can only change ranges, and never switches a chip on.
+- A board is running from a `power_up` that works until a `power_down` or a failure, even with every
+  chip switched off. The switches last through both, and `power_up` follows them.
+- On a running board, even a switch that changes nothing reads the interrupts, as a request does. So
+  it may report a rail that was lost between calls.
+- Held rails go by the commanded levels. So a board that isn't running has none, even if an
+  unconfirmed rail is really still on.
 - A chip accepts a setting only if it also keeps the chip's gaps. If the core may be 800 to 1000 mV
   and has to stay within 200 mV of a rail at 1100 mV, it settles at 900 mV.
 - A gap limits the difference in both directions, and a rail that's off counts as 0 mV.
 - A gap or an order has to be between two of that chip's own supplies, and a chip lists a rail once.
-- Voltages are whole millivolts, and can't be negative. No chip accepts off, even if its range starts
-  at 0. A rail that no chip uses stays off.
+- Voltages are whole millivolts, and can't be negative. A chip that's switched on never accepts off,
+  even if its range starts at 0. One that's switched off accepts off or its range, on each rail
+  separately. A rail that no chip uses stays off.
 - A step is larger than `max_step` only where the regulator has no setting in between, as from off
   to its lowest setting. It still has to keep the gaps.
 - The interrupts are read before every command, so a failure is noticed at most one command late.
@@ -36,14 +45,19 @@
   arrived by the time that the sequencer wakes.
 - A shared rail waits out the longest of its users' settling delays, whenever it reaches a new
   target. There's no delay on the way to off.
-- Orders apply to turning on and off. While both rails are on, either may move.
+- Orders apply to turning on and off. While both rails are on, either may move. A rail that's
+  starting waits for those before it to settle at their new targets, even if those are lower.
 - A request is refused if its voltages couldn't be reached from off, even when the board is running,
   since there would be no safe way down from them.
 - When the gaps can't all be met, the refusal goes by the first one, in the chips' order, that can't
   be met along with those before it, and names the lower of its two rails.
-- A request to a board that's off is checked and kept, and turns nothing on. If it names a supply
-  twice, the last range counts. If a rail fails during a request, the old ranges stand.
-- A failure turns the whole board off, even if it was running before the call.
+- A request or a switch to a board that isn't running is checked and kept, and sends nothing. If it
+  names a supply or a chip twice, the last entry counts. If a rail fails during one, the old ranges
+  and switches stand.
+- A failure turns the whole board off, even if it was running before the call, and even if it's a
+  timeout on one rail's way to off.
+- Lost power from a rail that's commanded off is ignored, on a running board too. So a rail that
+  shorts while it's off shows as a timeout on its first step up.
 - Going down carries on past a step that isn't confirmed. If that rail is really stuck high, its
   partners and the rails before it fall away from it.
 - A rail that has lost power is still commanded down in small steps. Those above 0 mV, including one
