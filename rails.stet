@@ -13,6 +13,7 @@ import ./core/ramp
 import ./core/refusal
 import ./core/routes
 import ./core/steps
+import ./core/switching { Switches }
 import ./core/targets { Demand }
 import ./core/timeline
 import ./core/traffic
@@ -33,6 +34,7 @@ pub type Gap = parts.Gap
 pub type Pin = parts.Pin
 pub type BadBoard = parts.BadBoard
 pub type Request = targets.Request
+pub type Switch = switching.Switch
 pub type Refusal = refusal.Refusal
 pub type Timeline = timeline.Timeline
 pub type Event = timeline.Event
@@ -52,13 +54,22 @@ pub fn evenly_spaced(
 pub unique type Sequencer {
   outputs: Outputs,
   demands: List<Demand>,
+  switches: Switches,
+  // The levels can't say this, since a running board may have every chip switched off.
+  is_running: Bool = false,
   // The rails whose latest command to off timed out, so that they may still be on.
   unconfirmed: List<Size> = [],
 }
   claim @outputs.may_be_unconfirmed(@unconfirmed)
   claim every d in @demands { d.rail < @outputs.board.rails.size }
-  // Between calls, the board is either off or at the lowest settings that its chips accept.
-  claim @outputs.is_off() or targets.is_lowest(@outputs.board, @demands, @outputs.levels)
+  // Between calls, a running board is at the lowest levels that are allowed, and any other is off.
+  claim if @is_running {
+    switching.is_lowest(@outputs.board, @demands, @switches, @outputs.levels)
+  } else {
+    @outputs.is_off()
+  }
+  // Every chip of a running board could be switched on.
+  claim if @is_running { can_meet(@outputs.board, @demands) }
   // Wherever a call leaves the board, there's a safe route between that and off.
   claim routes.is_reachable(@outputs.board, @outputs.levels)
   claim targets.covers_orders(@outputs.board, @demands)
@@ -76,7 +87,8 @@ pub unique type Sequencer {
     every rail in old @unconfirmed { @unconfirmed.has(rail) or Regulators.set(rail) called }
   }
 
-// Sends no command. Every rail has to be off, and nothing else may command them from now on.
+// Sends no command. Every rail has to be off, and nothing else may command them from now on. Every
+// chip starts switched on.
 pub fn Sequencer.new(rails: [Rail], chips: [Chip]) -> Sequencer fails BadBoard {
   claim if succeeds {
     identical(result.outputs.board, Board.new(rails, chips))
@@ -87,7 +99,8 @@ pub fn Sequencer.new(rails: [Rail], chips: [Chip]) -> Sequencer fails BadBoard {
   wired = Board.new(rails, chips)
   demands = targets.demands_of(wired, chips)
   prove targets.covers_orders(wired, demands)
-  Sequencer { outputs: Outputs.new(wired), demands }
+  switches = Map.of(chips, chip => (chip.name, true))
+  Sequencer { outputs: Outputs.new(wired), demands, switches }
 }
 
 // Returns the level that a rail was last given, or none if there's no such rail.
@@ -103,49 +116,56 @@ pub fn Sequencer.level(self, rail: Str) -> Millivolts? {
   @outputs.levels[try @outputs.board.rails.find_where(wired => wired.name == rail)]
 }
 
-// Raises each rail that a chip uses to the lowest setting that all its users accept. If a rail
-// fails, every rail is turned off, and the timeline's `first_failure` says which it was. A rail
-// whose off has timed out is first commanded off again, and nothing is raised until it answers.
+// Returns whether a chip is switched on, or none if there's no such chip.
+pub fn Sequencer.is_switched_on(self, chip: Str) -> Bool? { @switches.get(chip) }
+
+// Raises each rail that the switches call for to the lowest setting that all its users accept. If a
+// rail fails, every rail is turned off, and the timeline's `first_failure` says which it was. A
+// rail whose off has timed out is first commanded off again, and nothing is raised until it
+// answers.
 pub fn Sequencer.power_up(edit self) -> Timeline fails Refusal uses Regulators {
   claim if fails { identical(self, old self) and Regulators.set never called }
   claim (fails :no_common_setting(_) or fails :no_setting_within_gap(_))
     == targets.accepts_nothing(@outputs.board, @demands)
   claim succeeds == can_meet(@outputs.board, @demands)
-  claim @demands == old @demands
+  claim @demands == old @demands and identical(@switches, old @switches)
   claim if succeeds {
     if result.first_failure() is none {
-      targets.is_lowest(@outputs.board, @demands, @outputs.levels)
+      @is_running and switching.is_lowest(@outputs.board, @demands, @switches, @outputs.levels)
     } else {
-      @outputs.is_off()
+      not @is_running and @outputs.is_off()
     }
   }
 
-  claim before ramp.ramp(_, _, aim) { targets.is_lowest(old @outputs.board, old @demands, aim) }
+  claim before ramp.ramp(_, _, aim) {
+    switching.is_lowest(old @outputs.board, old @demands, old @switches, aim)
+  }
+
   claim before ramp.ramp(_, repeats, _) { repeats == old @unconfirmed }
   claim if succeeds { ramp.ramp called }
 
-  goal = plan(@outputs.board, @demands)
-  ramp.ramp(edit @outputs, edit @unconfirmed, goal)
+  check_demands(@outputs.board, @demands)
+  goal = plan(@outputs.board, @demands, @switches)
+  story = ramp.ramp(edit @outputs, edit @unconfirmed, goal)
+  @is_running = story.first_failure() is none
+  story
 }
 
-// Changes some chips' ranges, all together, and moves the rails up or down to suit. If the board is
-// off it stays off, and the ranges apply when it's next powered up. If a rail fails, every rail is
-// turned off, and the old ranges stand.
+// Changes some chips' ranges, all together, and moves the rails up or down to suit. If the board
+// isn't running it stays off, and the ranges apply when it's next powered up. If a rail fails,
+// every rail is turned off, and the old ranges stand.
 pub fn Sequencer.request(edit self, requests: [Request]) -> Timeline fails Refusal uses Regulators {
   claim if fails { identical(self, old self) and Regulators.set never called }
   claim if succeeds {
     if result.first_failure() is none {
       @demands == targets.with_requests(@outputs.board, old @demands, requests)
-        and if (old @outputs).is_off() {
-          @outputs.is_off()
-        } else {
-          targets.is_lowest(@outputs.board, @demands, @outputs.levels)
-        }
+        and @is_running == old @is_running
     } else {
-      @demands == old @demands and @outputs.is_off()
+      @demands == old @demands and not @is_running and @outputs.is_off()
     }
   }
 
+  claim identical(@switches, old @switches)
   claim if targets.with_requests(old @outputs.board, old @demands, requests) returns wanted {
     (fails :no_common_setting(_) or fails :no_setting_within_gap(_))
       == targets.accepts_nothing(@outputs.board, wanted)
@@ -155,42 +175,71 @@ pub fn Sequencer.request(edit self, requests: [Request]) -> Timeline fails Refus
     succeeds == can_meet(@outputs.board, wanted)
   }
 
-  claim if (old @outputs).is_off() {
+  claim if not old @is_running {
     @unconfirmed == old @unconfirmed and Regulators.set never called
   }
 
   claim before ramp.ramp(_, _, aim) { last plan returned planned and aim == planned }
 
   demands = targets.with_requests(@outputs.board, @demands, requests)
-  goal = plan(@outputs.board, demands)
-  story = if @outputs.is_off() {
-    Timeline {}
-  } else {
+  check_demands(@outputs.board, demands)
+  @change_to(demands, @switches)
+}
+
+// Switches some chips on or off, all together, and starts or stops rails to suit. If the board
+// isn't running it stays off, and the switches apply when it's next powered up. If a rail fails,
+// every rail is turned off, and the old switches stand.
+pub fn Sequencer.switch(edit self, changes: [Switch]) -> Timeline fails Refusal uses Regulators {
+  switches = switching.with_changes(@switches, changes)
+  @change_to(@demands, switches)
+}
+
+// Moves a running board's rails to suit these ranges and switches, and keeps them unless one fails.
+fn Sequencer.change_to(edit self, take demands: List<Demand>, take switches: Switches) -> Timeline {
+  story = if @is_running {
+    goal = plan(@outputs.board, demands, switches)
     ramp.ramp(edit @outputs, edit @unconfirmed, goal)
+  } else {
+    Timeline {}
   }
 
-  if story.first_failure() is none { @demands = demands }
+  if story.first_failure() is none {
+    @demands = demands
+    @switches = switches
+  } else {
+    @is_running = false
+  }
+
   story
 }
 
 // Watches the interrupts for some time, and turns every rail off if one loses power. Nothing
 // watches them between calls. With a duration of 0, it just looks at those that are pending.
 pub fn Sequencer.watch(edit self, duration: Duration) -> Timeline uses Regulators {
-  claim if result.first_failure() is none { identical(self, old self) } else { @outputs.is_off() }
-  claim @demands == old @demands
+  claim if result.first_failure() is none {
+    identical(self, old self)
+  } else {
+    not @is_running and @outputs.is_off()
+  }
+
+  claim @demands == old @demands and identical(@switches, old @switches)
   claim never uses ramp.ramp
 
-  ramp.watch(edit @outputs, edit @unconfirmed, duration)
+  story = ramp.watch(edit @outputs, edit @unconfirmed, duration)
+  if story.first_failure() is not none { @is_running = false }
+  story
 }
 
 // Turns every rail off, keeping the same gaps, and the orders in reverse. A failure is recorded,
 // but doesn't stop it. Any rail whose off timed out in an earlier call is commanded off again.
 pub fn Sequencer.power_down(edit self) -> Timeline uses Regulators {
-  claim @outputs.is_off() and @demands == old @demands
+  claim not @is_running and @outputs.is_off()
+  claim @demands == old @demands and identical(@switches, old @switches)
   claim before ramp.ramp(_, _, aim) { aim.all(level => level == 0) }
   claim before ramp.ramp(_, repeats, _) { repeats == old @unconfirmed }
   claim ramp.ramp called
 
+  @is_running = false
   goal = @outputs.board.all_off()
   proof routes.route_starts(@outputs.board, goal, goal)
   ramp.ramp(edit @outputs, edit @unconfirmed, goal)
@@ -205,19 +254,24 @@ spec fn can_meet(wired: Board, demands: [Demand]) -> Bool {
   }
 }
 
-// The goal has to be reachable from off even if the board is on, or there'd be no safe way down.
-fn plan(wired: Board, demands: [Demand]) -> List<Millivolts> fails Refusal {
+// This goes by the levels with every chip on, so that any chip can be switched on later. They have
+// to be reachable from off even if the board is running, or there'd be no safe way down.
+fn check_demands(wired: Board, demands: [Demand]) fails Refusal {
   proved require every d in demands { d.rail < wired.rails.size }
-
-  claim if succeeds {
-    targets.is_lowest(wired, demands, result) and routes.is_reachable(wired, result)
-  }
 
   claim (fails :no_common_setting(_) or fails :no_setting_within_gap(_))
     == targets.accepts_nothing(wired, demands)
   claim succeeds == can_meet(wired, demands)
 
-  goal = targets.lowest_accepted(wired, demands)
-  steps.check_reachable(wired, goal)
-  goal
+  steps.check_reachable(wired, targets.lowest_accepted(wired, demands))
+}
+
+// A board that can have every chip on can have any of them on, so this needs no check of its own.
+fn plan(wired: Board, demands: [Demand], switches: Switches) -> List<Millivolts> {
+  proved require every d in demands { d.rail < wired.rails.size }
+  proved require can_meet(wired, demands)
+
+  claim switching.is_lowest(wired, demands, switches, result) and routes.is_reachable(wired, result)
+
+  switching.lowest_allowed(wired, demands, switches)
 }

@@ -1,4 +1,4 @@
-// Why a request was refused. A refused request has changed nothing, and has sent no command.
+// Why a call was refused. A refused call has changed nothing, and has sent no command.
 
 import ./parts { Pin }
 
@@ -11,6 +11,8 @@ pub type Refusal =
   | no_setting_within_gap(Text)
   // These rails can't get from off to their settings without breaking a gap or an order.
   | no_safe_ramp(List<Text>)
+  // A switch names a chip that isn't on the board.
+  | unknown_chip(Text)
 
 Refusal is Shown {
   fn text(self) -> Text {
@@ -19,6 +21,7 @@ Refusal is Shown {
       :no_common_setting(rail) => "{rail} has no setting that all its users accept"
       :no_setting_within_gap(rail) => "{rail} has no accepted setting that's within its gaps"
       :no_safe_ramp(rails) => "the gaps and orders leave no way to raise {rails.join(", ")}"
+      :unknown_chip(chip) => "no chip is named {chip}"
     }
   }
 }

@@ -6,3 +6,5 @@ test said {
   :no_setting_within_gap("io")                     => "io has no accepted setting that's within its gaps"
   :no_safe_ramp(["core", "io"])                    => "the gaps and orders leave no way to raise core, io"
 }
+
+expect "{Refusal.unknown_chip("gps")}" == "no chip is named gps"

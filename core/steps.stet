@@ -10,7 +10,7 @@ import ./refusal { Refusal }
 import ./routes
 
 // Returns the level that a rail's next step reaches, or none if it's at its goal or has to wait for
-// another rail. The goal has to have every used rail on, or else every rail off.
+// another rail.
 pub fn next_level(
   board: Board,
   levels: [Millivolts],

@@ -2,10 +2,25 @@
 
 import ./board { Board }
 import ./ladder { Millivolts }
+import ./refusal { Refusal }
 import ./targets { Demand }
 
 // Whether each chip is switched on, by its name.
 pub type Switches = Map<Text, Bool>
+
+// A chip, and whether it's to be switched on or off.
+pub data Switch { chip: Text, is_on: Bool }
+
+// Returns the switches with these changes made. If several name the same chip, the last one counts.
+pub fn with_changes(switches: Switches, changes: [Switch]) -> Switches fails Refusal {
+  var changed = copy switches
+  for change in changes {
+    if not switches.has(change.chip) { fail :unknown_chip(change.chip) }
+    changed[change.chip] = change.is_on
+  }
+
+  changed
+}
 
 // Whether these levels keep every gap and order, and each chip has each of its rails in range, or
 // else is switched off and has that rail off.
