@@ -119,6 +119,21 @@ pub fn Sequencer.level(self, rail: Str) -> Millivolts? {
 // Returns whether a chip is switched on, or none if there's no such chip.
 pub fn Sequencer.is_switched_on(self, chip: Str) -> Bool? { @switches.get(chip) }
 
+// Returns the rails that are on although none of their users is switched on, in the board's order.
+pub fn Sequencer.held_rails(self) -> List<Text> {
+  var is_held = @outputs.levels.map(level => level > 0)
+  for d in @demands {
+    if @switches.get(d.chip) == true { is_held[d.rail] = false }
+  }
+
+  var names = List<Text>()
+  for rail, wired in @outputs.board.rails {
+    if is_held[rail] { names.push(wired.name) }
+  }
+
+  names
+}
+
 // Raises each rail that the switches call for to the lowest setting that all its users accept. If a
 // rail fails, every rail is turned off, and the timeline's `first_failure` says which it was. A
 // rail whose off has timed out is first commanded off again, and nothing is raised until it

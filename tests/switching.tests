@@ -100,7 +100,7 @@ test "a chip's own rails go off and come back in their order, and no other rail 
   expect commanded(down) == ["pa", "rf"] and power.is_switched_on("radio") == false
   expect time_of(down, "pa", :power_good(0)) == 180us
   expect time_of(down, "rf", :commanded(800)) == 180us
-  expect time_of(down, "rf", :power_good(0)) == 270us
+  expect time_of(down, "rf", :power_good(0)) == 270us and power.held_rails().is_empty()
   expect power.switch([off("radio")]).events.is_empty() and power.switch([]).events.is_empty()
 
   up = power.switch([on("radio")])
@@ -111,10 +111,11 @@ test "a chip's own rails go off and come back in their order, and no other rail 
 test "an order holds a rail until the one after it goes off" {
   var power = running()
   expect power.switch([off("sensor")]).events.is_empty() and power.level("ana") == 500
+  expect power.held_rails() == ["ana"]
 
   story = power.switch([off("cpu"), off("radio")])
   expect commanded(story) == ["pa", "rf", "io", "ana"] and story.duration() == 500us
-  expect outputs() == [800, 900, 0, 0, 0, 0]
+  expect outputs() == [800, 900, 0, 0, 0, 0] and power.held_rails().is_empty()
 }
 
 test "a request starts a rail that a gap now holds, and stops it when it's no longer held" {
@@ -125,10 +126,11 @@ test "a request starts a rail that a gap now holds, and stops it when it's no lo
   faster = power.request([wants("cpu", "core", 900, 1000)])
   expect place_of(faster, "mem", :power_good(100)) < place_of(faster, "core", :commanded(900))
   expect outputs() == [900, 900, 500, 900, 1800, 1800] and power.is_switched_on("dsp") == false
+  expect power.held_rails() == ["mem"]
 
   slower = power.request([wants("cpu", "core", 700, 1000)])
   expect place_of(slower, "core", :power_good(800)) < place_of(slower, "mem", :commanded(0))
-  expect outputs() == [800, 0, 500, 900, 1800, 1800]
+  expect outputs() == [800, 0, 500, 900, 1800, 1800] and power.held_rails().is_empty()
 }
 
 test "a board keeps running with every chip off, and one call can start and stop rails" {
@@ -142,6 +144,10 @@ test "a board keeps running with every chip off, and one call can start and stop
   expect time_of(story, "mem", :commanded(800)) == 0us
   expect time_of(story, "ana", :commanded(100)) == 0us
   expect not commanded(story).has("core") and outputs() == [800, 0, 500, 900, 1800, 1800]
+  expect power.held_rails() == ["core", "ana"]
+
+  _ = power.power_down()
+  expect power.held_rails().is_empty()
 }
 
 test "the first unknown chip is refused, and of two entries for a chip, the last counts" {
