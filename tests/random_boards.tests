@@ -1,7 +1,7 @@
 // Drives random boards through random calls and faults, as a user of the package would, and holds
 // every command to the rules in NOTES.md. It shares no logic with the package.
 
-import rails { Chip, Gap, Millivolts, Rail, Request, Sequencer, Supply, Timeline }
+import rails { Chip, Gap, Millivolts, Rail, Request, Sequencer, Supply, Switch, Timeline }
 import random { Rng }
 import rails/regulators { Regulators, Wakeup }
 import rails/simulator { Fault, Simulator }
@@ -48,17 +48,31 @@ fn keeps_gaps(chips: [Chip], levels: [Millivolts]) -> Bool {
   )
 }
 
-// Tries every combination of settings that are in range, and returns the lowest of each rail's.
-fn plain_targets(board: [Rail], chips: [Chip]) -> List<Millivolts>? {
+fn keeps_orders(chips: [Chip], levels: [Millivolts]) -> Bool {
+  chips.all(chip => chip.supplies.all(supply => {
+    levels[number(supply.rail)] == 0 or supply.after.all(first => levels[number(first)] > 0)
+  }))
+}
+
+// `switches` says whether each chip is switched on.
+fn is_in_use(chips: [Chip], switches: [Bool], rail: Str) -> Bool {
+  chips.any(
+    chip => switches[number(chip.name)] and chip.supplies.any(supply => supply.rail == rail)
+  )
+}
+
+// Tries every combination of levels that the chips accept, and returns the lowest of each rail's.
+fn plain_targets(board: [Rail], chips: [Chip], switches: [Bool]) -> List<Millivolts>? {
   var choices: List<List<Millivolts>> = [[]]
   for rail in board {
     users = chips.flat_map(chip => chip.supplies.filter(supply => supply.rail == rail.name))
     var in_range = rail.settings.filter(level => users.all(user => user.low <= level <= user.high))
-    if users.is_empty() { in_range = [0] }
+    if users.is_empty() { in_range.clear() }
+    if not is_in_use(chips, switches, rail.name) { in_range.push(0) }
     choices = choices.flat_map(choice => in_range.map(level => choice + [level]))
   }
 
-  choices.retain(choice => keeps_gaps(chips, choice))
+  choices.retain(choice => keeps_gaps(chips, choice) and keeps_orders(chips, choice))
   var lowest = List<Millivolts>()
   for i in 0..board.size { lowest.push(try choices.map(choice => choice[i]).min()) }
   lowest
@@ -84,8 +98,12 @@ type Probe {
 Probe is Regulators {
   fn set(edit self, rail: Size, millivolts: Millivolts) {
     is_starting_up = millivolts > 0 and @commanded.all(level => level == 0)
-    if is_starting_up and @real().any(level => level > 0) {
-      panic("the board was powered up over a live rail: {@real()}")
+    for other, level in @real() {
+      // One switch may start a rail while an unrelated one is still on its step to off.
+      is_stopping = @commands.any(command => command.rail == other and command.from > 0)
+      if is_starting_up and level > 0 and not is_stopping {
+        panic("the board was powered up over a live rail: {@real()}")
+      }
     }
 
     with Regulators = edit @hardware { Regulators.set(rail, millivolts) }
@@ -128,17 +146,12 @@ fn Probe.real(self) -> List<Millivolts> {
 
 fn Probe.check(self) {
   if not keeps_gaps(@chips, @commanded) { panic("a command broke a gap: {@commanded}") }
+  if not keeps_orders(@chips, @commanded) { panic("a command broke an order: {@commanded}") }
   if @may_stray { return }
 
   real = @real()
   if not keeps_gaps(@chips, real) { panic("the real voltages broke a gap: {real}") }
-  for chip in @chips {
-    for supply in chip.supplies {
-      if real[number(supply.rail)] > 0 and supply.after.any(first => real[number(first)] == 0) {
-        panic("rail {supply.rail} is on too early or too late: {real}")
-      }
-    }
-  }
+  if not keeps_orders(@chips, real) { panic("a rail is on too early or too late: {real}") }
 }
 
 // Checks what a call commanded and reported. It began at the time `began`.
@@ -170,6 +183,13 @@ fn check_call(probe: Probe, story: Timeline, began: Duration) {
 fn check_start(chips: [Chip], story: Timeline, rail: Str, at: Duration) {
   supplies = chips.flat_map(chip => chip.supplies)
   for first in supplies.filter(supply => supply.rail == rail).flat_map(supply => supply.after) {
+    // If this call didn't move it, it settled in an earlier one. `Probe.check` sees that it's on.
+    if not story.events.any(
+      event => event.rail == first and event.what is :commanded(_) and event.at <= at
+    ) {
+      continue
+    }
+
     settled = story.events.first_where(event => event.rail == first and event.what is :settled(_))
       else panic("rail {first} never settled")
     good = story.events.last_where(
@@ -183,6 +203,7 @@ type Call =
   | power_up
   | power_down
   | request
+  | switch
   | watch
   | break_a_rail
   | dip_a_rail
@@ -214,6 +235,15 @@ test "random boards keep every rule when a failed power-down is followed by retr
   }
 }
 
+// Nor do many start some rails while they stop others, or have one fail just then.
+test "random boards keep every rule while their chips are switched" {
+  damage = each(Call.watch, :break_a_rail, :dip_a_rail, :slow_a_rail, :silence_all)
+  calls = [Call.switch, :power_up, :switch, :request, :switch, damage, :switch, :switch]
+  for seed in 0..500 {
+    check_board(u64(seed), calls.list() + [Call.repair_all, :power_up, :switch])
+  }
+}
+
 fn check_board(seed: u64, calls: [Call]) {
   var rng = random.new(seed)
   board = List.filled_by(rng.between(1, 4), i => random_rail(edit rng, "{i}"))
@@ -226,9 +256,10 @@ fn check_board(seed: u64, calls: [Call]) {
   referee = Referee.new(board, chips, 0s, off, off)
   lateness = if rng.chance(0.3) { rng.below(400) * 1us } else { 0s }
   var probe = Probe { hardware, board, chips, commanded: off, referee, lateness }
-  var broken = Set<Text>(), is_on = false
+  var broken = Set<Text>(), is_on = false, switches = List.filled(chips.size, true)
   for call in calls {
     var wanted = copy chips, requests = List<Request>()
+    var wanted_switches = copy switches, changes = List<Switch>()
     match call {
       :break_a_rail => {
         rail = board[rng.below(board.size)].name
@@ -277,10 +308,16 @@ fn check_board(seed: u64, calls: [Call]) {
           high: supply.high,
         })
       }
+      :switch => for _ in 0..rng.below(6) {
+        (chip, to_on) = (rng.below(chips.size), rng.chance(0.4))
+        wanted_switches[chip] = to_on
+        changes.push(Switch { chip: chips[chip].name, is_on: to_on })
+      }
       :power_up | :power_down | :watch => {}
     }
 
-    targets = plain_targets(board, wanted)
+    targets = plain_targets(board, wanted, wanted_switches)
+    suits_every_chip = plain_targets(board, wanted, List.filled(chips.size, true)) is not none
     began = probe.time()
     ends_on = call is :power_up or (is_on and call is not :power_down)
     goal = if ends_on { targets else off } else { off }
@@ -291,13 +328,14 @@ fn check_board(seed: u64, calls: [Call]) {
       match call {
         :power_up => power.power_up()
         :request => power.request(requests)
+        :switch => power.switch(changes)
         :watch => power.watch(1ms)
         else => power.power_down()
       }
     } catch refusal {
       // Whether a ramp exists is compared with a search in core/steps.tests.
-      expect (targets is not none) == (refusal is :no_safe_ramp(_))
-      expect probe.commands.is_empty()
+      expect suits_every_chip == (refusal is :no_safe_ramp(_))
+      expect probe.commands.is_empty() and call is not :switch
       continue
     }
 
@@ -307,12 +345,17 @@ fn check_board(seed: u64, calls: [Call]) {
       expect broken.has(failure.rail)
       is_on = false
     } else {
-      if call is :power_up | :request { expect targets is not none }
+      if call is :power_up | :request { expect suits_every_chip }
       is_on = ends_on
       chips = wanted
+      switches = wanted_switches
     }
 
     expect probe.commanded == if is_on { targets } else { off }
     if not probe.may_stray { expect probe.real() == probe.commanded }
+    expect chips.all(chip => power.is_switched_on(chip.name) == switches[number(chip.name)])
+    expect power.held_rails() == board
+      .map(rail => rail.name)
+      .filter(rail => probe.commanded[number(rail)] > 0 and not is_in_use(chips, switches, rail))
   }
 }
