@@ -6,7 +6,7 @@ backs out if a rail fails. Every call returns a timeline of what happened.
 Add it to a project with `stet add PATH_TO_THIS_FOLDER power/rails`.
 
 ```stet
-import power/rails { Chip, Gap, Rail, Sequencer, Supply, evenly_spaced }
+import power/rails { Chip, Gap, Rail, Sequencer, Supply, Switch, Timeline, evenly_spaced }
 import power/rails/regulators { Regulators }
 import power/rails/simulator { Simulator }
 
@@ -15,6 +15,7 @@ fn main() -> u8 {
     Rail { name: "core", settings: evenly_spaced(300, 1300, 25), max_step: 200, timeout: 200us },
     Rail { name: "sram", settings: evenly_spaced(300, 1300, 25), max_step: 200, timeout: 200us },
     Rail { name: "io", settings: [1800, 3300], max_step: 1800, timeout: 500us },
+    Rail { name: "rf", settings: [600, 1200], max_step: 600, timeout: 200us },
   ]
 
   cpu = Chip {
@@ -27,34 +28,56 @@ fn main() -> u8 {
     gaps: [Gap { a: "core", b: "sram", limit: 300 }],
   }
 
-  var power = Sequencer.new(board, [cpu])
+  radio = Chip { name: "radio", supplies: [Supply { rail: "rf", low: 1100, high: 1300 }] }
+
+  var power = Sequencer.new(board, [cpu, radio])
   var hardware = Simulator.new(board)
-  timeline = with Regulators = edit hardware { power.power_up() }
-  Console.print("{timeline}")
-  if timeline.first_failure() is some(failure) {
-    Log.line("{failure.rail} failed, and the board has been turned off")
-    return 1
+  with Regulators = edit hardware {
+    if not report(power.power_up()) { return 1 }
+
+    // Only rf goes off, and the processor keeps running.
+    if not report(power.switch([Switch { chip: "radio", is_on: false }])) { return 1 }
   }
 
   0
 }
+
+// Prints a call's timeline, and returns whether the call worked.
+fn report(timeline: Timeline) -> Bool {
+  Console.print("{timeline}")
+  failure = timeline.first_failure() else return true
+  Log.line("{failure.rail} failed, and the board has been turned off")
+  false
+}
 ```
 
-Voltages are in millivolts. For a longer demo, with a shared rail, a refusal and a failure, run
-`stet run demo/main.stet`.
+Voltages are in millivolts. For a longer demo, with a shared rail, switches, a refusal and a failure,
+run `stet run demo/main.stet`.
 
 | Call | What it does |
 |-|-|
 | `Sequencer.new(rails, chips)` | Takes the whole board, which has to be off. It fails with a `BadBoard` for a mistake such as a misspelled rail. |
-| `power_up()` | Raises every rail that a chip uses, and returns when they have settled. |
+| `power_up()` | Raises every rail that the switches call for, and returns when they have settled. |
+| `switch(changes)` | Switches some chips on or off, all together, and starts or stops a running board's rails to suit. |
 | `request(requests)` | Changes some chips' ranges, and moves a running board's rails to suit. |
 | `watch(duration)` | Watches a running board for a rail that loses power. Nothing watches between calls. |
 | `power_down()` | Turns every rail off, with the same gaps, and the orders in reverse. |
 | `level(rail)` | Returns the voltage that a rail was last set to. |
+| `is_switched_on(chip)` | Returns whether a chip is switched on, or none if there's no such chip. |
+| `held_rails()` | Lists the rails that are on although none of their users is switched on, in the board's order. |
 
 `power_up` and `request` fail with a `Refusal` if there's no setting that the chips accept, or no
 safe way to reach it. If a rail times out or loses power during any call, every rail is turned off,
 and the call still returns its timeline, so **always look at `first_failure()`**.
+
+Every chip starts switched on. One that's switched off is still wired to its rails. It accepts off or
+its usual range on each, and its gaps, orders and settling delays still apply. So its rail is *held*
+on if it has to come before a rail that's on, or if a gap keeps it from 0 mV. `power_up` and `request`
+are refused as if every chip were switched on, so `switch` is only refused for an `unknown_chip`.
+
+A board is *running* from a `power_up` that works until a `power_down` or a failure, even with every
+chip switched off. At other times a switch sends nothing, and is kept for the next `power_up`. If a
+rail fails during a switch, the old switches stand.
 
 A rail whose command to off times out may still be on, and the sequencer remembers it as
 *unconfirmed*. `power_up` and `power_down` first command each such rail off again, once, and give it

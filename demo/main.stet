@@ -1,6 +1,7 @@
-// Powers a small board up, changes a voltage, and then shows a refusal and a failure.
+// Powers a small board up, switches chips off and on, changes a voltage, and then shows a refusal
+// and a failure.
 
-import rails { Chip, Gap, Rail, Request, Sequencer, Supply, Timeline, evenly_spaced }
+import rails { Chip, Gap, Rail, Request, Sequencer, Supply, Switch, Timeline, evenly_spaced }
 import rails/regulators { Regulators }
 import rails/simulator { Simulator }
 
@@ -9,6 +10,7 @@ const board: List<Rail> = [
   Rail { name: "sram", settings: evenly_spaced(300, 1300, 25), max_step: 200, timeout: 200us },
   Rail { name: "dram", settings: evenly_spaced(400, 1500, 50), max_step: 400, timeout: 200us },
   Rail { name: "io", settings: [1800, 2500, 3300], max_step: 800, timeout: 500us },
+  Rail { name: "rf", settings: evenly_spaced(400, 1500, 50), max_step: 400, timeout: 200us },
 ]
 
 const cpu = Chip {
@@ -26,6 +28,14 @@ const memory = Chip {
   supplies: [
     Supply { rail: "dram", low: 1060, high: 1170 },
     Supply { rail: "io", low: 2375, high: 2750, settle: 50us, after: ["dram"] },
+  ],
+}
+
+const radio = Chip {
+  name: "radio",
+  supplies: [
+    Supply { rail: "io", low: 1700, high: 3400 },
+    Supply { rail: "rf", low: 1200, high: 1300, settle: 50us, after: ["io"] },
   ],
 }
 
@@ -48,11 +58,21 @@ fn ask(edit power: Sequencer, request: Request) {
   show(title, timeline)
 }
 
+fn switch(edit power: Sequencer, change: Switch) {
+  show("Switching {change.chip} {if change.is_on { "on" } else { "off" }}:", power.switch([change]))
+  for rail in power.held_rails() { Console.print("{rail} is held on by an order or a gap.\n") }
+}
+
 fn main() {
-  var power = Sequencer.new(board, [cpu, memory])
+  var power = Sequencer.new(board, [cpu, memory, radio])
   var hardware = Simulator.new(board)
   with Regulators = edit hardware {
     show("Powering up:", power.power_up())
+    for chip in ["radio", "memory"] {
+      switch(edit power, Switch { chip, is_on: false })
+      switch(edit power, Switch { chip, is_on: true })
+    }
+
     ask(edit power, Request { chip: "cpu", rail: "sram", low: 1125, high: 1150 })
     ask(edit power, Request { chip: "cpu", rail: "io", low: 3000, high: 3400 })
     show("Powering down:", power.power_down())

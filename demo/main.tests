@@ -1,6 +1,6 @@
 import system { FakeLog, FakeStdout }
 
-test "the demo shows a ramp, a refusal and a failure" {
+test "the demo shows a ramp, switches, a refusal and a failure" {
   var stdout = FakeStdout.new()
   code = with Console = edit stdout, Log = FakeLog.new() { main() }
   expect code == 0
@@ -10,13 +10,22 @@ test "the demo shows a ramp, a refusal and a failure" {
     .join("\n")
   expect lines == """
     Powering up:
-    Done in 545 us.
+    Done in 715 us.
+    Switching radio off:
+    Done in 120 us.
+    Switching radio on:
+    Done in 170 us.
+    Switching memory off:
+    Done in 0 us.
+    dram is held on by an order or a gap.
+    Switching memory on:
+    Done in 0 us.
     cpu asks for 1125 to 1150 mV on sram:
     Done in 108 us.
     cpu asks for 3000 to 3400 mV on io:
     Refused: io has no setting that all its users accept.
     Powering down:
-    Done in 386 us.
+    Done in 506 us.
     Powering up, with sram overloaded:
     sram failed first, and every rail has been turned off.
     """
