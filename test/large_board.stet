@@ -1,8 +1,8 @@
 // Powers a large board up and down, checks the result, and prints how long the work took. It then
-// does the same with faults on every rail.
+// does the same with faults on every rail, and switches its chips off and on.
 // The argument is the number of chips, each of which has four rails.
 
-import rails { Chip, Gap, Rail, Sequencer, Supply, evenly_spaced }
+import rails { Chip, Gap, Rail, Sequencer, Supply, Switch, evenly_spaced }
 import rails/regulators { Regulators }
 import rails/simulator { Simulator }
 
@@ -42,6 +42,26 @@ fn recovers(edit power: Sequencer, edit hardware: Simulator, board: [Rail]) -> B
     and retry.events.count(event => event.what == :timed_out(0)) == board.size
     and up.first_failure() is none
     and hardware.output("core1") == 900
+}
+
+// Runs the even chips and then the odd ones, and returns whether just the right rails were on.
+fn takes_turns(edit power: Sequencer, edit hardware: Simulator, chip_count: Size) -> Bool {
+  for turn in 0..2 {
+    changes = List.filled_by(chip_count, n => Switch { chip: "chip{n}", is_on: n % 2 == turn })
+    story = with Regulators = edit hardware { power.switch(changes) }
+    if story.first_failure() is not none { return false }
+
+    // A chip's neighbor keeps its io on, which holds its core, which holds its sram.
+    var held = List<Text>()
+    for n, change in changes {
+      if (hardware.output("pll{n}") == 0) == change.is_on { return false }
+      if n > 0 and not change.is_on { held.append(["core{n}", "sram{n}"]) }
+    }
+
+    if power.held_rails() != held { return false }
+  }
+
+  true
 }
 
 fn main() -> u8 {
@@ -93,5 +113,13 @@ fn main() -> u8 {
   }
 
   Console.print("backed out and came back, computed in {Clock.monotonic() - faults_began}")
+
+  switches_began = Clock.monotonic()
+  if not takes_turns(edit power, edit hardware, chip_count) {
+    Log.line("the rails didn't follow the switches as they should")
+    return 1
+  }
+
+  Console.print("switched every chip, computed in {Clock.monotonic() - switches_began}")
   0
 }
