@@ -61,6 +61,7 @@ pub unique type Sequencer {
   unconfirmed: List<Size> = [],
 }
   claim @outputs.may_be_unconfirmed(@unconfirmed)
+  claim if @is_running { @unconfirmed.is_empty() }
   claim every d in @demands { d.rail < @outputs.board.rails.size }
   // Between calls, a running board is at the lowest levels that are allowed, and any other is off.
   claim if @is_running {
@@ -72,7 +73,6 @@ pub unique type Sequencer {
   claim if @is_running { can_meet(@outputs.board, @demands) }
   // Wherever a call leaves the board, there's a safe route between that and off.
   claim routes.is_reachable(@outputs.board, @outputs.levels)
-  claim targets.covers_orders(@outputs.board, @demands)
   // No call changes the board, so the gaps and orders that it keeps are the ones that were given.
   claim every pub method { identical(@outputs.board, old @outputs.board) }
   // A call is at most one ramp or one watch, so what those claim holds for the whole call.
@@ -98,7 +98,6 @@ pub fn Sequencer.new(rails: [Rail], chips: [Chip]) -> Sequencer fails BadBoard {
 
   wired = Board.new(rails, chips)
   demands = targets.demands_of(wired, chips)
-  prove targets.covers_orders(wired, demands)
   switches = Map.of(chips, chip => (chip.name, true))
   Sequencer { outputs: Outputs.new(wired), demands, switches }
 }
@@ -211,6 +210,9 @@ pub fn Sequencer.switch(edit self, changes: [Switch]) -> Timeline fails Refusal 
 
 // Moves a running board's rails to suit these ranges and switches, and keeps them unless one fails.
 fn Sequencer.change_to(edit self, take demands: List<Demand>, take switches: Switches) -> Timeline {
+  proved require every d in demands { d.rail < @outputs.board.rails.size }
+  proved require if @is_running { can_meet(@outputs.board, demands) }
+
   story = if @is_running {
     goal = plan(@outputs.board, demands, switches)
     ramp.ramp(edit @outputs, edit @unconfirmed, goal)
@@ -288,5 +290,15 @@ fn plan(wired: Board, demands: [Demand], switches: Switches) -> List<Millivolts>
 
   claim switching.is_lowest(wired, demands, switches, result) and routes.is_reachable(wired, result)
 
-  switching.lowest_allowed(wired, demands, switches)
+  goal = switching.lowest_allowed(wired, demands, switches)
+  prove every top: List<Millivolts> {
+    if targets.is_lowest(wired, demands, top) and routes.is_reachable(wired, top) {
+      routes.is_reachable(wired, goal)
+    }
+  } by {
+    prove switching.allows(wired, demands, switches, top)
+    routes.lower_is_reachable(wired, top, goal)
+  }
+
+  goal
 }

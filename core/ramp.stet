@@ -57,7 +57,6 @@ pub fn ramp(edit outputs: Outputs, edit unconfirmed: List<Size>, goal: [Millivol
   require goal.size == outputs.levels.size
   proved require outputs.may_be_unconfirmed(unconfirmed)
   proved require is_reachable(outputs.board, outputs.levels), is_reachable(outputs.board, goal)
-  proved require routes.starts_from_below(outputs.board, outputs.levels, goal)
 
   claim identical(outputs.board, old outputs.board)
   claim is_reachable(outputs.board, outputs.levels)
@@ -100,7 +99,6 @@ fn Run.reach(edit self, edit outputs: Outputs, goal: [Millivolts]) {
   require goal.size == outputs.levels.size
   proved require @fits(outputs), @is_idle(), not @has_failed
   proved require is_reachable(outputs.board, outputs.levels), is_reachable(outputs.board, goal)
-  proved require routes.starts_from_below(outputs.board, outputs.levels, goal)
 
   claim identical(outputs.board, old outputs.board)
   claim is_reachable(outputs.board, outputs.levels)

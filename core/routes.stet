@@ -118,7 +118,7 @@ pub proof fn can_rise(board: Board, levels: [Millivolts], goal: [Millivolts], lo
 }
 
 // Whether no rail that's waiting to start comes after one that's above its goal.
-pub spec fn starts_from_below(board: Board, levels: [Millivolts], goal: [Millivolts]) -> Bool {
+spec fn starts_from_below(board: Board, levels: [Millivolts], goal: [Millivolts]) -> Bool {
   levels.size == board.rails.size and goal.size == levels.size and every o in board.orders {
     if levels[o.then] == 0 and goal[o.then] > 0 { levels[o.first] <= goal[o.first] }
   }
@@ -227,9 +227,9 @@ pub spec fn never_sticks(board: Board, start: [Millivolts], goal: [Millivolts]) 
   }
 }
 
+// The rails that are too high can always fall first, and then the others can rise.
 pub proof fn ramp_never_sticks(board: Board, start: [Millivolts], goal: [Millivolts]) {
   require is_reachable(board, start), is_reachable(board, goal)
-  require starts_from_below(board, start, goal)
 
   claim never_sticks(board, start, goal)
 
@@ -240,10 +240,72 @@ pub proof fn ramp_never_sticks(board: Board, start: [Millivolts], goal: [Millivo
       levels == goal
     }
   } by {
-    prove every i in 0..levels.size { levels[i] >= goal[i] } by { can_rise(board, levels, goal, i) }
     prove every i in 0..levels.size { levels[i] <= goal[i] } by {
-      can_fall(board, start, levels, goal, i)
+      can_fall_first(board, start, levels, goal, i)
     }
+
+    prove every i in 0..levels.size { levels[i] >= goal[i] } by { can_rise(board, levels, goal, i) }
+  }
+}
+
+// While some rail is above its goal, one of them can fall, even if no other rail rises.
+proof fn can_fall_first(
+  board: Board,
+  start: [Millivolts],
+  levels: [Millivolts],
+  goal: [Millivolts],
+  high: Int,
+) {
+  require is_reachable(board, start), board.is_safe(levels), board.is_safe(goal)
+  require is_between(levels, start, goal), 0 <= high < levels.size, levels[high] > goal[high]
+
+  claim can_move(board, levels, goal)
+
+  fallen = capped(levels, goal)
+  capped_is_safe(board, levels, goal)
+  can_fall(board, start, levels, fallen, high)
+  prove every rail in 0..levels.size {
+    if has_step(board, levels, fallen, rail) { has_step(board, levels, goal, rail) }
+  } by {
+    prove every next: Millivolts {
+      if may_step(board, levels, fallen, rail, next) { may_step(board, levels, goal, rail, next) }
+    }
+  }
+}
+
+// The levels with each rail brought down to its cap, if it's above that.
+spec fn capped(levels: [Millivolts], caps: [Millivolts]) -> [Millivolts] {
+  opaque
+
+  require caps.size == levels.size
+
+  claim result.size == levels.size
+  claim every i in 0..levels.size { result[i] == min(levels[i], caps[i]) }
+
+  range_list(0, levels.size).map(i => if levels[i] < caps[i] { levels[i] } else { caps[i] })
+}
+
+proof fn capped_is_safe(board: Board, levels: [Millivolts], caps: [Millivolts]) {
+  require board.is_safe(levels), board.is_safe(caps)
+
+  claim board.is_safe(capped(levels, caps))
+}
+
+// Safe levels are reachable if some higher ones are. Follow the route to those, with every stop
+// capped at the goal.
+pub proof fn lower_is_reachable(board: Board, top: [Millivolts], goal: [Millivolts]) {
+  require is_reachable(board, top), board.is_safe(goal), every i, level in goal { level <= top[i] }
+
+  claim is_reachable(board, goal)
+
+  prove every route: Route {
+    if route.leads_to(board, top, top) { is_reachable(board, goal) }
+  } by {
+    prove every stop in route.stops { is_allowed(board, goal, capped(stop, goal)) } by {
+      capped_is_safe(board, stop, goal)
+    }
+
+    prove Route { stops: route.stops.map(stop => capped(stop, goal)) }.leads_to(board, goal, goal)
   }
 }
 

@@ -1,4 +1,4 @@
-// Chooses the voltage that each rail settles at.
+// Chooses the voltage that each rail settles at when every chip is switched on.
 
 part targets_proofs
 
@@ -41,13 +41,6 @@ spec fn states(board: Board, d: Demand, chip: Chip, supply: Supply) -> Bool {
     and board.rails[d.rail].name == supply.rail
     and d.low == supply.low
     and d.high == supply.high
-}
-
-// Whether each rail that comes after another has a user, and so is on whenever the board is.
-pub spec fn covers_orders(board: Board, demands: [Demand]) -> Bool {
-  every o in board.orders {
-    any d in demands { d.rail == o.then }
-  }
 }
 
 // A chip's new range for one of its supplies.
