@@ -69,6 +69,10 @@ pub unique type Sequencer {
   } else {
     @outputs.is_off()
   }
+  // With every chip switched on, those are the lowest settings that the chips accept.
+  claim if @is_running and every d in @demands { @switches.get(d.chip) == true } {
+    targets.is_lowest(@outputs.board, @demands, @outputs.levels)
+  }
   // Every chip of a running board could be switched on.
   claim if @is_running { can_meet(@outputs.board, @demands) }
   // Wherever a call leaves the board, there's a safe route between that and off.
@@ -94,6 +98,17 @@ pub fn Sequencer.new(rails: [Rail], chips: [Chip]) -> Sequencer fails BadBoard {
     identical(result.outputs.board, Board.new(rails, chips))
       and result.demands == targets.demands_of(result.outputs.board, chips)
       and result.outputs.is_off()
+      and not result.is_running
+  }
+
+  claim if succeeds {
+    every name: Text {
+      if chips.any(chip => chip.name == name) {
+        result.switches.get(name) == true
+      } else {
+        not result.switches.has(name)
+      }
+    }
   }
 
   wired = Board.new(rails, chips)
@@ -204,6 +219,28 @@ pub fn Sequencer.request(edit self, requests: [Request]) -> Timeline fails Refus
 // isn't running it stays off, and the switches apply when it's next powered up. If a rail fails,
 // every rail is turned off, and the old switches stand.
 pub fn Sequencer.switch(edit self, changes: [Switch]) -> Timeline fails Refusal uses Regulators {
+  claim if fails { identical(self, old self) and Regulators.set never called }
+  claim if changes.first_where(change => not (old @switches).has(change.chip)) is some(unknown) {
+    fails :unknown_chip(name) and name == unknown.chip
+  } else {
+    succeeds
+  }
+
+  claim @demands == old @demands
+  claim if succeeds {
+    if result.first_failure() is none {
+      switching.is_updated(old @switches, changes, @switches) and @is_running == old @is_running
+    } else {
+      identical(@switches, old @switches) and not @is_running
+    }
+  }
+
+  claim if not old @is_running {
+    @unconfirmed == old @unconfirmed and Regulators.set never called
+  }
+
+  claim before ramp.ramp(_, _, aim) { last plan returned planned and aim == planned }
+
   switches = switching.with_changes(@switches, changes)
   @change_to(@demands, switches)
 }
@@ -289,6 +326,9 @@ fn plan(wired: Board, demands: [Demand], switches: Switches) -> List<Millivolts>
   proved require can_meet(wired, demands)
 
   claim switching.is_lowest(wired, demands, switches, result) and routes.is_reachable(wired, result)
+  claim if every d in demands { switches.get(d.chip) == true } {
+    targets.is_lowest(wired, demands, result)
+  }
 
   goal = switching.lowest_allowed(wired, demands, switches)
   prove every top: List<Millivolts> {

@@ -13,13 +13,32 @@ pub data Switch { chip: Text, is_on: Bool }
 
 // Returns the switches with these changes made. If several name the same chip, the last one counts.
 pub fn with_changes(switches: Switches, changes: [Switch]) -> Switches fails Refusal {
+  claim if changes.first_where(change => not switches.has(change.chip)) is some(unknown) {
+    fails :unknown_chip(name) and name == unknown.chip
+  } else {
+    succeeds and is_updated(switches, changes, result)
+  }
+
   var changed = copy switches
-  for change in changes {
+  for done, change in changes {
+    invariant is_updated(switches, changes[..done], changed)
+
     if not switches.has(change.chip) { fail :unknown_chip(change.chip) }
     changed[change.chip] = change.is_on
   }
 
   changed
+}
+
+// Whether each chip got the last change that names it, or stayed as it was if none does.
+pub spec fn is_updated(was: Switches, changes: [Switch], now: Switches) -> Bool {
+  every chip: Text {
+    if changes.last_where(change => change.chip == chip) is some(change) {
+      now.get(chip) == change.is_on
+    } else {
+      now.get(chip) == was.get(chip)
+    }
+  }
 }
 
 // Whether these levels keep every gap and order, and each chip has each of its rails in range, or
