@@ -209,6 +209,9 @@ pub fn Sequencer.request(edit self, requests: [Request]) -> Timeline fails Refus
   }
 
   claim before ramp.ramp(_, _, aim) { last plan returned planned and aim == planned }
+  claim if succeeds and result.first_failure() is none {
+    traffic.has_kept_course(old @outputs.levels, @outputs.levels)
+  }
 
   demands = targets.with_requests(@outputs.board, @demands, requests)
   check_demands(@outputs.board, demands)
@@ -240,6 +243,22 @@ pub fn Sequencer.switch(edit self, changes: [Switch]) -> Timeline fails Refusal 
   }
 
   claim before ramp.ramp(_, _, aim) { last plan returned planned and aim == planned }
+  claim if succeeds and result.first_failure() is none {
+    traffic.has_kept_course(old @outputs.levels, @outputs.levels)
+  }
+
+  // Unless a rail fails, no command takes a chip that stays on out of its ranges.
+  claim if succeeds and result.first_failure() is none {
+    every Regulators.set(rail, level) returned _ {
+      every d in @demands {
+        if d.rail == rail
+            and (old @switches).get(d.chip) == true
+            and @switches.get(d.chip) == true {
+          level > 0 and d.low <= level <= d.high
+        }
+      }
+    }
+  }
 
   switches = switching.with_changes(@switches, changes)
   @change_to(@demands, switches)

@@ -21,8 +21,8 @@ import ./routes { has_step, is_between, is_reachable }
 import ./steps
 import ./timeline { Event, Happening, Timeline }
 import ./traffic {
-  has_answered_off, has_fresh_news, has_kept_power, has_reported_off, has_settled, is_lowering,
-  is_never_lost, is_set_to, may_start,
+  has_answered_off, has_fresh_news, has_kept_course, has_kept_power, has_reported_off, has_settled,
+  is_lowering, is_never_lost, is_set_to, may_start,
 }
 
 // The time is when the phase runs out, on the regulators' clock.
@@ -79,6 +79,11 @@ pub fn ramp(edit outputs: Outputs, edit unconfirmed: List<Size>, goal: [Millivol
     level > 0 or unconfirmed.has(rail) or has_answered_off(rail)
   }
 
+  // Unless a rail fails or an off is repeated, only the rails that have to move are commanded.
+  claim if result.first_failure() is none and (old unconfirmed).is_empty() {
+    has_kept_course(old outputs.levels, goal)
+  }
+
   // No command is sent blind, however many are due.
   claim before Regulators.set(_, _) { has_fresh_news() }
 
@@ -123,6 +128,8 @@ fn Run.reach(edit self, edit outputs: Outputs, goal: [Millivolts]) {
   claim before Regulators.set(rail, level) {
     is_all_well(old outputs.levels, goal) or is_lowering(old outputs.levels, rail, level)
   }
+
+  claim if not @has_failed { has_kept_course(old outputs.levels, goal) }
 
   // No failure is kept from the caller.
   claim if not @has_failed { is_all_well(old outputs.levels, goal) }
@@ -310,6 +317,7 @@ fn Run.move_to(edit self, edit outputs: Outputs, goal: [Millivolts]) {
   claim identical(outputs.board, old outputs.board) and @fits(outputs)
   claim before Regulators.set(rail, level) { level <= max((old outputs.levels)[rail], goal[rail]) }
   claim is_between(outputs.levels, old outputs.levels, goal)
+  claim has_kept_course(old outputs.levels, goal)
   claim if old @has_failed { @has_failed }
   claim if @has_failed == old @has_failed { outputs.levels == goal and @is_idle() }
   claim @follows_offs(outputs, old outputs.levels, old @phases)
@@ -358,6 +366,7 @@ fn Run.move_to(edit self, edit outputs: Outputs, goal: [Millivolts]) {
     }
 
     invariant is_between(outputs.levels, old outputs.levels, goal)
+    invariant has_kept_course(old outputs.levels, goal)
     invariant every rail, level in outputs.levels { is_set_to(old outputs.levels, rail, level) }
     invariant every rail, phase in @phases {
       if not @has_failed and phase is :settling(end) {

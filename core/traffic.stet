@@ -18,6 +18,16 @@ pub spec fn is_lowering(start: [Millivolts], rail: Size, level: Millivolts) -> B
     or (last Regulators.set(rail, latest) returned _ and level < latest)
 }
 
+// Whether every command took its rail from where it started towards its goal, and no further. So a
+// rail that started at its goal has had none.
+pub spec fn has_kept_course(start: [Millivolts], goal: [Millivolts]) -> Bool {
+  every Regulators.set(rail, level) returned _ {
+    rail < start.size
+      and rail < goal.size
+      and (start[rail] < level <= goal[rail] or goal[rail] <= level < start[rail])
+  }
+}
+
 // Whether the interrupts have been read, and no command has been sent since.
 pub spec fn has_fresh_news() -> Bool {
   Regulators.wait called and after Regulators.set(_, _) returned _ { Regulators.wait called }
