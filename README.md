@@ -82,8 +82,8 @@ rail fails during a switch, the old switches stand.
 A rail whose command to off times out may still be on, and the sequencer remembers it as
 *unconfirmed*. `power_up` and `power_down` first command each such rail off again, once, and give it
 its whole timeout. Only a power-good at 0 mV that's read after that command confirms it. If one times
-out again, that's the call's failure, and nothing is raised. `request`, `watch` and a refused call
-repeat nothing and confirm nothing.
+out again, that's the call's failure, and nothing is raised. `request`, `switch`, `watch` and a
+refused call repeat nothing and confirm nothing.
 
 A rail that has lost power is stepped down without waiting for it, except in its step to off, so a
 short doesn't hold the board on. The limit is that **a rail that only dipped may trail its commands,
@@ -108,16 +108,24 @@ a board that's off. They hold whatever interrupts arrive.
   any of that, except that an accepted request changes its ranges.
 - **Each command** is one of its regulator's settings, or off. It's within `max_step` unless there's
   no setting in between. It never puts two coupled rails further apart than their limit, or leaves a
-  rail on without one that has to come before it, going up, going down or backing out.
+  rail on without one that has to come before it, going up, going down or backing out. That goes
+  for every chip's gaps and orders, whether it's switched on or off.
 - **Orders.** A rail doesn't start until each rail before it has been set to its target, has then
   reported power-good there, and has had its settling delay since, by the regulators' clock. A call
   that reports no failure has waited like that for every rail that it moved and left on.
-- **Targets.** Between calls, the board is either off, or has each rail at the lowest setting that's
-  within all its users' ranges and gaps.
+- **Targets.** Between calls, a running board has each rail at the lowest level that the switches,
+  ranges, gaps and orders allow, and any other board is off. With every chip switched on, that's the
+  lowest setting that's within all its users' ranges and gaps.
 - **Refusals.** `power_up`, or a request that names real supplies, is refused exactly when there's no
-  such setting, or no sequence of commands gets there safely from off. The refusal says which of the
-  two it was, and if there's no such setting, it names a rail that's part of the conflict. It sends no
-  command and changes nothing.
+  such setting with every chip on, or no sequence of commands gets there safely from off. The refusal
+  says which of the two it was, and if there's no such setting, it names a rail that's part of the
+  conflict. A switch is refused exactly when a name isn't a chip's, and gives the first such name. A
+  refused call sends no command and changes nothing.
+- **Switches.** Every chip starts switched on. Only a switch that reports no failure changes that, and
+  it gives each chip that it names its last entry. It sends nothing unless the board is running.
+- **Other rails are left alone.** A switch or a request that reports no failure has commanded only the
+  rails whose targets changed, and only from the old target towards the new one. So none of such a
+  switch's commands takes a chip that stays on out of its ranges.
 - **It never runs out of safe steps.** A ramp ends at its goal, or else reports a failure and ends
   with every rail commanded off. No index or sum in the sequencer can panic. Its only two `panic`
   lines are lookups in `Sequencer.new`, of names that it has just validated.
@@ -131,8 +139,8 @@ a board that's off. They hold whatever interrupts arrive.
 - **Unconfirmed rails.** After any call, each rail that it commanded off has reported power-good at
   0 mV since, or is remembered as unconfirmed. `power_down`, and a `power_up` that isn't refused,
   command each unconfirmed rail off again, and repeat no other. No rail's level changes until they
-  have all reported power-good at 0 mV after that. `request` and `watch` repeat no off, and confirm
-  no rail.
+  have all reported power-good at 0 mV after that. `request`, `switch` and `watch` repeat no off,
+  and confirm no rail.
 - **Coupled rails.** No rail is commanded while the sequencer is waiting on a partner's step.
 
 ## Where the proofs stop
@@ -145,7 +153,7 @@ a board that's off. They hold whatever interrupts arrive.
 ## What's only tested
 Random boards are driven through random calls, faults and late wakeups, while a referee follows each
 call from the regulators' side (tests/referee.tests). Along with fixed cases, they test:
-- That coupled rails take turns, and that no rail waits without a reason, so independent ones rise
+- That coupled rails take turns, and that no rail waits without a reason, so independent ones move
   together, and share a slow bus evenly.
 - That a step's deadline is its rail's timeout after the command, and that the sequencer never sleeps
   past a deadline or the end of a settling delay, or with nothing to wait for.
@@ -153,6 +161,8 @@ call from the regulators' side (tests/referee.tests). Along with fixed cases, th
   That includes repeated offs.
 - That a rail is only unconfirmed if its off timed out, that it gets just one repeated off in a call,
   and that no board is started while a simulated rail still has a voltage on it.
+- That `held_rails` lists just the held rails, and that a call in which a rail fails leaves the
+  unchanged rails alone until then.
 - That the timeline is right, names the rail that failed first, and never blames a healthy one. If
   one wakeup brings both lost power and a timeout, it names the lost power.
 - That the simulated voltages, which trail the commands, keep the gaps and orders too, even if a rail
