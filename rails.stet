@@ -355,6 +355,7 @@ fn plan(wired: Board, demands: [Demand], switches: Switches) -> List<Millivolts>
       routes.is_reachable(wired, goal)
     }
   } by {
+    // The levels with every chip on are allowed too, so the goal is no higher than they are.
     prove switching.allows(wired, demands, switches, top)
     routes.lower_is_reachable(wired, top, goal)
   }

@@ -262,15 +262,7 @@ proof fn can_fall_first(
   claim can_move(board, levels, goal)
 
   fallen = capped(levels, goal)
-  capped_is_safe(board, levels, goal)
   can_fall(board, start, levels, fallen, high)
-  prove every rail in 0..levels.size {
-    if has_step(board, levels, fallen, rail) { has_step(board, levels, goal, rail) }
-  } by {
-    prove every next: Millivolts {
-      if may_step(board, levels, fallen, rail, next) { may_step(board, levels, goal, rail, next) }
-    }
-  }
 }
 
 // The levels with each rail brought down to its cap, if it's above that.

@@ -20,9 +20,7 @@ pub fn with_changes(switches: Switches, changes: [Switch]) -> Switches fails Ref
   }
 
   var changed = copy switches
-  for done, change in changes {
-    invariant is_updated(switches, changes[..done], changed)
-
+  for change in changes {
     if not switches.has(change.chip) { fail :unknown_chip(change.chip) }
     changed[change.chip] = change.is_on
   }
