@@ -161,8 +161,8 @@ call from the regulators' side (tests/referee.tests). Along with fixed cases, th
   That includes repeated offs.
 - That a rail is only unconfirmed if its off timed out, that it gets just one repeated off in a call,
   and that no board is started while a simulated rail still has a voltage on it.
-- That `held_rails` lists just the held rails, and that a call in which a rail fails leaves the
-  unchanged rails alone until then.
+- That `held_rails` and `is_switched_on` give the right answers.
+- That a call in which a rail fails has left the rails with unchanged targets alone until then.
 - That the timeline is right, names the rail that failed first, and never blames a healthy one. If
   one wakeup brings both lost power and a timeout, it names the lost power.
 - That the simulated voltages, which trail the commands, keep the gaps and orders too, even if a rail
