@@ -20,12 +20,14 @@ None.
 9. Unless a rail fails, no command goes to a rail whose target hasn't changed, apart from a repeated
    off. So switching one chip never takes another that stays on out of its ranges.
 10. Every command keeps the gaps and orders of every chip, switched on or off.
+11. A quick power-down never raises a rail, and ends with every rail commanded off, whatever fails.
+12. Every other call keeps to each rail's largest step, even while backing out after a failure.
 
 ## Other rules
 - Every chip is wired to its rails all the time, so its gaps, orders and settling delays always apply.
   A request can only change ranges, and never switches a chip on.
-- A board is running from a `power_up` that works until a `power_down` or a failure, even with every
-  chip switched off. The switches last through both, and `power_up` follows them.
+- A board is running from a `power_up` that works until either kind of power-down or a failure, even
+  with every chip switched off. The switches last through those, and `power_up` follows them.
 - On a running board, even a switch that changes nothing reads the interrupts, as a request does. So
   it may report a rail that was lost between calls.
 - Held rails go by the commanded levels. So a board that isn't running has none, even if an
@@ -37,8 +39,11 @@ None.
 - Voltages are whole millivolts, and can't be negative. A chip that's switched on never accepts off,
   even if its range starts at 0. One that's switched off accepts off or its range, on each rail
   separately. A rail that no chip uses stays off.
-- A step is larger than `max_step` only where the regulator has no setting in between, as from off
-  to its lowest setting. It still has to keep the gaps.
+- Outside a quick power-down, a step is larger than `max_step` only where the regulator has no
+  setting in between, as from off to its lowest setting. It still has to keep the gaps.
+- In a quick power-down, "as far as it can go" is as far as the gaps and orders allow. So coupled
+  rails may need several commands each, and a rail doesn't move until those after it have answered
+  their offs or timed out.
 - The interrupts are read before every command, so a failure is noticed at most one command late.
 - Of the rails that could take a step, the one that has waited longest gets the next command.
 - Each step has the rail's whole timeout, from when its command was sent. Power-good counts if it has
@@ -60,10 +65,11 @@ None.
   shorts while it's off shows as a timeout on its first step up.
 - Going down carries on past a step that isn't confirmed. If that rail is really stuck high, its
   partners and the rails before it fall away from it.
-- A rail that has lost power is still commanded down in small steps. Those above 0 mV, including one
-  that was under way, get no power-good or timeout in the timeline. A rail that has only timed out
-  is waited for at every step, and the timeline has each timeout.
-- Backing out first returns the rails that the call raised to where they were, and then turns all off.
+- A rail that has lost power is still commanded down in the call's usual steps. Those above 0 mV,
+  including one that was under way, get no power-good or timeout in the timeline. A rail that has
+  only timed out is waited for at every step, and the timeline has each timeout.
+- Backing out first returns the rails that the call raised to where they were, waits for every step
+  that's under way, and then turns all off. A quick power-down doesn't pause like that at a failure.
 - Of failures that are noticed at the same wakeup, lost power comes first, and then timeouts in the
   order of their deadlines. So lost power is named even if the timeout really came a little earlier.
 - Offs are repeated in the order that they timed out. As with any step, a rail waits for a partner's
