@@ -12,7 +12,7 @@ import ./core/parts
 import ./core/ramp
 import ./core/refusal
 import ./core/routes
-import ./core/steps
+import ./core/steps { Pace }
 import ./core/switching { Switches }
 import ./core/targets { Demand }
 import ./core/timeline
@@ -166,16 +166,16 @@ pub fn Sequencer.power_up(edit self) -> Timeline fails Refusal uses Regulators {
     }
   }
 
-  claim before ramp.ramp(_, _, aim) {
+  claim before ramp.ramp(_, _, aim, _) {
     switching.is_lowest(old @outputs.board, old @demands, old @switches, aim)
   }
 
-  claim before ramp.ramp(_, repeats, _) { repeats == old @unconfirmed }
+  claim before ramp.ramp(_, repeats, _, _) { repeats == old @unconfirmed }
   claim if succeeds { ramp.ramp called }
 
   check_demands(@outputs.board, @demands)
   goal = plan(@outputs.board, @demands, @switches)
-  story = ramp.ramp(edit @outputs, edit @unconfirmed, goal)
+  story = ramp.ramp(edit @outputs, edit @unconfirmed, goal, :gentle)
   @is_running = story.first_failure() is none
   story
 }
@@ -208,7 +208,7 @@ pub fn Sequencer.request(edit self, requests: [Request]) -> Timeline fails Refus
     @unconfirmed == old @unconfirmed and Regulators.set never called
   }
 
-  claim before ramp.ramp(_, _, aim) { last plan returned planned and aim == planned }
+  claim before ramp.ramp(_, _, aim, _) { last plan returned planned and aim == planned }
   claim if succeeds and result.first_failure() is none {
     traffic.has_kept_course(old @outputs.levels, @outputs.levels)
   }
@@ -242,7 +242,7 @@ pub fn Sequencer.switch(edit self, changes: [Switch]) -> Timeline fails Refusal 
     @unconfirmed == old @unconfirmed and Regulators.set never called
   }
 
-  claim before ramp.ramp(_, _, aim) { last plan returned planned and aim == planned }
+  claim before ramp.ramp(_, _, aim, _) { last plan returned planned and aim == planned }
   claim if succeeds and result.first_failure() is none {
     traffic.has_kept_course(old @outputs.levels, @outputs.levels)
   }
@@ -271,7 +271,7 @@ fn Sequencer.change_to(edit self, take demands: List<Demand>, take switches: Swi
 
   story = if @is_running {
     goal = plan(@outputs.board, demands, switches)
-    ramp.ramp(edit @outputs, edit @unconfirmed, goal)
+    ramp.ramp(edit @outputs, edit @unconfirmed, goal, :gentle)
   } else {
     Timeline {}
   }
@@ -308,14 +308,31 @@ pub fn Sequencer.watch(edit self, duration: Duration) -> Timeline uses Regulator
 pub fn Sequencer.power_down(edit self) -> Timeline uses Regulators {
   claim not @is_running and @outputs.is_off()
   claim @demands == old @demands and identical(@switches, old @switches)
-  claim before ramp.ramp(_, _, aim) { aim.all(level => level == 0) }
-  claim before ramp.ramp(_, repeats, _) { repeats == old @unconfirmed }
+  claim before ramp.ramp(_, _, aim, _) { aim.all(level => level == 0) }
+  claim before ramp.ramp(_, repeats, _, _) { repeats == old @unconfirmed }
   claim ramp.ramp called
 
+  @turn_off(:gentle)
+}
+
+// Turns every rail off as `power_down` does, but each command goes as far as the gaps allow,
+// whatever the rail's `max_step`. It has only the usual timeout for that, so a slow rail may time
+// out here although it wouldn't in `power_down`.
+pub fn Sequencer.power_down_quickly(edit self) -> Timeline uses Regulators {
+  claim not @is_running and @outputs.is_off()
+  claim @demands == old @demands and identical(@switches, old @switches)
+  claim before ramp.ramp(_, _, aim, _) { aim.all(level => level == 0) }
+  claim before ramp.ramp(_, repeats, _, _) { repeats == old @unconfirmed }
+  claim ramp.ramp called
+
+  @turn_off(:quick)
+}
+
+fn Sequencer.turn_off(edit self, pace: Pace) -> Timeline {
   @is_running = false
   goal = @outputs.board.all_off()
   proof routes.route_starts(@outputs.board, goal, goal)
-  ramp.ramp(edit @outputs, edit @unconfirmed, goal)
+  ramp.ramp(edit @outputs, edit @unconfirmed, goal, pace)
 }
 
 // Whether there are lowest settings that the chips accept, and a safe route from off to them.

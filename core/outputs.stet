@@ -5,7 +5,7 @@ import ../regulators { Regulators }
 import ./board { Board }
 import ./ladder { Millivolts }
 import ./routes
-import ./steps
+import ./steps { Pace }
 
 // It's unique because a copy would go stale as soon as the original sent a command.
 pub unique type Outputs { pub readonly board: Board, pub readonly levels: List<Millivolts> }
@@ -42,7 +42,7 @@ pub fn Outputs.repeat_off(self, rail: Size) {
 }
 
 // Commands a rail's next step towards its goal, if it can take one now, and returns its new level.
-pub fn Outputs.step(edit self, goal: [Millivolts], rail: Size) -> Millivolts? {
+pub fn Outputs.step(edit self, goal: [Millivolts], rail: Size, pace: Pace) -> Millivolts? {
   require goal.size == @levels.size, rail < @levels.size
 
   // No command puts two coupled rails further apart than their limit.
@@ -66,27 +66,28 @@ pub fn Outputs.step(edit self, goal: [Millivolts], rail: Size) -> Millivolts? {
     was < level <= goal[commanded] or goal[commanded] <= level < was
   }
 
-  // A step is only larger than `max_step` where there's no setting in between.
+  // A gentle step is only larger than `max_step` where there's no setting in between.
   claim before Regulators.set(commanded, level) {
     spec was = (old @levels)[commanded]
     spec wired = (old @board).rails[commanded]
-    (level - was).abs() <= wired.max_step
+    pace is :quick
+      or (level - was).abs() <= wired.max_step
       or every rung in wired.ladder.rungs { not min(was, level) < rung < max(was, level) }
   }
 
   // The levels follow the commands exactly.
   claim before Regulators.set(commanded, level) {
-    commanded == rail and steps.next_level(old @board, old @levels, goal, rail) == level
+    commanded == rail and steps.next_level(old @board, old @levels, goal, rail, pace) == level
   }
 
-  claim result == steps.next_level(@board, old @levels, goal, rail)
+  claim result == steps.next_level(@board, old @levels, goal, rail, pace)
   claim if result is some(level) { Regulators.set(rail, level) called }
   claim Regulators.set.calls.size == if result is none { 0 } else { 1 }
   claim @levels
     == if result is some(level) { (old @levels).with_item_at(rail, level) } else { old @levels }
   claim identical(@board, old @board)
 
-  level = try steps.next_level(@board, @levels, goal, rail)
+  level = try steps.next_level(@board, @levels, goal, rail, pace)
   Regulators.set(rail, level)
   @levels[rail] = level
   level

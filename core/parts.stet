@@ -8,6 +8,7 @@ pub data Rail {
   // What the regulator can be set to, in any order. It can also be off.
   settings: List<Millivolts>,
   // The most that one command may move the rail, wherever the settings are close enough for that.
+  // Only a quick power-down ignores it.
   max_step: Millivolts,
   // How long the regulator may take to report power-good after a command.
   timeout: Duration,

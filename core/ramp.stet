@@ -18,7 +18,7 @@ import ./board { Board }
 import ./ladder { Millivolts }
 import ./outputs { Outputs }
 import ./routes { has_step, is_between, is_reachable }
-import ./steps
+import ./steps { Pace }
 import ./timeline { Event, Happening, Timeline }
 import ./traffic {
   has_answered_off, has_fresh_news, has_kept_course, has_kept_power, has_reported_off, has_settled,
@@ -53,7 +53,12 @@ type Run {
 // Returns once every rail has settled at its goal, which has to be reachable, or else once a rail
 // has failed and they have all been turned off. Nothing moves until every unconfirmed rail has
 // answered a repeated off.
-pub fn ramp(edit outputs: Outputs, edit unconfirmed: List<Size>, goal: [Millivolts]) -> Timeline {
+pub fn ramp(
+  edit outputs: Outputs,
+  edit unconfirmed: List<Size>,
+  goal: [Millivolts],
+  pace: Pace,
+) -> Timeline {
   require goal.size == outputs.levels.size
   proved require outputs.may_be_unconfirmed(unconfirmed)
   proved require is_reachable(outputs.board, outputs.levels), is_reachable(outputs.board, goal)
@@ -66,7 +71,7 @@ pub fn ramp(edit outputs: Outputs, edit unconfirmed: List<Size>, goal: [Millivol
   claim if result.first_failure() is none { unconfirmed.is_empty() }
 
   // No level changes until every unconfirmed rail has been commanded off again, and has answered.
-  claim before Run.reach(_, _, _) {
+  claim before Run.reach(_, _, _, _) {
     every rail in old unconfirmed { Regulators.set(rail) called and has_answered_off(rail) }
   }
 
@@ -94,13 +99,13 @@ pub fn ramp(edit outputs: Outputs, edit unconfirmed: List<Size>, goal: [Millivol
 
   var run = Run.begin(goal.size)
   if not unconfirmed.is_empty() { run.repeat_offs(outputs, unconfirmed) }
-  if not run.has_failed { run.reach(edit outputs, goal) }
+  if not run.has_failed { run.reach(edit outputs, goal, pace) }
   unconfirmed = run.unconfirmed
   take run.timeline
 }
 
 // Takes every rail to its goal, or else backs out to off at the first failure.
-fn Run.reach(edit self, edit outputs: Outputs, goal: [Millivolts]) {
+fn Run.reach(edit self, edit outputs: Outputs, goal: [Millivolts], pace: Pace) {
   require goal.size == outputs.levels.size
   proved require @fits(outputs), @is_idle(), not @has_failed
   proved require is_reachable(outputs.board, outputs.levels), is_reachable(outputs.board, goal)
@@ -136,9 +141,9 @@ fn Run.reach(edit self, edit outputs: Outputs, goal: [Millivolts]) {
 
   start = outputs.levels
   proof routes.ramp_never_sticks(outputs.board, start, goal)
-  @move_to(edit outputs, goal)
+  @move_to(edit outputs, goal, pace)
   prove every rail, level in outputs.levels { is_set_to(start, rail, level) }
-  if @has_failed { @back_out(edit outputs, start, proof_only(goal)) }
+  if @has_failed { @back_out(edit outputs, start, proof_only(goal), pace) }
 }
 
 // Holds the rails where they are for some time, unless one fails and they all have to be turned
@@ -183,7 +188,10 @@ pub fn watch(edit outputs: Outputs, edit unconfirmed: List<Size>, duration: Dura
     if run.has_failed or wakeup.at >= until { break }
   }
 
-  if run.has_failed { run.back_out(edit outputs, start, proof_only(start)) }
+  if run.has_failed {
+    run.back_out(edit outputs, start, proof_only(start), :gentle)
+  }
+
   unconfirmed.extend(run.unconfirmed)
   take run.timeline
 }
@@ -283,6 +291,7 @@ fn Run.back_out(
   edit outputs: Outputs,
   start: [Millivolts],
   goal: ProofOnly<List<Millivolts>>,
+  pace: Pace,
 ) {
   require @has_failed
   proved require @fits(outputs), is_between(outputs.levels, start, goal)
@@ -296,12 +305,16 @@ fn Run.back_out(
   claim before Regulators.set(_, _) { has_fresh_news() }
   claim before Regulators.set(rail, level) { is_lowering(old outputs.levels, rail, level) }
 
-  lowered = List.filled_by(start.size, rail => Millivolts(min(start[rail], outputs.levels[rail])))
-  proof routes.fall_never_sticks(outputs.board, goal, outputs.levels, lowered)
-  @move_to(edit outputs, lowered)
+  // A quick run has raised nothing, and has no time to hold every rail for the steps under way.
+  if pace is :gentle {
+    lowered = List.filled_by(start.size, rail => Millivolts(min(start[rail], outputs.levels[rail])))
+    proof routes.fall_never_sticks(outputs.board, goal, outputs.levels, lowered)
+    @move_to(edit outputs, lowered, pace)
+  }
+
   off = outputs.board.all_off()
   proof routes.fall_never_sticks(outputs.board, start, outputs.levels, off)
-  @move_to(edit outputs, off)
+  @move_to(edit outputs, off, pace)
   proof routes.route_starts(outputs.board, off, off)
 }
 
@@ -310,7 +323,7 @@ spec fn Run.is_overdue(self, now: Duration) -> Bool {
 }
 
 // Stops short at the run's first failure. Later ones are recorded, but don't stop it.
-fn Run.move_to(edit self, edit outputs: Outputs, goal: [Millivolts]) {
+fn Run.move_to(edit self, edit outputs: Outputs, goal: [Millivolts], pace: Pace) {
   require goal.size == outputs.levels.size
   proved require @fits(outputs), routes.never_sticks(outputs.board, outputs.levels, goal)
 
@@ -346,7 +359,7 @@ fn Run.move_to(edit self, edit outputs: Outputs, goal: [Millivolts]) {
   }
 
   // Every step that's overdue at a wakeup has been timed out before any command is sent.
-  claim before Run.start_step(run, _, _, _) {
+  claim before Run.start_step(run, _, _, _, _) {
     last Regulators.wait returned wakeup and not run.is_overdue(wakeup.at)
   }
 
@@ -387,7 +400,7 @@ fn Run.move_to(edit self, edit outputs: Outputs, goal: [Millivolts]) {
     if @has_failed and not is_backing_out { return }
 
     if @next_rail(outputs, goal) is some(rail) {
-      @start_step(edit outputs, goal, rail)
+      @start_step(edit outputs, goal, rail, pace)
       until = @began
     } else {
       until = @next_deadline() else break
@@ -525,7 +538,7 @@ fn Run.next_rail(self, outputs: Outputs, goal: [Millivolts]) -> Size? {
   chosen
 }
 
-fn Run.start_step(edit self, edit outputs: Outputs, goal: [Millivolts], rail: Size) {
+fn Run.start_step(edit self, edit outputs: Outputs, goal: [Millivolts], rail: Size, pace: Pace) {
   proved require @fits(outputs), goal.size == @phases.size, @may_go(outputs, goal, rail)
 
   claim Regulators.set.calls.size == 1
@@ -540,7 +553,7 @@ fn Run.start_step(edit self, edit outputs: Outputs, goal: [Millivolts], rail: Si
     }
   }
 
-  if outputs.step(goal, rail) is none { return }  // The first claim rules this out.
+  if outputs.step(goal, rail, pace) is none { return }  // The first claim rules this out.
   @note_command(outputs, rail)
   @last_turns[rail] = @timeline.events.size
 }

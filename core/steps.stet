@@ -9,13 +9,20 @@ import ./ladder { Millivolts }
 import ./refusal { Refusal }
 import ./routes
 
+pub type Pace =
+  // Each step keeps to its rail's `max_step`.
+  | gentle
+  // Each step goes as far as the gaps allow.
+  | quick
+
 // Returns the level that a rail's next step reaches, or none if it's at its goal or has to wait for
-// another rail.
+// another rail. The pace only changes how far it goes, and never whether it has a step.
 pub fn next_level(
   board: Board,
   levels: [Millivolts],
   goal: [Millivolts],
   rail: Size,
+  pace: Pace = :gentle,
 ) -> Millivolts? {
   require levels.size == board.rails.size, goal.size == board.rails.size, rail < board.rails.size
 
@@ -43,11 +50,9 @@ pub fn next_level(
   wired = board.rails[rail]
   if not wired.orders.all(order => order_allows(order, levels, goal, rail)) { return none }
 
-  wired.ladder.step(
-    level,
-    furthest_within_gaps(wired.couplings, levels, rail, goal[rail]),
-    wired.max_step,
-  )
+  bound = furthest_within_gaps(wired.couplings, levels, rail, goal[rail])
+  max_step = if pace is :quick { (bound - level).abs() } else { wired.max_step }
+  wired.ladder.step(level, bound, max_step)
 }
 
 // Returns how far a rail could go towards its goal while the others stay where they are.

@@ -17,6 +17,14 @@ test "a step stops at the gap's limit, going up or down" {
   expect next_level(board, [600, 450], [0, 0], 1) is none
 }
 
+test "a quick step goes to the lowest setting that's within the gap" {
+  board = coupled(360)
+  expect next_level(board, [900, 700], [0, 0], 0, :quick) == 350
+  expect next_level(board, [350, 700], [0, 0], 0, :quick) is none
+  expect next_level(board, [350, 700], [0, 0], 1, :quick) == 0
+  expect next_level(board, [400, 700], [0, 0], 1, :quick) == 100
+}
+
 test "a rail starts once the one before it has arrived, and is off before that one falls" {
   board = Board.new(rails_named(["a", "b"]), [chip("cpu", [supply("a", 1, 2000), after("b", "a")])])
   expect next_level(board, [800, 0], [900, 900], 1) is none
