@@ -4,7 +4,7 @@
 import rails { Chip, Gap, Millivolts, Rail, Request, Sequencer, Supply, Switch, Timeline }
 import random { Rng }
 import rails/regulators { Regulators, Wakeup }
-import rails/simulator { Fault, Simulator }
+import rails/simulator { Fault, Simulator, Slew }
 import ./referee { Referee, number }
 
 fn random_rail(edit rng: Rng, name: Str) -> Rail {
@@ -86,6 +86,8 @@ type Probe {
   hardware: Simulator,
   board: List<Rail>,
   chips: List<Chip>,
+  // Each rail's speed while it's healthy, which is enough for any step within its `max_step`.
+  slews: List<Slew>,
   commanded: List<Millivolts>,
   referee: Referee,
   // How long the sequencer oversleeps, so that several things can happen before it wakes.
@@ -107,7 +109,9 @@ Probe is Regulators {
     }
 
     with Regulators = edit @hardware { Regulators.set(rail, millivolts) }
-    @commands.push(Command { at: @time(), rail, from: @commanded[rail], to: millivolts })
+    command = Command { at: @time(), rail, from: @commanded[rail], to: millivolts }
+    @may_stray |= @is_too_far(command)
+    @commands.push(command)
     @commanded[rail] = millivolts
     @referee.see_command(@time(), rail, millivolts)
     @check()
@@ -127,6 +131,12 @@ Probe is Regulators {
     @referee.see_wakeup(wakeup)
     wakeup
   }
+}
+
+// Whether a quick power-down's command takes even a healthy rail longer than its timeout.
+fn Probe.is_too_far(self, command: Command) -> Bool {
+  @referee.is_quick
+    and (command.from - command.to) * 1ms > @slews[command.rail] * @board[command.rail].timeout
 }
 
 fn Probe.sleep(edit self, until: Duration) -> Wakeup {
@@ -167,7 +177,9 @@ fn check_call(probe: Probe, story: Timeline, began: Duration) {
   for command in probe.commands {
     rail = probe.board[command.rail]
     (low, high) = (min(command.from, command.to), max(command.from, command.to))
-    expect high - low <= rail.max_step or not rail.settings.any(level => low < level < high)
+    if not probe.referee.is_quick {
+      expect high - low <= rail.max_step or not rail.settings.any(level => low < level < high)
+    }
 
     if command.from == 0 and command.to > 0 {
       check_start(probe.chips, story, rail.name, command.at - began)
@@ -202,6 +214,7 @@ fn check_start(chips: [Chip], story: Timeline, rail: Str, at: Duration) {
 type Call =
   | power_up
   | power_down
+  | power_down_quickly
   | request
   | switch
   | watch
@@ -219,7 +232,7 @@ test "random boards keep every rule" (seed: u64, calls: Calls) {
 
 // Few of the generated lists have a rail fail while others are still on their way.
 test "random boards keep every rule when rails break just before a ramp" {
-  ramp = each(Call.power_up, :request, :power_down)
+  ramp = each(Call.power_up, :request, :power_down, :power_down_quickly)
   first = if ramp is :power_up { Call.power_down } else { :power_up }
   damage = each(Call.break_a_rail, :dip_a_rail, :silence_all)
   for seed in 0..500 { check_board(u64(seed), [first, damage, :break_a_rail, ramp]) }
@@ -244,18 +257,31 @@ test "random boards keep every rule while their chips are switched" {
   }
 }
 
+test "random boards keep every rule through a quick power-down and its retries" {
+  damage = each(Call.watch, :switch, :break_a_rail, :slow_a_rail, :silence_all)
+  calls = [Call.power_up, damage, :power_down_quickly, :power_down_quickly, :repair_all]
+  for seed in 0..500 {
+    check_board(u64(seed), calls.list() + [Call.power_down_quickly, :power_up, :power_down])
+  }
+}
+
+test "a board keeps every rule when a healthy rail is too slow for a quick power-down" {
+  check_board(708, [Call.power_up, :power_down_quickly, :power_up, :power_down])
+}
+
 fn check_board(seed: u64, calls: [Call]) {
   var rng = random.new(seed)
   board = List.filled_by(rng.between(1, 4), i => random_rail(edit rng, "{i}"))
   var chips = List.filled_by(rng.between(1, 3), i => random_chip(edit rng, "{i}", board))
   var hardware = Simulator.new(board, command_time: rng.below(3) * 7us)
-  for rail in board { hardware.set_slew(rail.name, rng.between(400, 5000)) }
+  slews = board.map(_ => Slew(rng.between(400, 5000)))
+  for i, rail in board { hardware.set_slew(rail.name, slews[i]) }
 
   off = List<Millivolts>.filled(board.size, 0)
   var power = Sequencer.new(board, chips)
   referee = Referee.new(board, chips, 0s, off, off)
   lateness = if rng.chance(0.3) { rng.below(400) * 1us } else { 0s }
-  var probe = Probe { hardware, board, chips, commanded: off, referee, lateness }
+  var probe = Probe { hardware, board, chips, slews, commanded: off, referee, lateness }
   var broken = Set<Text>(), is_on = false, switches = List.filled(chips.size, true)
   for call in calls {
     var wanted = copy chips, requests = List<Request>()
@@ -313,16 +339,19 @@ fn check_board(seed: u64, calls: [Call]) {
         wanted_switches[chip] = to_on
         changes.push(Switch { chip: chips[chip].name, is_on: to_on })
       }
-      :power_up | :power_down | :watch => {}
+      :power_up | :power_down | :power_down_quickly | :watch => {}
     }
 
     targets = plain_targets(board, wanted, wanted_switches)
     suits_every_chip = plain_targets(board, wanted, List.filled(chips.size, true)) is not none
     began = probe.time()
-    ends_on = call is :power_up or (is_on and call is not :power_down)
+    is_quick = call is :power_down_quickly
+    turns_off = is_quick or call is :power_down
+    ends_on = call is :power_up or (is_on and not turns_off)
     goal = if ends_on { targets else off } else { off }
-    previous = replace(edit probe.referee, Referee.new(board, chips, began, probe.commanded, goal))
-    probe.referee.follow(previous, must_repeat: call is :power_up | :power_down)
+    previous =
+      replace(edit probe.referee, Referee.new(board, chips, began, probe.commanded, goal, is_quick))
+    probe.referee.follow(previous, must_repeat: call is :power_up or turns_off)
     probe.commands.clear()
     story = with Regulators = edit probe {
       match call {
@@ -330,6 +359,7 @@ fn check_board(seed: u64, calls: [Call]) {
         :request => power.request(requests)
         :switch => power.switch(changes)
         :watch => power.watch(1ms)
+        :power_down_quickly => power.power_down_quickly()
         else => power.power_down()
       }
     } catch refusal {
@@ -342,7 +372,12 @@ fn check_board(seed: u64, calls: [Call]) {
     check_call(probe, story, began)
     probe.referee.see_return(story)
     if story.first_failure() is some(failure) {
-      expect broken.has(failure.rail)
+      expect broken.has(failure.rail) or probe.commands.any(command => {
+        probe.is_too_far(command)
+          and command.rail == number(failure.rail)
+          and failure.what == :timed_out(command.to)
+      })
+
       is_on = false
     } else {
       if call is :power_up | :request { expect suits_every_chip }

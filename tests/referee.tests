@@ -12,6 +12,8 @@ pub type Referee {
   chips: List<Chip>,
   began: Duration,
   tracks: List<Track>,
+  // Whether the call is a quick power-down.
+  pub readonly is_quick: Bool,
   // The rail that got each command, oldest first.
   turns: List<Size> = [],
   // What the timeline has to say.
@@ -39,10 +41,11 @@ pub fn Referee.new(
   began: Duration,
   start: [Millivolts],
   goal: [Millivolts],
+  is_quick: Bool = false,
 ) -> Referee {
   tracks =
     List.filled_by(board.size, i => Track { start: start[i], level: start[i], goal: goal[i] })
-  Referee { board, chips, began, tracks }
+  Referee { board, chips, began, tracks, is_quick }
 }
 
 // Takes over the rails that the previous call left unconfirmed.
@@ -81,6 +84,10 @@ fn Referee.see_step(edit self, rail: Size, level: Millivolts) {
   // This goes by the order of the calls, so it covers a command at the very time of the failure.
   if @has_failed and level >= @tracks[rail].level { @foul("rail {rail} rose after a failure") }
   if not @could_step(rail) { @foul("rail {rail} should have waited") }
+  if @is_quick and @levels_in_reach(rail).min() != level {
+    @foul("rail {rail} didn't go as far towards off as it could")
+  }
+
   if @partner_with_the_turn(rail) is some(partner) {
     @foul("rail {rail} took the turn of rail {partner}")
   }
@@ -171,12 +178,13 @@ fn Referee.see_interrupts(edit self, wakeup: Wakeup) {
   }
 }
 
-// What the call has raised goes back first, and then everything goes off.
+// What the call has raised goes back first, and then everything goes off. A quick power-down just
+// carries on as if nothing had failed.
 fn Referee.aim_for_off(edit self) {
   for edit track in @tracks { track.settled_at = none }
   if @tracks.all(track => track.level <= track.start and not track.is_busy()) { @is_undone = true }
   for edit track in @tracks {
-    track.goal = if @is_undone { 0 } else { min(track.start, track.level) }
+    track.goal = if @is_undone or @is_quick { 0 } else { min(track.start, track.level) }
   }
 }
 
@@ -206,8 +214,14 @@ fn Referee.could_step(self, rail: Size) -> Bool {
   if track.is_busy() or @is_held_by_an_order(rail) { return false }
   if track.goal > track.level and @has_unconfirmed_rail() { return false }
 
+  not @levels_in_reach(rail).is_empty()
+}
+
+// Returns the levels that are nearer a rail's goal, and within its gaps.
+fn Referee.levels_in_reach(self, rail: Size) -> List<Millivolts> {
+  track = @tracks[rail]
   partners = @partners(rail)
-  (@board[rail].settings + [0]).any(next => {
+  (@board[rail].settings + [0]).filter(next => {
     (track.level < next <= track.goal or track.goal <= next < track.level)
       and partners.all(((partner, limit)) => (next - @tracks[partner].level).abs() <= limit)
   })
