@@ -1,5 +1,5 @@
 // Powers a large board up and down, checks the result, and prints how long the work took. It then
-// does the same with faults on every rail, and switches its chips off and on.
+// does the same with faults on every rail, switches its chips off and on, and powers down quickly.
 // The argument is the number of chips, each of which has four rails.
 
 import rails { Chip, Gap, Rail, Sequencer, Supply, Switch, evenly_spaced }
@@ -64,6 +64,26 @@ fn takes_turns(edit power: Sequencer, edit hardware: Simulator, chip_count: Size
   true
 }
 
+// Powers down quickly with rails that are too slow for that, and then with faster ones. Returns
+// whether each took just a few commands, and only the first timed out.
+fn stops_quickly(edit power: Sequencer, edit hardware: Simulator, board: [Rail]) -> Bool {
+  chip_count = board.size / rail_kinds.size
+  changes = List.filled_by(chip_count, n => Switch { chip: "chip{n}", is_on: true })
+  _ = with Regulators = edit hardware { power.switch(changes) }
+  slow = with Regulators = edit hardware { power.power_down_quickly() }
+
+  for i, rail in board { hardware.set_slew(rail.name, 2000 + i * 37 % 1000) }
+  _ = with Regulators = edit hardware { power.power_up() }
+  fast = with Regulators = edit hardware { power.power_down_quickly() }
+
+  // Io and pll get one command each. Sram goes to 700, 300 and 0, and core to 500, 100 and 0.
+  slow.events.count(event => event.what is :commanded(_)) == chip_count * 8
+    and fast.events.count(event => event.what is :commanded(_)) == chip_count * 8
+    and slow.first_failure()?.what is some(:timed_out(_))
+    and fast.first_failure() is none
+    and board.all(rail => hardware.output(rail.name) == 0)
+}
+
 fn main() -> u8 {
   chip_count = (Env.args().first() else "64").to_int() else 0
   if chip_count < 2 {
@@ -121,5 +141,13 @@ fn main() -> u8 {
   }
 
   Console.print("switched every chip, computed in {Clock.monotonic() - switches_began}")
+
+  quick_began = Clock.monotonic()
+  if not stops_quickly(edit power, edit hardware, board) {
+    Log.line("the board didn't power down quickly as it should")
+    return 1
+  }
+
+  Console.print("went up and quickly down twice, computed in {Clock.monotonic() - quick_began}")
   0
 }
