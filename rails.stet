@@ -81,6 +81,10 @@ pub unique type Sequencer {
   claim every pub method { identical(@outputs.board, old @outputs.board) }
   // A call is at most one ramp or one watch, so what those claim holds for the whole call.
   claim every pub method { ramp.ramp.calls.size + ramp.watch.calls.size <= 1 }
+  // Only a quick power-down may ignore a rail's largest step, even while backing out.
+  claim every pub method except [power_down_quickly] {
+    before Outputs.step(_, _, _, pace) { pace is :gentle }
+  }
   // No call takes a rail to be off unless it has said so, or confirms one without a new command.
   claim every pub method {
     every rail, level in @outputs.levels {
@@ -324,6 +328,12 @@ pub fn Sequencer.power_down_quickly(edit self) -> Timeline uses Regulators {
   claim before ramp.ramp(_, _, aim, _) { aim.all(level => level == 0) }
   claim before ramp.ramp(_, repeats, _, _) { repeats == old @unconfirmed }
   claim ramp.ramp called
+
+  // Whatever fails, every step goes as far as it can, and no command raises a rail.
+  claim before Outputs.step(_, _, _, pace) { pace is :quick }
+  claim before Regulators.set(rail, level) {
+    level == 0 or traffic.is_lowering(old @outputs.levels, rail, level)
+  }
 
   @turn_off(:quick)
 }

@@ -65,6 +65,13 @@ pub fn Ladder.step(
     every rung in @rungs { not min(level, next) < rung < max(level, next) }
   }
 
+  // It goes as far as it may.
+  claim if result is some(next) {
+    every rung in @rungs {
+      if next < rung <= bound or bound <= rung < next { (rung - level).abs() > max_step }
+    }
+  }
+
   claim if result is none {
     every rung in @rungs { not level < rung <= bound and not bound <= rung < level }
   }

@@ -75,6 +75,11 @@ pub fn Outputs.step(edit self, goal: [Millivolts], rail: Size, pace: Pace) -> Mi
       or every rung in wired.ladder.rungs { not min(was, level) < rung < max(was, level) }
   }
 
+  // A quick step goes as far as it can.
+  claim before Regulators.set(commanded, level) {
+    pace is :gentle or routes.is_longest_step(old @board, old @levels, goal, commanded, level)
+  }
+
   // The levels follow the commands exactly.
   claim before Regulators.set(commanded, level) {
     commanded == rail and steps.next_level(old @board, old @levels, goal, rail, pace) == level

@@ -52,7 +52,7 @@ type Run {
 
 // Returns once every rail has settled at its goal, which has to be reachable, or else once a rail
 // has failed and they have all been turned off. Nothing moves until every unconfirmed rail has
-// answered a repeated off.
+// answered a repeated off. Only a ramp to off may be quick.
 pub fn ramp(
   edit outputs: Outputs,
   edit unconfirmed: List<Size>,
@@ -60,6 +60,7 @@ pub fn ramp(
   pace: Pace,
 ) -> Timeline {
   require goal.size == outputs.levels.size
+  proved require pace is :gentle or every level in goal { level == 0 }
   proved require outputs.may_be_unconfirmed(unconfirmed)
   proved require is_reachable(outputs.board, outputs.levels), is_reachable(outputs.board, goal)
 
@@ -89,6 +90,14 @@ pub fn ramp(
     has_kept_course(old outputs.levels, goal)
   }
 
+  // A failure never changes the pace.
+  claim before Outputs.step(_, _, _, used) { used == pace }
+
+  // A quick ramp never raises a rail.
+  claim before Regulators.set(rail, level) {
+    pace is :gentle or level == 0 or is_lowering(old outputs.levels, rail, level)
+  }
+
   // No command is sent blind, however many are due.
   claim before Regulators.set(_, _) { has_fresh_news() }
 
@@ -108,6 +117,7 @@ pub fn ramp(
 fn Run.reach(edit self, edit outputs: Outputs, goal: [Millivolts], pace: Pace) {
   require goal.size == outputs.levels.size
   proved require @fits(outputs), @is_idle(), not @has_failed
+  proved require pace is :gentle or every level in goal { level == 0 }
   proved require is_reachable(outputs.board, outputs.levels), is_reachable(outputs.board, goal)
 
   claim identical(outputs.board, old outputs.board)
@@ -132,6 +142,11 @@ fn Run.reach(edit self, edit outputs: Outputs, goal: [Millivolts], pace: Pace) {
   // From the wakeup that brings a failure, every command lowers its rail.
   claim before Regulators.set(rail, level) {
     is_all_well(old outputs.levels, goal) or is_lowering(old outputs.levels, rail, level)
+  }
+
+  claim before Outputs.step(_, _, _, used) { used == pace }
+  claim before Regulators.set(rail, level) {
+    pace is :gentle or is_lowering(old outputs.levels, rail, level)
   }
 
   claim if not @has_failed { has_kept_course(old outputs.levels, goal) }
@@ -163,6 +178,7 @@ pub fn watch(edit outputs: Outputs, edit unconfirmed: List<Size>, duration: Dura
   claim outputs.may_be_unconfirmed(unconfirmed)
   claim every rail, level in outputs.levels { is_set_to(old outputs.levels, rail, level) }
   claim before Regulators.set(_, _) { has_fresh_news() }
+  claim before Outputs.step(_, _, _, pace) { pace is :gentle }
 
   // No rail is taken to be off unless it has said so.
   claim every rail in old unconfirmed { unconfirmed.has(rail) }
@@ -222,6 +238,7 @@ fn Run.repeat_offs(edit self, outputs: Outputs, rails: [Size]) {
 
   claim @fits(outputs) and @is_idle()
   claim before Outputs.repeat_off(_, rail) { rails.has(rail) }
+  claim before Regulators.set(_, level) { level == 0 }
   claim every rail in rails { Regulators.set(rail) called }
   claim every rail, level in outputs.levels { is_set_to(outputs.levels, rail, level) }
   claim every rail in 0..outputs.levels.size { @unconfirmed.has(rail) or has_answered_off(rail) }
@@ -296,6 +313,7 @@ fn Run.back_out(
   require @has_failed
   proved require @fits(outputs), is_between(outputs.levels, start, goal)
   proved require is_reachable(outputs.board, start), is_reachable(outputs.board, goal)
+  proved require pace is :gentle or every level in goal { level == 0 }
 
   claim identical(outputs.board, old outputs.board)
   claim @has_failed and outputs.is_off() and is_reachable(outputs.board, outputs.levels)
@@ -304,6 +322,7 @@ fn Run.back_out(
   claim before Regulators.set(rail, level) { level < (old outputs.levels)[rail] }
   claim before Regulators.set(_, _) { has_fresh_news() }
   claim before Regulators.set(rail, level) { is_lowering(old outputs.levels, rail, level) }
+  claim before Outputs.step(_, _, _, used) { used == pace }
 
   // A quick run has raised nothing, and has no time to hold every rail for the steps under way.
   if pace is :gentle {
@@ -350,6 +369,7 @@ fn Run.move_to(edit self, edit outputs: Outputs, goal: [Millivolts], pace: Pace)
   }
 
   claim before Regulators.set(_, _) { has_fresh_news() }
+  claim before Outputs.step(_, _, _, used) { used == pace }
 
   // From the wakeup that says a rail has lost power, only its step to off is awaited or timed out.
   claim before Run.time_out_steps(run, held, _) {

@@ -72,6 +72,23 @@ pub spec fn has_step(board: Board, levels: [Millivolts], goal: [Millivolts], rai
   any next: Millivolts { may_step(board, levels, goal, rail, next) }
 }
 
+// Whether the gaps and orders allow a rail no longer step than the one to `next`.
+pub spec fn is_longest_step(
+  board: Board,
+  levels: [Millivolts],
+  goal: [Millivolts],
+  rail: Int,
+  next: Millivolts,
+) -> Bool {
+  opaque
+
+  every other: Millivolts {
+    if may_step(board, levels, goal, rail, other) {
+      (other - levels[rail]).abs() <= (next - levels[rail]).abs()
+    }
+  }
+}
+
 pub spec fn can_move(board: Board, levels: [Millivolts], goal: [Millivolts]) -> Bool {
   any rail in 0..levels.size { has_step(board, levels, goal, rail) }
 }

@@ -44,6 +44,10 @@ pub fn next_level(
     routes.may_step(board, levels, goal, rail, next)
   }
 
+  claim if result is some(next) and board.is_safe(levels) and pace is :quick {
+    routes.is_longest_step(board, levels, goal, rail, next)
+  }
+
   level = levels[rail]
   if level == goal[rail] { return none }
 
