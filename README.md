@@ -62,6 +62,7 @@ run `stet run demo/main.stet`.
 | `request(requests)` | Changes some chips' ranges, and moves a running board's rails to suit. |
 | `watch(duration)` | Watches a running board for a rail that loses power. Nothing watches between calls. |
 | `power_down()` | Turns every rail off, with the same gaps, and the orders in reverse. |
+| `power_down_quickly()` | The same, for when the battery is pulled. Each command takes a rail as far towards off as the gaps allow, whatever its `max_step`. |
 | `level(rail)` | Returns the voltage that a rail was last set to. |
 | `is_switched_on(chip)` | Returns whether a chip is switched on, or none if there's no such chip. |
 | `held_rails()` | Lists the rails that are on although none of their users is switched on, in the board's order. |
@@ -75,14 +76,21 @@ its usual range on each, and its gaps, orders and settling delays still apply. S
 on if it has to come before a rail that's on, or if a gap keeps it from 0 mV. `power_up` and `request`
 are refused as if every chip were switched on, so `switch` is only refused for an `unknown_chip`.
 
-A board is *running* from a `power_up` that works until a `power_down` or a failure, even with every
-chip switched off. At other times a switch sends nothing, and is kept for the next `power_up`. If a
-rail fails during a switch, the old switches stand.
+A board is *running* from a `power_up` that works until either kind of power-down or a failure, even
+with every chip switched off. At other times a switch sends nothing, and is kept for the next
+`power_up`. If a rail fails during a switch, the old switches stand.
+
+`power_down_quickly` is never refused, and keeps the ranges and switches for the next `power_up`. It
+records a failure, and carries on just as quickly. Each command has the rail's usual timeout, however
+far the rail has to fall, so **a slow rail may time out here although it wouldn't in `power_down`.**
+Its partners and the rails before it then fall without it, so the real voltages may break a gap or an
+order. The call has no deadline of its own. Coupled rails still take turns, and a rail that doesn't
+answer holds up its partners and the rails before it for its whole timeout.
 
 A rail whose command to off times out may still be on, and the sequencer remembers it as
-*unconfirmed*. `power_up` and `power_down` first command each such rail off again, once, and give it
-its whole timeout. Only a power-good at 0 mV that's read after that command confirms it. If one times
-out again, that's the call's failure, and nothing is raised. `request`, `switch`, `watch` and a
+*unconfirmed*. `power_up` and both power-downs first command each such rail off again, once, and give
+it its whole timeout. Only a power-good at 0 mV that's read after that command confirms it. If one
+times out again, that's the call's failure, and nothing is raised. `request`, `switch`, `watch` and a
 refused call repeat nothing and confirm nothing.
 
 A rail that has lost power is stepped down without waiting for it, except in its step to off, so a
@@ -106,10 +114,14 @@ a board that's off. They hold whatever interrupts arrive.
 - **The board.** A sequencer has just the settings, ranges, gaps and orders that you described. Each
   rail keeps its step size and timeout, and gets its users' longest settling delay. No call changes
   any of that, except that an accepted request changes its ranges.
-- **Each command** is one of its regulator's settings, or off. It's within `max_step` unless there's
-  no setting in between. It never puts two coupled rails further apart than their limit, or leaves a
-  rail on without one that has to come before it, going up, going down or backing out. That goes
-  for every chip's gaps and orders, whether it's switched on or off.
+- **Each command** is one of its regulator's settings, or off. It never puts two coupled rails
+  further apart than their limit, or leaves a rail on without one that has to come before it, going
+  up, going down at either speed or backing out. That goes for every chip's gaps and orders, whether
+  it's switched on or off.
+- **Small steps.** In every call but `power_down_quickly`, each command is within `max_step` unless
+  there's no setting in between, even while backing out.
+- **A quick power-down** never raises a rail, and ends with every rail commanded off, whatever fails.
+  Each of its commands takes a rail as low as the gaps and orders allow, even after a failure.
 - **Orders.** A rail doesn't start until each rail before it has been set to its target, has then
   reported power-good there, and has had its settling delay since, by the regulators' clock. A call
   that reports no failure has waited like that for every rail that it moved and left on.
@@ -137,10 +149,10 @@ a board that's off. They hold whatever interrupts arrive.
 - **Lost rails.** From the wakeup that says a rail that's on has lost power, the sequencer isn't
   waiting on any step of that rail but the one to off, for the rest of the call.
 - **Unconfirmed rails.** After any call, each rail that it commanded off has reported power-good at
-  0 mV since, or is remembered as unconfirmed. `power_down`, and a `power_up` that isn't refused,
-  command each unconfirmed rail off again, and repeat no other. No rail's level changes until they
-  have all reported power-good at 0 mV after that. `request`, `switch` and `watch` repeat no off,
-  and confirm no rail.
+  0 mV since, or is remembered as unconfirmed. Both power-downs, and a `power_up` that isn't
+  refused, command each unconfirmed rail off again, and repeat no other. No rail's level changes until
+  they have all reported power-good at 0 mV after that. `request`, `switch` and `watch` repeat no
+  off, and confirm no rail.
 - **Coupled rails.** No rail is commanded while the sequencer is waiting on a partner's step.
 
 ## Where the proofs stop
@@ -154,7 +166,7 @@ a board that's off. They hold whatever interrupts arrive.
 Random boards are driven through random calls, faults and late wakeups, while a referee follows each
 call from the regulators' side (tests/referee.tests). Along with fixed cases, they test:
 - That coupled rails take turns, and that no rail waits without a reason, so independent ones move
-  together, and share a slow bus evenly.
+  together, and share a slow bus evenly. A quick power-down doesn't pause at a failure.
 - That a step's deadline is its rail's timeout after the command, and that the sequencer never sleeps
   past a deadline or the end of a settling delay, or with nothing to wait for.
 - That on the way down, a rail waits for those after it to confirm that they're off, or time out.
@@ -163,8 +175,9 @@ call from the regulators' side (tests/referee.tests). Along with fixed cases, th
   and that no board is started while a simulated rail still has a voltage on it.
 - That `held_rails` and `is_switched_on` give the right answers.
 - That a call in which a rail fails has left the rails with unchanged targets alone until then.
-- That the timeline is right, names the rail that failed first, and never blames a healthy one. If
-  one wakeup brings both lost power and a timeout, it names the lost power.
+- That the timeline is right, names the rail that failed first, and never blames a healthy one,
+  unless a quick power-down's step is too far for its timeout. If one wakeup brings both lost power
+  and a timeout, it names the lost power.
 - That the simulated voltages, which trail the commands, keep the gaps and orders too, even if a rail
   stalls or goes silent. It doesn't hold for a rail that collapses or dips, or that takes longer
   than its timeout to fall.
