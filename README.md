@@ -109,11 +109,12 @@ already. Otherwise the board can't be powered up again.
 
 ## What's proved
 The proofs are about the commands that are sent and the interrupts that are delivered, counted from
-a board that's off. They hold whatever interrupts arrive.
+a board that's off. They hold whatever interrupts arrive. A *wakeup* is each time that the sequencer
+reads the interrupts, and a rail's *partners* are the rails that it's coupled to by a gap.
 
 - **The board.** A sequencer has just the settings, ranges, gaps and orders that you described. Each
   rail keeps its step size and timeout, and gets its users' longest settling delay. No call changes
-  any of that, except that an accepted request changes its ranges.
+  any of that, except that a request that works changes the ranges that it names.
 - **Each command** is one of its regulator's settings, or off. It never puts two coupled rails
   further apart than their limit, or leaves a rail on without one that has to come before it, going
   up, going down at either speed or backing out. That goes for every chip's gaps and orders, whether
@@ -126,15 +127,16 @@ a board that's off. They hold whatever interrupts arrive.
   reported power-good there, and has had its settling delay since, by the regulators' clock. A call
   that reports no failure has waited like that for every rail that it moved and left on.
 - **Targets.** Between calls, a running board has each rail at the lowest level that the switches,
-  ranges, gaps and orders allow, and any other board is off. With every chip switched on, that's the
-  lowest setting that's within all its users' ranges and gaps.
+  ranges, gaps and orders allow. With every chip switched on, that's the lowest setting that's within
+  all its users' ranges and gaps. A board that isn't running has every rail commanded off.
 - **Refusals.** `power_up`, or a request that names real supplies, is refused exactly when there's no
   such setting with every chip on, or no sequence of commands gets there safely from off. The refusal
   says which of the two it was, and if there's no such setting, it names a rail that's part of the
   conflict. A switch is refused exactly when a name isn't a chip's, and gives the first such name. A
   refused call sends no command and changes nothing.
 - **Switches.** Every chip starts switched on. Only a switch that reports no failure changes that, and
-  it gives each chip that it names its last entry. It sends nothing unless the board is running.
+  only for the chips that it names. If it names one twice, the last entry counts. It sends nothing
+  unless the board is running.
 - **Other rails are left alone.** A switch or a request that reports no failure has commanded only the
   rails whose targets changed, and only from the old target towards the new one. So none of such a
   switch's commands takes a chip that stays on out of its ranges.
@@ -142,23 +144,26 @@ a board that's off. They hold whatever interrupts arrive.
   with every rail commanded off. No index or sum in the sequencer can panic. Its only two `panic`
   lines are lookups in `Sequencer.new`, of names that it has just validated.
 - **Failures.** The interrupts are read before every command. Once a failure is recorded, every
-  command in that call lowers its rail or repeats an off. The same holds from the wakeup that says a
-  rail has lost power, if it's on and meant to stay on, and the call then reports a failure. A step
-  that's past its deadline at a wakeup counts as a failure before any more commands are sent. `watch`
-  never raises a rail.
-- **Lost rails.** From the wakeup that says a rail that's on has lost power, the sequencer isn't
-  waiting on any step of that rail but the one to off, for the rest of the call.
+  command in that call lowers its rail or repeats an off. Two things are always recorded as failures
+  before the next command: lost power from a rail that's on and meant to stay on, and a step that's
+  still unanswered at a wakeup at or after its deadline. `watch` never raises a rail.
+- **Lost rails.** Once a rail that's on reports lost power, none of its steps in that call counts as
+  under way, except the one to off.
 - **Unconfirmed rails.** After any call, each rail that it commanded off has reported power-good at
   0 mV since, or is remembered as unconfirmed. Both power-downs, and a `power_up` that isn't
   refused, command each unconfirmed rail off again, and repeat no other. No rail's level changes until
   they have all reported power-good at 0 mV after that. `request`, `switch` and `watch` repeat no
   off, and confirm no rail.
-- **Coupled rails.** No rail is commanded while the sequencer is waiting on a partner's step.
+- **Coupled rails.** No rail is commanded while a partner's step counts as under way.
 
 ## Where the proofs stop
 - A failure counts from the wakeup that brings it. If a rail is lost just after a wakeup, the one
-  command that follows it still goes out.
-- They don't say that a call returns. One whose provider's clock stands still could wait forever.
+  command that follows it still goes out. If that's the rail's own off, the loss isn't reported. A
+  late power-good still counts if it has arrived by the wakeup.
+- Which steps count as under way is the sequencer's own record. It's only tested that a lost rail
+  causes no other delay, and that coupled rails still wait for each other after a failure.
+- They don't say how long a call takes, even a quick power-down, or that it returns at all. If the
+  regulators' clock stands still, it could wait forever.
 - They don't say that a healthy board comes up, since they would allow a failure that's made up.
 - Nothing is proved about the simulator, or about real voltages.
 
