@@ -47,6 +47,22 @@ test "interrupts that are raised while the bus is busy arrive together, oldest f
   expect Regulators.wait(0s) == woke(300us, [:power_good(1, 100), :power_good(0, 100)])
 }
 
+test "a slow output keeps moving while its command, slew or fault is repeated"
+    with Regulators = Simulator.new(rails_named(["a"]), slew: 500) {
+  repeated = each(0, 1, 2)
+  Regulators.set(0, 600)
+  for micros in 1..=1200 {
+    _ = Regulators.wait(micros * 1us)
+    match repeated {
+      0 => Regulators.set(0, 600)
+      1 => Regulators.set_slew("a", 500)
+      else => Regulators.set_fault("a", none)
+    }
+
+    expect Regulators.output("a") == micros / 2
+  }
+}
+
 test "a misspelled rail is reported" {
   expect Regulators.output("z") is none
   expect Regulators.set_slew("z", 1) fails :unknown_rail("z")

@@ -197,3 +197,20 @@ test "once every off is confirmed, the rails rise just as they did the first tim
   Regulators.set_fault(rail, none)
   expect power.power_up().events[2..] == first
 }
+
+test "a rail that drains slowly gets to off on time, however often that's retried" {
+  (slew, off_after) = each((4, 300_000us), (9, 133_334us))
+  rf = Rail { name: "rf", settings: [600, 1200], max_step: 600, timeout: 200us }
+  radio = Chip { name: "radio", supplies: [Supply { rail: "rf", low: 1100, high: 1300 }] }
+  var power = Sequencer.new([rf], [radio])
+  with Regulators = Simulator.new([rf]) {
+    _ = power.power_up()
+    Regulators.set_slew("rf", slew)
+    began = Regulators.now()
+    while power.power_down().first_failure() is not none {
+      expect Regulators.now() - began < off_after
+    }
+
+    expect Regulators.now() - began == off_after and Regulators.output("rf") == 0
+  }
+}
