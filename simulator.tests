@@ -71,23 +71,27 @@ test "a misspelled rail is reported" {
 
 type Two = Int where 0 <= it < 2
 type Tenths = Int where 0 <= it <= 10
-type Change = set(Tenths) | slew(Tenths) | stall(Tenths) | collapse(Tenths) | silence | repair
+type Speed = Int where 1 <= it <= 22_000
+type Change = set(Tenths) | slew(Speed) | stall(Tenths) | collapse(Tenths) | silence | repair
+
+fn Simulator.apply(edit self, rail: Size, change: Change) {
+  name = @regulators[rail].rail.name
+  match change {
+    :set(n) => with Regulators = edit self { Regulators.set(rail, n * 100) }
+    :slew(slew) => @set_slew(name, slew)
+    :stall(n) => @set_fault(name, :stalls_at(n * 100))
+    :collapse(n) => @set_fault(name, :collapses_at(n * 20us))
+    :silence => @set_fault(name, :silent)
+    :repair => @set_fault(name, none)
+  }
+}
 
 // Makes some changes on a slow bus, and returns each rail's interrupts in the order they came.
 fn interrupts_after(changes: [(Two, Change)], is_polled: Bool) -> List<List<Interrupt>> {
   names = ["a", "b"]
   var hardware = Simulator.new(rails_named(names), command_time: 30us), heard = List<Interrupt>()
   for (rail, change) in changes {
-    name = names[rail]
-    match change {
-      :set(n) => with Regulators = edit hardware { Regulators.set(rail, n * 100) }
-      :slew(n) => hardware.set_slew(name, (n + 1) * 2000)
-      :stall(n) => hardware.set_fault(name, :stalls_at(n * 100))
-      :collapse(n) => hardware.set_fault(name, :collapses_at(n * 20us))
-      :silence => hardware.set_fault(name, :silent)
-      :repair => hardware.set_fault(name, none)
-    }
-
+    hardware.apply(rail, change)
     if is_polled {
       heard += with Regulators = edit hardware { Regulators.wait(0s).interrupts }
     }
@@ -103,4 +107,55 @@ test "a driver that looks once hears all that it would by looking after every ch
   changes: List<(Two, Change)>,
 ) {
   expect interrupts_after(changes, false) == interrupts_after(changes, true)
+}
+
+// Lets 1 us pass, and returns the voltage of rail a.
+fn Simulator.tick(edit self) -> Millivolts {
+  until = @clock + 1us
+  with Regulators = edit self {
+    while Regulators.wait(until).at < until {}
+  }
+
+  @output("a") else panic("there's always a rail a")
+}
+
+// In these two, each change is followed by a pause of some microseconds.
+test "repeating a command, a slew or a fault never alters a voltage" (
+  changes: List<(Change, Tenths)>,
+) {
+  repeated = each(0, 1, 2)
+  var latest: List<Change> = [:set(0), :slew(10_000), :repair]
+  var plain = Simulator.new(rails_named(["a"])), repeating = Simulator.new(rails_named(["a"]))
+  for (change, pause) in changes {
+    plain.apply(0, change)
+    repeating.apply(0, change)
+    match change {
+      :set(_) => latest[0] = change
+      :slew(_) => latest[1] = change
+      else => latest[2] = change
+    }
+
+    for _ in 0..pause {
+      repeating.apply(0, latest[repeated])
+      expect repeating.output("a") == plain.output("a")
+      expect repeating.tick() == plain.tick()
+    }
+  }
+}
+
+test "a healthy output never jumps, and keeps up with its slew however often it's changed" (
+  changes: List<(Tenths, Speed, Tenths)>,
+) {
+  var hardware = Simulator.new(rails_named(["a"])), microvolts = 0
+  for (tenths, slew, pause) in changes {
+    was = hardware.output("a")
+    hardware.apply(0, :set(tenths))
+    hardware.apply(0, :slew(slew))
+    expect hardware.output("a") == was
+
+    for _ in 0..pause {
+      microvolts += (tenths * 100_000 - microvolts).clamp(-slew, slew)
+      expect (hardware.tick() * 1000 - microvolts).abs() < 1000
+    }
+  }
 }
