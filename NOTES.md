@@ -22,6 +22,7 @@ None.
 10. Every command keeps the gaps and orders of every chip, switched on or off.
 11. A quick power-down never raises a rail, and ends with every rail commanded off, whatever fails.
 12. Every other call keeps to each rail's largest step, even while backing out after a failure.
+13. Repeating a simulated rail's command, slew or fault unchanged never alters its voltage.
 
 ## Other rules
 - Every chip is wired to its rails all the time, so its gaps, orders and settling delays always apply.
@@ -77,3 +78,5 @@ None.
 - A repeated off doesn't count as a rail's turn, so the ramp that follows is the usual one.
 - A new sequencer can't take over a running board, since the port can't read a rail's level.
 - An interrupt from a regulator that isn't on the board's list is ignored.
+- A simulated rail's `output` is the last whole millivolt that it reached. It keeps the fraction
+  through any change of its command or slew.

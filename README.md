@@ -187,7 +187,8 @@ call from the regulators' side (tests/referee.tests). Along with fixed cases, th
   stalls or goes silent. It doesn't hold for a rail that collapses or dips, or that takes longer
   than its timeout to fall.
 
-Drawn changes test that the simulator keeps each interrupt until it's read.
+Drawn changes test that the simulator keeps each interrupt until it's read, that a healthy rail keeps
+up with its slew, and that repeating a rail's command, slew or fault never alters its voltage.
 
 Fixed cases alone test which descriptions `Sequencer.new` refuses, and which rails `no_safe_ramp`
 names.

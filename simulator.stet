@@ -1,5 +1,6 @@
 // Simulated regulators, with a clock of their own that only moves when the driver waits or sends a
 // command. Each output travels in a straight line to its setting, and then raises power-good.
+// Repeating its command, slew or fault doesn't alter its voltage at any time.
 
 pub module
 
@@ -8,6 +9,9 @@ import ./regulators { Interrupt, Regulators, Wakeup }
 
 // How fast an output moves, in millivolts per millisecond.
 pub type Slew = Int where 1 <= it < 1 << 32
+
+// A slew is also in microvolts per microsecond, so an output is always at a whole number of these.
+type Microvolts = Int where 0 <= it < 1000 << 32
 
 pub type Fault =
   // The output can't rise past this level, as if it were overloaded.
@@ -31,7 +35,8 @@ type Regulator {
   fault: Fault? = none,
   commanded: Millivolts = 0,
   // The output's latest move began from this level at this time.
-  origin: Millivolts = 0,
+  origin: Microvolts = 0,
+  rounded_origin: Millivolts = 0,
   since: Duration = 0s,
   owes_power_good: Bool = false,
   power_lost_at: Duration? = none,
@@ -103,7 +108,8 @@ pub Simulator is Regulators {
 fn Simulator.begin_move(edit self, rail: Size) {
   @raise_due(rail)
   edit regulator = @regulators[rail]
-  regulator.origin = regulator.output(@clock)
+  regulator.rounded_origin = regulator.output(@clock)
+  regulator.origin = regulator.exact_output(@clock)
   regulator.since = @clock
 }
 
@@ -121,29 +127,35 @@ fn Simulator.raise_due(edit self, rail: Size) {
 }
 
 // Where the output is heading.
-fn Regulator.aim(self) -> Millivolts {
+fn Regulator.aim(self) -> Microvolts {
   if @fault is some(:stalls_at(ceiling)) {
-    min(@commanded, max(ceiling, @origin))
+    min(@commanded * 1000, max(ceiling * 1000, @origin))
   } else {
-    @commanded
+    @commanded * 1000
   }
 }
 
 fn Regulator.arrives_at(self) -> Duration {
-  @since + ((@aim() - @origin).abs() * 1000).ceil_div(@slew) * 1us
+  @since + (@aim() - @origin).abs().ceil_div(@slew) * 1us
 }
 
-fn Regulator.output(self, now: Duration) -> Millivolts {
+fn Regulator.exact_output(self, now: Duration) -> Microvolts {
   if @fault is some(:collapses_at(at)) and at <= now { return 0 }
   if now >= @arrives_at() { return @aim() }
 
-  moved = (now - @since).micros() * @slew / 1000
+  moved = (now - @since).micros() * @slew
   if @aim() > @origin { @origin + moved } else { @origin - moved }
+}
+
+// Returns the last whole millivolt that the output reached.
+fn Regulator.output(self, now: Duration) -> Millivolts {
+  exact = @exact_output(now)
+  if exact > @rounded_origin * 1000 { exact / 1000 } else { exact.ceil_div(1000) }
 }
 
 fn Regulator.power_good_at(self) -> Duration? {
   if not @owes_power_good or @fault is some(:silent) { return none }
 
   at = @arrives_at()
-  if @output(at) == @commanded { at } else { none }
+  if @exact_output(at) == @commanded * 1000 { at } else { none }
 }
