@@ -1,0 +1,115 @@
+// What's sent first when a rail fails, on a slow bus that may lose commands.
+
+import rails { Chip, Event, Happening, Millivolts, Rail, Sequencer, Supply, Timeline }
+import rails/regulators { Regulators, Wakeup }
+import rails/simulator { Simulator }
+
+const board: List<Rail> = [
+  Rail { name: "core", settings: rails.evenly_spaced(100, 1000, 100), max_step: 100, timeout: 1ms },
+  Rail { name: "io", settings: [1800], max_step: 1800, timeout: 1ms },
+  Rail { name: "rf", settings: rails.evenly_spaced(100, 1000, 100), max_step: 100, timeout: 1ms },
+]
+
+const core = Supply { rail: "core", low: 800, high: 1000 }
+const io = Supply { rail: "io", low: 1800, high: 1800, after: ["core"] }
+const rf = Supply { rail: "rf", low: 900, high: 1000 }
+
+const cpu = Chip { name: "cpu", supplies: [core, io] }
+const radio = Chip { name: "radio", supplies: [rf] }
+
+// Loses the next few commands. They go to a spare regulator, so that they still take their time.
+type Bus { hardware: Simulator, to_lose: Size = 0 }
+
+fn Bus.new() -> Bus {
+  spare = Rail { ..board[0], name: "spare" }
+  Bus { hardware: Simulator.new(board + [spare], command_time: 100us) }
+}
+
+Bus is Regulators {
+  fn set(edit self, rail: Size, millivolts: Millivolts) {
+    is_lost = @to_lose > 0
+    if is_lost { @to_lose -= 1 }
+    with Regulators = edit @hardware {
+      if is_lost { Regulators.set(board.size, 0) } else { Regulators.set(rail, millivolts) }
+    }
+  }
+
+  fn now(self) -> Duration {
+    var hardware = copy @hardware
+    with Regulators = edit hardware { Regulators.now() }
+  }
+
+  fn wait(edit self, until: Duration) -> Wakeup {
+    with Regulators = edit @hardware { Regulators.wait(until) }
+  }
+}
+
+fn Bus.voltages(self) -> List<Millivolts> { board.filter_map(rail => @hardware.output(rail.name)) }
+
+with Regulators = Bus.new()
+
+fn running(chips: [Chip] = [cpu, radio]) -> Sequencer {
+  var power = Sequencer.new(board, chips)
+  expect power.power_up().first_failure() is none
+  power
+}
+
+// Lists the commands, each as in "io0@100", which sets io to 0 mV at 100 us.
+fn commands(story: Timeline) -> List<Text> {
+  story.events.filter_map(event => {
+    :commanded(level) = event.what else return none
+    "{event.rail}{level}@{event.at.micros()}"
+  })
+}
+
+fn history(story: Timeline, rail: Str) -> List<(Duration, Happening)> {
+  story.events.filter(event => event.rail == rail).map(event => (event.at, event.what))
+}
+
+fn event_at(at: Duration, rail: Str, what: Happening) -> Event { Event { at, rail, what } }
+
+test "a lost off is sent again before the rail ahead of it falls" {
+  var power = running()
+  Regulators.to_lose = 1
+  story = power.power_down()
+  expect Regulators.voltages() == [0, 0, 0]
+  expect story.first_failure() == event_at(1100us, "io", :timed_out(0))
+  expect history(story, "io")[2..] == [(1200us, :commanded(0)), (1380us, :power_good(0))]
+  expect history(story, "core").first() == (1480us, :commanded(700))
+  expect history(story, "core").last() == (2260us, :power_good(0))
+  expect power.power_down().events.is_empty()
+}
+
+test "a rail that misses its second off too is unconfirmed, and gets one off in a later call" {
+  var power = running()
+  Regulators.hardware.set_fault("io", :silent)
+  story = power.power_down()
+  expect history(story, "io") == [
+    (100us, :commanded(0)),
+    (1100us, :timed_out(0)),
+    (1200us, :commanded(0)),
+    (2200us, :timed_out(0)),
+  ]
+  expect history(story, "core").first() == (2300us, :commanded(700))
+  expect power.power_down().events
+    == [event_at(100us, "io", :commanded(0)), event_at(1100us, "io", :timed_out(0))]
+}
+
+test "an off that's lost while backing out is sent again too" {
+  var power = running()
+  Regulators.hardware.set_fault("rf", :collapses_at(Regulators.now()))
+  Regulators.to_lose = 1
+  story = power.watch(100us)
+  expect Regulators.voltages() == [0, 0, 0]
+  expect story.first_failure() == event_at(0us, "rf", :power_lost)
+  expect history(story, "io")[2] == (1200us, :commanded(0))
+  expect history(story, "core").first() == (1480us, :commanded(700))
+}
+
+test "a rail that comes after no other gets no second off" {
+  var power = running()
+  Regulators.hardware.set_fault("rf", :silent)
+  story = power.power_down()
+  expect commands(story).filter(command => command.starts_with("rf0@")) == ["rf0@9000"]
+  expect story.events.last() == event_at(10_000us, "rf", :timed_out(0))
+}
