@@ -78,7 +78,7 @@ fn plain_targets(board: [Rail], chips: [Chip], switches: [Bool]) -> List<Millivo
   lowest
 }
 
-data Command { at: Duration, rail: Size, from: Millivolts, to: Millivolts }
+data Command { at: Duration, rail: Size, from: Millivolts, to: Millivolts, is_lost: Bool }
 
 // Stands between the sequencer and the simulator, and checks the voltages whenever they may have
 // changed.
@@ -93,8 +93,12 @@ type Probe {
   // How long the sequencer oversleeps, so that several things can happen before it wakes.
   lateness: Duration,
   commands: List<Command> = [],
-  // No sequencer can keep a real gap once a rail has collapsed, or is too slow for its timeout.
+  // No sequencer can keep a real gap once a rail has collapsed, is too slow for its timeout, or has
+  // missed a command.
   may_stray: Bool = false,
+  broken: Set<Text> = Set(),
+  // How many more offs the bus delivers before it loses one.
+  offs_before_loss: Size? = none,
 }
 
 Probe is Regulators {
@@ -108,9 +112,16 @@ Probe is Regulators {
       }
     }
 
-    with Regulators = edit @hardware { Regulators.set(rail, millivolts) }
-    command = Command { at: @time(), rail, from: @commanded[rail], to: millivolts }
-    @may_stray |= @is_too_far(command)
+    if millivolts == 0 and @commanded[rail] > 0 and not @referee.is_quick { @check_stop(rail) }
+
+    is_lost = millivolts == 0 and @offs_before_loss == 0
+    if millivolts == 0 and @offs_before_loss is some(n) { @offs_before_loss = Size.of(n - 1) }
+    if not is_lost {
+      with Regulators = edit @hardware { Regulators.set(rail, millivolts) }
+    }
+
+    command = Command { at: @time(), rail, from: @commanded[rail], to: millivolts, is_lost }
+    @may_stray |= is_lost or @is_too_far(command)
     @commands.push(command)
     @commanded[rail] = millivolts
     @referee.see_command(@time(), rail, millivolts)
@@ -130,6 +141,15 @@ Probe is Regulators {
 
     @referee.see_wakeup(wakeup)
     wakeup
+  }
+}
+
+// A rail is only turned off once the healthy ones after it are really off, even if an off was lost.
+fn Probe.check_stop(self, rail: Size) {
+  for then in @referee.followers(rail) {
+    if @real()[then] > 0 and not @broken.has(@board[then].name) {
+      panic("rail {rail} was turned off under rail {then}: {@real()}")
+    }
   }
 }
 
@@ -221,6 +241,7 @@ type Call =
   | break_a_rail
   | dip_a_rail
   | slow_a_rail
+  | lose_an_off
   | silence_all
   | repair_all
 
@@ -265,6 +286,15 @@ test "random boards keep every rule through a quick power-down and its retries" 
   }
 }
 
+test "random boards keep every rule when the bus loses an off" {
+  damage = each(Call.watch, :break_a_rail, :dip_a_rail)
+  ramp = each(Call.power_up, :power_down, :switch, :watch)
+  first = if ramp is :power_up { Call.power_down } else { :power_up }
+  for seed in 0..300 {
+    check_board(u64(seed), [first, :lose_an_off, damage, ramp, :repair_all, :power_up])
+  }
+}
+
 test "a board keeps every rule when a healthy rail is too slow for a quick power-down" {
   check_board(708, [Call.power_up, :power_down_quickly, :power_up, :power_down])
 }
@@ -282,7 +312,7 @@ fn check_board(seed: u64, calls: [Call]) {
   referee = Referee.new(board, chips, 0s, off, off)
   lateness = if rng.chance(0.3) { rng.below(400) * 1us } else { 0s }
   var probe = Probe { hardware, board, chips, slews, commanded: off, referee, lateness }
-  var broken = Set<Text>(), is_on = false, switches = List.filled(chips.size, true)
+  var is_on = false, switches = List.filled(chips.size, true)
   for call in calls {
     var wanted = copy chips, requests = List<Request>()
     var wanted_switches = copy switches, changes = List<Switch>()
@@ -292,7 +322,7 @@ fn check_board(seed: u64, calls: [Call]) {
         fault = random_fault(edit rng, probe.time())
         probe.hardware.set_fault(rail, fault)
         probe.may_stray |= fault is :collapses_at(_)
-        broken.add(rail)
+        probe.broken.add(rail)
         continue
       }
       // It reports lost power, and then goes on answering its commands.
@@ -301,27 +331,31 @@ fn check_board(seed: u64, calls: [Call]) {
         probe.hardware.set_fault(rail, :collapses_at(probe.time()))
         probe.hardware.set_fault(rail, none)
         probe.may_stray = true
-        broken.add(rail)
+        probe.broken.add(rail)
         continue
       }
       :slow_a_rail => {
         rail = board[rng.below(board.size)].name
         probe.hardware.set_slew(rail, rng.between(10, 150))
         probe.may_stray = true
-        broken.add(rail)
+        probe.broken.add(rail)
+        continue
+      }
+      :lose_an_off => {
+        probe.offs_before_loss = rng.below(board.size)
         continue
       }
       :silence_all => {
         for rail in board {
           probe.hardware.set_fault(rail.name, :silent)
-          broken.add(rail.name)
+          probe.broken.add(rail.name)
         }
 
         continue
       }
       :repair_all => {
         for rail in board { probe.hardware.set_fault(rail.name, none) }
-        if not probe.may_stray { broken.clear() }
+        if not probe.may_stray { probe.broken.clear() }
         continue
       }
       :request => for edit chip in wanted {
@@ -372,8 +406,8 @@ fn check_board(seed: u64, calls: [Call]) {
     check_call(probe, story, began)
     probe.referee.see_return(story)
     if story.first_failure() is some(failure) {
-      expect broken.has(failure.rail) or probe.commands.any(command => {
-        probe.is_too_far(command)
+      expect probe.broken.has(failure.rail) or probe.commands.any(command => {
+        (command.is_lost or probe.is_too_far(command))
           and command.rail == number(failure.rail)
           and failure.what == :timed_out(command.to)
       })

@@ -265,7 +265,7 @@ fn Referee.partners(self, rail: Size) -> List<(Size, Millivolts)> {
 }
 
 // Returns each rail that has to come after this one.
-fn Referee.followers(self, rail: Size) -> List<Size> {
+pub fn Referee.followers(self, rail: Size) -> List<Size> {
   @chips.flat_map(chip => chip.supplies.filter_map(supply => {
     if supply.after.any(first => number(first) == rail) { number(supply.rail) } else { none }
   }))
