@@ -16,13 +16,15 @@ None.
    names the rail that failed first.
 7. Once a rail has lost power, nothing in that call waits for it, except for its step to off.
 8. No rail is raised while any rail is unconfirmed, which it is from when its command to off times
-   out until it answers a repeated one.
+   out until it answers a second off or a repeated one.
 9. Unless a rail fails, no command goes to a rail whose target hasn't changed, apart from a repeated
    off. So switching one chip never takes another that stays on out of its ranges.
 10. Every command keeps the gaps and orders of every chip, switched on or off.
 11. A quick power-down never raises a rail, and ends with every rail commanded off, whatever fails.
 12. Every other call keeps to each rail's largest step, even while backing out after a failure.
 13. Repeating a simulated rail's command, slew or fault unchanged never alters its voltage.
+14. Outside a quick power-down, one lost off never leaves a healthy rail on while a rail that comes
+    before it is commanded off.
 
 ## Other rules
 - Every chip is wired to its rails all the time, so its gaps, orders and settling delays always apply.
@@ -73,8 +75,10 @@ None.
   that's under way, and then turns all off. A quick power-down doesn't pause like that at a failure.
 - Of failures that are noticed at the same wakeup, lost power comes first, and then timeouts in the
   order of their deadlines. So lost power is named even if the timeout really came a little earlier.
-- Offs are repeated in the order that they timed out. As with any step, a rail waits for a partner's
-  answer or timeout, and for those of the rails that come after it. Unrelated rails go together.
+- A second off is sent even if a late answer to the first has come meanwhile. It only holds up the
+  rail's partners and the rails before it, so backing out doesn't pause for it as for other steps.
+- Offs are repeated in the order that they last timed out. As with any step, a rail waits for a
+  partner's answer or timeout, and for those of the rails after it. Unrelated rails go together.
 - A repeated off doesn't count as a rail's turn, so the ramp that follows is the usual one.
 - A new sequencer can't take over a running board, since the port can't read a rail's level.
 - An interrupt from a regulator that isn't on the board's list is ignored.

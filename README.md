@@ -87,11 +87,16 @@ Its partners and the rails before it then fall without it, so the real voltages 
 order. The call has no deadline of its own. Coupled rails still take turns, and a rail that doesn't
 answer holds up its partners and the rails before it for its whole timeout.
 
-A rail whose command to off times out may still be on, and the sequencer remembers it as
+The bus may lose an off. So when a rail that comes after another times out in its step to off, it
+gets a *second off* as the next command, with its whole timeout, and its partners and the rails before
+it wait again. The first timeout is still a failure. A quick power-down sends no second off, so
+**there one lost off can leave a rail on without those before it.**
+
+A rail whose last off in a call times out may still be on, and the sequencer remembers it as
 *unconfirmed*. `power_up` and both power-downs first command each such rail off again, once, and give
 it its whole timeout. Only a power-good at 0 mV that's read after that command confirms it. If one
 times out again, that's the call's failure, and nothing is raised. `request`, `switch`, `watch` and a
-refused call repeat nothing and confirm nothing.
+refused call leave an unconfirmed rail as it is.
 
 A rail that has lost power is stepped down without waiting for it, except in its step to off, so a
 short doesn't hold the board on. The limit is that **a rail that only dipped may trail its commands,

@@ -19,11 +19,12 @@ import ./core/timeline
 import ./core/traffic
 import ./regulators { Regulators }
 
-// Every command goes through the two functions that are proved to keep the gaps and the orders.
-claim never uses Regulators.set except [Outputs.step, Outputs.repeat_off]
+// Every command goes through the three functions that are proved to keep the gaps and the orders.
+claim never uses Regulators.set except [Outputs.step, Outputs.second_off, Outputs.repeat_off]
 
 // Their only callers are those that are proved to wait for settling, and to stop at a failure.
 claim never uses Outputs.step except [ramp.ramp, ramp.watch]
+claim never uses Outputs.second_off except [ramp.ramp, ramp.watch]
 claim never uses Outputs.repeat_off except [ramp.ramp]
 
 pub type Millivolts = ladder.Millivolts
@@ -321,7 +322,7 @@ pub fn Sequencer.power_down(edit self) -> Timeline uses Regulators {
 
 // Turns every rail off as `power_down` does, but each command goes as far as the gaps allow,
 // whatever the rail's `max_step`. It has only the usual timeout for that, so a slow rail may time
-// out here although it wouldn't in `power_down`.
+// out here although it wouldn't in `power_down`. An off that times out isn't sent a second time.
 pub fn Sequencer.power_down_quickly(edit self) -> Timeline uses Regulators {
   claim not @is_running and @outputs.is_off()
   claim @demands == old @demands and identical(@switches, old @switches)

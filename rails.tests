@@ -229,7 +229,7 @@ test "powering down carries on past a rail that doesn't answer" {
   Regulators.set_fault("b", :silent)
   story = power.power_down()
   expect failure(story) == "1000 us  b FAILED: no power-good at 100 mV"
-  expect commands(story) == "b100@0 b0@1000 a0@2000"
+  expect commands(story) == "b100@0 b0@1000 b0@2000 a0@3000"
 }
 
 fn wants(chip: Str, rail: Str, low: Millivolts, high: Millivolts) -> Request {

@@ -41,6 +41,15 @@ pub fn Outputs.repeat_off(self, rail: Size) {
   Regulators.set(rail, 0)
 }
 
+// The same, straight after its step to off has timed out, when other rails may still be on.
+pub fn Outputs.second_off(self, rail: Size) {
+  proved require rail < @levels.size, @levels[rail] == 0
+
+  claim before Regulators.set(commanded, level) { commanded == rail and level == @levels[rail] }
+
+  Regulators.set(rail, 0)
+}
+
 // Commands a rail's next step towards its goal, if it can take one now, and returns its new level.
 pub fn Outputs.step(edit self, goal: [Millivolts], rail: Size, pace: Pace) -> Millivolts? {
   require goal.size == @levels.size, rail < @levels.size

@@ -8,8 +8,10 @@
 // Each wakeup sends at most one command, since a command takes time on a bus, and a rail may fail
 // meanwhile.
 //
-// A rail whose step to off timed out is unconfirmed, and may still be on. Those rails are listed in
-// the order that they timed out, so each is behind any that has to go off before it.
+// A rail whose latest off timed out is unconfirmed, and may still be on. Those rails are listed in
+// the order that they timed out, so each is behind any that has to go off before it. The bus may
+// have lost the off, so unless the ramp is quick, a rail that comes after another gets a second one
+// before the rails ahead of it fall.
 
 part ramp_proofs
 
@@ -35,7 +37,8 @@ type Run {
   // For each rail, how long the timeline was just after its latest step. A repeated off isn't one.
   last_turns: List<Size>,
   has_lost_power: List<Bool>,
-  // The rails whose step to off has timed out in this call.
+  has_had_second_off: List<Bool>,
+  // The rails whose latest off has timed out in this call.
   unconfirmed: List<Size> = [],
   timeline: Timeline = Timeline {},
   has_failed: Bool = false,
@@ -45,8 +48,8 @@ type Run {
   claim every rail in @unconfirmed { rail < @phases.size }
   // A rail that has lost power is never trusted again in the same call.
   claim every method { (old self).has_no_loss_beyond(self) }
-  // Nor is one whose off has timed out.
-  claim every method {
+  // Nor is one whose off has timed out, except by way of a second off.
+  claim every method except [reach, back_out, move_to, send_second_off] {
     every rail in old @unconfirmed { @unconfirmed.has(rail) }
   }
 
@@ -229,6 +232,7 @@ fn Run.begin(rail_count: Size) -> Run {
     phases: List.filled(rail_count, Phase.steady),
     last_turns: List.filled(rail_count, 0),
     has_lost_power: List.filled(rail_count, false),
+    has_had_second_off: List.filled(rail_count, false),
   }
 }
 
@@ -419,9 +423,14 @@ fn Run.move_to(edit self, edit outputs: Outputs, goal: [Millivolts], pace: Pace)
     @end_settling(outputs, wakeup.at)
     if @has_failed and not is_backing_out { return }
 
-    if @next_rail(outputs, goal) is some(rail) {
+    if @next_second_off(outputs, pace) is some(place) {
+      @send_second_off(outputs, place)
+      until = @began
+    } else if @next_rail(outputs, goal) is some(rail) {
       @start_step(edit outputs, goal, rail, pace)
       until = @began
+    } else if is_backing_out and @may_back_out_further(outputs, goal) {
+      return
     } else {
       until = @next_deadline() else break
     }
@@ -576,6 +585,38 @@ fn Run.start_step(edit self, edit outputs: Outputs, goal: [Millivolts], rail: Si
   if outputs.step(goal, rail, pace) is none { return }  // The first claim rules this out.
   @note_command(outputs, rail)
   @last_turns[rail] = @timeline.events.size
+}
+
+// Returns the first place among the unconfirmed rails whose rail is owed a second off.
+fn Run.next_second_off(self, outputs: Outputs, pace: Pace) -> Size? {
+  proved require @fits(outputs)
+
+  if pace is :quick { return none }
+  @unconfirmed.find_where(rail => {
+    not @has_had_second_off[rail]
+      and outputs.board.rails[rail].orders.any(order => order.then == rail)
+  })
+}
+
+fn Run.send_second_off(edit self, outputs: Outputs, place: Size) {
+  proved require @fits(outputs), place < @unconfirmed.size
+
+  rail = @unconfirmed.remove(place)
+  @has_had_second_off[rail] = true
+  outputs.second_off(rail)
+  @note_command(outputs, rail)
+}
+
+// Whether backing out has got to a goal that's short of off, and only second offs are under way.
+// Those hold up their partners and the rails before them, but not the whole board.
+fn Run.may_back_out_further(self, outputs: Outputs, goal: [Millivolts]) -> Bool {
+  proved require @fits(outputs)
+
+  for rail, phase in @phases {
+    if phase is not :steady and not @has_had_second_off[rail] { return false }
+  }
+
+  outputs.levels == goal and not outputs.is_off()
 }
 
 // Records the command that a rail has just been given, and starts its timeout.

@@ -8,6 +8,7 @@ spec fn Run.fits(self, outputs: Outputs) -> Bool {
   @phases.size == outputs.levels.size
     and @last_turns.size == outputs.levels.size
     and @has_lost_power.size == outputs.levels.size
+    and @has_had_second_off.size == outputs.levels.size
     and every rail, is_lost in @has_lost_power {
       if is_lost {
         @has_failed and (outputs.levels[rail] == 0 or @phases[rail] is :steady)

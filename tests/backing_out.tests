@@ -113,3 +113,24 @@ test "a rail that comes after no other gets no second off" {
   expect commands(story).filter(command => command.starts_with("rf0@")) == ["rf0@9000"]
   expect story.events.last() == event_at(10_000us, "rf", :timed_out(0))
 }
+
+test "second offs go in the order that they timed out, and a late answer doesn't stop one" {
+  timeouts = [board[0], Rail { ..board[1], timeout: 1100us }, board[2]]
+  var power = Sequencer.new(timeouts, [
+    Chip { ..cpu, supplies: [core, io, Supply { ..rf, low: 100, after: ["core"] }] },
+  ])
+  _ = power.power_up()
+  Regulators.to_lose = 1
+  Regulators.hardware.set_slew("rf", 95)  // It gets to 0 mV while io's second off is on the bus.
+  story = power.power_down()
+  expect commands(story)[..5] == ["io0@100", "rf0@200", "io0@1300", "rf0@1400", "core700@1580"]
+  expect history(story, "rf").last() == (1400us, :power_good(0))
+}
+
+test "an unrelated rail doesn't wait for a second off" {
+  var power = running()
+  Regulators.hardware.set_fault("io", :silent)
+  Regulators.hardware.set_slew("rf", 250)  // Each step takes 400 us.
+  expect commands(power.power_down())[..6]
+    == ["io0@100", "rf800@200", "rf700@700", "io0@1200", "rf600@1300", "rf500@1800"]
+}

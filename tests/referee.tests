@@ -16,6 +16,8 @@ pub type Referee {
   pub readonly is_quick: Bool,
   // The rail that got each command, oldest first.
   turns: List<Size> = [],
+  // The rails that have to get a second off next, in order.
+  second_offs: List<Size> = [],
   // What the timeline has to say.
   events: List<Event> = [],
   has_failed: Bool = false,
@@ -61,7 +63,15 @@ pub fn Referee.see_command(edit self, now: Duration, rail: Size, level: Millivol
     @foul("rail {rail} rose while a rail was unconfirmed")
   }
 
-  if @tracks[rail].owes_repeat { @see_repeat(rail, level) } else { @see_step(rail, level) }
+  if not @second_offs.is_empty() {
+    if @second_offs.remove(0) != rail { @foul("rail {rail} went ahead of a second off") }
+    @see_repeat(rail, level)
+  } else if @tracks[rail].owes_repeat {
+    @see_repeat(rail, level)
+  } else {
+    @see_step(rail, level)
+  }
+
   @tracks[rail].level = level
   if level == 0 or not @tracks[rail].has_lost_power {
     @tracks[rail].good_by = now + @board[rail].timeout
@@ -103,6 +113,7 @@ fn Referee.see_step(edit self, rail: Size, level: Millivolts) {
 
 pub fn Referee.see_wait(self, now: Duration, until: Duration) {
   if until <= now { return }
+  if not @second_offs.is_empty() { @foul("it would sleep while a second off is due") }
 
   is_watching = not @has_failed and @turns.is_empty()
   if not is_watching and not @tracks.any(track => track.is_busy()) {
@@ -128,7 +139,7 @@ pub fn Referee.see_wakeup(edit self, wakeup: Wakeup) {
       .sorted_by(i => @tracks[i].good_by else 0s) {
     if @tracks[rail].good_by is some(due) and due <= wakeup.at {
       @tracks[rail].good_by = none
-      if @tracks[rail].level == 0 { @tracks[rail].is_unconfirmed = true }
+      if @tracks[rail].level == 0 { @see_off_time_out(rail) }
       @note(wakeup.at, rail, :timed_out(@tracks[rail].level))
       @has_failed = true
     }
@@ -143,8 +154,18 @@ pub fn Referee.see_wakeup(edit self, wakeup: Wakeup) {
   }
 }
 
+fn Referee.see_off_time_out(edit self, rail: Size) {
+  comes_after_another = @users(rail).any(user => not user.after.is_empty())
+  if comes_after_another and not @is_quick and not @tracks[rail].is_unconfirmed {
+    @second_offs.push(rail)
+  }
+
+  @tracks[rail].is_unconfirmed = true
+}
+
 // Checks that the call left nothing unfinished, and that its timeline tells just what happened.
 pub fn Referee.see_return(self, story: Timeline) {
+  expect @second_offs.is_empty()
   for rail, track in @tracks {
     expect track.level == track.goal and not track.is_due_to_answer()
     expect story.events.filter(event => number(event.rail) == rail)
@@ -178,11 +199,14 @@ fn Referee.see_interrupts(edit self, wakeup: Wakeup) {
   }
 }
 
-// What the call has raised goes back first, and then everything goes off. A quick power-down just
-// carries on as if nothing had failed.
+// What the call has raised goes back first, and then everything goes off, even while a second off
+// is under way. A quick power-down just carries on as if nothing had failed.
 fn Referee.aim_for_off(edit self) {
   for edit track in @tracks { track.settled_at = none }
-  if @tracks.all(track => track.level <= track.start and not track.is_busy()) { @is_undone = true }
+  @is_undone |= @tracks.all(track => {
+    track.level <= track.start and (track.is_unconfirmed or not track.is_busy())
+  })
+
   for edit track in @tracks {
     track.goal = if @is_undone or @is_quick { 0 } else { min(track.start, track.level) }
   }
