@@ -18,7 +18,12 @@ const cpu = Chip { name: "cpu", supplies: [core, io] }
 const radio = Chip { name: "radio", supplies: [rf] }
 
 // Loses the next few commands. They go to a spare regulator, so that they still take their time.
-type Bus { hardware: Simulator, to_lose: Size = 0 }
+type Bus {
+  hardware: Simulator,
+  to_lose: Size = 0,
+  // Io's highest voltage at any command. It only turns back at one, so that's its peak.
+  io_peak: Millivolts = 0,
+}
 
 fn Bus.new() -> Bus {
   spare = Rail { ..board[0], name: "spare" }
@@ -32,6 +37,8 @@ Bus is Regulators {
     with Regulators = edit @hardware {
       if is_lost { Regulators.set(board.size, 0) } else { Regulators.set(rail, millivolts) }
     }
+
+    @io_peak = max(@io_peak, @voltages()[1])
   }
 
   fn now(self) -> Duration {
@@ -133,4 +140,18 @@ test "an unrelated rail doesn't wait for a second off" {
   Regulators.hardware.set_slew("rf", 250)  // Each step takes 400 us.
   expect commands(power.power_down())[..6]
     == ["io0@100", "rf800@200", "rf700@700", "io0@1200", "rf600@1300", "rf500@1800"]
+}
+
+test "a rail that's rising when another fails is turned back by the next command" {
+  (collapse, read_at, peak) = each((1650us, 1700us, 200), (1900us, 1900us, 600))
+  Regulators.hardware.set_slew("io", 2000)
+  Regulators.hardware.set_fault("core", :collapses_at(collapse))
+  var power = Sequencer.new(board, [cpu, radio])
+  story = power.power_up()
+  expect Regulators.io_peak == peak
+  expect story.first_failure() == event_at(read_at, "core", :power_lost)
+  expect story.events.first_where(event => event.at > read_at)
+    == event_at(read_at + 100us, "io", :commanded(0))
+  expect history(story, "io").map(((_, what)) => what)
+    == [:commanded(1800), :commanded(0), :power_good(0)]
 }
