@@ -131,6 +131,7 @@ Probe is Regulators {
   fn now(self) -> Duration { @time() }
 
   fn wait(edit self, until: Duration) -> Wakeup {
+    if @referee.has_failed and until > @time() { @check_none_rises() }
     @referee.see_wait(@time(), until)
     var wakeup = @sleep(until)
     awake_at = wakeup.at + @lateness
@@ -149,6 +150,15 @@ fn Probe.check_stop(self, rail: Size) {
   for then in @referee.followers(rail) {
     if @real()[then] > 0 and not @broken.has(@board[then].name) {
       panic("rail {rail} was turned off under rail {then}: {@real()}")
+    }
+  }
+}
+
+// Once a failure is known, no healthy rail is left to climb while the sequencer sleeps.
+fn Probe.check_none_rises(self) {
+  for rail, level in @real() {
+    if level < @commanded[rail] and not @broken.has(@board[rail].name) {
+      panic("rail {rail} was left rising after a failure: {@real()}")
     }
   }
 }

@@ -16,11 +16,13 @@ pub type Referee {
   pub readonly is_quick: Bool,
   // The rail that got each command, oldest first.
   turns: List<Size> = [],
-  // The rails that have to get a second off next, in order.
+  // The rails that were rising at the first failure, and have to be turned back next, in order.
+  cut_short: List<Size> = [],
+  // The rails that have to get a second off after those, in order.
   second_offs: List<Size> = [],
   // What the timeline has to say.
   events: List<Event> = [],
-  has_failed: Bool = false,
+  pub readonly has_failed: Bool = false,
   // Whether all that the call raised before it failed has come back down.
   is_undone: Bool = false,
 }
@@ -29,6 +31,8 @@ data Track {
   start: Millivolts,
   level: Millivolts,
   goal: Millivolts,
+  // The level that its latest command was leaving.
+  previous: Millivolts = 0,
   good_by: Duration? = none,
   settled_at: Duration? = none,
   has_lost_power: Bool = false,
@@ -63,7 +67,10 @@ pub fn Referee.see_command(edit self, now: Duration, rail: Size, level: Millivol
     @foul("rail {rail} rose while a rail was unconfirmed")
   }
 
-  if not @second_offs.is_empty() {
+  if not @cut_short.is_empty() {
+    if @cut_short.remove(0) != rail { @foul("rail {rail} went ahead of one that was rising") }
+    @see_turn_back(rail, level)
+  } else if not @second_offs.is_empty() {
     if @second_offs.remove(0) != rail { @foul("rail {rail} went ahead of a second off") }
     @see_repeat(rail, level)
   } else if @tracks[rail].owes_repeat {
@@ -72,7 +79,7 @@ pub fn Referee.see_command(edit self, now: Duration, rail: Size, level: Millivol
     @see_step(rail, level)
   }
 
-  @tracks[rail].level = level
+  @tracks[rail].previous = replace(edit @tracks[rail].level, level)
   if level == 0 or not @tracks[rail].has_lost_power {
     @tracks[rail].good_by = now + @board[rail].timeout
   }
@@ -80,10 +87,21 @@ pub fn Referee.see_command(edit self, now: Duration, rail: Size, level: Millivol
   @note(now, rail, :commanded(level))
 }
 
+fn Referee.see_turn_back(edit self, rail: Size, level: Millivolts) {
+  if level > @tracks[rail].previous or not @levels_in_reach(rail).has(level) {
+    @foul("rail {rail} should have gone back at least to where it was")
+  }
+
+  if @is_held_by_an_order(rail) or @has_busy_partner(rail) {
+    @foul("rail {rail} turned back while a rail that it depends on was moving")
+  }
+
+  @turns.push(rail)
+}
+
 fn Referee.see_repeat(edit self, rail: Size, level: Millivolts) {
   if level != 0 { @foul("rail {rail} should have been commanded off again") }
-  if @partners(rail).any(((partner, _)) => @tracks[partner].is_busy())
-      or @followers(rail).any(then => @tracks[then].is_due_to_answer()) {
+  if @has_busy_partner(rail) or @followers(rail).any(then => @tracks[then].is_due_to_answer()) {
     @foul("the repeated off of rail {rail} should have waited")
   }
 
@@ -113,6 +131,7 @@ fn Referee.see_step(edit self, rail: Size, level: Millivolts) {
 
 pub fn Referee.see_wait(self, now: Duration, until: Duration) {
   if until <= now { return }
+  if not @cut_short.is_empty() { @foul("it would sleep while a rail is rising after a failure") }
   if not @second_offs.is_empty() { @foul("it would sleep while a second off is due") }
 
   is_watching = not @has_failed and @turns.is_empty()
@@ -133,6 +152,7 @@ pub fn Referee.see_wait(self, now: Duration, until: Duration) {
 }
 
 pub fn Referee.see_wakeup(edit self, wakeup: Wakeup) {
+  had_failed = @has_failed
   @see_interrupts(wakeup)
   for rail in List
       .filled_by(@tracks.size, i => Size(i))
@@ -145,6 +165,7 @@ pub fn Referee.see_wakeup(edit self, wakeup: Wakeup) {
     }
   }
 
+  if @has_failed and not had_failed { @cut_rises_short() }
   if @has_failed { @aim_for_off() }
   for rail in 0..@tracks.size {
     if @tracks[rail].settled_at is some(due) and due <= wakeup.at {
@@ -152,6 +173,17 @@ pub fn Referee.see_wakeup(edit self, wakeup: Wakeup) {
       @note(wakeup.at, rail, :settled(@tracks[rail].level))
     }
   }
+}
+
+fn Referee.cut_rises_short(edit self) {
+  for rail, edit track in @tracks {
+    if track.good_by is not none and track.level > track.previous {
+      track.good_by = none
+      @cut_short.push(rail)
+    }
+  }
+
+  @cut_short = @cut_short.sorted_by(rail => @last_turn(rail))
 }
 
 fn Referee.see_off_time_out(edit self, rail: Size) {
@@ -165,7 +197,7 @@ fn Referee.see_off_time_out(edit self, rail: Size) {
 
 // Checks that the call left nothing unfinished, and that its timeline tells just what happened.
 pub fn Referee.see_return(self, story: Timeline) {
-  expect @second_offs.is_empty()
+  expect @cut_short.is_empty() and @second_offs.is_empty()
   for rail, track in @tracks {
     expect track.level == track.goal and not track.is_due_to_answer()
     expect story.events.filter(event => number(event.rail) == rail)
@@ -217,6 +249,10 @@ fn Track.is_busy(self) -> Bool { @good_by is not none or @settled_at is not none
 fn Track.is_due_to_answer(self) -> Bool { @is_busy() or @owes_repeat }
 
 fn Referee.has_unconfirmed_rail(self) -> Bool { @tracks.any(track => track.is_unconfirmed) }
+
+fn Referee.has_busy_partner(self, rail: Size) -> Bool {
+  @partners(rail).any(((partner, _)) => @tracks[partner].is_busy())
+}
 
 fn Referee.has_reason_to_delay_repeat(self, rail: Size) -> Bool {
   @partners(rail).any(((partner, _)) => @tracks[partner].is_due_to_answer())
