@@ -25,6 +25,7 @@ None.
 13. Repeating a simulated rail's command, slew or fault unchanged never alters its voltage.
 14. Outside a quick power-down, one lost off never leaves a healthy rail on while a rail that comes
     before it is commanded off.
+15. Once a call has a failure, it never waits for a step up.
 
 ## Other rules
 - Every chip is wired to its rails all the time, so its gaps, orders and settling delays always apply.
@@ -71,8 +72,12 @@ None.
 - A rail that has lost power is still commanded down in the call's usual steps. Those above 0 mV,
   including one that was under way, get no power-good or timeout in the timeline. A rail that has
   only timed out is waited for at every step, and the timeline has each timeout.
-- Backing out first returns the rails that the call raised to where they were, waits for every step
-  that's under way, and then turns all off. A quick power-down doesn't pause like that at a failure.
+- Backing out first turns back the rails that are rising. It then returns the rails that the call
+  raised to where they were, waits for every step down that's under way, and turns all off. A quick
+  power-down doesn't pause like that at a failure.
+- A step up is only cut short if it's still under way after the wakeup that brings the first failure.
+  So a rail that was good, timed out or lost power by then waits for its usual turn. One that's cut
+  short is turned back whatever it reports afterwards, and that counts as its turn.
 - Of failures that are noticed at the same wakeup, lost power comes first, and then timeouts in the
   order of their deadlines. So lost power is named even if the timeout really came a little earlier.
 - A second off is sent even if a late answer to the first has come meanwhile. It only holds up the

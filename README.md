@@ -87,6 +87,10 @@ Its partners and the rails before it then fall without it, so the real voltages 
 order. The call has no deadline of its own. Coupled rails still take turns, and a rail that doesn't
 answer holds up its partners and the rails before it for its whole timeout.
 
+At a call's first failure, each step up that's under way is *cut short*. The next commands take those
+rails down, oldest step first, each in a usual step and at least to the level that it was leaving. A
+step that's cut short gets no power-good or timeout in the timeline.
+
 The bus may lose an off. So when a rail that comes after another times out in its step to off, it
 gets a *second off* as the next command, with its whole timeout, and its partners and the rails before
 it wait again. The first timeout is still a failure. A quick power-down sends no second off, so

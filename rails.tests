@@ -188,7 +188,7 @@ test "a rail never starts if the one before it was lost while another command wa
     Supply { ..exactly("c", 100), after: ["a"] },
   ])
   story = power.power_up()
-  expect commands(story) == "a100@100 b100@210 b0@320 a0@430"
+  expect commands(story) == "a100@100 b100@210 b0@310 a0@420"
   expect failure(story) == "210 us  a FAILED: lost power"
 }
 

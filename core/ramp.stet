@@ -6,7 +6,8 @@
 // for in its step to off.
 //
 // Each wakeup sends at most one command, since a command takes time on a bus, and a rail may fail
-// meanwhile.
+// meanwhile. At the first failure, each step up that's under way is cut short, and the next
+// commands turn those rails back.
 //
 // A rail whose latest off timed out is unconfirmed, and may still be on. Those rails are listed in
 // the order that they timed out, so each is behind any that has to go off before it. The bus may
@@ -38,6 +39,8 @@ type Run {
   last_turns: List<Size>,
   has_lost_power: List<Bool>,
   has_had_second_off: List<Bool>,
+  // The rails that were rising at the first failure and have yet to turn back, oldest step first.
+  cut_short: List<Size> = [],
   // The rails whose latest off has timed out in this call.
   unconfirmed: List<Size> = [],
   timeline: Timeline = Timeline {},
@@ -330,6 +333,7 @@ fn Run.back_out(
 
   // A quick run has raised nothing, and has no time to hold every rail for the steps under way.
   if pace is :gentle {
+    @cut_rises_short(outputs, start)
     lowered = List.filled_by(start.size, rail => Millivolts(min(start[rail], outputs.levels[rail])))
     proof routes.fall_never_sticks(outputs.board, goal, outputs.levels, lowered)
     @move_to(edit outputs, lowered, pace)
@@ -339,6 +343,20 @@ fn Run.back_out(
   proof routes.fall_never_sticks(outputs.board, start, outputs.levels, off)
   @move_to(edit outputs, off, pace)
   proof routes.route_starts(outputs.board, off, off)
+}
+
+// Stops waiting for each step up that's under way, and queues its rail to be turned back.
+fn Run.cut_rises_short(edit self, outputs: Outputs, start: [Millivolts]) {
+  proved require @fits(outputs), start.size == @phases.size
+
+  for rail, level in outputs.levels {
+    if level > start[rail] and @phases[rail] is :stepping(_) {
+      @phases[rail] = :steady
+      @cut_short.push(rail)
+    }
+  }
+
+  @cut_short.sort_by(rail => @last_turns[rail])
 }
 
 spec fn Run.is_overdue(self, now: Duration) -> Bool {
@@ -423,12 +441,14 @@ fn Run.move_to(edit self, edit outputs: Outputs, goal: [Millivolts], pace: Pace)
     @end_settling(outputs, wakeup.at)
     if @has_failed and not is_backing_out { return }
 
-    if @next_second_off(outputs, pace) is some(place) {
+    until = @began
+    if not @cut_short.is_empty() {
+      rail = @cut_short.remove(0)
+      @start_step(edit outputs, goal, rail, pace)
+    } else if @next_second_off(outputs, pace) is some(place) {
       @send_second_off(outputs, place)
-      until = @began
     } else if @next_rail(outputs, goal) is some(rail) {
       @start_step(edit outputs, goal, rail, pace)
-      until = @began
     } else if is_backing_out and @may_back_out_further(outputs, goal) {
       return
     } else {

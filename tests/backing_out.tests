@@ -1,6 +1,6 @@
 // What's sent first when a rail fails, on a slow bus that may lose commands.
 
-import rails { Chip, Event, Happening, Millivolts, Rail, Sequencer, Supply, Timeline }
+import rails { Chip, Event, Happening, Millivolts, Rail, Sequencer, Supply, Switch, Timeline }
 import rails/regulators { Regulators, Wakeup }
 import rails/simulator { Simulator }
 
@@ -154,4 +154,29 @@ test "a rail that's rising when another fails is turned back by the next command
     == event_at(read_at + 100us, "io", :commanded(0))
   expect history(story, "io").map(((_, what)) => what)
     == [:commanded(1800), :commanded(0), :power_good(0)]
+}
+
+test "rising rails are turned back oldest step first, in a usual step, even one that arrives" {
+  wide_core = Rail { ..board[0], max_step: 200 }
+  supplies = [Supply { ..core, low: 300 }, Supply { ..io, after: [] }, rf].list()
+  var power = Sequencer.new([wide_core, board[1], board[2]], [Chip { ..cpu, supplies }])
+  Regulators.hardware.set_slew("core", 500)  // It gets to 300 mV while rf's off is on the bus.
+  Regulators.hardware.set_slew("rf", 150)
+  Regulators.hardware.set_fault("io", :collapses_at(750us))
+  story = power.power_up()
+  expect commands(story)[2..6] == ["rf100@300", "core300@600", "rf0@850", "core100@950"]
+  expect history(story, "core")[2..4] == [(600us, :commanded(300)), (950us, :commanded(100))]
+}
+
+test "a rising rail is turned back ahead of a second off" {
+  var power = Sequencer.new(board, [cpu, radio])
+  _ = power.switch([Switch { chip: "radio", is_on: false }])
+  _ = power.power_up()
+  Regulators.to_lose = 1
+  Regulators.hardware.set_slew("rf", 200)
+  story =
+    power.switch([Switch { chip: "cpu", is_on: false }, Switch { chip: "radio", is_on: true }])
+  expect story.first_failure() == event_at(1100us, "io", :timed_out(0))
+  expect commands(story)[..5] == ["io0@100", "rf100@200", "rf200@800", "rf100@1200", "io0@1300"]
+  expect Regulators.voltages() == [0, 0, 0]
 }

@@ -131,7 +131,10 @@ fn Referee.see_step(edit self, rail: Size, level: Millivolts) {
 
 pub fn Referee.see_wait(self, now: Duration, until: Duration) {
   if until <= now { return }
-  if not @cut_short.is_empty() { @foul("it would sleep while a rail is rising after a failure") }
+  if not @cut_short.is_empty() {
+    @foul("it would sleep while a rail is rising after a failure")
+  }
+
   if not @second_offs.is_empty() { @foul("it would sleep while a second off is due") }
 
   is_watching = not @has_failed and @turns.is_empty()
