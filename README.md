@@ -100,7 +100,9 @@ A rail whose last off in a call times out may still be on, and the sequencer rem
 *unconfirmed*. `power_up` and both power-downs first command each such rail off again, once, and give
 it its whole timeout. Only a power-good at 0 mV that's read after that command confirms it. If one
 times out again, that's the call's failure, and nothing is raised. `request`, `switch`, `watch` and a
-refused call leave an unconfirmed rail as it is.
+refused call leave an unconfirmed rail as it is. A lost command looks just like a lost answer, so **a
+repeated off goes straight to 0 mV from wherever the rail really is, whatever its gaps and largest
+step,** and that isn't reported as a failure. The same goes for a second off.
 
 A rail that has lost power is stepped down without waiting for it, except in its step to off, so a
 short doesn't hold the board on. The limit is that **a rail that only dipped may trail its commands,
@@ -114,7 +116,9 @@ its first step, whatever the gaps.
 go silent. To drive something else, provide the three operations in regulators.stet. A ramp can't
 be canceled halfway, so `wait` may not sleep as a task does, and on a real clock it has to poll.
 **A repeated off has to be answered too,** with a new power-good at 0 mV, even if the rail is off
-already. Otherwise the board can't be powered up again.
+already. Otherwise the board can't be powered up again. Every time is measured on the regulators'
+clock. So **a settling delay or a timeout may be up to one tick of that clock short,** and you should
+add a tick to each.
 
 ## What's proved
 The proofs are about the commands that are sent and the interrupts that are delivered, counted from

@@ -10,7 +10,8 @@ pub port Regulators {
   // answered with a new power-good each time, even if the rail is off already.
   set(rail: Size, millivolts: Millivolts)
 
-  // The time since any fixed moment. It never goes backward.
+  // The time since any fixed moment. It never goes backward. A settling delay or a timeout may be
+  // up to one of its ticks short.
   now() readonly -> Duration
 
   // Returns as soon as an interrupt is pending, or else when `now` reaches `until`.

@@ -1,6 +1,6 @@
 // What's sent first when a rail fails, on a slow bus that may lose commands.
 
-import rails { Chip, Event, Happening, Millivolts, Rail, Sequencer, Supply, Switch, Timeline }
+import rails { Chip, Event, Gap, Happening, Millivolts, Rail, Sequencer, Supply, Switch, Timeline }
 import rails/regulators { Regulators, Wakeup }
 import rails/simulator { Simulator }
 
@@ -179,4 +179,18 @@ test "a rising rail is turned back ahead of a second off" {
   expect story.first_failure() == event_at(1100us, "io", :timed_out(0))
   expect commands(story)[..5] == ["io0@100", "rf100@200", "rf200@800", "rf100@1200", "io0@1300"]
   expect Regulators.voltages() == [0, 0, 0]
+}
+
+test "a repeated off drops a rail that missed its commands in one step, whatever its gap" {
+  var power = running([
+    Chip { ..cpu, supplies: [core, io, rf], gaps: [Gap { a: "core", b: "rf", limit: 250 }] },
+  ])
+  Regulators.to_lose = 100
+  expect power.power_down().first_failure() is not none
+  expect Regulators.voltages() == [800, 1800, 900]
+
+  Regulators.to_lose = 0
+  story = power.power_down()
+  expect commands(story) == ["io0@100", "rf0@200", "core0@390"]
+  expect history(story, "rf").last() == (290us, :power_good(0)) and story.first_failure() is none
 }

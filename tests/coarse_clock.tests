@@ -1,0 +1,46 @@
+// A board whose regulators' clock only ticks each millisecond.
+
+import rails { Chip, Millivolts, Rail, Sequencer, Supply }
+import rails/regulators { Regulators, Wakeup }
+import rails/simulator { Simulator }
+
+const board: List<Rail> = [
+  Rail { name: "core", settings: rails.evenly_spaced(100, 1000, 100), max_step: 100, timeout: 1ms },
+  Rail { name: "io", settings: [1800], max_step: 1800, timeout: 1ms },
+]
+
+// The bus takes no time, so the real time only moves in a wait.
+type Ticking {
+  hardware: Simulator,
+  real_time: Duration = 0s,
+  core_good_at: Duration? = none,
+  io_set_at: Duration? = none,
+}
+
+Ticking is Regulators {
+  fn set(edit self, rail: Size, millivolts: Millivolts) {
+    if rail == 1 { @io_set_at = @real_time }
+    with Regulators = edit @hardware { Regulators.set(rail, millivolts) }
+  }
+
+  fn now(self) -> Duration { @real_time.ms() * 1ms }
+
+  fn wait(edit self, until: Duration) -> Wakeup {
+    wakeup = with Regulators = edit @hardware { Regulators.wait(until) }
+    @real_time = wakeup.at
+    if wakeup.interrupts.has(:power_good(0, 800)) { @core_good_at = @real_time }
+    Wakeup { ..wakeup, at: @real_time.ms() * 1ms }
+  }
+}
+
+with Regulators = Ticking { hardware: Simulator.new(board) }
+
+test "a settling delay of 1 ms may be nearly a tick short, unless a tick is added to it" {
+  (settle, real_delay) = each((1ms, 20us), (2ms, 1020us))
+  core = Supply { rail: "core", low: 800, high: 1000, settle }
+  io = Supply { rail: "io", low: 1800, high: 1800, after: ["core"] }
+  var power = Sequencer.new(board, [Chip { name: "cpu", supplies: [core, io] }])
+  _ = Regulators.wait(900us)
+  expect power.power_up().first_failure() is none
+  expect Regulators.core_good_at == 980us and Regulators.io_set_at == 980us + real_delay
+}
