@@ -52,7 +52,7 @@ type Run {
   // A rail that has lost power is never trusted again in the same call.
   claim every method { (old self).has_no_loss_beyond(self) }
   // Nor is one whose off has timed out, except by way of a second off.
-  claim every method except [reach, back_out, move_to, send_second_off] {
+  claim every method except [reach, back_out, fall_to, send_second_off] {
     every rail in old @unconfirmed { @unconfirmed.has(rail) }
   }
 
@@ -96,6 +96,9 @@ pub fn ramp(
     has_kept_course(old outputs.levels, goal)
   }
 
+  // A quick ramp sends no second off.
+  claim before Outputs.second_off(_, _) { pace is :gentle }
+
   // A failure never changes the pace.
   claim before Outputs.step(_, _, _, used) { used == pace }
 
@@ -122,7 +125,7 @@ pub fn ramp(
 // Takes every rail to its goal, or else backs out to off at the first failure.
 fn Run.reach(edit self, edit outputs: Outputs, goal: [Millivolts], pace: Pace) {
   require goal.size == outputs.levels.size
-  proved require @fits(outputs), @is_idle(), not @has_failed
+  proved require @fits(outputs), @is_idle(), not @has_failed, @cut_short.is_empty()
   proved require pace is :gentle or every level in goal { level == 0 }
   proved require is_reachable(outputs.board, outputs.levels), is_reachable(outputs.board, goal)
 
@@ -136,8 +139,8 @@ fn Run.reach(edit self, edit outputs: Outputs, goal: [Millivolts], pace: Pace) {
   }
 
   // No rail starts until those before it have reached their goals and settled there.
-  claim before Regulators.set(rail, _) {
-    may_start(old outputs.board, old outputs.levels, goal, rail)
+  claim before Regulators.set(rail, level) {
+    level == 0 or may_start(old outputs.board, old outputs.levels, goal, rail)
   }
 
   // Nor does the call return until every rail has settled, unless one fails.
@@ -145,9 +148,11 @@ fn Run.reach(edit self, edit outputs: Outputs, goal: [Millivolts], pace: Pace) {
     every rail, level in goal { level == 0 or has_settled(outputs.board, rail, level) }
   }
 
-  // From the wakeup that brings a failure, every command lowers its rail.
+  // From the wakeup that brings a failure, every command lowers its rail or is an off.
   claim before Regulators.set(rail, level) {
-    is_all_well(old outputs.levels, goal) or is_lowering(old outputs.levels, rail, level)
+    is_all_well(old outputs.levels, goal)
+      or level == 0
+      or is_lowering(old outputs.levels, rail, level)
   }
 
   claim before Outputs.step(_, _, _, used) { used == pace }
@@ -155,6 +160,8 @@ fn Run.reach(edit self, edit outputs: Outputs, goal: [Millivolts], pace: Pace) {
     pace is :gentle or is_lowering(old outputs.levels, rail, level)
   }
 
+  claim before Regulators.set(rail, _) { rail < goal.size }
+  claim before Regulators.set(_, _) { has_fresh_news() }
   claim if not @has_failed { has_kept_course(old outputs.levels, goal) }
 
   // No failure is kept from the caller.
@@ -193,7 +200,10 @@ pub fn watch(edit outputs: Outputs, edit unconfirmed: List<Size>, duration: Dura
   }
 
   // It never raises a rail, and never misses one that reports lost power.
-  claim before Regulators.set(rail, level) { is_lowering(old outputs.levels, rail, level) }
+  claim before Regulators.set(rail, level) {
+    level == 0 or is_lowering(old outputs.levels, rail, level)
+  }
+
   claim if result.first_failure() is none {
     every rail, level in old outputs.levels { level == 0 or is_never_lost(rail) }
   }
@@ -204,6 +214,7 @@ pub fn watch(edit outputs: Outputs, edit unconfirmed: List<Size>, duration: Dura
   loop {
     invariant every rail, level in outputs.levels { is_set_to(old outputs.levels, rail, level) }
     invariant every rail, level in start { level == 0 or is_never_lost(rail) }
+    invariant run.is_idle() and run.unconfirmed.is_empty()
 
     wakeup = Regulators.wait(until)
     run.take_interrupts(outputs, start, wakeup)
@@ -211,6 +222,7 @@ pub fn watch(edit outputs: Outputs, edit unconfirmed: List<Size>, duration: Dura
   }
 
   if run.has_failed {
+    prove run.may_skip_turns(outputs)
     run.back_out(edit outputs, start, proof_only(start), :gentle)
   }
 
@@ -321,35 +333,76 @@ fn Run.back_out(
   proved require @fits(outputs), is_between(outputs.levels, start, goal)
   proved require is_reachable(outputs.board, start), is_reachable(outputs.board, goal)
   proved require pace is :gentle or every level in goal { level == 0 }
+  proved require pace is :quick or @may_skip_turns(outputs)
+  proved require @cut_short.is_empty(), @can_turn_back(outputs, start)
 
   claim identical(outputs.board, old outputs.board)
   claim @has_failed and outputs.is_off() and is_reachable(outputs.board, outputs.levels)
   claim every rail, level in outputs.levels { is_set_to(old outputs.levels, rail, level) }
-  claim @is_idle() and @follows_offs(outputs, old outputs.levels, old @phases)
-  claim before Regulators.set(rail, level) { level < (old outputs.levels)[rail] }
+  claim @is_idle() and @follows_offs(outputs, old outputs.levels, old @phases, old @unconfirmed)
+  claim before Regulators.set(rail, level) {
+    rail < start.size and ((pace is :gentle and level == 0) or level < (old outputs.levels)[rail])
+  }
+
   claim before Regulators.set(_, _) { has_fresh_news() }
-  claim before Regulators.set(rail, level) { is_lowering(old outputs.levels, rail, level) }
+  claim before Regulators.set(rail, level) {
+    (pace is :gentle and level == 0) or is_lowering(old outputs.levels, rail, level)
+  }
+
   claim before Outputs.step(_, _, _, used) { used == pace }
 
   // A quick run has raised nothing, and has no time to hold every rail for the steps under way.
   if pace is :gentle {
-    @cut_rises_short(outputs, start)
     lowered = List.filled_by(start.size, rail => Millivolts(min(start[rail], outputs.levels[rail])))
     proof routes.fall_never_sticks(outputs.board, goal, outputs.levels, lowered)
-    @move_to(edit outputs, lowered, pace)
+    @cut_rises_short(outputs, start)
+    prove every rail in @cut_short { has_step(outputs.board, outputs.levels, lowered, rail) } by {
+      routes.step_ignores_other_goals(outputs.board, outputs.levels, start, lowered, rail)
+    }
+
+    @fall_to(edit outputs, lowered, pace)
   }
 
   off = outputs.board.all_off()
   proof routes.fall_never_sticks(outputs.board, start, outputs.levels, off)
-  @move_to(edit outputs, off, pace)
+  @fall_to(edit outputs, off, pace)
   proof routes.route_starts(outputs.board, off, off)
 }
 
 // Stops waiting for each step up that's under way, and queues its rail to be turned back.
 fn Run.cut_rises_short(edit self, outputs: Outputs, start: [Millivolts]) {
-  proved require @fits(outputs), start.size == @phases.size
+  proved require @fits(outputs), start.size == @phases.size, @cut_short.is_empty()
+
+  claim @fits(outputs) and if (old self).may_skip_turns(outputs) { @may_skip_turns(outputs) }
+  claim every rail in @cut_short {
+    rail < @phases.size
+      and (old @phases)[rail] is :stepping(_)
+      and outputs.levels[rail] > start[rail]
+  }
+
+  claim every rail, level in outputs.levels {
+    if level > start[rail] and (old @phases)[rail] is :stepping(_) {
+      @cut_short.has(rail) and @phases[rail] is :steady
+    } else {
+      @phases[rail] == (old @phases)[rail]
+    }
+  }
 
   for rail, level in outputs.levels {
+    invariant @fits(outputs)
+    invariant every i in @cut_short {
+      i < rail and (old @phases)[i] is :stepping(_) and outputs.levels[i] > start[i]
+    }
+
+    invariant every i in @cut_short { @cut_short.count(other => other == i) == 1 }
+    invariant every i, phase in old @phases {
+      if i < rail and outputs.levels[i] > start[i] and phase is :stepping(_) {
+        @cut_short.has(i) and @phases[i] is :steady
+      } else {
+        @phases[i] == phase
+      }
+    }
+
     if level > start[rail] and @phases[rail] is :stepping(_) {
       @phases[rail] = :steady
       @cut_short.push(rail)
@@ -363,21 +416,25 @@ spec fn Run.is_overdue(self, now: Duration) -> Bool {
   any phase in @phases { phase is :stepping(deadline) and deadline <= now }
 }
 
-// Stops short at the run's first failure. Later ones are recorded, but don't stop it.
+// Stops short at the run's first failure.
 fn Run.move_to(edit self, edit outputs: Outputs, goal: [Millivolts], pace: Pace) {
   require goal.size == outputs.levels.size
   proved require @fits(outputs), routes.never_sticks(outputs.board, outputs.levels, goal)
+  proved require @is_idle(), not @has_failed, @cut_short.is_empty()
 
   claim identical(outputs.board, old outputs.board) and @fits(outputs)
-  claim before Regulators.set(rail, level) { level <= max((old outputs.levels)[rail], goal[rail]) }
+  claim before Regulators.set(rail, level) {
+    rail < goal.size and level <= max((old outputs.levels)[rail], goal[rail])
+  }
+
   claim is_between(outputs.levels, old outputs.levels, goal)
   claim has_kept_course(old outputs.levels, goal)
-  claim if old @has_failed { @has_failed }
-  claim if @has_failed == old @has_failed { outputs.levels == goal and @is_idle() }
-  claim @follows_offs(outputs, old outputs.levels, old @phases)
+  claim if not @has_failed { outputs.levels == goal and @is_idle() }
+  claim @may_skip_turns(outputs) and @can_turn_back(outputs, old outputs.levels)
+  claim @follows_offs(outputs, old outputs.levels, old @phases, old @unconfirmed)
   claim every rail, level in outputs.levels { is_set_to(old outputs.levels, rail, level) }
   claim before Regulators.set(rail, _) {
-    old @has_failed or may_start(old outputs.board, old outputs.levels, goal, rail)
+    may_start(old outputs.board, old outputs.levels, goal, rail)
   }
 
   claim if not @has_failed {
@@ -385,7 +442,7 @@ fn Run.move_to(edit self, edit outputs: Outputs, goal: [Millivolts], pace: Pace)
   }
 
   claim if not @has_failed { is_all_well(old outputs.levels, goal) }
-  claim before Regulators.set(_, _) { old @has_failed or is_all_well(old outputs.levels, goal) }
+  claim before Regulators.set(_, _) { is_all_well(old outputs.levels, goal) }
   claim before Regulators.set(rail, level) {
     goal[rail] > (old outputs.levels)[rail] or is_lowering(old outputs.levels, rail, level)
   }
@@ -405,51 +462,145 @@ fn Run.move_to(edit self, edit outputs: Outputs, goal: [Millivolts], pace: Pace)
     last Regulators.wait returned wakeup and not run.is_overdue(wakeup.at)
   }
 
-  is_backing_out = @has_failed
+  spec start = outputs.levels
+  prove @may_skip_turns(outputs)
   var until = @began  // That has passed, so a wait for it only collects what's pending.
   loop {
-    invariant @fits(outputs)
-    invariant @follows_offs(outputs, old outputs.levels, old @phases)
+    invariant @fits(outputs) and not @has_failed
+    invariant @follows_offs(outputs, old outputs.levels, old @phases, old @unconfirmed)
     invariant every rail, level in outputs.levels {
       level == 0 or @has_lost_power[rail] or has_kept_power(old outputs.levels, rail)
     }
 
     invariant stays_on(outputs.levels, goal)
-    invariant @has_failed or not is_failure_recorded()
-    invariant every rail, level in goal {
-      @has_failed or level == 0 or has_kept_power(old outputs.levels, rail)
-    }
-
+    invariant not is_failure_recorded()
+    invariant every rail, level in goal { level == 0 or has_kept_power(old outputs.levels, rail) }
     invariant is_between(outputs.levels, old outputs.levels, goal)
     invariant has_kept_course(old outputs.levels, goal)
     invariant every rail, level in outputs.levels { is_set_to(old outputs.levels, rail, level) }
     invariant every rail, phase in @phases {
-      if not @has_failed and phase is :settling(end) {
-        settles_at(outputs.board, rail, goal[rail], end)
-      }
+      if phase is :settling(end) { settles_at(outputs.board, rail, goal[rail], end) }
     }
 
     invariant every rail, phase in @phases {
-      if not @has_failed and phase is :steady and 0 < outputs.levels[rail] == goal[rail] {
+      if phase is :steady and 0 < outputs.levels[rail] == goal[rail] {
         has_settled(outputs.board, rail, goal[rail])
       }
     }
 
+    invariant @may_skip_turns(outputs)
+    invariant @can_turn_back(outputs, old outputs.levels)
+    invariant starts_in_order(outputs.board, old outputs.levels, goal, outputs.levels)
+
     wakeup = Regulators.wait(until)
     @take_interrupts(outputs, goal, wakeup)
+    prove @may_skip_turns(outputs)
     @time_out_steps(outputs, wakeup.at)
+    prove @may_skip_turns(outputs)
     @end_settling(outputs, wakeup.at)
-    if @has_failed and not is_backing_out { return }
+    prove @may_skip_turns(outputs)
+    if @has_failed { return }
+
+    if @next_rail(outputs, goal) is some(rail) {
+      spec levels = outputs.levels
+      spec phases = @phases
+      @start_step(edit outputs, goal, rail, pace)
+      proof rises_can_turn_back(
+        outputs.board,
+        start,
+        goal,
+        levels,
+        phases,
+        rail,
+        outputs.levels[rail],
+      )
+      until = @began
+    } else {
+      until = @next_deadline() else break
+    }
+  }
+
+  prove not routes.can_move(outputs.board, outputs.levels, goal)
+  prove outputs.levels == goal by {
+    unfold routes.never_sticks(outputs.board, old outputs.levels, goal)
+  }
+}
+
+// The same for a run that has failed, and only lowers rails. Later failures are recorded, but don't
+// stop it. The rails that were cut short go first, and then any second offs.
+fn Run.fall_to(edit self, edit outputs: Outputs, goal: [Millivolts], pace: Pace) {
+  require goal.size == outputs.levels.size
+  proved require @fits(outputs), routes.never_sticks(outputs.board, outputs.levels, goal)
+  proved require @has_failed, every rail, level in outputs.levels { goal[rail] <= level }
+  proved require if pace is :quick { @cut_short.is_empty() } else { @may_skip_turns(outputs) }
+  proved require every rail in @cut_short { has_step(outputs.board, outputs.levels, goal, rail) }
+
+  claim identical(outputs.board, old outputs.board) and @fits(outputs)
+  claim @has_failed and outputs.levels == goal and if outputs.is_off() { @is_idle() }
+  claim @cut_short.is_empty() and (pace is :quick or @may_skip_turns(outputs))
+  claim @follows_offs(outputs, old outputs.levels, old @phases, old @unconfirmed)
+  claim every rail, level in outputs.levels { is_set_to(old outputs.levels, rail, level) }
+  claim before Regulators.set(rail, level) {
+    rail < goal.size and ((pace is :gentle and level == 0) or level < (old outputs.levels)[rail])
+  }
+
+  claim before Regulators.set(rail, level) {
+    (pace is :gentle and level == 0) or is_lowering(old outputs.levels, rail, level)
+  }
+
+  claim before Regulators.set(_, _) { has_fresh_news() }
+  claim before Outputs.step(_, _, _, used) { used == pace }
+
+  claim before Outputs.second_off(_, _) { pace is :gentle }
+
+  // Lost rails and overdue steps are treated as they are in `move_to`.
+  claim before Run.time_out_steps(run, held, _) {
+    every rail, level in held.levels {
+      level == 0 or run.phases[rail] is :steady or has_kept_power(old outputs.levels, rail)
+    }
+  }
+
+  claim before Run.note_command(run, _, _) {
+    last Regulators.wait returned wakeup and not run.is_overdue(wakeup.at)
+  }
+
+  var until = @began
+  loop {
+    invariant @fits(outputs) and @has_failed
+    invariant is_between(outputs.levels, old outputs.levels, goal)
+    invariant if pace is :quick { @cut_short.is_empty() } else { @may_skip_turns(outputs) }
+    invariant every rail in @cut_short { has_step(outputs.board, outputs.levels, goal, rail) }
+    invariant every rail, level in outputs.levels { is_set_to(old outputs.levels, rail, level) }
+    invariant @follows_offs(outputs, old outputs.levels, old @phases, old @unconfirmed)
+    invariant every rail, level in outputs.levels {
+      level == 0 or @has_lost_power[rail] or has_kept_power(old outputs.levels, rail)
+    }
+
+    wakeup = Regulators.wait(until)
+    @take_interrupts(outputs, goal, wakeup)
+    prove pace is :quick or @may_skip_turns(outputs)
+    @time_out_steps(outputs, wakeup.at)
+    prove pace is :quick or @may_skip_turns(outputs)
+    @end_settling(outputs, wakeup.at)
+    prove pace is :quick or @may_skip_turns(outputs)
+    prove every rail, level in outputs.levels { is_set_to(old outputs.levels, rail, level) }
+    prove @follows_offs(outputs, old outputs.levels, old @phases, old @unconfirmed)
 
     until = @began
     if not @cut_short.is_empty() {
-      rail = @cut_short.remove(0)
-      @start_step(edit outputs, goal, rail, pace)
+      @turn_back(edit outputs, goal)
+      prove every i, level in outputs.levels { is_set_to(old outputs.levels, i, level) }
+      prove @follows_offs(outputs, old outputs.levels, old @phases, old @unconfirmed)
     } else if @next_second_off(outputs, pace) is some(place) {
       @send_second_off(outputs, place)
+      prove every i, level in outputs.levels { is_set_to(old outputs.levels, i, level) }
+      prove @follows_offs(outputs, old outputs.levels, old @phases, old @unconfirmed)
     } else if @next_rail(outputs, goal) is some(rail) {
       @start_step(edit outputs, goal, rail, pace)
-    } else if is_backing_out and @may_back_out_further(outputs, goal) {
+      prove every i, level in outputs.levels { is_set_to(old outputs.levels, i, level) }
+      prove @follows_offs(outputs, old outputs.levels, old @phases, old @unconfirmed)
+      prove pace is :quick or @may_skip_turns(outputs)
+    } else if @may_back_out_further(outputs, goal) {
       return
     } else {
       until = @next_deadline() else break
@@ -479,6 +630,7 @@ fn Run.take_interrupts(edit self, outputs: Outputs, goal: [Millivolts], wakeup: 
   }
 
   claim if is_failure_recorded() { @has_failed }
+  claim if (old self).may_skip_turns(outputs) { @may_skip_turns(outputs) }
   claim every rail, level in outputs.levels {
     if level > 0 and wakeup.interrupts.has(:power_lost(rail)) { @has_lost_power[rail] }
   }
@@ -513,9 +665,17 @@ fn Run.time_out_steps(edit self, outputs: Outputs, now: Duration) {
       or (phase is :steady and (outputs.levels[rail] > 0 or @unconfirmed.has(rail)))
   }
 
+  claim every rail in @unconfirmed {
+    (old @unconfirmed).has(rail)
+      or (outputs.levels[rail] == 0 and (old @phases)[rail] is :stepping(_))
+  }
+
+  claim if (old self).may_skip_turns(outputs) { @may_skip_turns(outputs) }
+
   var overdue = List<(Duration, Size)>()
   for rail, phase in @phases {
     invariant overdue.is_empty() or @is_overdue(now)
+    invariant every entry in overdue { entry.1 < rail and @phases[entry.1] is :stepping(_) }
     invariant every i in 0..rail {
       if @phases[i] is :stepping(due) and due <= now { overdue.has((due, i)) }
     }
@@ -525,6 +685,10 @@ fn Run.time_out_steps(edit self, outputs: Outputs, now: Duration) {
 
   overdue.sort()  // After a late wakeup, the rail that failed first still has to come first.
   for (_, rail) in overdue {
+    invariant every i in @unconfirmed {
+      (old @unconfirmed).has(i) or (outputs.levels[i] == 0 and (old @phases)[i] is :stepping(_))
+    }
+
     @record(outputs, now, rail, :timed_out(outputs.levels[rail]))
     if outputs.levels[rail] == 0 { @unconfirmed.push(rail) }
     @phases[rail] = :steady
@@ -537,6 +701,8 @@ fn Run.end_settling(edit self, outputs: Outputs, now: Duration) {
 
   claim @fits(outputs) and @has_failed == old @has_failed and not is_failure_recorded()
   claim if @is_overdue(now) { (old self).is_overdue(now) }
+  claim every rail, phase in @phases { phase is :steady or phase == (old @phases)[rail] }
+  claim if (old self).may_skip_turns(outputs) { @may_skip_turns(outputs) }
   claim every rail, phase in old @phases {
     if phase is :stepping(_) { @phases[rail] == phase }
   }
@@ -594,6 +760,19 @@ fn Run.start_step(edit self, edit outputs: Outputs, goal: [Millivolts], rail: Si
   claim Regulators.set(rail) called
   claim (@phases[rail] is :stepping(_)) == (outputs.levels[rail] == 0 or not @has_lost_power[rail])
   claim @fits(outputs)
+  claim outputs.levels == (old outputs.levels).with_item_at(rail, outputs.levels[rail])
+  claim routes.may_step(outputs.board, old outputs.levels, goal, rail, outputs.levels[rail])
+  claim @phases == (old @phases).with_item_at(rail, @phases[rail])
+  claim every i, level in outputs.levels { is_set_to(old outputs.levels, i, level) }
+  claim @follows_offs(outputs, old outputs.levels, old @phases, old @unconfirmed)
+  claim if (old self).may_skip_turns(old outputs)
+      and not @cut_short.has(rail)
+      and (goal[rail] == 0 or not @unconfirmed.has(rail))
+      and every c in outputs.board.rails[rail].couplings {
+        not (old self).holds_partners(outputs.board, c.other(rail))
+      } {
+    @may_skip_turns(outputs)
+  }
 
   // No rail is commanded while a partner is in the middle of a step.
   claim before Regulators.set(commanded, _) {
@@ -607,9 +786,49 @@ fn Run.start_step(edit self, edit outputs: Outputs, goal: [Millivolts], rail: Si
   @last_turns[rail] = @timeline.events.size
 }
 
+// Takes a usual step down with the first of the rails that were cut short.
+fn Run.turn_back(edit self, edit outputs: Outputs, goal: [Millivolts]) {
+  proved require @fits(outputs), goal.size == @phases.size, @may_skip_turns(outputs)
+  proved require not @cut_short.is_empty()
+  proved require every rail in @cut_short { has_step(outputs.board, outputs.levels, goal, rail) }
+
+  spec first = (old @cut_short)[0]
+
+  claim @fits(outputs) and @may_skip_turns(outputs) and @has_failed == old @has_failed
+  claim every rail in @cut_short { has_step(outputs.board, outputs.levels, goal, rail) }
+  claim identical(outputs.board, old outputs.board)
+  claim Regulators.set.calls.size == 1 and Regulators.set(first, outputs.levels[first]) called
+  claim outputs.levels == (old outputs.levels).with_item_at(first, outputs.levels[first])
+  claim routes.may_step(outputs.board, old outputs.levels, goal, first, outputs.levels[first])
+  claim @phases == (old @phases).with_item_at(first, @phases[first])
+  claim outputs.levels[first] > 0 or @phases[first] is :stepping(_)
+  claim every rail, level in outputs.levels { is_set_to(old outputs.levels, rail, level) }
+  claim @follows_offs(outputs, old outputs.levels, old @phases, old @unconfirmed)
+
+  rail = @cut_short.remove(0)
+  prove not @cut_short.has(rail)
+  prove every c in outputs.board.rails[rail].couplings {
+    not @holds_partners(outputs.board, c.other(rail))
+  }
+
+  prove @may_skip_turns(outputs)
+  @start_step(edit outputs, goal, rail, :gentle)
+  prove every other in @cut_short { has_step(outputs.board, outputs.levels, goal, other) } by {
+    routes.step_remains(outputs.board, old outputs.levels, goal, other, rail, outputs.levels[rail])
+  }
+}
+
 // Returns the first place among the unconfirmed rails whose rail is owed a second off.
 fn Run.next_second_off(self, outputs: Outputs, pace: Pace) -> Size? {
   proved require @fits(outputs)
+
+  claim if result is some(place) {
+    pace is :gentle
+      and place < @unconfirmed.size
+      and @is_owed_second_off(outputs.board, @unconfirmed[place])
+  } else {
+    pace is :quick or every rail in @unconfirmed { not @is_owed_second_off(outputs.board, rail) }
+  }
 
   if pace is :quick { return none }
   @unconfirmed.find_where(rail => {
@@ -619,7 +838,28 @@ fn Run.next_second_off(self, outputs: Outputs, pace: Pace) -> Size? {
 }
 
 fn Run.send_second_off(edit self, outputs: Outputs, place: Size) {
-  proved require @fits(outputs), place < @unconfirmed.size
+  proved require @fits(outputs), @may_skip_turns(outputs), @cut_short.is_empty()
+  proved require place < @unconfirmed.size, @is_owed_second_off(outputs.board, @unconfirmed[place])
+
+  spec owed = (old @unconfirmed)[place]
+
+  claim @fits(outputs) and @may_skip_turns(outputs) and @has_failed == old @has_failed
+  claim Regulators.set.calls.size == 1 and Regulators.set(owed, 0) called
+  claim before Regulators.set(rail, level) {
+    rail == owed and rail < outputs.levels.size and level == 0 and outputs.levels[rail] == 0
+  }
+
+  claim @phases == (old @phases).with_item_at(owed, @phases[owed]) and @phases[owed] is :stepping(_)
+  claim every rail in old @unconfirmed { @unconfirmed.has(rail) or rail == owed }
+  claim every rail, level in outputs.levels { is_set_to(outputs.levels, rail, level) }
+  claim @follows_offs(outputs, outputs.levels, old @phases, old @unconfirmed)
+
+  // As with any step, no partner is in the middle of one.
+  claim before Regulators.set(commanded, _) {
+    every c in outputs.board.rails[commanded].couplings {
+      (old @phases)[c.other(commanded)] is not :stepping(_)
+    }
+  }
 
   rail = @unconfirmed.remove(place)
   @has_had_second_off[rail] = true
@@ -631,6 +871,8 @@ fn Run.send_second_off(edit self, outputs: Outputs, place: Size) {
 // Those hold up their partners and the rails before them, but not the whole board.
 fn Run.may_back_out_further(self, outputs: Outputs, goal: [Millivolts]) -> Bool {
   proved require @fits(outputs)
+
+  claim if result { outputs.levels == goal and not outputs.is_off() }
 
   for rail, phase in @phases {
     if phase is not :steady and not @has_had_second_off[rail] { return false }

@@ -22,8 +22,15 @@ spec fn Run.has_no_loss_beyond(self, later: Run) -> Bool {
 }
 
 // Whether each rail that's commanded off is still awaited, is unconfirmed, or has answered. That
-// includes the steps that were under way in `phases`, when the rails were at `start`.
-spec fn Run.follows_offs(self, outputs: Outputs, start: [Millivolts], phases: [Phase]) -> Bool {
+// includes those that were under way in `phases` or were `unconfirmed`, when the rails were at
+// `start`.
+spec fn Run.follows_offs(
+  self,
+  outputs: Outputs,
+  start: [Millivolts],
+  phases: [Phase],
+  unconfirmed: [Size],
+) -> Bool {
   start.size == @phases.size
     and phases.size == @phases.size
     and @fits(outputs)
@@ -32,7 +39,64 @@ spec fn Run.follows_offs(self, outputs: Outputs, start: [Millivolts], phases: [P
         or @phases[rail] is :stepping(_)
         or @unconfirmed.has(rail)
         or (has_answered_off(rail)
-          and (start[rail] > 0 or phases[rail] is not :stepping(_) or has_reported_off(rail)))
+          and (start[rail] > 0
+            or (phases[rail] is not :stepping(_) and not unconfirmed.has(rail))
+            or has_reported_off(rail)))
+    }
+}
+
+spec fn Run.is_owed_second_off(self, board: Board, rail: Size) -> Bool {
+  @unconfirmed.has(rail)
+    and not @has_had_second_off[rail]
+    and any o in board.rails[rail].orders { o.then == rail }
+}
+
+// Whether a rail is in the middle of a step, or is owed a command that goes out of turn.
+spec fn Run.holds_partners(self, board: Board, rail: Size) -> Bool {
+  @phases[rail] is :stepping(_) or @cut_short.has(rail) or @is_owed_second_off(board, rail)
+}
+
+// What lets a gentle run send a command out of turn. The rail that's owed it has kept its partners
+// still ever since its last one.
+spec fn Run.may_skip_turns(self, outputs: Outputs) -> Bool {
+  opaque
+
+  @fits(outputs)
+    and (every rail in @unconfirmed { rail < @phases.size and outputs.levels[rail] == 0 })
+    and (every rail in @cut_short {
+      rail < @phases.size
+        and outputs.levels[rail] > 0
+        and @phases[rail] is :steady
+        and @cut_short.count(other => other == rail) == 1
+    })
+    and every c in outputs.board.couplings {
+      not @holds_partners(outputs.board, c.a) or not @holds_partners(outputs.board, c.b)
+    }
+}
+
+// Whether each rail that's in the middle of a step up from `start` has a step back down.
+spec fn Run.can_turn_back(self, outputs: Outputs, start: [Millivolts]) -> Bool {
+  @phases.size == outputs.levels.size
+    and start.size == @phases.size
+    and every rail, phase in @phases {
+      if phase is :stepping(_) and outputs.levels[rail] > start[rail] {
+        has_step(outputs.board, outputs.levels, start, rail)
+      }
+    }
+}
+
+// Whether each rail that was off at `start` has got to its goal before any rail after it came on.
+spec fn starts_in_order(
+  board: Board,
+  start: [Millivolts],
+  goal: [Millivolts],
+  levels: [Millivolts],
+) -> Bool {
+  start.size == board.rails.size
+    and goal.size == start.size
+    and levels.size == start.size
+    and every o in board.orders {
+      levels[o.then] == 0 or start[o.first] > 0 or levels[o.first] == goal[o.first]
     }
 }
 
@@ -95,5 +159,47 @@ proof fn someone_goes_first(outputs: Outputs, last_turns: [Size], goal: [Millivo
     }
   } by {
     someone_goes_first(outputs, last_turns, goal, other)
+  }
+}
+
+// A step that's taken in its turn can be undone if it's up, and leaves the others their way back.
+proof fn rises_can_turn_back(
+  board: Board,
+  start: [Millivolts],
+  goal: [Millivolts],
+  levels: [Millivolts],
+  phases: [Phase],
+  rail: Size,
+  next: Millivolts,
+) {
+  require board.is_safe(levels), is_between(levels, start, goal), phases.size == levels.size
+  require starts_in_order(board, start, goal, levels),
+    routes.may_step(board, levels, goal, rail, next)
+  require every o in board.orders {
+    o.then != rail or levels[rail] > 0 or phases[o.first] is :steady
+  }
+
+  require every c in board.rails[rail].couplings { phases[c.other(rail)] is not :stepping(_) }
+  require every i, phase in phases {
+    if phase is :stepping(_) and levels[i] > start[i] { has_step(board, levels, start, i) }
+  }
+
+  spec after = levels.with_item_at(rail, next)
+
+  claim starts_in_order(board, start, goal, after)
+  claim if next > start[rail] { has_step(board, after, start, rail) }
+  claim every i, phase in phases {
+    if i != rail and phase is :stepping(_) and levels[i] > start[i] {
+      has_step(board, after, start, i)
+    }
+  }
+
+  if next > start[rail] { routes.step_back_exists(board, levels, start, rail, next) }
+  prove every i, phase in phases {
+    if i != rail and phase is :stepping(_) and levels[i] > start[i] {
+      has_step(board, after, start, i)
+    }
+  } by {
+    routes.step_remains(board, levels, start, i, rail, next)
   }
 }
