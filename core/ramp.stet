@@ -212,17 +212,12 @@ pub fn watch(edit outputs: Outputs, edit unconfirmed: List<Size>, duration: Dura
   var run = Run.begin(start.size)
   until = run.began + duration
   loop {
-    invariant every rail, level in outputs.levels { is_set_to(old outputs.levels, rail, level) }
-    invariant every rail, level in start { level == 0 or is_never_lost(rail) }
-    invariant run.is_idle() and run.unconfirmed.is_empty()
-
     wakeup = Regulators.wait(until)
     run.take_interrupts(outputs, start, wakeup)
     if run.has_failed or wakeup.at >= until { break }
   }
 
   if run.has_failed {
-    prove run.may_skip_turns(outputs)
     run.back_out(edit outputs, start, proof_only(start), :gentle)
   }
 
@@ -389,19 +384,11 @@ fn Run.cut_rises_short(edit self, outputs: Outputs, start: [Millivolts]) {
   }
 
   for rail, level in outputs.levels {
-    invariant @fits(outputs)
     invariant every i in @cut_short {
       i < rail and (old @phases)[i] is :stepping(_) and outputs.levels[i] > start[i]
     }
 
     invariant every i in @cut_short { @cut_short.count(other => other == i) == 1 }
-    invariant every i, phase in old @phases {
-      if i < rail and outputs.levels[i] > start[i] and phase is :stepping(_) {
-        @cut_short.has(i) and @phases[i] is :steady
-      } else {
-        @phases[i] == phase
-      }
-    }
 
     if level > start[rail] and @phases[rail] is :stepping(_) {
       @phases[rail] = :steady

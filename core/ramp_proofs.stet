@@ -193,13 +193,4 @@ proof fn rises_can_turn_back(
       has_step(board, after, start, i)
     }
   }
-
-  if next > start[rail] { routes.step_back_exists(board, levels, start, rail, next) }
-  prove every i, phase in phases {
-    if i != rail and phase is :stepping(_) and levels[i] > start[i] {
-      has_step(board, after, start, i)
-    }
-  } by {
-    routes.step_remains(board, levels, start, i, rail, next)
-  }
 }

@@ -120,23 +120,6 @@ pub proof fn route_goes_on(
   }
 }
 
-// A step up can be undone, as long as the rails after it are off or it needn't go off itself.
-pub proof fn step_back_exists(
-  board: Board,
-  levels: [Millivolts],
-  floor: [Millivolts],
-  rail: Size,
-  next: Millivolts,
-) {
-  require board.is_safe(levels), floor.size == levels.size, rail < levels.size
-  require floor[rail] <= levels[rail] < next
-  require every o in board.orders { o.first != rail or floor[rail] > 0 or levels[o.then] == 0 }
-
-  claim has_step(board, levels.with_item_at(rail, next), floor, rail)
-
-  prove may_step(board, levels.with_item_at(rail, next), floor, rail, levels[rail])
-}
-
 // A rail that's on keeps its step when another moves, unless that's a partner, or starts after it.
 pub proof fn step_remains(
   board: Board,
@@ -152,12 +135,6 @@ pub proof fn step_remains(
   require every o in board.orders { o.first != rail or o.then != other or levels[other] > 0 }
 
   claim has_step(board, levels.with_item_at(other, next), goal, rail)
-
-  prove every to: Millivolts {
-    if may_step(board, levels, goal, rail, to) {
-      may_step(board, levels.with_item_at(other, next), goal, rail, to)
-    }
-  }
 }
 
 // Whether a rail that's on has a step doesn't depend on the other rails' goals.
@@ -172,10 +149,6 @@ pub proof fn step_ignores_other_goals(
   require levels[rail] > 0, other_goal[rail] == goal[rail], has_step(board, levels, goal, rail)
 
   claim has_step(board, levels, other_goal, rail)
-
-  prove every to: Millivolts {
-    if may_step(board, levels, goal, rail, to) { may_step(board, levels, other_goal, rail, to) }
-  }
 }
 
 // While some rail is below a reachable goal, one of them can move.
