@@ -37,11 +37,28 @@ fn recovers(edit power: Sequencer, edit hardware: Simulator, board: [Rail]) -> B
   for rail in board { hardware.set_fault(rail.name, none) }
   up = with Regulators = edit hardware { power.power_up() }
 
-  short.events.count(event => event.what is :timed_out(_)) == board.size
+  // Each chip's io comes after its core, so it misses a second off too.
+  io_count = board.size / rail_kinds.size
+  short.events.count(event => event.what is :timed_out(_)) == board.size + io_count
     and retry.events.count(event => event.what is :commanded(_)) == board.size
     and retry.events.count(event => event.what == :timed_out(0)) == board.size
     and up.first_failure() is none
     and hardware.output("core1") == 900
+}
+
+// Has one rail collapse while the board comes up, and returns whether the others all turned back at
+// once. The board has to be off, and is left off.
+fn turns_back(edit power: Sequencer, edit hardware: Simulator, board: [Rail]) -> Bool {
+  now = with Regulators = edit hardware { Regulators.now() }
+  hardware.set_fault("pll0", :collapses_at(now + 1us))
+  story = with Regulators = edit hardware { power.power_up() }
+  hardware.set_fault("pll0", none)
+
+  // Every core and pll is on its first step then.
+  chip_count = board.size / rail_kinds.size
+  story.events.count(event => event.at == 1us and event.what == :commanded(0)) == chip_count * 2
+    and story.events.all(event => event.what != :power_good(20))
+    and board.all(rail => hardware.output(rail.name) == 0)
 }
 
 // Runs the even chips and then the odd ones, and returns whether just the right rails were on.
@@ -127,7 +144,8 @@ fn main() -> u8 {
   )
 
   faults_began = Clock.monotonic()
-  if not recovers(edit power, edit hardware, board) {
+  if not turns_back(edit power, edit hardware, board)
+      or not recovers(edit power, edit hardware, board) {
     Log.line("the board didn't back out and come back as it should")
     return 1
   }
