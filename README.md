@@ -135,7 +135,8 @@ reads the interrupts, and a rail's *partners* are the rails that it's coupled to
 - **Small steps.** In every call but `power_down_quickly`, each command is within `max_step` unless
   there's no setting in between, even while backing out.
 - **A quick power-down** never raises a rail, and ends with every rail commanded off, whatever fails.
-  Each of its commands takes a rail as low as the gaps and orders allow, even after a failure.
+  Each of its steps takes a rail as low as the gaps and orders allow, even after a failure, and it
+  sends no second off.
 - **Orders.** A rail doesn't start until each rail before it has been set to its target, has then
   reported power-good there, and has had its settling delay since, by the regulators' clock. A call
   that reports no failure has waited like that for every rail that it moved and left on.
@@ -157,17 +158,18 @@ reads the interrupts, and a rail's *partners* are the rails that it's coupled to
   with every rail commanded off. No index or sum in the sequencer can panic. Its only two `panic`
   lines are lookups in `Sequencer.new`, of names that it has just validated.
 - **Failures.** The interrupts are read before every command. Once a failure is recorded, every
-  command in that call lowers its rail or repeats an off. Two things are always recorded as failures
+  command in that call lowers its rail or is an off. Two things are always recorded as failures
   before the next command: lost power from a rail that's on and meant to stay on, and a step that's
   still unanswered at a wakeup at or after its deadline. `watch` never raises a rail.
 - **Lost rails.** Once a rail that's on reports lost power, none of its steps in that call counts as
   under way, except the one to off.
 - **Unconfirmed rails.** After any call, each rail that it commanded off has reported power-good at
   0 mV since, or is remembered as unconfirmed. Both power-downs, and a `power_up` that isn't
-  refused, command each unconfirmed rail off again, and repeat no other. No rail's level changes until
-  they have all reported power-good at 0 mV after that. `request`, `switch` and `watch` repeat no
-  off, and confirm no rail.
-- **Coupled rails.** No rail is commanded while a partner's step counts as under way.
+  refused, begin by commanding each unconfirmed rail off again, and no other. No rail's level changes
+  until they have all reported power-good at 0 mV after that. `request`, `switch` and `watch` repeat
+  no earlier call's off, and confirm no rail that it left unconfirmed.
+- **Coupled rails.** No rail is commanded while a partner's step counts as under way. That goes for
+  a second off too, and for a rail whose step was cut short.
 
 ## Where the proofs stop
 - A failure counts from the wakeup that brings it. If a rail is lost just after a wakeup, the one
@@ -175,20 +177,26 @@ reads the interrupts, and a rail's *partners* are the rails that it's coupled to
   late power-good still counts if it has arrived by the wakeup.
 - Which steps count as under way is the sequencer's own record. It's only tested that a lost rail
   causes no other delay, and that coupled rails still wait for each other after a failure.
+- They allow second offs and steps that are cut short, but that those happen when they should is only
+  tested.
 - They don't say how long a call takes, even a quick power-down, or that it returns at all. If the
   regulators' clock stands still, it could wait forever.
 - They don't say that a healthy board comes up, since they would allow a failure that's made up.
 - Nothing is proved about the simulator, or about real voltages.
 
 ## What's only tested
-Random boards are driven through random calls, faults and late wakeups, while a referee follows each
-call from the regulators' side (tests/referee.tests). Along with fixed cases, they test:
+Random boards are driven through random calls, faults, lost offs and late wakeups, while a referee
+follows each call from the regulators' side (tests/referee.tests). Along with fixed cases, they test:
 - That coupled rails take turns, and that no rail waits without a reason, so independent ones move
   together, and share a slow bus evenly. A quick power-down doesn't pause at a failure.
 - That a step's deadline is its rail's timeout after the command, and that the sequencer never sleeps
   past a deadline or the end of a settling delay, or with nothing to wait for.
 - That on the way down, a rail waits for those after it to confirm that they're off, or time out.
-  That includes repeated offs.
+  That includes second offs and repeated offs.
+- That just the right rails get a second off, in the right order. Outside a quick power-down, one lost
+  off never leaves a voltage on a healthy rail when a rail before it is commanded off.
+- That a call that has a failure never waits for a step up. Each rising rail is turned back first,
+  oldest step first, and at least to the level that it was leaving.
 - That a rail is only unconfirmed if its off timed out, that it gets just one repeated off in a call,
   and that no board is started while a simulated rail still has a voltage on it.
 - That `held_rails` and `is_switched_on` give the right answers.
@@ -197,14 +205,14 @@ call from the regulators' side (tests/referee.tests). Along with fixed cases, th
   unless a quick power-down's step is too far for its timeout. If one wakeup brings both lost power
   and a timeout, it names the lost power.
 - That the simulated voltages, which trail the commands, keep the gaps and orders too, even if a rail
-  stalls or goes silent. It doesn't hold for a rail that collapses or dips, or that takes longer
-  than its timeout to fall.
+  stalls or goes silent. It doesn't hold for a rail that collapses, dips, misses a command, or takes
+  longer than its timeout to fall.
 
 Drawn changes test that the simulator keeps each interrupt until it's read, that a healthy rail keeps
 up with its slew, and that repeating a rail's command, slew or fault never alters its voltage.
 
-Fixed cases alone test which descriptions `Sequencer.new` refuses, and which rails `no_safe_ramp`
-names.
+Fixed cases alone test which descriptions `Sequencer.new` refuses, which rails `no_safe_ramp` names,
+and what a coarse clock does to a settling delay.
 
 ## Speed
 test/large_board.stet times a board going up and down, with the simulator's own work included. A
