@@ -489,9 +489,16 @@ fn Run.move_to(edit self, edit outputs: Outputs, goal: [Millivolts], pace: Pace)
     if @has_failed { return }
 
     if @next_rail(outputs, goal) is some(rail) {
+      // Nothing is owed out of turn before a failure. Saying so spares the prover a long search.
+      prove @cut_short.is_empty() and @unconfirmed.is_empty()
+      prove every c in outputs.board.rails[rail].couplings {
+        not @holds_partners(outputs.board, c.other(rail))
+      }
+
       spec levels = outputs.levels
       spec phases = @phases
       @start_step(edit outputs, goal, rail, pace)
+      prove @may_skip_turns(outputs)
       proof rises_can_turn_back(
         outputs.board,
         start,
