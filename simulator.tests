@@ -63,6 +63,27 @@ test "a slow output keeps moving while its command, slew or fault is repeated"
   }
 }
 
+test "an output that turns back between two millivolts stays at the last one that it reached"
+    with Regulators = Simulator.new(rails_named(["a"]), slew: 500) {
+  Regulators.set(0, 600)
+  expect Regulators.wait(3us) == woke(3us, []) and Regulators.output("a") == 1
+  Regulators.set(0, 0)
+  for at in [3us, 4us, 5us] {
+    expect Regulators.wait(at) == woke(at, []) and Regulators.output("a") == 1
+  }
+
+  expect Regulators.wait(1s) == woke(6us, [:power_good(0, 0)]) and Regulators.output("a") == 0
+}
+
+test "a rail that collapses on its way to off is only good when it would have got there" {
+  Regulators.set(0, 500)
+  _ = Regulators.wait(1s)
+  Regulators.set(0, 0)
+  Regulators.set_fault("a", :collapses_at(60us))
+  expect Regulators.wait(1s) == woke(60us, [:power_lost(0)]) and Regulators.output("a") == 0
+  expect Regulators.wait(1s) == woke(100us, [:power_good(0, 0)])
+}
+
 test "a misspelled rail is reported" {
   expect Regulators.output("z") is none
   expect Regulators.set_slew("z", 1) fails :unknown_rail("z")

@@ -194,3 +194,85 @@ test "a repeated off drops a rail that missed its commands in one step, whatever
   expect commands(story) == ["io0@100", "rf0@200", "core0@390"]
   expect history(story, "rf").last() == (290us, :power_good(0)) and story.first_failure() is none
 }
+
+test "a switch that needs a second off doesn't hold up an unrelated rail, and isn't kept" {
+  var power = running()
+  Regulators.hardware.set_fault("io", :silent)
+  story = power.switch([Switch { chip: "cpu", is_on: false }])
+  expect history(story, "io") == [
+    (100us, :commanded(0)),
+    (1100us, :timed_out(0)),
+    (1200us, :commanded(0)),
+    (2200us, :timed_out(0)),
+  ]
+  expect history(story, "rf").first() == (1300us, :commanded(800))
+  expect history(story, "core").first() == (2300us, :commanded(700))
+  expect power.is_switched_on("cpu") == true
+}
+
+test "lost power is named ahead of a timeout at the same wakeup, whose second off comes next" {
+  var power = running()
+  Regulators.hardware.set_fault("io", :silent)
+  Regulators.hardware.set_slew("rf", 3000)
+  Regulators.hardware.set_fault("core", :collapses_at(Regulators.now() + 1120us))
+  story = power.power_down()
+  expect story.first_failure() == event_at(1138us, "core", :power_lost)
+  expect story.events.has(event_at(1138us, "io", :timed_out(0)))
+  expect story.events.first_where(event => event.at > 1138us and event.what is :commanded(_))
+    == event_at(1238us, "io", :commanded(0))
+}
+
+test "an off that's lost in a quick power-down leaves its rail on until the next call" {
+  var power = running()
+  Regulators.to_lose = 1
+  story = power.power_down_quickly()
+  expect story.first_failure() == event_at(1100us, "io", :timed_out(0))
+  expect history(story, "core").first() == (1200us, :commanded(0))
+  expect Regulators.voltages() == [0, 1800, 0]
+  expect power.power_down().events
+    == [event_at(100us, "io", :commanded(0)), event_at(280us, "io", :power_good(0))]
+}
+
+test "a refusal leaves a lost rail unnoticed, and even a watch of less than no time finds it" {
+  var power = running()
+  Regulators.hardware.set_fault("core", :collapses_at(Regulators.now()))
+  too_high = rails.Request { chip: "cpu", rail: "core", low: 5000, high: 6000 }
+  expect power.request([too_high]) fails :no_common_setting("core")
+  expect Regulators.voltages() == [0, 1800, 900]
+
+  story = power.watch(-5us)
+  expect story.first_failure() == event_at(0us, "core", :power_lost)
+  expect commands(story).first() == "io0@100" and Regulators.voltages() == [0, 0, 0]
+}
+
+test "a new sequencer takes a running board to be off" {
+  _ = running()
+  var power = Sequencer.new(board, [cpu, radio])
+  expect power.power_down().events.is_empty() and power.power_down_quickly().events.is_empty()
+  expect board.all(rail => power.level(rail.name) == 0)
+  expect Regulators.voltages() == [800, 1800, 900]
+}
+
+test "a chip that's switched off still has its settling delay on a shared rail" {
+  sensor = Chip { name: "sensor", supplies: [Supply { ..core, settle: 500us }] }
+  var power = Sequencer.new(board, [cpu, radio, sensor])
+  _ = power.switch(["sensor", "radio"].map(chip => Switch { chip, is_on: false }))
+  story = power.power_up()
+  expect history(story, "core").last_items(2)
+    == [(880us, :power_good(800)), (1380us, :settled(800))]
+  expect history(story, "io").first() == (1480us, :commanded(1800))
+  expect history(story, "rf").is_empty() and power.held_rails().is_empty()
+}
+
+test "a rail with no settings stays off, unless a chip uses it, and then the board is refused" {
+  with_spare = board + [Rail { ..board[0], name: "spare", settings: [] }]
+  var power = Sequencer.new(with_spare, [cpu, radio])
+  story = power.power_up()
+  expect story.first_failure() is none and history(story, "spare").is_empty()
+  expect Regulators.voltages() == [800, 1800, 900]
+
+  needy = Chip { ..radio, supplies: [rf, Supply { rail: "spare", low: 0, high: 1000 }] }
+  var refused = Sequencer.new(with_spare, [cpu, needy])
+  if each(false, true) { _ = refused.switch([Switch { chip: "radio", is_on: false }]) }
+  expect refused.power_up() fails :no_common_setting("spare")
+}
