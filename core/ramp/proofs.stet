@@ -1,4 +1,4 @@
-// The words and lemmas that only the proofs in ramp.stet need.
+// The words and lemmas that only the ramp's proofs need.
 
 part of ramp
 
@@ -98,6 +98,10 @@ spec fn starts_in_order(
     and every o in board.orders {
       levels[o.then] == 0 or start[o.first] > 0 or levels[o.first] == goal[o.first]
     }
+}
+
+spec fn Run.is_overdue(self, now: Duration) -> Bool {
+  any phase in @phases { phase is :stepping(deadline) and deadline <= now }
 }
 
 spec fn Run.is_idle(self) -> Bool {

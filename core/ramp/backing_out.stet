@@ -1,0 +1,153 @@
+// How a run that has failed gets every rail to off.
+
+part of ramp
+
+// Turns every rail off, without raising any. The rails that this run has raised go back to where
+// they started first, since only the levels at either end of a ramp are known to have a way to off.
+fn Run.back_out(
+  edit self,
+  edit outputs: Outputs,
+  start: [Millivolts],
+  goal: ProofOnly<List<Millivolts>>,
+  pace: Pace,
+) {
+  require @has_failed
+  proved require @fits(outputs), is_between(outputs.levels, start, goal)
+  proved require is_reachable(outputs.board, start), is_reachable(outputs.board, goal)
+  proved require pace is :gentle or every level in goal { level == 0 }
+  proved require pace is :quick or @may_skip_turns(outputs)
+  proved require @cut_short.is_empty(), @can_turn_back(outputs, start)
+
+  claim identical(outputs.board, old outputs.board)
+  claim @has_failed and outputs.is_off() and is_reachable(outputs.board, outputs.levels)
+  claim every rail, level in outputs.levels { is_set_to(old outputs.levels, rail, level) }
+  claim @is_idle() and @follows_offs(outputs, old outputs.levels, old @phases, old @unconfirmed)
+  claim before Regulators.set(rail, level) {
+    rail < start.size and ((pace is :gentle and level == 0) or level < (old outputs.levels)[rail])
+  }
+
+  claim before Regulators.set(_, _) { has_fresh_news() }
+  claim before Regulators.set(rail, level) {
+    (pace is :gentle and level == 0) or is_lowering(old outputs.levels, rail, level)
+  }
+
+  claim before Outputs.step(_, _, _, used) { used == pace }
+
+  // A quick run has raised nothing, and has no time to hold every rail for the steps under way.
+  if pace is :gentle {
+    lowered = List.filled_by(start.size, rail => Millivolts(min(start[rail], outputs.levels[rail])))
+    proof routes.fall_never_sticks(outputs.board, goal, outputs.levels, lowered)
+    @cut_rises_short(outputs, start)
+    prove every rail in @cut_short { has_step(outputs.board, outputs.levels, lowered, rail) } by {
+      routes.step_ignores_other_goals(outputs.board, outputs.levels, start, lowered, rail)
+    }
+
+    @fall_to(edit outputs, lowered, pace)
+  }
+
+  off = outputs.board.all_off()
+  proof routes.fall_never_sticks(outputs.board, start, outputs.levels, off)
+  @fall_to(edit outputs, off, pace)
+  proof routes.route_starts(outputs.board, off, off)
+}
+
+// The same for a run that has failed, and only lowers rails. Later failures are recorded, but don't
+// stop it. The rails that were cut short go first, and then any second offs.
+fn Run.fall_to(edit self, edit outputs: Outputs, goal: [Millivolts], pace: Pace) {
+  require goal.size == outputs.levels.size
+  proved require @fits(outputs), routes.never_sticks(outputs.board, outputs.levels, goal)
+  proved require @has_failed, every rail, level in outputs.levels { goal[rail] <= level }
+  proved require if pace is :quick { @cut_short.is_empty() } else { @may_skip_turns(outputs) }
+  proved require every rail in @cut_short { has_step(outputs.board, outputs.levels, goal, rail) }
+
+  claim identical(outputs.board, old outputs.board) and @fits(outputs)
+  claim @has_failed and outputs.levels == goal and if outputs.is_off() { @is_idle() }
+  claim @cut_short.is_empty() and (pace is :quick or @may_skip_turns(outputs))
+  claim @follows_offs(outputs, old outputs.levels, old @phases, old @unconfirmed)
+  claim every rail, level in outputs.levels { is_set_to(old outputs.levels, rail, level) }
+  claim before Regulators.set(rail, level) {
+    rail < goal.size and ((pace is :gentle and level == 0) or level < (old outputs.levels)[rail])
+  }
+
+  claim before Regulators.set(rail, level) {
+    (pace is :gentle and level == 0) or is_lowering(old outputs.levels, rail, level)
+  }
+
+  claim before Regulators.set(_, _) { has_fresh_news() }
+  claim before Outputs.step(_, _, _, used) { used == pace }
+
+  claim before Outputs.second_off(_, _) { pace is :gentle }
+
+  // Lost rails and overdue steps are treated as they are in `move_to`.
+  claim before Run.time_out_steps(run, held, _) {
+    every rail, level in held.levels {
+      level == 0 or run.phases[rail] is :steady or has_kept_power(old outputs.levels, rail)
+    }
+  }
+
+  claim before Run.note_command(run, _, _) {
+    last Regulators.wait returned wakeup and not run.is_overdue(wakeup.at)
+  }
+
+  var until = @began
+  loop {
+    invariant @fits(outputs) and @has_failed
+    invariant is_between(outputs.levels, old outputs.levels, goal)
+    invariant if pace is :quick { @cut_short.is_empty() } else { @may_skip_turns(outputs) }
+    invariant every rail in @cut_short { has_step(outputs.board, outputs.levels, goal, rail) }
+    invariant every rail, level in outputs.levels { is_set_to(old outputs.levels, rail, level) }
+    invariant @follows_offs(outputs, old outputs.levels, old @phases, old @unconfirmed)
+    invariant every rail, level in outputs.levels {
+      level == 0 or @has_lost_power[rail] or has_kept_power(old outputs.levels, rail)
+    }
+
+    wakeup = Regulators.wait(until)
+    @take_interrupts(outputs, goal, wakeup)
+    prove pace is :quick or @may_skip_turns(outputs)
+    @time_out_steps(outputs, wakeup.at)
+    prove pace is :quick or @may_skip_turns(outputs)
+    @end_settling(outputs, wakeup.at)
+    prove pace is :quick or @may_skip_turns(outputs)
+    prove every rail, level in outputs.levels { is_set_to(old outputs.levels, rail, level) }
+    prove @follows_offs(outputs, old outputs.levels, old @phases, old @unconfirmed)
+
+    until = @began
+    if not @cut_short.is_empty() {
+      @turn_back(edit outputs, goal)
+      prove every i, level in outputs.levels { is_set_to(old outputs.levels, i, level) }
+      prove @follows_offs(outputs, old outputs.levels, old @phases, old @unconfirmed)
+    } else if @next_second_off(outputs, pace) is some(place) {
+      @send_second_off(outputs, place)
+      prove every i, level in outputs.levels { is_set_to(old outputs.levels, i, level) }
+      prove @follows_offs(outputs, old outputs.levels, old @phases, old @unconfirmed)
+    } else if @next_rail(outputs, goal) is some(rail) {
+      @start_step(edit outputs, goal, rail, pace)
+      prove every i, level in outputs.levels { is_set_to(old outputs.levels, i, level) }
+      prove @follows_offs(outputs, old outputs.levels, old @phases, old @unconfirmed)
+      prove pace is :quick or @may_skip_turns(outputs)
+    } else if @may_back_out_further(outputs, goal) {
+      return
+    } else {
+      until = @next_deadline() else break
+    }
+  }
+
+  prove not routes.can_move(outputs.board, outputs.levels, goal)
+  prove outputs.levels == goal by {
+    unfold routes.never_sticks(outputs.board, old outputs.levels, goal)
+  }
+}
+
+// Whether backing out has got to a goal that's short of off, and only second offs are under way.
+// Those hold up their partners and the rails before them, but not the whole board.
+fn Run.may_back_out_further(self, outputs: Outputs, goal: [Millivolts]) -> Bool {
+  proved require @fits(outputs)
+
+  claim if result { outputs.levels == goal and not outputs.is_off() }
+
+  for rail, phase in @phases {
+    if phase is not :steady and not @has_had_second_off[rail] { return false }
+  }
+
+  outputs.levels == goal and not outputs.is_off()
+}

@@ -1,0 +1,122 @@
+// When a run wakes, and what it makes of the interrupts and of the deadlines that have passed.
+
+part of ramp
+
+// Ignores an interrupt that's a repeat, a late answer, or from a regulator that isn't on our list.
+fn Run.take_interrupts(edit self, outputs: Outputs, goal: [Millivolts], wakeup: Wakeup) {
+  proved require @fits(outputs), goal.size == @phases.size
+
+  claim @fits(outputs) and if old @has_failed { @has_failed }
+  claim every rail, phase in @phases {
+    phase == (old @phases)[rail]
+      or (@has_failed and outputs.levels[rail] > 0 and phase is :steady)
+      or (wakeup.interrupts.has(:power_good(rail, outputs.levels[rail]))
+        and if 0 < outputs.levels[rail] == goal[rail] {
+          phase is :settling(end) and end == wakeup.at + outputs.board.rails[rail].settle
+        } else {
+          phase is :steady
+        })
+  }
+
+  claim if is_failure_recorded() { @has_failed }
+  claim if (old self).may_skip_turns(outputs) { @may_skip_turns(outputs) }
+  claim every rail, level in outputs.levels {
+    if level > 0 and wakeup.interrupts.has(:power_lost(rail)) { @has_lost_power[rail] }
+  }
+
+  for interrupt in wakeup.interrupts {
+    match interrupt {
+      :power_good(rail, level) => if @phases.get(rail) is some(:stepping(_))
+          and level == outputs.levels[rail] {
+        @record(outputs, wakeup.at, rail, :power_good(level))
+        has_arrived = level == goal[rail] and level > 0
+        settle = outputs.board.rails[rail].settle
+        @phases[rail] = if has_arrived { :settling(wakeup.at + settle) } else { :steady }
+      }
+      // A rail that has been turned off is meant to lose power.
+      :power_lost(rail) => if outputs.levels.get(rail) is some(level) and level > 0 {
+        @record(outputs, wakeup.at, rail, :power_lost)
+        @has_lost_power[rail] = true
+        @phases[rail] = :steady
+      }
+    }
+  }
+}
+
+fn Run.time_out_steps(edit self, outputs: Outputs, now: Duration) {
+  proved require @fits(outputs)
+
+  claim @fits(outputs) and not @is_overdue(now) and @has_lost_power == old @has_lost_power
+  claim @has_failed == (old @has_failed or (old self).is_overdue(now))
+  claim @has_failed or (@phases == old @phases and not is_failure_recorded())
+  claim every rail, phase in @phases {
+    phase == (old @phases)[rail]
+      or (phase is :steady and (outputs.levels[rail] > 0 or @unconfirmed.has(rail)))
+  }
+
+  claim every rail in @unconfirmed {
+    (old @unconfirmed).has(rail)
+      or (outputs.levels[rail] == 0 and (old @phases)[rail] is :stepping(_))
+  }
+
+  claim if (old self).may_skip_turns(outputs) { @may_skip_turns(outputs) }
+
+  var overdue = List<(Duration, Size)>()
+  for rail, phase in @phases {
+    invariant overdue.is_empty() or @is_overdue(now)
+    invariant every entry in overdue { entry.1 < rail and @phases[entry.1] is :stepping(_) }
+    invariant every i in 0..rail {
+      if @phases[i] is :stepping(due) and due <= now { overdue.has((due, i)) }
+    }
+
+    if phase is :stepping(deadline) and deadline <= now { overdue.push((deadline, rail)) }
+  }
+
+  overdue.sort()  // After a late wakeup, the rail that failed first still has to come first.
+  for (_, rail) in overdue {
+    invariant every i in @unconfirmed {
+      (old @unconfirmed).has(i) or (outputs.levels[i] == 0 and (old @phases)[i] is :stepping(_))
+    }
+
+    @record(outputs, now, rail, :timed_out(outputs.levels[rail]))
+    if outputs.levels[rail] == 0 { @unconfirmed.push(rail) }
+    @phases[rail] = :steady
+  }
+}
+
+// After a failure the rails are on their way to off, so nothing waits for them to settle.
+fn Run.end_settling(edit self, outputs: Outputs, now: Duration) {
+  proved require @fits(outputs)
+
+  claim @fits(outputs) and @has_failed == old @has_failed and not is_failure_recorded()
+  claim if @is_overdue(now) { (old self).is_overdue(now) }
+  claim every rail, phase in @phases { phase is :steady or phase == (old @phases)[rail] }
+  claim if (old self).may_skip_turns(outputs) { @may_skip_turns(outputs) }
+  claim every rail, phase in old @phases {
+    if phase is :stepping(_) { @phases[rail] == phase }
+  }
+
+  claim every rail, phase in @phases {
+    @has_failed
+      or phase == (old @phases)[rail]
+      or (phase is :steady and (old @phases)[rail] is :settling(end) and end <= now)
+  }
+
+  for rail in 0..@phases.size {
+    if @phases[rail] is :settling(until) and (until <= now or @has_failed) {
+      if not @has_failed { @record(outputs, now, rail, :settled(outputs.levels[rail])) }
+      @phases[rail] = :steady
+    }
+  }
+}
+
+fn Run.next_deadline(self) -> Duration? {
+  claim (result is none) == @is_idle()
+
+  var soonest: Duration? = none
+  for phase in @phases {
+    if phase is :stepping(until) | :settling(until) { soonest = min(soonest else until, until) }
+  }
+
+  soonest
+}
