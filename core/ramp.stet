@@ -2,9 +2,6 @@
 //
 // This file is the outline of a call. It repeats the offs that earlier calls left unconfirmed,
 // moves the rails towards the goal, and backs out if one fails. The parts in ramp/ do that work.
-//
-// Each wakeup sends at most one command, since a command takes time on a bus, and a rail may fail
-// meanwhile.
 
 part ramp/wakeups, ramp/turns, ramp/repeated_offs, ramp/backing_out, ramp/out_of_turn, ramp/proofs
 
@@ -37,6 +34,8 @@ type Run {
   unconfirmed: List<Size> = [],
   timeline: Timeline = Timeline {},
   has_failed: Bool = false,
+  // Whether the latest wakeup has led to no command, so that there's nothing to do but wait.
+  may_sleep: Bool = false,
 }
   claim @has_failed == @timeline.events.any(event => event.what.is_failure())
   claim @has_failed or @unconfirmed.is_empty()
@@ -243,7 +242,7 @@ fn Run.note_command(edit self, outputs: Outputs, rail: Size) {
   proved require @fits(outputs), rail < @phases.size
 
   claim @fits(outputs) and @has_failed == old @has_failed and not is_failure_recorded()
-  claim @phases == (old @phases).with_item_at(rail, @phases[rail])
+  claim @phases == (old @phases).with_item_at(rail, @phases[rail]) and not @may_sleep
   claim if outputs.levels[rail] > 0 and @has_lost_power[rail] {
     @phases[rail] is :steady
   } else {
@@ -253,6 +252,7 @@ fn Run.note_command(edit self, outputs: Outputs, rail: Size) {
   level = outputs.levels[rail]
   now = Regulators.now()  // The time that the bus took doesn't count against the regulator.
   @record(outputs, now, rail, :commanded(level))
+  @may_sleep = false
   is_awaited = level == 0 or not @has_lost_power[rail]
   @phases[rail] = if is_awaited {
     :stepping(now + outputs.board.rails[rail].timeout)

@@ -51,8 +51,8 @@ fn Run.back_out(
   proof routes.route_starts(outputs.board, off, off)
 }
 
-// The same for a run that has failed, and only lowers rails. Later failures are recorded, but don't
-// stop it. The rails that were cut short go first, and then any second offs.
+// Lowers the rails of a run that has failed until they're at the goal. The rails that were cut
+// short go first, and then any second offs. Later failures are recorded, but don't stop it.
 fn Run.fall_to(edit self, edit outputs: Outputs, goal: [Millivolts], pace: Pace) {
   require goal.size == outputs.levels.size
   proved require @fits(outputs), routes.never_sticks(outputs.board, outputs.levels, goal)
@@ -89,8 +89,12 @@ fn Run.fall_to(edit self, edit outputs: Outputs, goal: [Millivolts], pace: Pace)
     last Regulators.wait returned wakeup and not run.is_overdue(wakeup.at)
   }
 
-  var until = @began
+  // It's never left with nothing to send and nothing to wait for.
+  claim before Run.wake(run, _, _) { not run.may_sleep or not run.is_idle() }
+
+  @may_sleep = false  // The goal is new, so a command may be due at once.
   loop {
+    invariant not @may_sleep or not @is_idle()
     invariant @fits(outputs) and @has_failed
     invariant is_between(outputs.levels, old outputs.levels, goal)
     invariant if pace is :quick { @cut_short.is_empty() } else { @may_skip_turns(outputs) }
@@ -101,17 +105,11 @@ fn Run.fall_to(edit self, edit outputs: Outputs, goal: [Millivolts], pace: Pace)
       level == 0 or @has_lost_power[rail] or has_kept_power(old outputs.levels, rail)
     }
 
-    wakeup = Regulators.wait(until)
-    @take_interrupts(outputs, goal, wakeup)
-    prove pace is :quick or @may_skip_turns(outputs)
-    @time_out_steps(outputs, wakeup.at)
-    prove pace is :quick or @may_skip_turns(outputs)
-    @end_settling(outputs, wakeup.at)
+    _ = @wake(outputs, goal)
     prove pace is :quick or @may_skip_turns(outputs)
     prove every rail, level in outputs.levels { is_set_to(old outputs.levels, rail, level) }
     prove @follows_offs(outputs, old outputs.levels, old @phases, old @unconfirmed)
 
-    until = @began
     if not @cut_short.is_empty() {
       @turn_back(edit outputs, goal)
       prove every i, level in outputs.levels { is_set_to(old outputs.levels, i, level) }
@@ -125,29 +123,30 @@ fn Run.fall_to(edit self, edit outputs: Outputs, goal: [Millivolts], pace: Pace)
       prove every i, level in outputs.levels { is_set_to(old outputs.levels, i, level) }
       prove @follows_offs(outputs, old outputs.levels, old @phases, old @unconfirmed)
       prove pace is :quick or @may_skip_turns(outputs)
-    } else if @may_back_out_further(outputs, goal) {
-      return
     } else {
-      until = @next_deadline() else break
-    }
-  }
+      prove if @is_idle() { outputs.levels == goal } by {
+        unfold routes.never_sticks(outputs.board, old outputs.levels, goal)
+      }
 
-  prove not routes.can_move(outputs.board, outputs.levels, goal)
-  prove outputs.levels == goal by {
-    unfold routes.never_sticks(outputs.board, old outputs.levels, goal)
+      if @has_fallen_to(outputs, goal) { break }
+    }
   }
 }
 
-// Whether backing out has got to a goal that's short of off, and only second offs are under way.
-// Those hold up their partners and the rails before them, but not the whole board.
-fn Run.may_back_out_further(self, outputs: Outputs, goal: [Millivolts]) -> Bool {
+// Whether the rails are at the goal, and their steps are over. A second off only holds up its
+// partners and the rails before it, so it isn't waited for here until the whole board is off.
+fn Run.has_fallen_to(self, outputs: Outputs, goal: [Millivolts]) -> Bool {
   proved require @fits(outputs)
 
-  claim if result { outputs.levels == goal and not outputs.is_off() }
+  claim if result {
+    outputs.levels == goal and if outputs.is_off() { @is_idle() }
+  }
+
+  claim if outputs.levels == goal and @is_idle() { result }
 
   for rail, phase in @phases {
     if phase is not :steady and not @has_had_second_off[rail] { return false }
   }
 
-  outputs.levels == goal and not outputs.is_off()
+  outputs.levels == goal and (@is_idle() or not outputs.is_off())
 }

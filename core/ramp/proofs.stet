@@ -104,10 +104,6 @@ spec fn Run.is_overdue(self, now: Duration) -> Bool {
   any phase in @phases { phase is :stepping(deadline) and deadline <= now }
 }
 
-spec fn Run.is_idle(self) -> Bool {
-  every phase in @phases { phase is :steady }
-}
-
 // Whether a rail has a step, and need not wait for its last one, a rail before it or a partner.
 spec fn Run.may_go(self, outputs: Outputs, goal: [Millivolts], rail: Size) -> Bool {
   rail < @phases.size

@@ -24,7 +24,7 @@ fn Run.repeat_offs(edit self, outputs: Outputs, rails: [Size]) {
       and every c in outputs.board.rails[rail].couplings { run.phases[c.other(rail)] is :steady }
   }
 
-  var queue = copy rails, until = @began
+  var queue = copy rails
   loop {
     invariant @fits(outputs) and outputs.may_be_unconfirmed(queue)
     invariant every rail in queue { rails.has(rail) }
@@ -34,16 +34,13 @@ fn Run.repeat_offs(edit self, outputs: Outputs, rails: [Size]) {
       phase is :stepping(_) or @unconfirmed.has(rail) or has_answered_off(rail)
     }
 
-    wakeup = Regulators.wait(until)
-    @take_interrupts(outputs, outputs.levels, wakeup)
-    @time_out_steps(outputs, wakeup.at)
+    _ = @wake(outputs, outputs.levels)
     if @next_repeat(outputs, queue) is some(place) {
       rail = queue.remove(place)
       outputs.repeat_off(rail)
       @note_command(outputs, rail)
-      until = @began
-    } else {
-      until = @next_deadline() else break
+    } else if @is_idle() {
+      break
     }
   }
 

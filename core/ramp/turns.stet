@@ -7,7 +7,8 @@
 
 part of ramp
 
-// Stops short at the run's first failure.
+// Steps the rails in their turns until they have all settled at the goal, or else until the run's
+// first failure, which leaves them wherever they have got to.
 fn Run.move_to(edit self, edit outputs: Outputs, goal: [Millivolts], pace: Pace) {
   require goal.size == outputs.levels.size
   proved require @fits(outputs), routes.never_sticks(outputs.board, outputs.levels, goal)
@@ -55,7 +56,6 @@ fn Run.move_to(edit self, edit outputs: Outputs, goal: [Millivolts], pace: Pace)
 
   spec start = outputs.levels
   prove @may_skip_turns(outputs)
-  var until = @began  // That has passed, so a wait for it only collects what's pending.
   loop {
     invariant @fits(outputs) and not @has_failed
     invariant @follows_offs(outputs, old outputs.levels, old @phases, old @unconfirmed)
@@ -83,12 +83,8 @@ fn Run.move_to(edit self, edit outputs: Outputs, goal: [Millivolts], pace: Pace)
     invariant @can_turn_back(outputs, old outputs.levels)
     invariant starts_in_order(outputs.board, old outputs.levels, goal, outputs.levels)
 
-    wakeup = Regulators.wait(until)
-    @take_interrupts(outputs, goal, wakeup)
-    prove @may_skip_turns(outputs)
-    @time_out_steps(outputs, wakeup.at)
-    prove @may_skip_turns(outputs)
-    @end_settling(outputs, wakeup.at)
+    now = @wake(outputs, goal)
+    @end_settling(outputs, now)
     prove @may_skip_turns(outputs)
     if @has_failed { return }
 
@@ -112,9 +108,8 @@ fn Run.move_to(edit self, edit outputs: Outputs, goal: [Millivolts], pace: Pace)
         rail,
         outputs.levels[rail],
       )
-      until = @began
-    } else {
-      until = @next_deadline() else break
+    } else if @is_idle() {
+      break
     }
   }
 

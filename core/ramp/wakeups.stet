@@ -1,6 +1,23 @@
 // When a run wakes, and what it makes of the interrupts and of the deadlines that have passed.
+//
+// Each wakeup leads to at most one command, since a command takes time on a bus, and a rail may
+// fail meanwhile.
 
 part of ramp
+
+// Reads the interrupts, times out the steps that are overdue, and returns the time. If there's
+// nothing to do but wait, it first sleeps until an interrupt comes or the next phase runs out.
+fn Run.wake(edit self, outputs: Outputs, goal: [Millivolts]) -> Duration {
+  proved require @fits(outputs), goal.size == @phases.size
+
+  // The port doesn't sleep for a time that has passed, such as the start of the call.
+  until = if @may_sleep and @next_deadline() is some(deadline) { deadline } else { @began }
+  wakeup = Regulators.wait(until)
+  @take_interrupts(outputs, goal, wakeup)
+  @time_out_steps(outputs, wakeup.at)
+  @may_sleep = true
+  wakeup.at
+}
 
 // Ignores an interrupt that's a repeat, a late answer, or from a regulator that isn't on our list.
 fn Run.take_interrupts(edit self, outputs: Outputs, goal: [Millivolts], wakeup: Wakeup) {
@@ -29,9 +46,9 @@ fn Run.take_interrupts(edit self, outputs: Outputs, goal: [Millivolts], wakeup: 
       :power_good(rail, level) => if @phases.get(rail) is some(:stepping(_))
           and level == outputs.levels[rail] {
         @record(outputs, wakeup.at, rail, :power_good(level))
-        has_arrived = level == goal[rail] and level > 0
+        must_settle = level == goal[rail] and level > 0 and not @has_failed
         settle = outputs.board.rails[rail].settle
-        @phases[rail] = if has_arrived { :settling(wakeup.at + settle) } else { :steady }
+        @phases[rail] = if must_settle { :settling(wakeup.at + settle) } else { :steady }
       }
       // A rail that has been turned off is meant to lose power.
       :power_lost(rail) => if outputs.levels.get(rail) is some(level) and level > 0 {
@@ -108,6 +125,13 @@ fn Run.end_settling(edit self, outputs: Outputs, now: Duration) {
       @phases[rail] = :steady
     }
   }
+}
+
+// Whether no rail is in the middle of a step or a settling delay.
+fn Run.is_idle(self) -> Bool {
+  claim result == every phase in @phases { phase is :steady }
+
+  @phases.all(phase => phase is :steady)
 }
 
 fn Run.next_deadline(self) -> Duration? {
