@@ -17,20 +17,28 @@ import ./traffic {
   is_lowering, is_never_lost, is_set_to, may_start,
 }
 
-// The time is when the phase runs out, on the regulators' clock.
-type Phase = steady | stepping(Duration) | settling(Duration)
+type Phase =
+  | steady
+  // The rail has had a command, and its power-good is awaited.
+  | stepping(Step)
+  // The rail is good at its goal, and will have settled at this time.
+  | settling(Duration)
+
+// Times are on the regulators' clock. A second off or a repeated one is a resent off.
+data Step { deadline: Duration, is_resent_off: Bool }
+
+fn Phase.is_awaiting_resent_off(self) -> Bool { self is :stepping(step) and step.is_resent_off }
 
 // What one call of a sequencer keeps track of.
 type Run {
   began: Duration,
+  pace: Pace,
   phases: List<Phase>,
-  // For each rail, how long the timeline was just after its latest step. A repeated off isn't one.
+  // For each rail, how long the timeline was just after its latest step. A resent off isn't one.
   last_turns: List<Size>,
   has_lost_power: List<Bool>,
-  has_had_second_off: List<Bool>,
-  // The rails that were rising at the first failure and have yet to turn back, oldest step first.
-  cut_short: List<Size> = [],
-  // The rails whose latest off has timed out in this call.
+  owed: Owed = Owed {},
+  // The rails whose last off in this call has timed out, for the next call to repeat.
   unconfirmed: List<Size> = [],
   timeline: Timeline = Timeline {},
   has_failed: Bool = false,
@@ -39,11 +47,13 @@ type Run {
 }
   claim @has_failed == @timeline.events.any(event => event.what.is_failure())
   claim @has_failed or @unconfirmed.is_empty()
+  claim @owed.is_empty() or (@has_failed and @pace is :gentle)
   claim every rail in @unconfirmed { rail < @phases.size }
+  claim every method { @pace == old @pace }
   // A rail that has lost power is never trusted again in the same call.
   claim every method { (old self).has_no_loss_beyond(self) }
-  // Nor is one whose off has timed out, except by way of a second off.
-  claim every method except [reach, back_out, fall_to, send_second_off] {
+  // Nor is one that's unconfirmed.
+  claim every method {
     every rail in old @unconfirmed { @unconfirmed.has(rail) }
   }
 
@@ -69,7 +79,7 @@ pub fn ramp(
   claim if result.first_failure() is none { unconfirmed.is_empty() }
 
   // No level changes until every unconfirmed rail has been commanded off again, and has answered.
-  claim before Run.reach(_, _, _, _) {
+  claim before Run.reach(_, _, _) {
     every rail in old unconfirmed { Regulators.set(rail) called and has_answered_off(rail) }
   }
 
@@ -106,9 +116,9 @@ pub fn ramp(
   claim Run.reach.calls.size <= 1
   claim if result.first_failure() is none { Run.reach called }
 
-  var run = Run.begin(goal.size)
+  var run = Run.begin(goal.size, pace)
   if not unconfirmed.is_empty() { run.repeat_offs(outputs, unconfirmed) }
-  if not run.has_failed { run.reach(edit outputs, goal, pace) }
+  if not run.has_failed { run.reach(edit outputs, goal) }
   unconfirmed = run.unconfirmed
   take run.timeline
 }
@@ -148,7 +158,7 @@ pub fn watch(edit outputs: Outputs, edit unconfirmed: List<Size>, duration: Dura
   }
 
   start = outputs.levels
-  var run = Run.begin(start.size)
+  var run = Run.begin(start.size, :gentle)
   until = run.began + duration
   loop {
     wakeup = Regulators.wait(until)
@@ -156,19 +166,17 @@ pub fn watch(edit outputs: Outputs, edit unconfirmed: List<Size>, duration: Dura
     if run.has_failed or wakeup.at >= until { break }
   }
 
-  if run.has_failed {
-    run.back_out(edit outputs, start, proof_only(start), :gentle)
-  }
+  if run.has_failed { run.back_out(edit outputs, start, proof_only(start)) }
 
   unconfirmed.extend(run.unconfirmed)
   take run.timeline
 }
 
 // Takes every rail to its goal, or else backs out to off at the first failure.
-fn Run.reach(edit self, edit outputs: Outputs, goal: [Millivolts], pace: Pace) {
+fn Run.reach(edit self, edit outputs: Outputs, goal: [Millivolts]) {
   require goal.size == outputs.levels.size
-  proved require @fits(outputs), @is_idle(), not @has_failed, @cut_short.is_empty()
-  proved require pace is :gentle or every level in goal { level == 0 }
+  proved require @fits(outputs), @is_idle(), not @has_failed
+  proved require @pace is :gentle or every level in goal { level == 0 }
   proved require is_reachable(outputs.board, outputs.levels), is_reachable(outputs.board, goal)
 
   claim identical(outputs.board, old outputs.board)
@@ -197,9 +205,9 @@ fn Run.reach(edit self, edit outputs: Outputs, goal: [Millivolts], pace: Pace) {
       or is_lowering(old outputs.levels, rail, level)
   }
 
-  claim before Outputs.step(_, _, _, used) { used == pace }
+  claim before Outputs.step(_, _, _, used) { used == old @pace }
   claim before Regulators.set(rail, level) {
-    pace is :gentle or is_lowering(old outputs.levels, rail, level)
+    old @pace is :gentle or is_lowering(old outputs.levels, rail, level)
   }
 
   claim before Regulators.set(rail, _) { rail < goal.size }
@@ -211,9 +219,9 @@ fn Run.reach(edit self, edit outputs: Outputs, goal: [Millivolts], pace: Pace) {
 
   start = outputs.levels
   proof routes.ramp_never_sticks(outputs.board, start, goal)
-  @move_to(edit outputs, goal, pace)
+  @move_to(edit outputs, goal)
   prove every rail, level in outputs.levels { is_set_to(start, rail, level) }
-  if @has_failed { @back_out(edit outputs, start, proof_only(goal), pace) }
+  if @has_failed { @back_out(edit outputs, start, proof_only(goal)) }
 }
 
 // Whether no failure has been recorded, and no rail that's meant to stay on has reported lost power
@@ -227,18 +235,18 @@ spec fn is_failure_recorded() -> Bool {
   any Run.record(what: what) returned _ { what is :timed_out(_) | :power_lost }
 }
 
-fn Run.begin(rail_count: Size) -> Run {
+fn Run.begin(rail_count: Size, pace: Pace) -> Run {
   Run {
     began: Regulators.now(),
+    pace,
     phases: List.filled(rail_count, Phase.steady),
     last_turns: List.filled(rail_count, 0),
     has_lost_power: List.filled(rail_count, false),
-    has_had_second_off: List.filled(rail_count, false),
   }
 }
 
 // Records the command that a rail has just been given, and starts its timeout.
-fn Run.note_command(edit self, outputs: Outputs, rail: Size) {
+fn Run.note_command(edit self, outputs: Outputs, rail: Size, is_resent_off: Bool) {
   proved require @fits(outputs), rail < @phases.size
 
   claim @fits(outputs) and @has_failed == old @has_failed and not is_failure_recorded()
@@ -246,7 +254,7 @@ fn Run.note_command(edit self, outputs: Outputs, rail: Size) {
   claim if outputs.levels[rail] > 0 and @has_lost_power[rail] {
     @phases[rail] is :steady
   } else {
-    @phases[rail] is :stepping(_)
+    @phases[rail] is :stepping(step) and step.is_resent_off == is_resent_off
   }
 
   level = outputs.levels[rail]
@@ -255,7 +263,7 @@ fn Run.note_command(edit self, outputs: Outputs, rail: Size) {
   @may_sleep = false
   is_awaited = level == 0 or not @has_lost_power[rail]
   @phases[rail] = if is_awaited {
-    :stepping(now + outputs.board.rails[rail].timeout)
+    :stepping(Step { deadline: now + outputs.board.rails[rail].timeout, is_resent_off })
   } else {
     :steady
   }

@@ -9,74 +9,79 @@ fn Run.back_out(
   edit outputs: Outputs,
   start: [Millivolts],
   goal: ProofOnly<List<Millivolts>>,
-  pace: Pace,
 ) {
   require @has_failed
   proved require @fits(outputs), is_between(outputs.levels, start, goal)
   proved require is_reachable(outputs.board, start), is_reachable(outputs.board, goal)
-  proved require pace is :gentle or every level in goal { level == 0 }
-  proved require pace is :quick or @may_skip_turns(outputs)
-  proved require @cut_short.is_empty(), @can_turn_back(outputs, start)
+  proved require @pace is :gentle or every level in goal { level == 0 }
+  proved require @keeps_partners_still(outputs)
+  proved require @owed.turn_backs.is_empty(), @can_turn_back(outputs, start)
 
   claim identical(outputs.board, old outputs.board)
   claim @has_failed and outputs.is_off() and is_reachable(outputs.board, outputs.levels)
   claim every rail, level in outputs.levels { is_set_to(old outputs.levels, rail, level) }
-  claim @is_idle() and @follows_offs(outputs, old outputs.levels, old @phases, old @unconfirmed)
+  claim @is_idle() and @owed.is_empty() and @follows_offs(outputs, old outputs.levels, old self)
   claim before Regulators.set(rail, level) {
-    rail < start.size and ((pace is :gentle and level == 0) or level < (old outputs.levels)[rail])
+    rail < start.size
+      and ((old @pace is :gentle and level == 0) or level < (old outputs.levels)[rail])
   }
 
   claim before Regulators.set(_, _) { has_fresh_news() }
   claim before Regulators.set(rail, level) {
-    (pace is :gentle and level == 0) or is_lowering(old outputs.levels, rail, level)
+    (old @pace is :gentle and level == 0) or is_lowering(old outputs.levels, rail, level)
   }
 
-  claim before Outputs.step(_, _, _, used) { used == pace }
+  claim before Outputs.step(_, _, _, used) { used == old @pace }
 
   // A quick run has raised nothing, and has no time to hold every rail for the steps under way.
-  if pace is :gentle {
+  if @pace is :gentle {
     lowered = List.filled_by(start.size, rail => Millivolts(min(start[rail], outputs.levels[rail])))
     proof routes.fall_never_sticks(outputs.board, goal, outputs.levels, lowered)
     @cut_rises_short(outputs, start)
-    prove every rail in @cut_short { has_step(outputs.board, outputs.levels, lowered, rail) } by {
+    prove every rail in @owed.turn_backs {
+      has_step(outputs.board, outputs.levels, lowered, rail)
+    } by {
       routes.step_ignores_other_goals(outputs.board, outputs.levels, start, lowered, rail)
     }
 
-    @fall_to(edit outputs, lowered, pace)
+    @fall_to(edit outputs, lowered)
   }
 
   off = outputs.board.all_off()
   proof routes.fall_never_sticks(outputs.board, start, outputs.levels, off)
-  @fall_to(edit outputs, off, pace)
+  @fall_to(edit outputs, off)
   proof routes.route_starts(outputs.board, off, off)
 }
 
-// Lowers the rails of a run that has failed until they're at the goal. The rails that were cut
-// short go first, and then any second offs. Later failures are recorded, but don't stop it.
-fn Run.fall_to(edit self, edit outputs: Outputs, goal: [Millivolts], pace: Pace) {
+// Lowers the rails of a run that has failed until they're at the goal. Whatever is owed out of turn
+// goes first. Later failures are recorded, but don't stop it.
+fn Run.fall_to(edit self, edit outputs: Outputs, goal: [Millivolts]) {
   require goal.size == outputs.levels.size
   proved require @fits(outputs), routes.never_sticks(outputs.board, outputs.levels, goal)
   proved require @has_failed, every rail, level in outputs.levels { goal[rail] <= level }
-  proved require if pace is :quick { @cut_short.is_empty() } else { @may_skip_turns(outputs) }
-  proved require every rail in @cut_short { has_step(outputs.board, outputs.levels, goal, rail) }
+  proved require @keeps_partners_still(outputs)
+  proved require every rail in @owed.turn_backs {
+    has_step(outputs.board, outputs.levels, goal, rail)
+  }
 
   claim identical(outputs.board, old outputs.board) and @fits(outputs)
   claim @has_failed and outputs.levels == goal and if outputs.is_off() { @is_idle() }
-  claim @cut_short.is_empty() and (pace is :quick or @may_skip_turns(outputs))
-  claim @follows_offs(outputs, old outputs.levels, old @phases, old @unconfirmed)
+  claim @owed.is_empty() and @keeps_partners_still(outputs)
+  claim @follows_offs(outputs, old outputs.levels, old self)
   claim every rail, level in outputs.levels { is_set_to(old outputs.levels, rail, level) }
   claim before Regulators.set(rail, level) {
-    rail < goal.size and ((pace is :gentle and level == 0) or level < (old outputs.levels)[rail])
+    rail < goal.size
+      and ((old @pace is :gentle and level == 0) or level < (old outputs.levels)[rail])
   }
 
   claim before Regulators.set(rail, level) {
-    (pace is :gentle and level == 0) or is_lowering(old outputs.levels, rail, level)
+    (old @pace is :gentle and level == 0) or is_lowering(old outputs.levels, rail, level)
   }
 
   claim before Regulators.set(_, _) { has_fresh_news() }
-  claim before Outputs.step(_, _, _, used) { used == pace }
+  claim before Outputs.step(_, _, _, used) { used == old @pace }
 
-  claim before Outputs.second_off(_, _) { pace is :gentle }
+  claim before Outputs.second_off(_, _) { old @pace is :gentle }
 
   // Lost rails and overdue steps are treated as they are in `move_to`.
   claim before Run.time_out_steps(run, held, _) {
@@ -85,7 +90,7 @@ fn Run.fall_to(edit self, edit outputs: Outputs, goal: [Millivolts], pace: Pace)
     }
   }
 
-  claim before Run.note_command(run, _, _) {
+  claim before Run.note_command(run, _, _, _) {
     last Regulators.wait returned wakeup and not run.is_overdue(wakeup.at)
   }
 
@@ -97,32 +102,28 @@ fn Run.fall_to(edit self, edit outputs: Outputs, goal: [Millivolts], pace: Pace)
     invariant not @may_sleep or not @is_idle()
     invariant @fits(outputs) and @has_failed
     invariant is_between(outputs.levels, old outputs.levels, goal)
-    invariant if pace is :quick { @cut_short.is_empty() } else { @may_skip_turns(outputs) }
-    invariant every rail in @cut_short { has_step(outputs.board, outputs.levels, goal, rail) }
+    invariant @keeps_partners_still(outputs)
+    invariant every rail in @owed.turn_backs { has_step(outputs.board, outputs.levels, goal, rail) }
     invariant every rail, level in outputs.levels { is_set_to(old outputs.levels, rail, level) }
-    invariant @follows_offs(outputs, old outputs.levels, old @phases, old @unconfirmed)
+    invariant @follows_offs(outputs, old outputs.levels, old self)
     invariant every rail, level in outputs.levels {
       level == 0 or @has_lost_power[rail] or has_kept_power(old outputs.levels, rail)
     }
 
     _ = @wake(outputs, goal)
-    prove pace is :quick or @may_skip_turns(outputs)
+    prove @keeps_partners_still(outputs)
     prove every rail, level in outputs.levels { is_set_to(old outputs.levels, rail, level) }
-    prove @follows_offs(outputs, old outputs.levels, old @phases, old @unconfirmed)
+    prove @follows_offs(outputs, old outputs.levels, old self)
 
-    if not @cut_short.is_empty() {
-      @turn_back(edit outputs, goal)
+    if not @owed.is_empty() {
+      @send_owed(edit outputs, goal)
       prove every i, level in outputs.levels { is_set_to(old outputs.levels, i, level) }
-      prove @follows_offs(outputs, old outputs.levels, old @phases, old @unconfirmed)
-    } else if @next_second_off(outputs, pace) is some(place) {
-      @send_second_off(outputs, place)
-      prove every i, level in outputs.levels { is_set_to(old outputs.levels, i, level) }
-      prove @follows_offs(outputs, old outputs.levels, old @phases, old @unconfirmed)
+      prove @follows_offs(outputs, old outputs.levels, old self)
     } else if @next_rail(outputs, goal) is some(rail) {
-      @start_step(edit outputs, goal, rail, pace)
+      @start_step(edit outputs, goal, rail)
       prove every i, level in outputs.levels { is_set_to(old outputs.levels, i, level) }
-      prove @follows_offs(outputs, old outputs.levels, old @phases, old @unconfirmed)
-      prove pace is :quick or @may_skip_turns(outputs)
+      prove @follows_offs(outputs, old outputs.levels, old self)
+      prove @keeps_partners_still(outputs)
     } else {
       prove if @is_idle() { outputs.levels == goal } by {
         unfold routes.never_sticks(outputs.board, old outputs.levels, goal)
@@ -136,17 +137,13 @@ fn Run.fall_to(edit self, edit outputs: Outputs, goal: [Millivolts], pace: Pace)
 // Whether the rails are at the goal, and their steps are over. A second off only holds up its
 // partners and the rails before it, so it isn't waited for here until the whole board is off.
 fn Run.has_fallen_to(self, outputs: Outputs, goal: [Millivolts]) -> Bool {
-  proved require @fits(outputs)
-
   claim if result {
     outputs.levels == goal and if outputs.is_off() { @is_idle() }
   }
 
   claim if outputs.levels == goal and @is_idle() { result }
 
-  for rail, phase in @phases {
-    if phase is not :steady and not @has_had_second_off[rail] { return false }
-  }
-
-  outputs.levels == goal and (@is_idle() or not outputs.is_off())
+  @phases.all(phase => phase is :steady or phase.is_awaiting_resent_off())
+    and outputs.levels == goal
+    and (@is_idle() or not outputs.is_off())
 }

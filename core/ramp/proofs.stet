@@ -8,7 +8,6 @@ spec fn Run.fits(self, outputs: Outputs) -> Bool {
   @phases.size == outputs.levels.size
     and @last_turns.size == outputs.levels.size
     and @has_lost_power.size == outputs.levels.size
-    and @has_had_second_off.size == outputs.levels.size
     and every rail, is_lost in @has_lost_power {
       if is_lost {
         @has_failed and (outputs.levels[rail] == 0 or @phases[rail] is :steady)
@@ -21,57 +20,56 @@ spec fn Run.has_no_loss_beyond(self, later: Run) -> Bool {
     and every rail, is_lost in @has_lost_power { not is_lost or later.has_lost_power[rail] }
 }
 
-// Whether each rail that's commanded off is still awaited, is unconfirmed, or has answered. That
-// includes those that were under way in `phases` or were `unconfirmed`, when the rails were at
-// `start`.
-spec fn Run.follows_offs(
-  self,
-  outputs: Outputs,
-  start: [Millivolts],
-  phases: [Phase],
-  unconfirmed: [Size],
-) -> Bool {
+// Whether a rail's latest off has timed out.
+spec fn Run.has_missed_off(self, rail: Size) -> Bool {
+  @owed.second_offs.has(rail) or @unconfirmed.has(rail)
+}
+
+// Whether a rail is in the middle of its step to off, and that hasn't been resent.
+spec fn Run.is_in_first_off(self, outputs: Outputs, rail: Size) -> Bool {
+  @phases.size == outputs.levels.size
+    and rail < @phases.size
+    and outputs.levels[rail] == 0
+    and @phases[rail] is :stepping(step)
+    and not step.is_resent_off
+}
+
+// Whether each rail that's commanded off is still awaited, has missed its off, or has answered.
+// That includes those that were awaited or had missed it `earlier`, when the rails were at `start`.
+spec fn Run.follows_offs(self, outputs: Outputs, start: [Millivolts], earlier: Run) -> Bool {
   start.size == @phases.size
-    and phases.size == @phases.size
+    and earlier.phases.size == @phases.size
     and @fits(outputs)
     and every rail, level in outputs.levels {
       level > 0
         or @phases[rail] is :stepping(_)
-        or @unconfirmed.has(rail)
+        or @has_missed_off(rail)
         or (has_answered_off(rail)
           and (start[rail] > 0
-            or (phases[rail] is not :stepping(_) and not unconfirmed.has(rail))
+            or (earlier.phases[rail] is not :stepping(_) and not earlier.has_missed_off(rail))
             or has_reported_off(rail)))
     }
 }
 
-spec fn Run.is_owed_second_off(self, board: Board, rail: Size) -> Bool {
-  @unconfirmed.has(rail)
-    and not @has_had_second_off[rail]
-    and any o in board.rails[rail].orders { o.then == rail }
+// Whether a rail is in the middle of a step, or is owed a command out of turn.
+spec fn Run.holds_partners(self, rail: Size) -> Bool {
+  @phases[rail] is :stepping(_) or @owed.turn_backs.has(rail) or @owed.second_offs.has(rail)
 }
 
-// Whether a rail is in the middle of a step, or is owed a command that goes out of turn.
-spec fn Run.holds_partners(self, board: Board, rail: Size) -> Bool {
-  @phases[rail] is :stepping(_) or @cut_short.has(rail) or @is_owed_second_off(board, rail)
-}
-
-// What lets a gentle run send a command out of turn. The rail that's owed it has kept its partners
-// still ever since its last one.
-spec fn Run.may_skip_turns(self, outputs: Outputs) -> Bool {
+// Whether each rail that's stepping or is owed a command has no partner that is too. That's what
+// makes it safe to send an owed command without waiting.
+spec fn Run.keeps_partners_still(self, outputs: Outputs) -> Bool {
   opaque
 
   @fits(outputs)
-    and (every rail in @unconfirmed { rail < @phases.size and outputs.levels[rail] == 0 })
-    and (every rail in @cut_short {
+    and (every rail in @owed.second_offs { rail < @phases.size and outputs.levels[rail] == 0 })
+    and (every rail in @owed.turn_backs {
       rail < @phases.size
         and outputs.levels[rail] > 0
         and @phases[rail] is :steady
-        and @cut_short.count(other => other == rail) == 1
+        and @owed.turn_backs.count(other => other == rail) == 1
     })
-    and every c in outputs.board.couplings {
-      not @holds_partners(outputs.board, c.a) or not @holds_partners(outputs.board, c.b)
-    }
+    and every c in outputs.board.couplings { not @holds_partners(c.a) or not @holds_partners(c.b) }
 }
 
 // Whether each rail that's in the middle of a step up from `start` has a step back down.
@@ -101,7 +99,7 @@ spec fn starts_in_order(
 }
 
 spec fn Run.is_overdue(self, now: Duration) -> Bool {
-  any phase in @phases { phase is :stepping(deadline) and deadline <= now }
+  any phase in @phases { phase is :stepping(step) and step.deadline <= now }
 }
 
 // Whether a rail has a step, and need not wait for its last one, a rail before it or a partner.

@@ -8,6 +8,7 @@ part of ramp
 // Commands each of these rails off again, once, and waits for it to answer or time out.
 fn Run.repeat_offs(edit self, outputs: Outputs, rails: [Size]) {
   proved require @fits(outputs), outputs.is_off(), outputs.may_be_unconfirmed(rails)
+  proved require @is_idle(), not @has_failed
 
   claim @fits(outputs) and @is_idle()
   claim before Outputs.repeat_off(_, rail) { rails.has(rail) }
@@ -18,7 +19,7 @@ fn Run.repeat_offs(edit self, outputs: Outputs, rails: [Size]) {
   claim @has_failed or every rail in rails { has_answered_off(rail) }
 
   // As with any step, no timeout is overlooked, and no partner is in the middle of a step.
-  claim before Run.note_command(run, _, rail) {
+  claim before Run.note_command(run, _, rail, _) {
     last Regulators.wait returned wakeup
       and not run.is_overdue(wakeup.at)
       and every c in outputs.board.rails[rail].couplings { run.phases[c.other(rail)] is :steady }
@@ -27,6 +28,9 @@ fn Run.repeat_offs(edit self, outputs: Outputs, rails: [Size]) {
   var queue = copy rails
   loop {
     invariant @fits(outputs) and outputs.may_be_unconfirmed(queue)
+    invariant @owed.is_empty()
+      and every phase in @phases { phase is :steady or phase.is_awaiting_resent_off() }
+
     invariant every rail in queue { rails.has(rail) }
     invariant every rail in rails { queue.has(rail) or Regulators.set(rail) called }
     invariant every rail, level in outputs.levels { is_set_to(outputs.levels, rail, level) }
@@ -38,7 +42,7 @@ fn Run.repeat_offs(edit self, outputs: Outputs, rails: [Size]) {
     if @next_repeat(outputs, queue) is some(place) {
       rail = queue.remove(place)
       outputs.repeat_off(rail)
-      @note_command(outputs, rail)
+      @note_command(outputs, rail, is_resent_off: true)
     } else if @is_idle() {
       break
     }

@@ -9,10 +9,10 @@ part of ramp
 
 // Steps the rails in their turns until they have all settled at the goal, or else until the run's
 // first failure, which leaves them wherever they have got to.
-fn Run.move_to(edit self, edit outputs: Outputs, goal: [Millivolts], pace: Pace) {
+fn Run.move_to(edit self, edit outputs: Outputs, goal: [Millivolts]) {
   require goal.size == outputs.levels.size
   proved require @fits(outputs), routes.never_sticks(outputs.board, outputs.levels, goal)
-  proved require @is_idle(), not @has_failed, @cut_short.is_empty()
+  proved require @is_idle(), not @has_failed
 
   claim identical(outputs.board, old outputs.board) and @fits(outputs)
   claim before Regulators.set(rail, level) {
@@ -22,8 +22,8 @@ fn Run.move_to(edit self, edit outputs: Outputs, goal: [Millivolts], pace: Pace)
   claim is_between(outputs.levels, old outputs.levels, goal)
   claim has_kept_course(old outputs.levels, goal)
   claim if not @has_failed { outputs.levels == goal and @is_idle() }
-  claim @may_skip_turns(outputs) and @can_turn_back(outputs, old outputs.levels)
-  claim @follows_offs(outputs, old outputs.levels, old @phases, old @unconfirmed)
+  claim @keeps_partners_still(outputs) and @can_turn_back(outputs, old outputs.levels)
+  claim @follows_offs(outputs, old outputs.levels, old self)
   claim every rail, level in outputs.levels { is_set_to(old outputs.levels, rail, level) }
   claim before Regulators.set(rail, _) {
     may_start(old outputs.board, old outputs.levels, goal, rail)
@@ -40,7 +40,7 @@ fn Run.move_to(edit self, edit outputs: Outputs, goal: [Millivolts], pace: Pace)
   }
 
   claim before Regulators.set(_, _) { has_fresh_news() }
-  claim before Outputs.step(_, _, _, used) { used == pace }
+  claim before Outputs.step(_, _, _, used) { used == old @pace }
 
   // From the wakeup that says a rail has lost power, only its step to off is awaited or timed out.
   claim before Run.time_out_steps(run, held, _) {
@@ -50,15 +50,15 @@ fn Run.move_to(edit self, edit outputs: Outputs, goal: [Millivolts], pace: Pace)
   }
 
   // Every step that's overdue at a wakeup has been timed out before any command is sent.
-  claim before Run.start_step(run, _, _, _, _) {
+  claim before Run.start_step(run, _, _, _) {
     last Regulators.wait returned wakeup and not run.is_overdue(wakeup.at)
   }
 
   spec start = outputs.levels
-  prove @may_skip_turns(outputs)
+  prove @keeps_partners_still(outputs)
   loop {
     invariant @fits(outputs) and not @has_failed
-    invariant @follows_offs(outputs, old outputs.levels, old @phases, old @unconfirmed)
+    invariant @follows_offs(outputs, old outputs.levels, old self)
     invariant every rail, level in outputs.levels {
       level == 0 or @has_lost_power[rail] or has_kept_power(old outputs.levels, rail)
     }
@@ -79,26 +79,24 @@ fn Run.move_to(edit self, edit outputs: Outputs, goal: [Millivolts], pace: Pace)
       }
     }
 
-    invariant @may_skip_turns(outputs)
+    invariant @keeps_partners_still(outputs)
     invariant @can_turn_back(outputs, old outputs.levels)
     invariant starts_in_order(outputs.board, old outputs.levels, goal, outputs.levels)
 
     now = @wake(outputs, goal)
     @end_settling(outputs, now)
-    prove @may_skip_turns(outputs)
+    prove @keeps_partners_still(outputs)
     if @has_failed { return }
 
     if @next_rail(outputs, goal) is some(rail) {
       // Nothing is owed out of turn before a failure. Saying so spares the prover a long search.
-      prove @cut_short.is_empty() and @unconfirmed.is_empty()
-      prove every c in outputs.board.rails[rail].couplings {
-        not @holds_partners(outputs.board, c.other(rail))
-      }
+      prove @owed.is_empty()
+      prove every c in outputs.board.rails[rail].couplings { not @holds_partners(c.other(rail)) }
 
       spec levels = outputs.levels
       spec phases = @phases
-      @start_step(edit outputs, goal, rail, pace)
-      prove @may_skip_turns(outputs)
+      @start_step(edit outputs, goal, rail)
+      prove @keeps_partners_still(outputs)
       proof rises_can_turn_back(
         outputs.board,
         start,
@@ -184,7 +182,7 @@ fn Run.must_yield(self, outputs: Outputs, goal: [Millivolts], rail: Size) -> Boo
   })
 }
 
-fn Run.start_step(edit self, edit outputs: Outputs, goal: [Millivolts], rail: Size, pace: Pace) {
+fn Run.start_step(edit self, edit outputs: Outputs, goal: [Millivolts], rail: Size) {
   proved require @fits(outputs), goal.size == @phases.size, @may_go(outputs, goal, rail)
 
   claim Regulators.set.calls.size == 1
@@ -195,14 +193,14 @@ fn Run.start_step(edit self, edit outputs: Outputs, goal: [Millivolts], rail: Si
   claim routes.may_step(outputs.board, old outputs.levels, goal, rail, outputs.levels[rail])
   claim @phases == (old @phases).with_item_at(rail, @phases[rail])
   claim every i, level in outputs.levels { is_set_to(old outputs.levels, i, level) }
-  claim @follows_offs(outputs, old outputs.levels, old @phases, old @unconfirmed)
-  claim if (old self).may_skip_turns(old outputs)
-      and not @cut_short.has(rail)
-      and (goal[rail] == 0 or not @unconfirmed.has(rail))
+  claim @follows_offs(outputs, old outputs.levels, old self)
+  claim if (old self).keeps_partners_still(old outputs)
+      and not @owed.turn_backs.has(rail)
+      and (goal[rail] == 0 or not @owed.second_offs.has(rail))
       and every c in outputs.board.rails[rail].couplings {
-        not (old self).holds_partners(outputs.board, c.other(rail))
+        not (old self).holds_partners(c.other(rail))
       } {
-    @may_skip_turns(outputs)
+    @keeps_partners_still(outputs)
   }
 
   // No rail is commanded while a partner is in the middle of a step.
@@ -212,7 +210,7 @@ fn Run.start_step(edit self, edit outputs: Outputs, goal: [Millivolts], rail: Si
     }
   }
 
-  if outputs.step(goal, rail, pace) is none { return }  // The first claim rules this out.
-  @note_command(outputs, rail)
+  if outputs.step(goal, rail, @pace) is none { return }  // The first claim rules this out.
+  @note_command(outputs, rail, is_resent_off: false)
   @last_turns[rail] = @timeline.events.size
 }

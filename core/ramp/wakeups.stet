@@ -36,7 +36,7 @@ fn Run.take_interrupts(edit self, outputs: Outputs, goal: [Millivolts], wakeup: 
   }
 
   claim if is_failure_recorded() { @has_failed }
-  claim if (old self).may_skip_turns(outputs) { @may_skip_turns(outputs) }
+  claim if (old self).keeps_partners_still(outputs) { @keeps_partners_still(outputs) }
   claim every rail, level in outputs.levels {
     if level > 0 and wakeup.interrupts.has(:power_lost(rail)) { @has_lost_power[rail] }
   }
@@ -68,35 +68,36 @@ fn Run.time_out_steps(edit self, outputs: Outputs, now: Duration) {
   claim @has_failed or (@phases == old @phases and not is_failure_recorded())
   claim every rail, phase in @phases {
     phase == (old @phases)[rail]
-      or (phase is :steady and (outputs.levels[rail] > 0 or @unconfirmed.has(rail)))
+      or (phase is :steady and (outputs.levels[rail] > 0 or @has_missed_off(rail)))
   }
 
-  claim every rail in @unconfirmed {
-    (old @unconfirmed).has(rail)
-      or (outputs.levels[rail] == 0 and (old @phases)[rail] is :stepping(_))
+  claim @owed.turn_backs == old @owed.turn_backs
+  claim every rail in old @owed.second_offs { @owed.second_offs.has(rail) }
+  claim every rail in @owed.second_offs {
+    (old @owed.second_offs).has(rail) or (old self).is_in_first_off(outputs, rail)
   }
 
-  claim if (old self).may_skip_turns(outputs) { @may_skip_turns(outputs) }
+  claim if (old self).keeps_partners_still(outputs) { @keeps_partners_still(outputs) }
 
   var overdue = List<(Duration, Size)>()
   for rail, phase in @phases {
     invariant overdue.is_empty() or @is_overdue(now)
     invariant every entry in overdue { entry.1 < rail and @phases[entry.1] is :stepping(_) }
     invariant every i in 0..rail {
-      if @phases[i] is :stepping(due) and due <= now { overdue.has((due, i)) }
+      if @phases[i] is :stepping(step) and step.deadline <= now { overdue.has((step.deadline, i)) }
     }
 
-    if phase is :stepping(deadline) and deadline <= now { overdue.push((deadline, rail)) }
+    if phase is :stepping(step) and step.deadline <= now { overdue.push((step.deadline, rail)) }
   }
 
   overdue.sort()  // After a late wakeup, the rail that failed first still has to come first.
   for (_, rail) in overdue {
-    invariant every i in @unconfirmed {
-      (old @unconfirmed).has(i) or (outputs.levels[i] == 0 and (old @phases)[i] is :stepping(_))
+    invariant every i in @owed.second_offs {
+      (old @owed.second_offs).has(i) or (old self).is_in_first_off(outputs, i)
     }
 
     @record(outputs, now, rail, :timed_out(outputs.levels[rail]))
-    if outputs.levels[rail] == 0 { @unconfirmed.push(rail) }
+    if outputs.levels[rail] == 0 { @note_missed_off(outputs, rail) }
     @phases[rail] = :steady
   }
 }
@@ -108,7 +109,7 @@ fn Run.end_settling(edit self, outputs: Outputs, now: Duration) {
   claim @fits(outputs) and @has_failed == old @has_failed and not is_failure_recorded()
   claim if @is_overdue(now) { (old self).is_overdue(now) }
   claim every rail, phase in @phases { phase is :steady or phase == (old @phases)[rail] }
-  claim if (old self).may_skip_turns(outputs) { @may_skip_turns(outputs) }
+  claim if (old self).keeps_partners_still(outputs) { @keeps_partners_still(outputs) }
   claim every rail, phase in old @phases {
     if phase is :stepping(_) { @phases[rail] == phase }
   }
@@ -139,7 +140,11 @@ fn Run.next_deadline(self) -> Duration? {
 
   var soonest: Duration? = none
   for phase in @phases {
-    if phase is :stepping(until) | :settling(until) { soonest = min(soonest else until, until) }
+    match phase {
+      :stepping(Step { deadline: until, .. }) | :settling(until) =>
+        soonest = min(soonest else until, until)
+      :steady => {}
+    }
   }
 
   soonest
