@@ -19,13 +19,12 @@ import ./core/timeline
 import ./core/traffic
 import ./regulators { Regulators }
 
-// Every command goes through the three functions that are proved to keep the gaps and the orders.
-claim never uses Regulators.set except [Outputs.step, Outputs.second_off, Outputs.repeat_off]
+// Every command goes through the two functions that are proved to keep the gaps and the orders.
+claim never uses Regulators.set except [Outputs.step, Outputs.resend_off]
 
 // Their only callers are those that are proved to wait for settling, and to stop at a failure.
 claim never uses Outputs.step except [ramp.ramp, ramp.watch]
-claim never uses Outputs.second_off except [ramp.ramp, ramp.watch]
-claim never uses Outputs.repeat_off except [ramp.ramp]
+claim never uses Outputs.resend_off except [ramp.ramp, ramp.watch]
 
 pub type Millivolts = ladder.Millivolts
 pub type Rail = parts.Rail

@@ -32,19 +32,10 @@ pub spec fn Outputs.may_be_unconfirmed(self, rails: [Size]) -> Bool {
 }
 
 // Commands a rail off again, in case it didn't get there.
-pub fn Outputs.repeat_off(self, rail: Size) {
-  proved require rail < @levels.size, @is_off()
-
-  // It changes no level, so it can't break a gap or an order.
-  claim before Regulators.set(commanded, level) { commanded == rail and level == @levels[rail] }
-
-  Regulators.set(rail, 0)
-}
-
-// The same, straight after its step to off has timed out, when other rails may still be on.
-pub fn Outputs.second_off(self, rail: Size) {
+pub fn Outputs.resend_off(self, rail: Size) {
   proved require rail < @levels.size, @levels[rail] == 0
 
+  // It changes no level, so it can't break a gap or an order.
   claim before Regulators.set(commanded, level) { commanded == rail and level == @levels[rail] }
 
   Regulators.set(rail, 0)

@@ -85,7 +85,7 @@ pub fn ramp(
 
   // They all get their repeated off, even after a failure, and no other rail gets one.
   claim every rail in old unconfirmed { Regulators.set(rail) called }
-  claim before Outputs.repeat_off(_, rail) { (old unconfirmed).has(rail) }
+  claim before Run.repeat_offs(_, _, rails) { rails == old unconfirmed }
 
   // No rail is taken to be off unless it has said so.
   claim every rail, level in outputs.levels {
@@ -97,8 +97,9 @@ pub fn ramp(
     has_kept_course(old outputs.levels, goal)
   }
 
-  // A quick ramp sends no second off.
-  claim before Outputs.second_off(_, _) { pace is :gentle }
+  // Any other off that's resent is a second off, and a quick ramp sends none.
+  claim never uses Outputs.resend_off except [Run.repeat_offs, Run.send_second_off]
+  claim before Run.send_second_off(_, _) { pace is :gentle }
 
   // A failure never changes the pace.
   claim before Outputs.step(_, _, _, used) { used == pace }
@@ -141,6 +142,7 @@ pub fn watch(edit outputs: Outputs, edit unconfirmed: List<Size>, duration: Dura
   claim every rail, level in outputs.levels { is_set_to(old outputs.levels, rail, level) }
   claim before Regulators.set(_, _) { has_fresh_news() }
   claim before Outputs.step(_, _, _, pace) { pace is :gentle }
+  claim never uses Outputs.resend_off except [Run.send_second_off]
 
   // No rail is taken to be off unless it has said so.
   claim every rail in old unconfirmed { unconfirmed.has(rail) }

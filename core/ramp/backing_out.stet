@@ -81,7 +81,7 @@ fn Run.fall_to(edit self, edit outputs: Outputs, goal: [Millivolts]) {
   claim before Regulators.set(_, _) { has_fresh_news() }
   claim before Outputs.step(_, _, _, used) { used == old @pace }
 
-  claim before Outputs.second_off(_, _) { old @pace is :gentle }
+  claim before Outputs.resend_off(_, _) { old @pace is :gentle }
 
   // Lost rails and overdue steps are treated as they are in `move_to`.
   claim before Run.time_out_steps(run, held, _) {

@@ -141,6 +141,6 @@ fn Run.send_second_off(edit self, outputs: Outputs) {
   }
 
   rail = @owed.second_offs.remove(0)
-  outputs.second_off(rail)
+  outputs.resend_off(rail)
   @note_command(outputs, rail, is_resent_off: true)
 }

@@ -11,7 +11,7 @@ fn Run.repeat_offs(edit self, outputs: Outputs, rails: [Size]) {
   proved require @is_idle(), not @has_failed
 
   claim @fits(outputs) and @is_idle()
-  claim before Outputs.repeat_off(_, rail) { rails.has(rail) }
+  claim before Outputs.resend_off(_, rail) { rails.has(rail) }
   claim before Regulators.set(_, level) { level == 0 }
   claim every rail in rails { Regulators.set(rail) called }
   claim every rail, level in outputs.levels { is_set_to(outputs.levels, rail, level) }
@@ -41,7 +41,7 @@ fn Run.repeat_offs(edit self, outputs: Outputs, rails: [Size]) {
     _ = @wake(outputs, outputs.levels)
     if @next_repeat(outputs, queue) is some(place) {
       rail = queue.remove(place)
-      outputs.repeat_off(rail)
+      outputs.resend_off(rail)
       @note_command(outputs, rail, is_resent_off: true)
     } else if @is_idle() {
       break
