@@ -99,6 +99,7 @@ fn Run.fall_to(edit self, edit outputs: Outputs, goal: [Millivolts]) {
 
   @may_sleep = false  // The goal is new, so a command may be due at once.
   loop {
+    invariant @pace == old @pace
     invariant not @may_sleep or not @is_idle()
     invariant @fits(outputs) and @has_failed
     invariant is_between(outputs.levels, old outputs.levels, goal)
@@ -111,11 +112,16 @@ fn Run.fall_to(edit self, edit outputs: Outputs, goal: [Millivolts]) {
     }
 
     _ = @wake(outputs, goal)
+    prove every rail, level in outputs.levels {
+      level == 0 or @has_lost_power[rail] or has_kept_power(old outputs.levels, rail)
+    }
+
     prove @keeps_partners_still(outputs)
     prove every rail, level in outputs.levels { is_set_to(old outputs.levels, rail, level) }
     prove @follows_offs(outputs, old outputs.levels, old self)
 
     if not @owed.is_empty() {
+      prove old @pace is :gentle and has_fresh_news()
       @send_owed(edit outputs, goal)
       prove every i, level in outputs.levels { is_set_to(old outputs.levels, i, level) }
       prove @follows_offs(outputs, old outputs.levels, old self)

@@ -58,6 +58,12 @@ fn Run.cut_rises_short(edit self, outputs: Outputs, start: [Millivolts]) {
 fn Run.note_missed_off(edit self, outputs: Outputs, rail: Size) {
   proved require @has_failed, rail < @phases.size, rail < outputs.levels.size
 
+  claim @has_missed_off(rail) and @owed.turn_backs == old @owed.turn_backs
+  claim @owed.second_offs == old @owed.second_offs
+    or (@owed.second_offs == old @owed.second_offs + [rail]
+      and @phases[rail] is :stepping(step)
+      and not step.is_resent_off)
+
   is_first_off = @phases[rail] is :stepping(step) and not step.is_resent_off
   comes_after_another = outputs.board.rails[rail].orders.any(order => order.then == rail)
   if is_first_off and comes_after_another and @pace is :gentle {
@@ -74,6 +80,14 @@ fn Run.send_owed(edit self, edit outputs: Outputs, goal: [Millivolts]) {
   proved require every rail in @owed.turn_backs {
     has_step(outputs.board, outputs.levels, goal, rail)
   }
+
+  claim @fits(outputs) and @keeps_partners_still(outputs) and @has_failed and not @may_sleep
+  claim identical(outputs.board, old outputs.board)
+  claim is_between(outputs.levels, old outputs.levels, goal)
+  claim every rail in @owed.turn_backs { has_step(outputs.board, outputs.levels, goal, rail) }
+  claim every rail, level in outputs.levels { is_set_to(old outputs.levels, rail, level) }
+  claim @follows_offs(outputs, old outputs.levels, old self)
+  claim Regulators.set.calls.size == 1
 
   if @owed.turn_backs.is_empty() {
     @send_second_off(outputs)

@@ -10,6 +10,21 @@ part of ramp
 fn Run.wake(edit self, outputs: Outputs, goal: [Millivolts]) -> Duration {
   proved require @fits(outputs), goal.size == @phases.size
 
+  claim @fits(outputs) and @may_sleep and if old @has_failed { @has_failed }
+  claim last Regulators.wait returned wakeup and result == wakeup.at
+  claim not @is_overdue(result) and @owed.turn_backs == old @owed.turn_backs
+  claim if (old self).keeps_partners_still(outputs) { @keeps_partners_still(outputs) }
+  claim every rail in old @owed.second_offs { @owed.second_offs.has(rail) }
+  claim every rail, level in outputs.levels {
+    if level == 0 and (old @phases)[rail] is :stepping(_) {
+      @phases[rail] is :stepping(_) or @has_missed_off(rail) or has_reported_off(rail)
+    }
+  }
+
+  claim every rail, level in outputs.levels {
+    level == 0 or @has_lost_power[rail] or is_never_lost(rail)
+  }
+
   // The port doesn't sleep for a time that has passed, such as the start of the call.
   until = if @may_sleep and @next_deadline() is some(deadline) { deadline } else { @began }
   wakeup = Regulators.wait(until)
@@ -92,6 +107,8 @@ fn Run.time_out_steps(edit self, outputs: Outputs, now: Duration) {
 
   overdue.sort()  // After a late wakeup, the rail that failed first still has to come first.
   for (_, rail) in overdue {
+    invariant @fits(outputs) and @pace == old @pace
+    invariant every i, phase in @phases { phase is :steady or phase == (old @phases)[i] }
     invariant every i in @owed.second_offs {
       (old @owed.second_offs).has(i) or (old self).is_in_first_off(outputs, i)
     }
