@@ -10,11 +10,12 @@ import ./core/ladder
 import ./core/outputs { Outputs }
 import ./core/parts
 import ./core/ramp
+import ./core/ranges { Demand }
 import ./core/refusal
 import ./core/routes
 import ./core/steps { Pace }
 import ./core/switching { Switches }
-import ./core/targets { Demand }
+import ./core/targets
 import ./core/timeline
 import ./core/traffic
 import ./regulators { Regulators }
@@ -33,7 +34,7 @@ pub type Supply = parts.Supply
 pub type Gap = parts.Gap
 pub type Pin = parts.Pin
 pub type BadBoard = parts.BadBoard
-pub type Request = targets.Request
+pub type Request = ranges.Request
 pub type Switch = switching.Switch
 pub type Refusal = refusal.Refusal
 pub type Timeline = timeline.Timeline
@@ -100,7 +101,7 @@ pub unique type Sequencer {
 pub fn Sequencer.new(rails: [Rail], chips: [Chip]) -> Sequencer fails BadBoard {
   claim if succeeds {
     identical(result.outputs.board, Board.new(rails, chips))
-      and result.demands == targets.demands_of(result.outputs.board, chips)
+      and result.demands == ranges.demands_of(result.outputs.board, chips)
       and result.outputs.is_off()
       and not result.is_running
   }
@@ -116,7 +117,7 @@ pub fn Sequencer.new(rails: [Rail], chips: [Chip]) -> Sequencer fails BadBoard {
   }
 
   wired = Board.new(rails, chips)
-  demands = targets.demands_of(wired, chips)
+  demands = ranges.demands_of(wired, chips)
   switches = Map.of(chips, chip => (chip.name, true))
   Sequencer { outputs: Outputs.new(wired), demands, switches }
 }
@@ -191,7 +192,7 @@ pub fn Sequencer.request(edit self, requests: [Request]) -> Timeline fails Refus
   claim if fails { identical(self, old self) and Regulators.set never called }
   claim if succeeds {
     if result.first_failure() is none {
-      @demands == targets.with_requests(@outputs.board, old @demands, requests)
+      @demands == ranges.with_requests(@outputs.board, old @demands, requests)
         and @is_running == old @is_running
     } else {
       @demands == old @demands and not @is_running and @outputs.is_off()
@@ -199,12 +200,12 @@ pub fn Sequencer.request(edit self, requests: [Request]) -> Timeline fails Refus
   }
 
   claim identical(@switches, old @switches)
-  claim if targets.with_requests(old @outputs.board, old @demands, requests) returns wanted {
+  claim if ranges.with_requests(old @outputs.board, old @demands, requests) returns wanted {
     (fails :no_common_setting(_) or fails :no_setting_within_gap(_))
       == targets.accepts_nothing(@outputs.board, wanted)
   }
 
-  claim if targets.with_requests(old @outputs.board, old @demands, requests) returns wanted {
+  claim if ranges.with_requests(old @outputs.board, old @demands, requests) returns wanted {
     succeeds == can_meet(@outputs.board, wanted)
   }
 
@@ -217,7 +218,7 @@ pub fn Sequencer.request(edit self, requests: [Request]) -> Timeline fails Refus
     traffic.has_kept_course(old @outputs.levels, @outputs.levels)
   }
 
-  demands = targets.with_requests(@outputs.board, @demands, requests)
+  demands = ranges.with_requests(@outputs.board, @demands, requests)
   check_demands(@outputs.board, demands)
   @change_to(demands, @switches)
 }
@@ -236,7 +237,8 @@ pub fn Sequencer.switch(edit self, changes: [Switch]) -> Timeline fails Refusal 
   claim @demands == old @demands
   claim if succeeds {
     if result.first_failure() is none {
-      switching.is_updated(old @switches, changes, @switches) and @is_running == old @is_running
+      switching.has_last_changes(old @switches, changes, @switches)
+        and @is_running == old @is_running
     } else {
       identical(@switches, old @switches) and not @is_running
     }

@@ -2,8 +2,8 @@
 
 import ./board { Board }
 import ./ladder { Millivolts }
+import ./ranges { Demand }
 import ./refusal { Refusal }
-import ./targets { Demand }
 
 // Whether each chip is switched on, by its name.
 pub type Switches = Map<Text, Bool>
@@ -16,7 +16,7 @@ pub fn with_changes(switches: Switches, changes: [Switch]) -> Switches fails Ref
   claim if changes.first_where(change => not switches.has(change.chip)) is some(unknown) {
     fails :unknown_chip(name) and name == unknown.chip
   } else {
-    succeeds and is_updated(switches, changes, result)
+    succeeds and has_last_changes(switches, changes, result)
   }
 
   var changed = copy switches
@@ -29,7 +29,7 @@ pub fn with_changes(switches: Switches, changes: [Switch]) -> Switches fails Ref
 }
 
 // Whether each chip got the last change that names it, or stayed as it was if none does.
-pub spec fn is_updated(was: Switches, changes: [Switch], now: Switches) -> Bool {
+pub spec fn has_last_changes(was: Switches, changes: [Switch], now: Switches) -> Bool {
   every chip: Text {
     if changes.last_where(change => change.chip == chip) is some(change) {
       now.get(chip) == change.is_on

@@ -7,7 +7,7 @@ fn targets_with(on: Supply, take off: Chip) -> List<Millivolts> fails BadBoard {
   board = Board.new(rails_named(["a", "b", "c", "d"]), chips)
   lowest_allowed(
     board,
-    targets.demands_of(board, chips),
+    ranges.demands_of(board, chips),
     Map.of_pairs([("on", true), ("off", false)]),
   )
 }

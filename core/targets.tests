@@ -1,3 +1,5 @@
+import ./parts { Chip }
+import ./ranges { demands_of }
 import ./samples { chip, gap, rails_named, supply }
 
 // Returns the targets of the rails a, b and c, which have a setting every 50 mV up to 2000.
