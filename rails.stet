@@ -66,13 +66,13 @@ pub unique type Sequencer {
   claim every d in @demands { d.rail < @outputs.board.rails.size }
   // Between calls, a running board is at the lowest levels that are allowed, and any other is off.
   claim if @is_running {
-    switching.is_lowest(@outputs.board, @demands, @switches, @outputs.levels)
+    targets.is_lowest_for_switches(@outputs.board, @demands, @switches, @outputs.levels)
   } else {
     @outputs.is_off()
   }
   // With every chip switched on, those are the lowest settings that the chips accept.
   claim if @is_running and every d in @demands { @switches.get(d.chip) == true } {
-    targets.is_lowest(@outputs.board, @demands, @outputs.levels)
+    targets.is_lowest_for_every_chip(@outputs.board, @demands, @outputs.levels)
   }
   // Every chip of a running board could be switched on.
   claim if @is_running { can_meet(@outputs.board, @demands) }
@@ -165,14 +165,15 @@ pub fn Sequencer.power_up(edit self) -> Timeline fails Refusal uses Regulators {
   claim @demands == old @demands and identical(@switches, old @switches)
   claim if succeeds {
     if result.first_failure() is none {
-      @is_running and switching.is_lowest(@outputs.board, @demands, @switches, @outputs.levels)
+      @is_running
+        and targets.is_lowest_for_switches(@outputs.board, @demands, @switches, @outputs.levels)
     } else {
       not @is_running and @outputs.is_off()
     }
   }
 
   claim before ramp.ramp(_, _, aim, _) {
-    switching.is_lowest(old @outputs.board, old @demands, old @switches, aim)
+    targets.is_lowest_for_switches(old @outputs.board, old @demands, old @switches, aim)
   }
 
   claim before ramp.ramp(_, repeats, _, _) { repeats == old @unconfirmed }
@@ -352,7 +353,7 @@ spec fn can_meet(wired: Board, demands: [Demand]) -> Bool {
   opaque
 
   any goal: List<Millivolts> {
-    targets.is_lowest(wired, demands, goal) and routes.is_reachable(wired, goal)
+    targets.is_lowest_for_every_chip(wired, demands, goal) and routes.is_reachable(wired, goal)
   }
 }
 
@@ -365,7 +366,7 @@ fn check_demands(wired: Board, demands: [Demand]) fails Refusal {
     == targets.accepts_nothing(wired, demands)
   claim succeeds == can_meet(wired, demands)
 
-  steps.check_reachable(wired, targets.lowest_accepted(wired, demands))
+  steps.check_reachable(wired, targets.lowest_for_every_chip(wired, demands))
 }
 
 // A board that can have every chip on can have any of them on, so this needs no check of its own.
@@ -373,19 +374,20 @@ fn plan(wired: Board, demands: [Demand], switches: Switches) -> List<Millivolts>
   proved require every d in demands { d.rail < wired.rails.size }
   proved require can_meet(wired, demands)
 
-  claim switching.is_lowest(wired, demands, switches, result) and routes.is_reachable(wired, result)
+  claim targets.is_lowest_for_switches(wired, demands, switches, result)
+    and routes.is_reachable(wired, result)
   claim if every d in demands { switches.get(d.chip) == true } {
-    targets.is_lowest(wired, demands, result)
+    targets.is_lowest_for_every_chip(wired, demands, result)
   }
 
-  goal = switching.lowest_allowed(wired, demands, switches)
+  goal = targets.lowest_for_switches(wired, demands, switches)
   prove every top: List<Millivolts> {
-    if targets.is_lowest(wired, demands, top) and routes.is_reachable(wired, top) {
+    if targets.is_lowest_for_every_chip(wired, demands, top) and routes.is_reachable(wired, top) {
       routes.is_reachable(wired, goal)
     }
   } by {
     // The levels with every chip on are allowed too, so the goal is no higher than they are.
-    prove switching.allows(wired, demands, switches, top)
+    prove targets.suits_switches(wired, demands, switches, top)
     routes.lower_is_reachable(wired, top, goal)
   }
 

@@ -29,16 +29,6 @@ pub fn Ladder.at_least(self, floor: Int) -> Millivolts? {
   @rungs.get(@rungs.partition_point(rung => rung < floor))
 }
 
-// The same, for a floor that some rung is known to reach.
-pub fn Ladder.round_up(self, floor: Int) -> Millivolts {
-  proved require any rung in @rungs { rung >= floor }
-
-  claim @rungs.has(result) and result >= floor
-  claim every rung in @rungs { rung < floor or result <= rung }
-
-  @rungs[@rungs.partition_point(rung => rung < floor)]
-}
-
 // Returns the highest rung that isn't above `ceiling`.
 pub fn Ladder.at_most(self, ceiling: Int) -> Millivolts? {
   claim if result is some(found) { @rungs.has(found) and found <= ceiling }

@@ -3,7 +3,12 @@
 part of targets
 
 // Whether every chip would accept these voltages, if the board had only its first `count` gaps.
-spec fn suits(board: Board, demands: [Demand], count: Int, levels: [Millivolts]) -> Bool {
+spec fn suits_first_gaps(
+  board: Board,
+  demands: [Demand],
+  count: Int,
+  levels: [Millivolts],
+) -> Bool {
   board.can_give(levels)
     and (every d in demands {
       d.rail < levels.size and levels[d.rail] > 0 and d.low <= levels[d.rail] <= d.high
@@ -15,8 +20,8 @@ spec fn suits(board: Board, demands: [Demand], count: Int, levels: [Millivolts])
 spec fn has_impossible_gap(board: Board, demands: [Demand], name: Str) -> Bool {
   any i, c in board.couplings {
     (board.rails[c.a].name == name or board.rails[c.b].name == name)
-      and (any levels: List<Millivolts> { suits(board, demands, i, levels) })
-      and every levels: List<Millivolts> { not suits(board, demands, i + 1, levels) }
+      and (any levels: List<Millivolts> { suits_first_gaps(board, demands, i, levels) })
+      and every levels: List<Millivolts> { not suits_first_gaps(board, demands, i + 1, levels) }
   }
 }
 
@@ -31,20 +36,20 @@ spec fn is_ruled_out(demands: [Demand], rail: Int, level: Millivolts) -> Bool {
   any d in demands { d.rail == rail and not max(d.low, 1) <= level <= d.high }
 }
 
-// Whether no choice that suits the chips has any rail lower than these levels do.
-spec fn is_below_all(board: Board, demands: [Demand], count: Int, levels: [Millivolts]) -> Bool {
-  every other: List<Millivolts> {
-    if suits(board, demands, count, other) {
-      levels.size == other.size and every i in 0..levels.size { levels[i] <= other[i] }
-    }
+// Whether no rail has been raised past a setting that its users accept.
+spec fn skips_no_setting(board: Board, demands: [Demand], levels: [Millivolts]) -> Bool {
+  levels.size == board.rails.size and every i, rail in board.rails {
+    every rung in rail.ladder.rungs { rung >= levels[i] or is_ruled_out(demands, i, rung) }
   }
 }
 
-spec fn is_lowest_to_suit(
+spec fn is_lowest_for_first_gaps(
   board: Board,
   demands: [Demand],
   count: Int,
   levels: [Millivolts],
 ) -> Bool {
-  suits(board, demands, count, levels) and is_below_all(board, demands, count, levels)
+  suits_first_gaps(board, demands, count, levels) and every other: List<Millivolts> {
+    if suits_first_gaps(board, demands, count, other) { is_nowhere_above(levels, other) }
+  }
 }
