@@ -1,32 +1,15 @@
-import ./core/samples { chip, gap, rail, rails_named, supply }
 import ./regulators { Interrupt, Wakeup }
 import ./simulator { Fault, Simulator }
-
-// A step of 100 mV takes 10 us.
-const abc = rails_named(["a", "b", "c"])
+import ./core/samples { chip, gap, rail, rails_named, supply }
+import ./tests/support/boards { abc, exactly, one_chip, running_pair }
+import ./tests/support/helpers { commands, failure_line, wants }
 
 with Regulators = Simulator.new(abc)
-
-fn exactly(rail: Str, level: Millivolts) -> Supply { supply(rail, level, level) }
-
-fn one_chip(take supplies: List<Supply>, take gaps: List<Gap> = []) -> Sequencer fails BadBoard {
-  Sequencer.new(abc, [chip("cpu", supplies, gaps)])
-}
-
-// Lists the commands, each as in "a100@0", which sets a to 100 mV at 0 us.
-fn commands(story: Timeline) -> Text {
-  story.events
-    .filter_map(event => {
-      :commanded(level) = event.what else return none
-      "{event.rail}{level}@{event.at.micros()}"
-    })
-    .join(" ")
-}
 
 test "independent rails rise together, and an unused one stays off" {
   var power = one_chip([exactly("a", 300), exactly("b", 150)])
   story = power.power_up()
-  expect commands(story) == "a100@0 b100@0 a200@10 b150@10 a300@20"
+  expect commands(story) == ["a100@0", "b100@0", "a200@10", "b150@10", "a300@20"]
   expect story.duration() == 30us
   expect power.level("a") == 300 and power.level("c") == 0 and power.level("d") is none
   expect Regulators.output("a") == 300 and Regulators.output("b") == 150
@@ -35,21 +18,24 @@ test "independent rails rise together, and an unused one stays off" {
 test "a slow rail doesn't hold up an independent one" {
   Regulators.set_slew("a", 1000)
   var power = one_chip([exactly("a", 200), exactly("b", 300)])
-  expect commands(power.power_up()) == "a100@0 b100@0 b200@10 b300@20 a200@100"
+  expect commands(power.power_up()) == ["a100@0", "b100@0", "b200@10", "b300@20", "a200@100"]
 }
 
 test "coupled rails take turns in both directions, even with room to spare" {
   var power =
     one_chip([exactly("a", 200), exactly("b", 300), exactly("c", 200)], [gap("a", "b", 1000)])
-  expect commands(power.power_up()) == "a100@0 c100@0 b100@10 c200@10 a200@20 b200@30 b300@40"
-  expect commands(power.power_down()) == "a100@0 c100@0 b200@10 c0@10 a0@20 b100@30 b0@40"
+  expect commands(power.power_up())
+    == ["a100@0", "c100@0", "b100@10", "c200@10", "a200@20", "b200@30", "b300@40"]
+  expect commands(power.power_down())
+    == ["a100@0", "c100@0", "b200@10", "c0@10", "a0@20", "b100@30", "b0@40"]
 }
 
 test "a rail between two others gets its turn, though one of them is always moving" {
   Regulators.set_slew("c", 4000)
   supplies = [exactly("a", 200), exactly("b", 200), exactly("c", 200)].list()
   var power = one_chip(supplies, [gap("a", "b", 1000), gap("b", "c", 1000)])
-  expect commands(power.power_up()) == "a100@0 c100@0 b100@25 a200@35 c200@35 b200@60"
+  expect commands(power.power_up())
+    == ["a100@0", "c100@0", "b100@25", "a200@35", "c200@35", "b200@60"]
 }
 
 test "the tightest of several chips' gaps applies" {
@@ -59,7 +45,7 @@ test "the tightest of several chips' gaps applies" {
     [Rail { ..rail("a"), max_step: 500 }, rail("b")],
     [loose, chip("ram", supplies, [gap("b", "a", 100)])],
   )
-  expect commands(power.power_up()) == "a100@0 b100@10 a200@20 b200@30"
+  expect commands(power.power_up()) == ["a100@0", "b100@10", "a200@20", "b200@30"]
 }
 
 test "a rail waits for the one before it to settle, and they go down in reverse" {
@@ -77,7 +63,7 @@ test "a rail waits for the one before it to settle, and they go down in reverse"
         330 us  a good at 100 mV
         335 us  a settled at 100 mV
     """
-  expect commands(power.power_down()) == "a0@0 b100@10 b0@20"
+  expect commands(power.power_down()) == ["a0@0", "b100@10", "b0@20"]
 }
 
 test "powering up or down a second time does nothing" {
@@ -103,16 +89,16 @@ test "a board whose order and gap contradict each other is refused before any ra
   expect Regulators.set never called
 }
 
-fn failure(story: Timeline) -> Text { "{story.first_failure() else return "none"}".trim() }
-
 test "a stalled rail holds back its partner, and after the timeout everything unwinds" {
   Regulators.set_fault("b", :stalls_at(150))
   var power =
     one_chip([exactly("a", 900), exactly("b", 900), exactly("c", 100)], [gap("a", "b", 100)])
   story = power.power_up()
-  expect failure(story) == "1030 us  b FAILED: no power-good at 200 mV"
-  expect commands(story)
-    == "a100@0 c100@0 b100@10 a200@20 b200@30 c0@1030 a100@1030 b100@1040 a0@1045 b0@1055"
+  expect failure_line(story) == "1030 us  b FAILED: no power-good at 200 mV"
+  expect commands(story) == [
+    "a100@0", "c100@0", "b100@10", "a200@20", "b200@30", "c0@1030", "a100@1030", "b100@1040",
+    "a0@1045", "b0@1055",
+  ]
   expect ["a", "b", "c"].all(name => power.level(name) == 0 and Regulators.output(name) == 0)
 }
 
@@ -121,7 +107,7 @@ test "a board can be powered up again once its fault has gone" {
   var power = one_chip([exactly("a", 300)])
   expect power.power_up().first_failure()?.rail == "a"
   Regulators.set_fault("a", none)
-  expect failure(power.power_up()) == "none"
+  expect failure_line(power.power_up()) == "none"
   expect Regulators.output("a") == 300
 }
 
@@ -140,7 +126,7 @@ test "a rail never starts if the one before it loses power while it settles" {
 test "backing out doesn't wait for another rail's settling delay" {
   Regulators.set_fault("b", :stalls_at(0))
   var power = one_chip([Supply { ..exactly("a", 100), settle: 1s }, exactly("b", 100)])
-  expect commands(power.power_up()) == "a100@0 b100@0 a0@1000 b0@1000"
+  expect commands(power.power_up()) == ["a100@0", "b100@0", "a0@1000", "b0@1000"]
 }
 
 test "power-good right at the deadline is in time" {
@@ -148,7 +134,7 @@ test "power-good right at the deadline is in time" {
   Regulators.set_slew("b", 99)
   var power = one_chip([exactly("a", 100), exactly("b", 100)])
   story = power.power_up()
-  expect failure(story) == "1000 us  b FAILED: no power-good at 100 mV"
+  expect failure_line(story) == "1000 us  b FAILED: no power-good at 100 mV"
   expect not story.events.any(event => event.rail == "a" and event.what.is_failure())
 }
 
@@ -163,7 +149,7 @@ test "of two timeouts that are noticed together, the earlier is named" {
 test "a slow bus doesn't make a healthy rail time out"
     with Regulators = Simulator.new(abc, command_time: 2ms) {
   var power = one_chip([exactly("a", 200), exactly("b", 200), exactly("c", 200)])
-  expect failure(power.power_up()) == "none"
+  expect failure_line(power.power_up()) == "none"
 }
 
 fn slow_bus() -> Simulator { Simulator.new(abc, command_time: 100us) }
@@ -176,7 +162,8 @@ fn hurried_a() -> Sequencer fails BadBoard {
 
 test "independent rails share a slow bus evenly" with Regulators = slow_bus() {
   var power = one_chip([exactly("a", 200), exactly("b", 200), exactly("c", 200)])
-  expect commands(power.power_up()) == "a100@100 b100@200 c100@300 a200@400 b200@500 c200@600"
+  expect commands(power.power_up())
+    == ["a100@100", "b100@200", "c100@300", "a200@400", "b200@500", "c200@600"]
 }
 
 test "a rail never starts if the one before it was lost while another command was being sent"
@@ -188,15 +175,15 @@ test "a rail never starts if the one before it was lost while another command wa
     Supply { ..exactly("c", 100), after: ["a"] },
   ])
   story = power.power_up()
-  expect commands(story) == "a100@100 b100@210 b0@310 a0@420"
-  expect failure(story) == "210 us  a FAILED: lost power"
+  expect commands(story) == ["a100@100", "b100@210", "b0@310", "a0@420"]
+  expect failure_line(story) == "210 us  a FAILED: lost power"
 }
 
 test "a late rail doesn't get extra time because others have commands due"
     with Regulators = slow_bus() {
   Regulators.set_slew("a", 625)  // Its step takes 160 us.
   var power = hurried_a()
-  expect failure(power.power_up()) == "200 us  a FAILED: no power-good at 100 mV"
+  expect failure_line(power.power_up()) == "200 us  a FAILED: no power-good at 100 mV"
 }
 
 test "a timeout is named ahead of a loss that comes a command later" with Regulators = slow_bus() {
@@ -219,8 +206,8 @@ test "a stray interrupt doesn't pass for power-good, or for a failure" {
   Regulators.wait.answer_next(Wakeup { at: 0s, interrupts: stray })
   var power = one_chip([exactly("a", 200)])
   story = power.power_up()
-  expect failure(story) == "1000 us  a FAILED: no power-good at 100 mV"
-  expect commands(story) == "a100@0 a0@1000"
+  expect failure_line(story) == "1000 us  a FAILED: no power-good at 100 mV"
+  expect commands(story) == ["a100@0", "a0@1000"]
 }
 
 test "powering down carries on past a rail that doesn't answer" {
@@ -228,29 +215,17 @@ test "powering down carries on past a rail that doesn't answer" {
   _ = power.power_up()
   Regulators.set_fault("b", :silent)
   story = power.power_down()
-  expect failure(story) == "1000 us  b FAILED: no power-good at 100 mV"
-  expect commands(story) == "b100@0 b0@1000 b0@2000 a0@3000"
-}
-
-fn wants(chip: Str, rail: Str, low: Millivolts, high: Millivolts) -> Request {
-  Request { chip, rail, low, high }
-}
-
-// Returns a running board on which a is shared at 600 mV, and b is at 500 and coupled to it.
-fn running_pair() -> Sequencer fails BadBoard | Refusal {
-  cpu = chip("cpu", [supply("a", 400, 1200), supply("b", 500, 900)], [gap("a", "b", 200)])
-  var power = Sequencer.new(abc, [cpu, chip("gpu", [supply("a", 600, 1200)])])
-  _ = power.power_up()
-  power
+  expect failure_line(story) == "1000 us  b FAILED: no power-good at 100 mV"
+  expect commands(story) == ["b100@0", "b0@1000", "b0@2000", "a0@3000"]
 }
 
 test "a shared rail follows its most demanding user, and takes its partner along" {
   var power = running_pair()
   expect commands(power.request([wants("cpu", "a", 900, 1200)]))
-    == "a700@0 b600@10 a800@20 b700@30 a900@40"
+    == ["a700@0", "b600@10", "a800@20", "b700@30", "a900@40"]
   expect power.request([wants("gpu", "a", 450, 1200)]).events.is_empty()
   expect commands(power.request([wants("cpu", "a", 400, 1200)]))
-    == "a800@0 b600@10 a700@20 b500@30 a600@40 a500@50 a450@60"
+    == ["a800@0", "b600@10", "a700@20", "b500@30", "a600@40", "a500@50", "a450@60"]
 }
 
 test "a refused request changes nothing, even the parts of it that were fine" {
@@ -285,7 +260,7 @@ test "a request to a board that's off is checked and kept, but turns nothing on"
   expect power.request([wants("cpu", "a", 210, 240)]) fails :no_common_setting("a")
   expect power.request([wants("cpu", "a", 300, 300)]).events.is_empty()
   expect Regulators.set never called
-  expect commands(power.power_up()) == "a100@0 a200@10 a300@20"
+  expect commands(power.power_up()) == ["a100@0", "a200@10", "a300@20"]
 }
 
 test "a request that would leave no safe way down is refused" {
@@ -302,7 +277,7 @@ test "a request that fails turns the board off, and the old ranges stand" {
   Regulators.set_fault("a", :stalls_at(750))
   expect power.request([wants("gpu", "a", 900, 1200)]).first_failure()?.what == :timed_out(800)
   expect Regulators.output("a") == 0 and Regulators.output("b") == 0
-  expect failure(power.power_up()) == "none"
+  expect failure_line(power.power_up()) == "none"
   expect power.level("a") == 600 and power.level("b") == 500
 }
 
@@ -319,7 +294,7 @@ test "a request that fails halfway between two safe states still gets to off" {
   var power =
     Sequencer.new(rails, [chip("cpu", supplies, [gap("a", "d", 300), gap("c", "b", 300)])])
   var hardware = Simulator.new(rails)
-  with Regulators = edit hardware { expect failure(power.power_up()) == "none" }
+  with Regulators = edit hardware { expect failure_line(power.power_up()) == "none" }
 
   hardware.set_fault("a", :silent)
   story = with Regulators = edit hardware {
@@ -342,7 +317,7 @@ test "watching a healthy board takes the whole time, and sends nothing" {
 test "a rail that's lost while it's watched takes the board down" {
   var power = running_pair()
   Regulators.set_fault("b", :collapses_at(Regulators.now() + 2ms))
-  expect failure(power.watch(5ms)) == "2000 us  b FAILED: lost power"
+  expect failure_line(power.watch(5ms)) == "2000 us  b FAILED: lost power"
   expect power.level("a") == 0 and power.level("b") == 0
 }
 
@@ -355,8 +330,8 @@ test "a rail that was lost between calls is noticed before anything is raised" {
     else => power.request([wants("gpu", "a", 900, 1200)])
   }
 
-  expect failure(story) == "0 us  b FAILED: lost power"
-  expect commands(story).starts_with("a500@0 ") and power.level("a") == 0
+  expect failure_line(story) == "0 us  b FAILED: lost power"
+  expect commands(story)[0] == "a500@0" and power.level("a") == 0
 }
 
 test "a rail that collapsed is reported, even if it was repaired before anyone looked" {
@@ -364,7 +339,7 @@ test "a rail that collapsed is reported, even if it was repaired before anyone l
   Regulators.set_fault("b", :collapses_at(Regulators.now()))
   Regulators.set_fault("b", none)
   expect Regulators.output("b") == 0
-  expect failure(power.watch(1ms)) == "0 us  b FAILED: lost power"
+  expect failure_line(power.watch(1ms)) == "0 us  b FAILED: lost power"
 }
 
 test "of two requests for the same supply, the last counts" {
@@ -386,8 +361,8 @@ test "the largest voltages and an endless timeout don't overflow" {
     chip("cpu", [exactly("a", top), supply("b", 0, top)], [gap("a", "b", top)]),
   ])
   with Regulators = Simulator.new(rails) {
-    expect failure(power.power_up()) == "none"
+    expect failure_line(power.power_up()) == "none"
     expect power.level("a") == top and power.level("b") == 1
-    expect failure(power.power_down()) == "none"
+    expect failure_line(power.power_down()) == "none"
   }
 }

@@ -1,82 +1,15 @@
 // What's sent first when a rail fails, on a slow bus that may lose commands.
 
-import rails { Chip, Event, Gap, Happening, Millivolts, Rail, Sequencer, Supply, Switch, Timeline }
-import rails/regulators { Regulators, Wakeup }
-import rails/simulator { Simulator }
-
-const board: List<Rail> = [
-  Rail { name: "core", settings: rails.evenly_spaced(100, 1000, 100), max_step: 100, timeout: 1ms },
-  Rail { name: "io", settings: [1800], max_step: 1800, timeout: 1ms },
-  Rail { name: "rf", settings: rails.evenly_spaced(100, 1000, 100), max_step: 100, timeout: 1ms },
-]
-
-const core = Supply { rail: "core", low: 800, high: 1000 }
-const io = Supply { rail: "io", low: 1800, high: 1800, after: ["core"] }
-const rf = Supply { rail: "rf", low: 900, high: 1000 }
-
-const cpu = Chip { name: "cpu", supplies: [core, io] }
-const radio = Chip { name: "radio", supplies: [rf] }
-
-// Loses the next few commands. They go to a spare regulator, so that they still take their time.
-type Bus {
-  hardware: Simulator,
-  to_lose: Size = 0,
-  // Io's highest voltage at any command. It only turns back at one, so that's its peak.
-  io_peak: Millivolts = 0,
-}
-
-fn Bus.new() -> Bus {
-  spare = Rail { ..board[0], name: "spare" }
-  Bus { hardware: Simulator.new(board + [spare], command_time: 100us) }
-}
-
-Bus is Regulators {
-  fn set(edit self, rail: Size, millivolts: Millivolts) {
-    is_lost = @to_lose > 0
-    if is_lost { @to_lose -= 1 }
-    with Regulators = edit @hardware {
-      if is_lost { Regulators.set(board.size, 0) } else { Regulators.set(rail, millivolts) }
-    }
-
-    @io_peak = max(@io_peak, @voltages()[1])
-  }
-
-  fn now(self) -> Duration {
-    var hardware = copy @hardware
-    with Regulators = edit hardware { Regulators.now() }
-  }
-
-  fn wait(edit self, until: Duration) -> Wakeup {
-    with Regulators = edit @hardware { Regulators.wait(until) }
-  }
-}
-
-fn Bus.voltages(self) -> List<Millivolts> { board.filter_map(rail => @hardware.output(rail.name)) }
+import rails { Chip, Gap, Rail, Sequencer, Supply }
+import rails/regulators { Regulators }
+import ./support/boards { core, cpu, handset, io, radio, rf }
+import ./support/bus { Bus }
+import ./support/helpers { commands, event_at, history, off, on, running, wants }
 
 with Regulators = Bus.new()
 
-fn running(chips: [Chip] = [cpu, radio]) -> Sequencer {
-  var power = Sequencer.new(board, chips)
-  expect power.power_up().first_failure() is none
-  power
-}
-
-// Lists the commands, each as in "io0@100", which sets io to 0 mV at 100 us.
-fn commands(story: Timeline) -> List<Text> {
-  story.events.filter_map(event => {
-    :commanded(level) = event.what else return none
-    "{event.rail}{level}@{event.at.micros()}"
-  })
-}
-
-fn history(story: Timeline, rail: Str) -> List<(Duration, Happening)> {
-  story.events.filter(event => event.rail == rail).map(event => (event.at, event.what))
-}
-
-fn event_at(at: Duration, rail: Str, what: Happening) -> Event { Event { at, rail, what } }
-
 test "a lost off is sent again before the rail ahead of it falls" {
-  var power = running()
+  var power = running(handset, [cpu, radio])
   Regulators.to_lose = 1
   story = power.power_down()
   expect Regulators.voltages() == [0, 0, 0]
@@ -88,7 +21,7 @@ test "a lost off is sent again before the rail ahead of it falls" {
 }
 
 test "a rail that misses its second off too is unconfirmed, and gets one off in a later call" {
-  var power = running()
+  var power = running(handset, [cpu, radio])
   Regulators.hardware.set_fault("io", :silent)
   story = power.power_down()
   expect history(story, "io") == [
@@ -103,7 +36,7 @@ test "a rail that misses its second off too is unconfirmed, and gets one off in 
 }
 
 test "an off that's lost while backing out is sent again too" {
-  var power = running()
+  var power = running(handset, [cpu, radio])
   Regulators.hardware.set_fault("rf", :collapses_at(Regulators.now()))
   Regulators.to_lose = 1
   story = power.watch(100us)
@@ -114,7 +47,7 @@ test "an off that's lost while backing out is sent again too" {
 }
 
 test "a rail that comes after no other gets no second off" {
-  var power = running()
+  var power = running(handset, [cpu, radio])
   Regulators.hardware.set_fault("rf", :silent)
   story = power.power_down()
   expect commands(story).filter(command => command.starts_with("rf0@")) == ["rf0@9000"]
@@ -122,7 +55,7 @@ test "a rail that comes after no other gets no second off" {
 }
 
 test "second offs go in the order that they timed out, and a late answer doesn't stop one" {
-  timeouts = [board[0], Rail { ..board[1], timeout: 1100us }, board[2]]
+  timeouts = [handset[0], Rail { ..handset[1], timeout: 1100us }, handset[2]]
   var power = Sequencer.new(timeouts, [
     Chip { ..cpu, supplies: [core, io, Supply { ..rf, low: 100, after: ["core"] }] },
   ])
@@ -135,7 +68,7 @@ test "second offs go in the order that they timed out, and a late answer doesn't
 }
 
 test "an unrelated rail doesn't wait for a second off" {
-  var power = running()
+  var power = running(handset, [cpu, radio])
   Regulators.hardware.set_fault("io", :silent)
   Regulators.hardware.set_slew("rf", 250)  // Each step takes 400 us.
   expect commands(power.power_down())[..6]
@@ -146,7 +79,7 @@ test "a rail that's rising when another fails is turned back by the next command
   (collapse, read_at, peak) = each((1650us, 1700us, 200), (1900us, 1900us, 600))
   Regulators.hardware.set_slew("io", 2000)
   Regulators.hardware.set_fault("core", :collapses_at(collapse))
-  var power = Sequencer.new(board, [cpu, radio])
+  var power = Sequencer.new(handset, [cpu, radio])
   story = power.power_up()
   expect Regulators.io_peak == peak
   expect story.first_failure() == event_at(read_at, "core", :power_lost)
@@ -157,9 +90,9 @@ test "a rail that's rising when another fails is turned back by the next command
 }
 
 test "rising rails are turned back oldest step first, in a usual step, even one that arrives" {
-  wide_core = Rail { ..board[0], max_step: 200 }
+  wide_core = Rail { ..handset[0], max_step: 200 }
   supplies = [Supply { ..core, low: 300 }, Supply { ..io, after: [] }, rf].list()
-  var power = Sequencer.new([wide_core, board[1], board[2]], [Chip { ..cpu, supplies }])
+  var power = Sequencer.new([wide_core, handset[1], handset[2]], [Chip { ..cpu, supplies }])
   Regulators.hardware.set_slew("core", 500)  // It gets to 300 mV while rf's off is on the bus.
   Regulators.hardware.set_slew("rf", 150)
   Regulators.hardware.set_fault("io", :collapses_at(750us))
@@ -169,20 +102,19 @@ test "rising rails are turned back oldest step first, in a usual step, even one 
 }
 
 test "a rising rail is turned back ahead of a second off" {
-  var power = Sequencer.new(board, [cpu, radio])
-  _ = power.switch([Switch { chip: "radio", is_on: false }])
+  var power = Sequencer.new(handset, [cpu, radio])
+  _ = power.switch([off("radio")])
   _ = power.power_up()
   Regulators.to_lose = 1
   Regulators.hardware.set_slew("rf", 200)
-  story =
-    power.switch([Switch { chip: "cpu", is_on: false }, Switch { chip: "radio", is_on: true }])
+  story = power.switch([off("cpu"), on("radio")])
   expect story.first_failure() == event_at(1100us, "io", :timed_out(0))
   expect commands(story)[..5] == ["io0@100", "rf100@200", "rf200@800", "rf100@1200", "io0@1300"]
   expect Regulators.voltages() == [0, 0, 0]
 }
 
 test "a repeated off drops a rail that missed its commands in one step, whatever its gap" {
-  var power = running([
+  var power = running(handset, [
     Chip { ..cpu, supplies: [core, io, rf], gaps: [Gap { a: "core", b: "rf", limit: 250 }] },
   ])
   Regulators.to_lose = 100
@@ -196,9 +128,9 @@ test "a repeated off drops a rail that missed its commands in one step, whatever
 }
 
 test "a switch that needs a second off doesn't hold up an unrelated rail, and isn't kept" {
-  var power = running()
+  var power = running(handset, [cpu, radio])
   Regulators.hardware.set_fault("io", :silent)
-  story = power.switch([Switch { chip: "cpu", is_on: false }])
+  story = power.switch([off("cpu")])
   expect history(story, "io") == [
     (100us, :commanded(0)),
     (1100us, :timed_out(0)),
@@ -211,7 +143,7 @@ test "a switch that needs a second off doesn't hold up an unrelated rail, and is
 }
 
 test "lost power is named ahead of a timeout at the same wakeup, whose second off comes next" {
-  var power = running()
+  var power = running(handset, [cpu, radio])
   Regulators.hardware.set_fault("io", :silent)
   Regulators.hardware.set_slew("rf", 3000)
   Regulators.hardware.set_fault("core", :collapses_at(Regulators.now() + 1120us))
@@ -223,7 +155,7 @@ test "lost power is named ahead of a timeout at the same wakeup, whose second of
 }
 
 test "an off that's lost in a quick power-down leaves its rail on until the next call" {
-  var power = running()
+  var power = running(handset, [cpu, radio])
   Regulators.to_lose = 1
   story = power.power_down_quickly()
   expect story.first_failure() == event_at(1100us, "io", :timed_out(0))
@@ -234,10 +166,9 @@ test "an off that's lost in a quick power-down leaves its rail on until the next
 }
 
 test "a refusal leaves a lost rail unnoticed, and even a watch of less than no time finds it" {
-  var power = running()
+  var power = running(handset, [cpu, radio])
   Regulators.hardware.set_fault("core", :collapses_at(Regulators.now()))
-  too_high = rails.Request { chip: "cpu", rail: "core", low: 5000, high: 6000 }
-  expect power.request([too_high]) fails :no_common_setting("core")
+  expect power.request([wants("cpu", "core", 5000, 6000)]) fails :no_common_setting("core")
   expect Regulators.voltages() == [0, 1800, 900]
 
   story = power.watch(-5us)
@@ -246,17 +177,17 @@ test "a refusal leaves a lost rail unnoticed, and even a watch of less than no t
 }
 
 test "a new sequencer takes a running board to be off" {
-  _ = running()
-  var power = Sequencer.new(board, [cpu, radio])
+  _ = running(handset, [cpu, radio])
+  var power = Sequencer.new(handset, [cpu, radio])
   expect power.power_down().events.is_empty() and power.power_down_quickly().events.is_empty()
-  expect board.all(rail => power.level(rail.name) == 0)
+  expect handset.all(rail => power.level(rail.name) == 0)
   expect Regulators.voltages() == [800, 1800, 900]
 }
 
 test "a chip that's switched off still has its settling delay on a shared rail" {
   sensor = Chip { name: "sensor", supplies: [Supply { ..core, settle: 500us }] }
-  var power = Sequencer.new(board, [cpu, radio, sensor])
-  _ = power.switch(["sensor", "radio"].map(chip => Switch { chip, is_on: false }))
+  var power = Sequencer.new(handset, [cpu, radio, sensor])
+  _ = power.switch([off("sensor"), off("radio")])
   story = power.power_up()
   expect history(story, "core").last_items(2)
     == [(880us, :power_good(800)), (1380us, :settled(800))]
@@ -265,7 +196,7 @@ test "a chip that's switched off still has its settling delay on a shared rail" 
 }
 
 test "a rail with no settings stays off, unless a chip uses it, and then the board is refused" {
-  with_spare = board + [Rail { ..board[0], name: "spare", settings: [] }]
+  with_spare = handset + [Rail { ..handset[0], name: "spare", settings: [] }]
   var power = Sequencer.new(with_spare, [cpu, radio])
   story = power.power_up()
   expect story.first_failure() is none and history(story, "spare").is_empty()
@@ -273,6 +204,6 @@ test "a rail with no settings stays off, unless a chip uses it, and then the boa
 
   needy = Chip { ..radio, supplies: [rf, Supply { rail: "spare", low: 0, high: 1000 }] }
   var refused = Sequencer.new(with_spare, [cpu, needy])
-  if each(false, true) { _ = refused.switch([Switch { chip: "radio", is_on: false }]) }
+  if each(false, true) { _ = refused.switch([off("radio")]) }
   expect refused.power_up() fails :no_common_setting("spare")
 }

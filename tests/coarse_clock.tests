@@ -1,13 +1,9 @@
 // A board whose regulators' clock only ticks each millisecond.
 
-import rails { Chip, Millivolts, Rail, Sequencer, Supply }
+import rails { Chip, Millivolts, Sequencer, Supply }
 import rails/regulators { Regulators, Wakeup }
 import rails/simulator { Simulator }
-
-const board: List<Rail> = [
-  Rail { name: "core", settings: rails.evenly_spaced(100, 1000, 100), max_step: 100, timeout: 1ms },
-  Rail { name: "io", settings: [1800], max_step: 1800, timeout: 1ms },
-]
+import ./support/boards { core, cpu, handset, io }
 
 // The bus takes no time, so the real time only moves in a wait.
 type Ticking {
@@ -33,13 +29,11 @@ Ticking is Regulators {
   }
 }
 
-with Regulators = Ticking { hardware: Simulator.new(board) }
+with Regulators = Ticking { hardware: Simulator.new(handset) }
 
 test "a settling delay of 1 ms may be nearly a tick short, unless a tick is added to it" {
   (settle, real_delay) = each((1ms, 20us), (2ms, 1020us))
-  core = Supply { rail: "core", low: 800, high: 1000, settle }
-  io = Supply { rail: "io", low: 1800, high: 1800, after: ["core"] }
-  var power = Sequencer.new(board, [Chip { name: "cpu", supplies: [core, io] }])
+  var power = Sequencer.new(handset, [Chip { ..cpu, supplies: [Supply { ..core, settle }, io] }])
   _ = Regulators.wait(900us)
   expect power.power_up().first_failure() is none
   expect Regulators.core_good_at == 980us and Regulators.io_set_at == 980us + real_delay

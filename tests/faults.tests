@@ -1,85 +1,52 @@
 // What becomes of a running processor board when one of its rails dies, or won't go off.
 
-import rails { Chip, Event, Gap, Happening, Millivolts, Rail, Request, Sequencer, Supply, Timeline }
+import rails { Rail, Request, Sequencer }
 import rails/regulators { Regulators, Wakeup }
 import rails/simulator { Simulator }
+import ../core/samples { chip, supply }
+import ./support/boards { computer, faster_core, processor }
+import ./support/helpers { commands, event_at, failures, levels_sent, running }
 
-const board: List<Rail> = [
-  Rail { name: "core", settings: rails.evenly_spaced(100, 1000, 100), max_step: 100, timeout: 1ms },
-  Rail { name: "sram", settings: rails.evenly_spaced(100, 1000, 100), max_step: 100, timeout: 1ms },
-  Rail { name: "io", settings: [1800], max_step: 1800, timeout: 1ms },
-]
-
-const cpu = Chip {
-  name: "cpu",
-  supplies: [
-    Supply { rail: "core", low: 900, high: 1000 },
-    Supply { rail: "sram", low: 900, high: 1000 },
-    Supply { rail: "io", low: 1800, high: 1800, after: ["core"] },
-  ],
-  gaps: [Gap { a: "core", b: "sram", limit: 200 }],
-}
-
-const faster_core = Request { chip: "cpu", rail: "core", low: 1000, high: 1000 }
-
-with Regulators = Simulator.new(board)
-
-fn running() -> Sequencer {
-  var power = Sequencer.new(board, [cpu])
-  expect power.power_up().first_failure() is none
-  power
-}
-
-fn failures(story: Timeline) -> List<Event> {
-  story.events.filter(event => event.what.is_failure())
-}
-
-fn core_lost(at: Duration) -> Event { Event { at, rail: "core", what: :power_lost } }
-
-fn levels_sent(story: Timeline, rail: Str) -> List<Millivolts> {
-  story.events.filter_map(event => {
-    if event.rail == rail and event.what is :commanded(level) { level } else { none }
-  })
-}
+with Regulators = Simulator.new(computer)
 
 test "a shorted rail is stepped down in its order, and isn't waited for" {
-  var power = running()
+  var power = running(computer, [processor])
   Regulators.set_fault("core", :collapses_at(Regulators.now()))
   story = power.watch(100us)
-  expect failures(story) == [core_lost(0us)]
+  expect failures(story) == [event_at(0us, "core", :power_lost)]
   expect levels_sent(story, "core") == [800, 700, 600, 500, 400, 300, 200, 100, 0]
   io_off = story.events.find_where(event => event.rail == "io" and event.what == :power_good(0))
     else panic("io never went off")
   expect not story.events[..io_off].any(
     event => event.rail == "core" and event.what is :commanded(_)
   )
-  expect story.duration() <= 340us and board.all(rail => Regulators.output(rail.name) == 0)
+  expect story.duration() <= 340us and computer.all(rail => Regulators.output(rail.name) == 0)
 }
 
 test "a step that's under way isn't waited for once its rail is lost" {
-  var power = running()
+  var power = running(computer, [processor])
   Regulators.set_fault("core", :collapses_at(Regulators.now() + 5us))
   story = power.request([faster_core])
-  expect failures(story) == [core_lost(5us)]
-  expect story.duration() <= 400us and board.all(rail => Regulators.output(rail.name) == 0)
+  expect failures(story) == [event_at(5us, "core", :power_lost)]
+  expect story.duration() <= 400us and computer.all(rail => Regulators.output(rail.name) == 0)
 }
 
 test "powering down doesn't wait for a shorted rail, and the next call trusts it again" {
-  var power = running()
+  var power = running(computer, [processor])
   Regulators.set_fault("core", :collapses_at(Regulators.now()))
   down = power.power_down()
-  expect failures(down) == [core_lost(0us)]
-  expect down.duration() <= 340us and board.all(rail => Regulators.output(rail.name) == 0)
+  expect failures(down) == [event_at(0us, "core", :power_lost)]
+  expect down.duration() <= 340us and computer.all(rail => Regulators.output(rail.name) == 0)
 
   Regulators.set_fault("core", none)
   up = power.power_up()
   expect failures(up).is_empty() and not up.events.any(event => event.what == :commanded(0))
   expect up.events.count(event => event.rail == "core" and event.what is :power_good(_)) == 9
-  expect board.map(rail => Regulators.output(rail.name) else 0) == [900, 900, 1800]
+  expect computer.map(rail => Regulators.output(rail.name) else 0) == [900, 900, 1800]
 }
 
 test "a lost rail's step to off is still waited for" {
-  var power = running()
+  var power = running(computer, [processor])
   Regulators.set_fault("core", :silent)
   Regulators.wait.answer_next(Wakeup { at: Regulators.now(), interrupts: [:power_lost(0)] })
   story = power.watch(100us)
@@ -87,39 +54,31 @@ test "a lost rail's step to off is still waited for" {
 }
 
 test "every step of a rail that has only timed out is waited for" {
-  var power = running()
+  var power = running(computer, [processor])
   Regulators.set_fault("sram", :silent)
   story = power.power_down()
   expect failures(story).map(event => event.rail) == List<Text>.filled(9, "sram")
   expect story.duration() == 9090us
 }
 
-// Lists the commands, each as in "sram0@10", which sets sram to 0 mV at 10 us.
-fn commands(story: Timeline) -> List<Text> {
-  story.events.filter_map(event => {
-    :commanded(level) = event.what else return none
-    "{event.rail}{level}@{event.at.micros()}"
-  })
-}
-
-fn sram(at: Duration, what: Happening) -> Event { Event { at, rail: "sram", what } }
-
 test "nothing is raised over a rail that never went off, until it confirms a repeated off" {
-  var power = running()
+  var power = running(computer, [processor])
   Regulators.set_slew("sram", 10)
   _ = power.power_down()
-  expect power.power_up().events == [sram(0us, :commanded(0)), sram(1000us, :timed_out(0))]
+  expect power.power_up().events
+    == [event_at(0us, "sram", :commanded(0)), event_at(1000us, "sram", :timed_out(0))]
   expect Regulators.output("sram") == 800
 
   Regulators.set_slew("sram", 10_000)
   story = power.power_up()
-  expect story.events[..2] == [sram(0us, :commanded(0)), sram(80us, :power_good(0))]
+  expect story.events[..2]
+    == [event_at(0us, "sram", :commanded(0)), event_at(80us, "sram", :power_good(0))]
   expect commands(story)[1] == "core100@80" and failures(story).is_empty()
-  expect board.map(rail => Regulators.output(rail.name) else 0) == [900, 900, 1800]
+  expect computer.map(rail => Regulators.output(rail.name) else 0) == [900, 900, 1800]
 }
 
 test "requests and watches neither repeat an off nor confirm one, and powering down does both" {
-  var power = running()
+  var power = running(computer, [processor])
   Regulators.set_fault("sram", :silent)
   _ = power.power_down()
   sent = Regulators.set.calls.size
@@ -131,22 +90,23 @@ test "requests and watches neither repeat an off nor confirm one, and powering d
   if each(false, true) { expect power.watch(100us).events.is_empty() }
   expect Regulators.set.calls.size == sent
 
-  expect power.power_down().events == [sram(0us, :commanded(0)), sram(0us, :power_good(0))]
+  expect power.power_down().events
+    == [event_at(0us, "sram", :commanded(0)), event_at(0us, "sram", :power_good(0))]
   expect power.power_down().events.is_empty() and Regulators.set.calls.size == sent + 1
 }
 
 test "each unconfirmed rail gets its repeated off, even after another has timed out" {
-  var power = running()
+  var power = running(computer, [processor])
   for rail in ["core", "sram"] { Regulators.set_fault(rail, :silent) }
   _ = power.power_down()
   story = power.power_up()
   expect commands(story) == ["sram0@0", "core0@1000"]
   expect failures(story)
-    == [sram(1000us, :timed_out(0)), Event { at: 2000us, rail: "core", what: :timed_out(0) }]
+    == [event_at(1000us, "sram", :timed_out(0)), event_at(2000us, "core", :timed_out(0))]
 }
 
 test "a rail that confirms its repeated off is trusted again, though another doesn't" {
-  var power = running()
+  var power = running(computer, [processor])
   for rail in ["core", "sram"] { Regulators.set_fault(rail, :silent) }
   _ = power.power_down()
   Regulators.set_fault("core", none)
@@ -155,7 +115,7 @@ test "a rail that confirms its repeated off is trusted again, though another doe
 }
 
 test "only a power-good at 0 mV that's read after the repeated off confirms a rail" {
-  var power = running()
+  var power = running(computer, [processor])
   Regulators.set_fault("sram", :silent)
   _ = power.power_down()
   at = Regulators.now()
@@ -165,18 +125,19 @@ test "only a power-good at 0 mV that's read after the repeated off confirms a ra
     interrupts: [:power_good(1, 100), :power_good(0, 0), :power_lost(1)],
   })
 
-  expect power.power_up().events == [sram(0us, :commanded(0)), sram(1000us, :timed_out(0))]
+  expect power.power_up().events
+    == [event_at(0us, "sram", :commanded(0)), event_at(1000us, "sram", :timed_out(0))]
 }
 
 test "repeated offs keep the orders in reverse, and unrelated ones go together" {
-  var power = running()
+  var power = running(computer, [processor])
   for rail in ["core", "sram", "io"] { Regulators.set_fault(rail, :silent) }
   _ = power.power_down()
   expect commands(power.power_down()) == ["io0@0", "sram0@0", "core0@1000"]
 }
 
 test "an off that timed out is remembered, whichever call was backing out" {
-  var power = running()
+  var power = running(computer, [processor])
   Regulators.set_fault("io", :silent)
   Regulators.set_fault("sram", :collapses_at(Regulators.now()))
   _ = match each(0, 1, 2) {
@@ -189,7 +150,7 @@ test "an off that timed out is remembered, whichever call was backing out" {
 }
 
 test "once every off is confirmed, the rails rise just as they did the first time" {
-  var power = Sequencer.new(board, [cpu])
+  var power = Sequencer.new(computer, [processor])
   first = power.power_up().events
   rail = each("core", "sram", "io")
   Regulators.set_fault(rail, :silent)
@@ -200,10 +161,9 @@ test "once every off is confirmed, the rails rise just as they did the first tim
 
 test "a rail that drains slowly gets to off on time, however often that's retried" {
   (slew, off_after) = each((4, 300_000us), (9, 133_334us))
-  rf = Rail { name: "rf", settings: [600, 1200], max_step: 600, timeout: 200us }
-  radio = Chip { name: "radio", supplies: [Supply { rail: "rf", low: 1100, high: 1300 }] }
-  var power = Sequencer.new([rf], [radio])
-  with Regulators = Simulator.new([rf]) {
+  board = [Rail { name: "rf", settings: [600, 1200], max_step: 600, timeout: 200us }]
+  var power = Sequencer.new(board, [chip("radio", [supply("rf", 1100, 1300)])])
+  with Regulators = Simulator.new(board) {
     _ = power.power_up()
     Regulators.set_slew("rf", slew)
     began = Regulators.now()

@@ -6,6 +6,7 @@ import random { Rng }
 import rails/regulators { Regulators, Wakeup }
 import rails/simulator { Fault, Simulator, Slew }
 import ./referee { Referee, number }
+import ./support/helpers { time_on }
 
 fn random_rail(edit rng: Rng, name: Str) -> Rail {
   settings = rails.evenly_spaced(rng.between(1, 2) * 100, 800, rng.between(1, 2) * 100)
@@ -175,10 +176,7 @@ fn Probe.sleep(edit self, until: Duration) -> Wakeup {
   wakeup
 }
 
-fn Probe.time(self) -> Duration {
-  var hardware = copy @hardware
-  with Regulators = edit hardware { Regulators.now() }
-}
+fn Probe.time(self) -> Duration { time_on(@hardware) }
 
 fn Probe.real(self) -> List<Millivolts> {
   @board.map(rail => @hardware.output(rail.name) else panic("it has the same rails"))

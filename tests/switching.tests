@@ -1,18 +1,10 @@
 // A battery device whose chips are switched off and on while it runs.
 
-import rails {
-  Chip, Event, Gap, Happening, Millivolts, Rail, Request, Sequencer, Supply, Switch, Timeline,
-}
+import rails { Chip, Gap, Millivolts, Rail, Sequencer, Supply }
 import rails/regulators { Regulators }
 import rails/simulator { Simulator }
-
-fn stepped(name: Str) -> Rail {
-  Rail { name, settings: rails.evenly_spaced(100, 1000, 100), max_step: 100, timeout: 1ms }
-}
-
-fn fixed(name: Str) -> Rail {
-  Rail { name, settings: [1800], max_step: 1800, timeout: 1ms }
-}
+import ./support/boards { fixed, stepped }
+import ./support/helpers { event_at, off, on, place_of, rails_commanded, running, time_of, wants }
 
 const board: List<Rail> = [
   stepped("core"),
@@ -56,71 +48,42 @@ const chips: List<Chip> = [
 
 with Regulators = Simulator.new(board)
 
-fn running() -> Sequencer {
-  var power = Sequencer.new(board, chips)
-  expect power.power_up().first_failure() is none
-  expect outputs() == [800, 900, 500, 900, 1800, 1800]
-  power
-}
-
-fn on(chip: Str) -> Switch { Switch { chip, is_on: true } }
-
-fn off(chip: Str) -> Switch { Switch { chip, is_on: false } }
-
-fn wants(chip: Str, rail: Str, low: Millivolts, high: Millivolts) -> Request {
-  Request { chip, rail, low, high }
-}
-
 fn outputs() -> List<Millivolts> {
   board.map(rail => Regulators.output(rail.name) else panic("it has the same rails"))
 }
 
-// Returns the rails that were commanded, in the order of their first commands.
-fn commanded(story: Timeline) -> List<Text> {
-  var names = List<Text>()
-  for event in story.events {
-    if event.what is :commanded(_) { names.push_unique(event.rail) }
-  }
-
-  names
-}
-
-fn place_of(story: Timeline, rail: Str, what: Happening) -> Size {
-  story.events.find_where(event => event.rail == rail and event.what == what)
-    else panic("{rail} has no such event in:\n{story}")
-}
-
-fn time_of(story: Timeline, rail: Str, what: Happening) -> Duration {
-  story.events[place_of(story, rail, what)].at
+test "every chip starts switched on" {
+  _ = running(board, chips)
+  expect outputs() == [800, 900, 500, 900, 1800, 1800]
 }
 
 test "a chip's own rails go off and come back in their order, and no other rail is commanded" {
-  var power = running()
+  var power = running(board, chips)
   down = power.switch([off("radio")])
-  expect commanded(down) == ["pa", "rf"] and power.is_switched_on("radio") == false
+  expect rails_commanded(down) == ["pa", "rf"] and power.is_switched_on("radio") == false
   expect time_of(down, "pa", :power_good(0)) == 180us
   expect time_of(down, "rf", :commanded(800)) == 180us
   expect time_of(down, "rf", :power_good(0)) == 270us and power.held_rails().is_empty()
   expect power.switch([off("radio")]).events.is_empty() and power.switch([]).events.is_empty()
 
   up = power.switch([on("radio")])
-  expect commanded(up) == ["rf", "pa"] and power.is_switched_on("radio") == true
+  expect rails_commanded(up) == ["rf", "pa"] and power.is_switched_on("radio") == true
   expect time_of(up, "rf", :settled(900)) == 140us and time_of(up, "pa", :settled(1800)) == 320us
 }
 
 test "an order holds a rail until the one after it goes off" {
-  var power = running()
+  var power = running(board, chips)
   expect power.switch([off("sensor")]).events.is_empty() and power.level("ana") == 500
   expect power.held_rails() == ["ana"]
 
   story = power.switch([off("cpu"), off("radio")])
-  expect commanded(story) == ["pa", "rf", "io", "ana"] and story.duration() == 500us
+  expect rails_commanded(story) == ["pa", "rf", "io", "ana"] and story.duration() == 500us
   expect outputs() == [800, 900, 0, 0, 0, 0] and power.held_rails().is_empty()
 }
 
 test "a request starts a rail that a gap now holds, and stops it when it's no longer held" {
-  var power = running()
-  expect commanded(power.switch([off("dsp")])) == ["mem"]
+  var power = running(board, chips)
+  expect rails_commanded(power.switch([off("dsp")])) == ["mem"]
   expect outputs() == [800, 0, 500, 900, 1800, 1800]
 
   faster = power.request([wants("cpu", "core", 900, 1000)])
@@ -134,16 +97,16 @@ test "a request starts a rail that a gap now holds, and stops it when it's no lo
 }
 
 test "a board keeps running with every chip off, and one call can start and stop rails" {
-  var power = running()
+  var power = running(board, chips)
   _ = power.switch(chips.map(chip => off(chip.name)))
   expect outputs() == [0, 0, 0, 0, 0, 0]
-  expect commanded(power.switch([on("dsp")])) == ["core", "mem"]
+  expect rails_commanded(power.switch([on("dsp")])) == ["core", "mem"]
   expect outputs() == [800, 900, 0, 0, 0, 0]
 
   story = power.switch([off("dsp"), on("radio")])
   expect time_of(story, "mem", :commanded(800)) == 0us
   expect time_of(story, "ana", :commanded(100)) == 0us
-  expect not commanded(story).has("core") and outputs() == [800, 0, 500, 900, 1800, 1800]
+  expect not rails_commanded(story).has("core") and outputs() == [800, 0, 500, 900, 1800, 1800]
   expect power.held_rails() == ["core", "ana"]
 
   _ = power.power_down()
@@ -151,7 +114,7 @@ test "a board keeps running with every chip off, and one call can start and stop
 }
 
 test "the first unknown chip is refused, and of two entries for a chip, the last counts" {
-  var power = running()
+  var power = running(board, chips)
   sent = Regulators.set.calls.size
   expect power.switch([off("radio"), on("gps"), off("camera")]) fails :unknown_chip("gps")
   expect power.is_switched_on("radio") == true and power.is_switched_on("gps") is none
@@ -162,7 +125,7 @@ test "the first unknown chip is refused, and of two entries for a chip, the last
 }
 
 test "a request for a chip that's switched off is judged as if it were on, and is kept" {
-  var power = running()
+  var power = running(board, chips)
   _ = power.switch([off("radio")])
   expect power.request([wants("radio", "rf", 1100, 1200)]) fails :no_common_setting("rf")
   expect power.request([wants("radio", "rf", 1000, 1000)]).events.is_empty()
@@ -173,7 +136,7 @@ test "a request for a chip that's switched off is judged as if it were on, and i
 test "powering up follows the switches, and lost power from a rail that's off is ignored" {
   var power = Sequencer.new(board, chips)
   expect power.switch([off("radio")]).events.is_empty() and Regulators.set never called
-  expect commanded(power.power_up()) == ["core", "ana", "mem", "io"]
+  expect rails_commanded(power.power_up()) == ["core", "ana", "mem", "io"]
 
   Regulators.set_fault("rf", :collapses_at(Regulators.now()))
   expect power.watch(100us).events.is_empty()
@@ -186,21 +149,21 @@ test "powering up follows the switches, and lost power from a rail that's off is
 }
 
 test "a failure while a chip is switched on stops the board, and the chip stays switched off" {
-  var power = running()
+  var power = running(board, chips)
   _ = power.switch([off("radio")])
   Regulators.set_fault("rf", :stalls_at(300))
   story = power.switch([on("radio")])
-  expect story.first_failure() == Event { at: 1030us, rail: "rf", what: :timed_out(400) }
-  expect outputs() == [0, 0, 0, 0, 0, 0] and not commanded(story).has("pa")
+  expect story.first_failure() == event_at(1030us, "rf", :timed_out(400))
+  expect outputs() == [0, 0, 0, 0, 0, 0] and not rails_commanded(story).has("pa")
   expect power.is_switched_on("radio") == false
   expect power.power_up().first_failure() is none and outputs() == [800, 900, 500, 0, 1800, 0]
 }
 
 test "a timeout on one rail's way to off stops the board, and a switch doesn't confirm it" {
-  var power = running()
+  var power = running(board, chips)
   Regulators.set_fault("pa", :silent)
   story = power.switch([off("radio")])
-  expect story.first_failure() == Event { at: 1000us, rail: "pa", what: :timed_out(0) }
+  expect story.first_failure() == event_at(1000us, "pa", :timed_out(0))
   expect outputs() == [0, 0, 0, 0, 0, 0] and power.is_switched_on("radio") == true
   expect power.switch([off("radio")]).events.is_empty()
 
@@ -211,7 +174,7 @@ test "a timeout on one rail's way to off stops the board, and a switch doesn't c
 }
 
 test "whichever call notices a failure, a later switch doesn't start the board again" {
-  var power = running()
+  var power = running(board, chips)
   Regulators.set_fault("ana", :collapses_at(Regulators.now()))
   story = match each(0..5) {
     0 => power.watch(0us)
