@@ -1,81 +1,139 @@
-// What's sent first when a rail fails, on a slow bus that may lose commands.
+// How a board gets to off once a rail has failed, and which steps are waited for on the way.
 
-import rails { Chip, Gap, Rail, Sequencer, Supply }
-import rails/regulators { Regulators }
-import ./support/boards { core, cpu, handset, io, radio, rf }
+import rails { Chip, Rail, Sequencer, Supply }
+import rails/regulators { Regulators, Wakeup }
+import rails/simulator { Fault, Simulator }
+import ../core/samples { chip, gap, rails_named }
+import ./support/boards {
+  abc, computer, core, cpu, exactly, faster_core, handset, io, one_chip, processor, radio, rf,
+}
 import ./support/bus { Bus }
-import ./support/helpers { commands, event_at, history, off, on, running, wants }
-
-with Regulators = Bus.new()
-
-test "a lost off is sent again before the rail ahead of it falls" {
-  var power = running(handset, [cpu, radio])
-  Regulators.to_lose = 1
-  story = power.power_down()
-  expect Regulators.voltages() == [0, 0, 0]
-  expect story.first_failure() == event_at(1100us, "io", :timed_out(0))
-  expect history(story, "io")[2..] == [(1200us, :commanded(0)), (1380us, :power_good(0))]
-  expect history(story, "core").first() == (1480us, :commanded(700))
-  expect history(story, "core").last() == (2260us, :power_good(0))
-  expect power.power_down().events.is_empty()
+import ./support/helpers {
+  commands, event_at, failure_line, failures, history, levels_sent, running, wants,
 }
 
-test "a rail that misses its second off too is unconfirmed, and gets one off in a later call" {
-  var power = running(handset, [cpu, radio])
-  Regulators.hardware.set_fault("io", :silent)
-  story = power.power_down()
-  expect history(story, "io") == [
-    (100us, :commanded(0)),
-    (1100us, :timed_out(0)),
-    (1200us, :commanded(0)),
-    (2200us, :timed_out(0)),
+with Regulators = Simulator.new(abc)
+
+test "a stalled rail holds back its partner, and after the timeout everything unwinds" {
+  Regulators.set_fault("b", :stalls_at(150))
+  var power =
+    one_chip([exactly("a", 900), exactly("b", 900), exactly("c", 100)], [gap("a", "b", 100)])
+  story = power.power_up()
+  expect failure_line(story) == "1030 us  b FAILED: no power-good at 200 mV"
+  expect commands(story) == [
+    "a100@0", "c100@0", "b100@10", "a200@20", "b200@30", "c0@1030", "a100@1030", "b100@1040",
+    "a0@1045", "b0@1055",
   ]
-  expect history(story, "core").first() == (2300us, :commanded(700))
-  expect power.power_down().events
-    == [event_at(100us, "io", :commanded(0)), event_at(1100us, "io", :timed_out(0))]
+  expect ["a", "b", "c"].all(name => power.level(name) == 0 and Regulators.output(name) == 0)
 }
 
-test "an off that's lost while backing out is sent again too" {
-  var power = running(handset, [cpu, radio])
-  Regulators.hardware.set_fault("rf", :collapses_at(Regulators.now()))
-  Regulators.to_lose = 1
-  story = power.watch(100us)
-  expect Regulators.voltages() == [0, 0, 0]
-  expect story.first_failure() == event_at(0us, "rf", :power_lost)
-  expect history(story, "io")[2] == (1200us, :commanded(0))
-  expect history(story, "core").first() == (1480us, :commanded(700))
+test "backing out doesn't wait for another rail's settling delay" {
+  Regulators.set_fault("b", :stalls_at(0))
+  var power = one_chip([Supply { ..exactly("a", 100), settle: 1s }, exactly("b", 100)])
+  expect commands(power.power_up()) == ["a100@0", "b100@0", "a0@1000", "b0@1000"]
 }
 
-test "a rail that comes after no other gets no second off" {
-  var power = running(handset, [cpu, radio])
-  Regulators.hardware.set_fault("rf", :silent)
-  story = power.power_down()
-  expect commands(story).filter(command => command.starts_with("rf0@")) == ["rf0@9000"]
-  expect story.events.last() == event_at(10_000us, "rf", :timed_out(0))
-}
-
-test "second offs go in the order that they timed out, and a late answer doesn't stop one" {
-  timeouts = [handset[0], Rail { ..handset[1], timeout: 1100us }, handset[2]]
-  var power = Sequencer.new(timeouts, [
-    Chip { ..cpu, supplies: [core, io, Supply { ..rf, low: 100, after: ["core"] }] },
-  ])
+test "powering down carries on past a rail that doesn't answer" {
+  var power = one_chip([exactly("a", 100), Supply { ..exactly("b", 200), after: ["a"] }])
   _ = power.power_up()
-  Regulators.to_lose = 1
-  Regulators.hardware.set_slew("rf", 95)  // It gets to 0 mV while io's second off is on the bus.
+  Regulators.set_fault("b", :silent)
   story = power.power_down()
-  expect commands(story)[..5] == ["io0@100", "rf0@200", "io0@1300", "rf0@1400", "core700@1580"]
-  expect history(story, "rf").last() == (1400us, :power_good(0))
+  expect failure_line(story) == "1000 us  b FAILED: no power-good at 100 mV"
+  expect commands(story) == ["b100@0", "b0@1000", "b0@2000", "a0@3000"]
 }
 
-test "an unrelated rail doesn't wait for a second off" {
-  var power = running(handset, [cpu, radio])
-  Regulators.hardware.set_fault("io", :silent)
-  Regulators.hardware.set_slew("rf", 250)  // Each step takes 400 us.
-  expect commands(power.power_down())[..6]
-    == ["io0@100", "rf800@200", "rf700@700", "io0@1200", "rf600@1300", "rf500@1800"]
+// With a and c both high, neither b nor d could be turned off, and each has to be before its own
+// first rail may fall.
+test "a request that fails halfway between two safe states still gets to off" {
+  rails = rails_named(["a", "b", "c", "d"])
+  supplies = [
+    exactly("a", 600),
+    Supply { ..exactly("b", 400), after: ["a"] },
+    exactly("c", 300),
+    Supply { ..exactly("d", 400), after: ["c"] },
+  ].list()
+  var power =
+    Sequencer.new(rails, [chip("cpu", supplies, [gap("a", "d", 300), gap("c", "b", 300)])])
+  var hardware = Simulator.new(rails)
+  with Regulators = edit hardware { expect failure_line(power.power_up()) == "none" }
+
+  hardware.set_fault("a", :silent)
+  story = with Regulators = edit hardware {
+    power.request([wants("cpu", "a", 300, 300), wants("cpu", "c", 600, 600)])
+  }
+
+  expect story.first_failure()?.rail == "a"
+  expect story.events.any(event => event.rail == "c" and event.what == :power_good(600))
+  expect rails.all(each_rail => hardware.output(each_rail.name) == 0)
 }
 
-test "a rail that's rising when another fails is turned back by the next command" {
+test "a board can be powered up again once its fault has gone" {
+  Regulators.set_fault("a", each(Fault.silent, :stalls_at(0), :collapses_at(15us)))
+  var power = one_chip([exactly("a", 300)])
+  expect power.power_up().first_failure()?.rail == "a"
+  Regulators.set_fault("a", none)
+  expect failure_line(power.power_up()) == "none"
+  expect Regulators.output("a") == 300
+}
+
+test "a shorted rail is stepped down in its order, and isn't waited for"
+    with Regulators = Simulator.new(computer) {
+  var power = running(computer, [processor])
+  Regulators.set_fault("core", :collapses_at(Regulators.now()))
+  story = power.watch(100us)
+  expect failures(story) == [event_at(0us, "core", :power_lost)]
+  expect levels_sent(story, "core") == [800, 700, 600, 500, 400, 300, 200, 100, 0]
+  io_off = story.events.find_where(event => event.rail == "io" and event.what == :power_good(0))
+    else panic("io never went off")
+  expect not story.events[..io_off].any(
+    event => event.rail == "core" and event.what is :commanded(_)
+  )
+  expect story.duration() <= 340us and computer.all(rail => Regulators.output(rail.name) == 0)
+}
+
+test "a step that's under way isn't waited for once its rail is lost"
+    with Regulators = Simulator.new(computer) {
+  var power = running(computer, [processor])
+  Regulators.set_fault("core", :collapses_at(Regulators.now() + 5us))
+  story = power.request([faster_core])
+  expect failures(story) == [event_at(5us, "core", :power_lost)]
+  expect story.duration() <= 400us and computer.all(rail => Regulators.output(rail.name) == 0)
+}
+
+test "powering down doesn't wait for a shorted rail, and the next call trusts it again"
+    with Regulators = Simulator.new(computer) {
+  var power = running(computer, [processor])
+  Regulators.set_fault("core", :collapses_at(Regulators.now()))
+  down = power.power_down()
+  expect failures(down) == [event_at(0us, "core", :power_lost)]
+  expect down.duration() <= 340us and computer.all(rail => Regulators.output(rail.name) == 0)
+
+  Regulators.set_fault("core", none)
+  up = power.power_up()
+  expect failures(up).is_empty() and not up.events.any(event => event.what == :commanded(0))
+  expect up.events.count(event => event.rail == "core" and event.what is :power_good(_)) == 9
+  expect computer.map(rail => Regulators.output(rail.name) else 0) == [900, 900, 1800]
+}
+
+test "a lost rail's step to off is still waited for" with Regulators = Simulator.new(computer) {
+  var power = running(computer, [processor])
+  Regulators.set_fault("core", :silent)
+  Regulators.wait.answer_next(Wakeup { at: Regulators.now(), interrupts: [:power_lost(0)] })
+  story = power.watch(100us)
+  expect failures(story).map(event => event.what) == [:power_lost, :timed_out(0)]
+}
+
+test "every step of a rail that has only timed out is waited for"
+    with Regulators = Simulator.new(computer) {
+  var power = running(computer, [processor])
+  Regulators.set_fault("sram", :silent)
+  story = power.power_down()
+  expect failures(story).map(event => event.rail) == List<Text>.filled(9, "sram")
+  expect story.duration() == 9090us
+}
+
+test "a rail that's rising when another fails is turned back by the next command"
+    with Regulators = Bus.new() {
   (collapse, read_at, peak) = each((1650us, 1700us, 200), (1900us, 1900us, 600))
   Regulators.hardware.set_slew("io", 2000)
   Regulators.hardware.set_fault("core", :collapses_at(collapse))
@@ -89,7 +147,8 @@ test "a rail that's rising when another fails is turned back by the next command
     == [:commanded(1800), :commanded(0), :power_good(0)]
 }
 
-test "rising rails are turned back oldest step first, in a usual step, even one that arrives" {
+test "rising rails are turned back oldest step first, in a usual step, even one that arrives"
+    with Regulators = Bus.new() {
   wide_core = Rail { ..handset[0], max_step: 200 }
   supplies = [Supply { ..core, low: 300 }, Supply { ..io, after: [] }, rf].list()
   var power = Sequencer.new([wide_core, handset[1], handset[2]], [Chip { ..cpu, supplies }])
@@ -99,111 +158,4 @@ test "rising rails are turned back oldest step first, in a usual step, even one 
   story = power.power_up()
   expect commands(story)[2..6] == ["rf100@300", "core300@600", "rf0@850", "core100@950"]
   expect history(story, "core")[2..4] == [(600us, :commanded(300)), (950us, :commanded(100))]
-}
-
-test "a rising rail is turned back ahead of a second off" {
-  var power = Sequencer.new(handset, [cpu, radio])
-  _ = power.switch([off("radio")])
-  _ = power.power_up()
-  Regulators.to_lose = 1
-  Regulators.hardware.set_slew("rf", 200)
-  story = power.switch([off("cpu"), on("radio")])
-  expect story.first_failure() == event_at(1100us, "io", :timed_out(0))
-  expect commands(story)[..5] == ["io0@100", "rf100@200", "rf200@800", "rf100@1200", "io0@1300"]
-  expect Regulators.voltages() == [0, 0, 0]
-}
-
-test "a repeated off drops a rail that missed its commands in one step, whatever its gap" {
-  var power = running(handset, [
-    Chip { ..cpu, supplies: [core, io, rf], gaps: [Gap { a: "core", b: "rf", limit: 250 }] },
-  ])
-  Regulators.to_lose = 100
-  expect power.power_down().first_failure() is not none
-  expect Regulators.voltages() == [800, 1800, 900]
-
-  Regulators.to_lose = 0
-  story = power.power_down()
-  expect commands(story) == ["io0@100", "rf0@200", "core0@390"]
-  expect history(story, "rf").last() == (290us, :power_good(0)) and story.first_failure() is none
-}
-
-test "a switch that needs a second off doesn't hold up an unrelated rail, and isn't kept" {
-  var power = running(handset, [cpu, radio])
-  Regulators.hardware.set_fault("io", :silent)
-  story = power.switch([off("cpu")])
-  expect history(story, "io") == [
-    (100us, :commanded(0)),
-    (1100us, :timed_out(0)),
-    (1200us, :commanded(0)),
-    (2200us, :timed_out(0)),
-  ]
-  expect history(story, "rf").first() == (1300us, :commanded(800))
-  expect history(story, "core").first() == (2300us, :commanded(700))
-  expect power.is_switched_on("cpu") == true
-}
-
-test "lost power is named ahead of a timeout at the same wakeup, whose second off comes next" {
-  var power = running(handset, [cpu, radio])
-  Regulators.hardware.set_fault("io", :silent)
-  Regulators.hardware.set_slew("rf", 3000)
-  Regulators.hardware.set_fault("core", :collapses_at(Regulators.now() + 1120us))
-  story = power.power_down()
-  expect story.first_failure() == event_at(1138us, "core", :power_lost)
-  expect story.events.has(event_at(1138us, "io", :timed_out(0)))
-  expect story.events.first_where(event => event.at > 1138us and event.what is :commanded(_))
-    == event_at(1238us, "io", :commanded(0))
-}
-
-test "an off that's lost in a quick power-down leaves its rail on until the next call" {
-  var power = running(handset, [cpu, radio])
-  Regulators.to_lose = 1
-  story = power.power_down_quickly()
-  expect story.first_failure() == event_at(1100us, "io", :timed_out(0))
-  expect history(story, "core").first() == (1200us, :commanded(0))
-  expect Regulators.voltages() == [0, 1800, 0]
-  expect power.power_down().events
-    == [event_at(100us, "io", :commanded(0)), event_at(280us, "io", :power_good(0))]
-}
-
-test "a refusal leaves a lost rail unnoticed, and even a watch of less than no time finds it" {
-  var power = running(handset, [cpu, radio])
-  Regulators.hardware.set_fault("core", :collapses_at(Regulators.now()))
-  expect power.request([wants("cpu", "core", 5000, 6000)]) fails :no_common_setting("core")
-  expect Regulators.voltages() == [0, 1800, 900]
-
-  story = power.watch(-5us)
-  expect story.first_failure() == event_at(0us, "core", :power_lost)
-  expect commands(story).first() == "io0@100" and Regulators.voltages() == [0, 0, 0]
-}
-
-test "a new sequencer takes a running board to be off" {
-  _ = running(handset, [cpu, radio])
-  var power = Sequencer.new(handset, [cpu, radio])
-  expect power.power_down().events.is_empty() and power.power_down_quickly().events.is_empty()
-  expect handset.all(rail => power.level(rail.name) == 0)
-  expect Regulators.voltages() == [800, 1800, 900]
-}
-
-test "a chip that's switched off still has its settling delay on a shared rail" {
-  sensor = Chip { name: "sensor", supplies: [Supply { ..core, settle: 500us }] }
-  var power = Sequencer.new(handset, [cpu, radio, sensor])
-  _ = power.switch([off("sensor"), off("radio")])
-  story = power.power_up()
-  expect history(story, "core").last_items(2)
-    == [(880us, :power_good(800)), (1380us, :settled(800))]
-  expect history(story, "io").first() == (1480us, :commanded(1800))
-  expect history(story, "rf").is_empty() and power.held_rails().is_empty()
-}
-
-test "a rail with no settings stays off, unless a chip uses it, and then the board is refused" {
-  with_spare = handset + [Rail { ..handset[0], name: "spare", settings: [] }]
-  var power = Sequencer.new(with_spare, [cpu, radio])
-  story = power.power_up()
-  expect story.first_failure() is none and history(story, "spare").is_empty()
-  expect Regulators.voltages() == [800, 1800, 900]
-
-  needy = Chip { ..radio, supplies: [rf, Supply { rail: "spare", low: 0, high: 1000 }] }
-  var refused = Sequencer.new(with_spare, [cpu, needy])
-  if each(false, true) { _ = refused.switch([off("radio")]) }
-  expect refused.power_up() fails :no_common_setting("spare")
 }

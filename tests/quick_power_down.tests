@@ -1,10 +1,12 @@
-// A device on a slow bus, which has about a millisecond to turn off when its battery is pulled.
+// The quick power-down, on a handset that has about a millisecond to turn off when its battery is
+// pulled.
 
 import rails { Chip, Gap }
 import rails/regulators { Regulators }
 import rails/simulator { Simulator }
 import ./support/boards { core, cpu, faster_core, handset, radio, rf }
-import ./support/helpers { commands, event_at, levels_sent, off, on, running }
+import ./support/bus { Bus }
+import ./support/helpers { commands, event_at, history, levels_sent, off, on, running }
 
 const modem = Chip {
   name: "modem",
@@ -104,4 +106,16 @@ test "coupled rails take turns to fall as far as their gap allows, even if one h
   if each(false, true) { Regulators.set_fault("rf", :collapses_at(Regulators.now())) }
   expect commands(power.power_down_quickly()).map(command => copy command.cut('@').0)
     == ["core700", "rf500", "core300", "rf100", "core0", "rf0"]
+}
+
+test "an off that's lost in a quick power-down leaves its rail on until the next call"
+    with Regulators = Bus.new() {
+  var power = running(handset, [cpu, radio])
+  Regulators.to_lose = 1
+  story = power.power_down_quickly()
+  expect story.first_failure() == event_at(1100us, "io", :timed_out(0))
+  expect history(story, "core").first() == (1200us, :commanded(0))
+  expect Regulators.voltages() == [0, 1800, 0]
+  expect power.power_down().events
+    == [event_at(100us, "io", :commanded(0)), event_at(280us, "io", :power_good(0))]
 }

@@ -1,10 +1,13 @@
-// A battery device whose chips are switched off and on while it runs.
+// Switching chips off and on, mostly on a battery device with four of them.
 
 import rails { Chip, Gap, Millivolts, Rail, Sequencer, Supply }
 import rails/regulators { Regulators }
 import rails/simulator { Simulator }
-import ./support/boards { fixed, stepped }
-import ./support/helpers { event_at, off, on, place_of, rails_commanded, running, time_of, wants }
+import ./support/boards { core, cpu, fixed, handset, radio, stepped }
+import ./support/bus { Bus }
+import ./support/helpers {
+  event_at, history, off, on, place_of, rails_commanded, running, time_of, wants,
+}
 
 const board: List<Rail> = [
   stepped("core"),
@@ -203,15 +206,15 @@ test "a chip with no supplies can be switched too" {
 }
 
 test "a rail that's starting waits for the one before it to fall to its new target" {
-  core = Supply { rail: "core", low: 300, high: 1000, settle: 70us }
+  slow_core = Supply { rail: "core", low: 300, high: 1000, settle: 70us }
   dsp = Chip {
     name: "dsp",
-    supplies: [core, Supply { rail: "mem", low: 900, high: 1000 }],
+    supplies: [slow_core, Supply { rail: "mem", low: 900, high: 1000 }],
     gaps: [Gap { a: "core", b: "mem", limit: 300 }],
   }
 
   var power =
-    Sequencer.new(board, [Chip { name: "cpu", supplies: [core, io_after(["core"])] }, dsp])
+    Sequencer.new(board, [Chip { name: "cpu", supplies: [slow_core, io_after(["core"])] }, dsp])
   _ = power.switch([off("cpu")])
   _ = power.power_up()
   expect outputs() == [600, 900, 0, 0, 0, 0]
@@ -219,4 +222,16 @@ test "a rail that's starting waits for the one before it to fall to its new targ
   story = power.switch([off("dsp"), on("cpu")])
   expect time_of(story, "io", :commanded(1800)) == time_of(story, "core", :power_good(300)) + 70us
   expect outputs() == [300, 0, 0, 0, 1800, 0]
+}
+
+test "a chip that's switched off still has its settling delay on a shared rail"
+    with Regulators = Bus.new() {
+  sensor = Chip { name: "sensor", supplies: [Supply { ..core, settle: 500us }] }
+  var power = Sequencer.new(handset, [cpu, radio, sensor])
+  _ = power.switch([off("sensor"), off("radio")])
+  story = power.power_up()
+  expect history(story, "core").last_items(2)
+    == [(880us, :power_good(800)), (1380us, :settled(800))]
+  expect history(story, "io").first() == (1480us, :commanded(1800))
+  expect history(story, "rf").is_empty() and power.held_rails().is_empty()
 }

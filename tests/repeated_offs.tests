@@ -1,65 +1,14 @@
-// What becomes of a running processor board when one of its rails dies, or won't go off.
+// The off that a later call sends to a rail that was left unconfirmed.
 
-import rails { Rail, Request, Sequencer }
+import rails { Chip, Gap, Rail, Request, Sequencer }
 import rails/regulators { Regulators, Wakeup }
 import rails/simulator { Simulator }
 import ../core/samples { chip, supply }
-import ./support/boards { computer, faster_core, processor }
-import ./support/helpers { commands, event_at, failures, levels_sent, running }
+import ./support/boards { computer, core, cpu, faster_core, handset, io, processor, rf }
+import ./support/bus { Bus }
+import ./support/helpers { commands, event_at, failures, history, running }
 
 with Regulators = Simulator.new(computer)
-
-test "a shorted rail is stepped down in its order, and isn't waited for" {
-  var power = running(computer, [processor])
-  Regulators.set_fault("core", :collapses_at(Regulators.now()))
-  story = power.watch(100us)
-  expect failures(story) == [event_at(0us, "core", :power_lost)]
-  expect levels_sent(story, "core") == [800, 700, 600, 500, 400, 300, 200, 100, 0]
-  io_off = story.events.find_where(event => event.rail == "io" and event.what == :power_good(0))
-    else panic("io never went off")
-  expect not story.events[..io_off].any(
-    event => event.rail == "core" and event.what is :commanded(_)
-  )
-  expect story.duration() <= 340us and computer.all(rail => Regulators.output(rail.name) == 0)
-}
-
-test "a step that's under way isn't waited for once its rail is lost" {
-  var power = running(computer, [processor])
-  Regulators.set_fault("core", :collapses_at(Regulators.now() + 5us))
-  story = power.request([faster_core])
-  expect failures(story) == [event_at(5us, "core", :power_lost)]
-  expect story.duration() <= 400us and computer.all(rail => Regulators.output(rail.name) == 0)
-}
-
-test "powering down doesn't wait for a shorted rail, and the next call trusts it again" {
-  var power = running(computer, [processor])
-  Regulators.set_fault("core", :collapses_at(Regulators.now()))
-  down = power.power_down()
-  expect failures(down) == [event_at(0us, "core", :power_lost)]
-  expect down.duration() <= 340us and computer.all(rail => Regulators.output(rail.name) == 0)
-
-  Regulators.set_fault("core", none)
-  up = power.power_up()
-  expect failures(up).is_empty() and not up.events.any(event => event.what == :commanded(0))
-  expect up.events.count(event => event.rail == "core" and event.what is :power_good(_)) == 9
-  expect computer.map(rail => Regulators.output(rail.name) else 0) == [900, 900, 1800]
-}
-
-test "a lost rail's step to off is still waited for" {
-  var power = running(computer, [processor])
-  Regulators.set_fault("core", :silent)
-  Regulators.wait.answer_next(Wakeup { at: Regulators.now(), interrupts: [:power_lost(0)] })
-  story = power.watch(100us)
-  expect failures(story).map(event => event.what) == [:power_lost, :timed_out(0)]
-}
-
-test "every step of a rail that has only timed out is waited for" {
-  var power = running(computer, [processor])
-  Regulators.set_fault("sram", :silent)
-  story = power.power_down()
-  expect failures(story).map(event => event.rail) == List<Text>.filled(9, "sram")
-  expect story.duration() == 9090us
-}
 
 test "nothing is raised over a rail that never went off, until it confirms a repeated off" {
   var power = running(computer, [processor])
@@ -173,4 +122,19 @@ test "a rail that drains slowly gets to off on time, however often that's retrie
 
     expect Regulators.now() - began == off_after and Regulators.output("rf") == 0
   }
+}
+
+test "a repeated off drops a rail that missed its commands in one step, whatever its gap"
+    with Regulators = Bus.new() {
+  var power = running(handset, [
+    Chip { ..cpu, supplies: [core, io, rf], gaps: [Gap { a: "core", b: "rf", limit: 250 }] },
+  ])
+  Regulators.to_lose = 100
+  expect power.power_down().first_failure() is not none
+  expect Regulators.voltages() == [800, 1800, 900]
+
+  Regulators.to_lose = 0
+  story = power.power_down()
+  expect commands(story) == ["io0@100", "rf0@200", "core0@390"]
+  expect history(story, "rf").last() == (290us, :power_good(0)) and story.first_failure() is none
 }
