@@ -1,12 +1,14 @@
 // Drives random boards through random calls and faults, as a user of the package would, and holds
 // every command to the rules in NOTES.md. It shares no logic with the package.
 
-import rails { Chip, Gap, Millivolts, Rail, Request, Sequencer, Supply, Switch, Timeline }
+import rails {
+  Chip, Event, Gap, Millivolts, Rail, Refusal, Request, Sequencer, Supply, Switch, Timeline,
+}
 import random { Rng }
 import rails/regulators { Regulators, Wakeup }
 import rails/simulator { Fault, Simulator, Slew }
 import ./referee { Referee, number }
-import ./support/helpers { time_on }
+import ./support/helpers { time_on, wants }
 
 fn random_rail(edit rng: Rng, name: Str) -> Rail {
   settings = rails.evenly_spaced(rng.between(1, 2) * 100, 800, rng.between(1, 2) * 100)
@@ -239,200 +241,290 @@ fn check_start(chips: [Chip], story: Timeline, rail: Str, at: Duration) {
   }
 }
 
-type Call =
-  | power_up
-  | power_down
-  | power_down_quickly
-  | request
-  | switch
-  | watch
-  | break_a_rail
-  | dip_a_rail
-  | slow_a_rail
-  | lose_an_off
-  | silence_all
-  | repair_all
+type Call = power_up | power_down | power_down_quickly | request | switch | watch
 
-type Calls = List<Call> where it.size <= 12
+// Something that's done to the hardware between calls.
+type Tampering = break_a_rail | dip_a_rail | slow_a_rail | lose_an_off | silence_all | repair_all
 
-test "random boards keep every rule" (seed: u64, calls: Calls) {
-  check_board(seed, [Call.power_up].list() + calls + [Call.power_up, :request, :power_down])
+type Action = call(Call) | tamper(Tampering)
+type Actions = List<Action> where it.size <= 12
+
+test "random boards keep every rule" (seed: u64, actions: Actions) {
+  ending: List<Action> = [:call(:power_up), :call(:request), :call(:power_down)]
+  check_board(seed, [Action.call(:power_up)].list() + actions + ending)
 }
 
 // Few of the generated lists have a rail fail while others are still on their way.
 test "random boards keep every rule when rails break just before a ramp" {
   ramp = each(Call.power_up, :request, :power_down, :power_down_quickly)
   first = if ramp is :power_up { Call.power_down } else { :power_up }
-  damage = each(Call.break_a_rail, :dip_a_rail, :silence_all)
-  for seed in 0..500 { check_board(u64(seed), [first, damage, :break_a_rail, ramp]) }
+  damage = each(Tampering.break_a_rail, :dip_a_rail, :silence_all)
+  check_boards(500, [:call(first), :tamper(damage), :tamper(:break_a_rail), :call(ramp)])
 }
 
 // Nor do many of them retry after a power-down that left rails unconfirmed.
 test "random boards keep every rule when a failed power-down is followed by retries" {
-  damage = each(Call.slow_a_rail, :silence_all)
-  between = each(Call.watch, :request, :power_down, :repair_all)
-  calls = [Call.power_up, damage, :slow_a_rail, :power_down, between, :power_up, :repair_all]
-  for seed in 0..200 {
-    check_board(u64(seed), calls.list() + [Call.power_up, :power_up])
-  }
+  damage = each(Tampering.slow_a_rail, :silence_all)
+  between = each(Action.call(:watch), :call(:request), :call(:power_down), :tamper(:repair_all))
+  check_boards(200, [
+    :call(:power_up),
+    :tamper(damage),
+    :tamper(:slow_a_rail),
+    :call(:power_down),
+    between,
+    :call(:power_up),
+    :tamper(:repair_all),
+    :call(:power_up),
+    :call(:power_up),
+  ])
 }
 
 // Nor do many start some rails while they stop others, or have one fail just then.
 test "random boards keep every rule while their chips are switched" {
-  damage = each(Call.watch, :break_a_rail, :dip_a_rail, :slow_a_rail, :silence_all)
-  calls = [Call.switch, :power_up, :switch, :request, :switch, damage, :switch, :switch]
-  for seed in 0..500 {
-    check_board(u64(seed), calls.list() + [Call.repair_all, :power_up, :switch])
-  }
+  between = each(
+    Action.call(:watch),
+    :tamper(:break_a_rail),
+    :tamper(:dip_a_rail),
+    :tamper(:slow_a_rail),
+    :tamper(:silence_all),
+  )
+  check_boards(500, [
+    :call(:switch),
+    :call(:power_up),
+    :call(:switch),
+    :call(:request),
+    :call(:switch),
+    between,
+    :call(:switch),
+    :call(:switch),
+    :tamper(:repair_all),
+    :call(:power_up),
+    :call(:switch),
+  ])
 }
 
 test "random boards keep every rule through a quick power-down and its retries" {
-  damage = each(Call.watch, :switch, :break_a_rail, :slow_a_rail, :silence_all)
-  calls = [Call.power_up, damage, :power_down_quickly, :power_down_quickly, :repair_all]
-  for seed in 0..500 {
-    check_board(u64(seed), calls.list() + [Call.power_down_quickly, :power_up, :power_down])
-  }
+  between = each(
+    Action.call(:watch),
+    :call(:switch),
+    :tamper(:break_a_rail),
+    :tamper(:slow_a_rail),
+    :tamper(:silence_all),
+  )
+  quickly = Action.call(:power_down_quickly)
+  check_boards(500, [
+    :call(:power_up),
+    between,
+    quickly,
+    quickly,
+    :tamper(:repair_all),
+    quickly,
+    :call(:power_up),
+    :call(:power_down),
+  ])
 }
 
 test "random boards keep every rule when the bus loses an off" {
-  damage = each(Call.watch, :break_a_rail, :dip_a_rail)
+  between = each(Action.call(:watch), :tamper(:break_a_rail), :tamper(:dip_a_rail))
   ramp = each(Call.power_up, :power_down, :switch, :watch)
   first = if ramp is :power_up { Call.power_down } else { :power_up }
-  for seed in 0..300 {
-    check_board(u64(seed), [first, :lose_an_off, damage, ramp, :repair_all, :power_up])
-  }
+  check_boards(300, [
+    :call(first),
+    :tamper(:lose_an_off),
+    between,
+    :call(ramp),
+    :tamper(:repair_all),
+    :call(:power_up),
+  ])
 }
 
 test "a board keeps every rule when a healthy rail is too slow for a quick power-down" {
-  check_board(708, [Call.power_up, :power_down_quickly, :power_up, :power_down])
+  calls = [Call.power_up, :power_down_quickly, :power_up, :power_down]
+  check_board(708, calls.map(call => Action.call(call)))
 }
 
-fn check_board(seed: u64, calls: [Call]) {
+fn check_boards(count: Size, actions: [Action]) {
+  for seed in 0..count { check_board(u64(seed), actions) }
+}
+
+// One stream of numbers draws the board and then each action's details, so a change in the order
+// of the draws changes what every seed tests.
+fn check_board(seed: u64, actions: [Action]) {
   var rng = random.new(seed)
+  var bench = Bench.draw(edit rng)
+  for action in actions {
+    match action {
+      :tamper(tampering) => bench.probe.tamper(edit rng, tampering)
+      :call(call) => bench.try_call(bench.draw_attempt(edit rng, call))
+    }
+  }
+}
+
+// A sequencer on a random board, and the state that it ought to be in.
+type Bench {
+  board: List<Rail>,
+  power: Sequencer,
+  probe: Probe,
+  chips: List<Chip>,
+  switches: List<Bool>,
+  is_running: Bool = false,
+}
+
+// A call and its arguments, with the ranges and switches that it leaves if it works.
+data Attempt {
+  call: Call,
+  requests: List<Request> = [],
+  changes: List<Switch> = [],
+  chips: List<Chip>,
+  switches: List<Bool>,
+}
+
+fn Bench.draw(edit rng: Rng) -> Bench {
   board = List.filled_by(rng.between(1, 4), i => random_rail(edit rng, "{i}"))
-  var chips = List.filled_by(rng.between(1, 3), i => random_chip(edit rng, "{i}", board))
+  chips = List.filled_by(rng.between(1, 3), i => random_chip(edit rng, "{i}", board))
   var hardware = Simulator.new(board, command_time: rng.below(3) * 7us)
   slews = board.map(_ => Slew(rng.between(400, 5000)))
   for i, rail in board { hardware.set_slew(rail.name, slews[i]) }
 
   off = List<Millivolts>.filled(board.size, 0)
-  var power = Sequencer.new(board, chips)
   referee = Referee.new(board, chips, 0s, off, off)
   lateness = if rng.chance(0.3) { rng.below(400) * 1us } else { 0s }
-  var probe = Probe { hardware, board, chips, slews, commanded: off, referee, lateness }
-  var is_on = false, switches = List.filled(chips.size, true)
-  for call in calls {
-    var wanted = copy chips, requests = List<Request>()
-    var wanted_switches = copy switches, changes = List<Switch>()
-    match call {
-      :break_a_rail => {
-        rail = board[rng.below(board.size)].name
-        fault = random_fault(edit rng, probe.time())
-        probe.hardware.set_fault(rail, fault)
-        probe.may_stray |= fault is :collapses_at(_)
-        probe.broken.add(rail)
-        continue
-      }
-      // It reports lost power, and then goes on answering its commands.
-      :dip_a_rail => {
-        rail = board[rng.below(board.size)].name
-        probe.hardware.set_fault(rail, :collapses_at(probe.time()))
-        probe.hardware.set_fault(rail, none)
-        probe.may_stray = true
-        probe.broken.add(rail)
-        continue
-      }
-      :slow_a_rail => {
-        rail = board[rng.below(board.size)].name
-        probe.hardware.set_slew(rail, rng.between(10, 150))
-        probe.may_stray = true
-        probe.broken.add(rail)
-        continue
-      }
-      :lose_an_off => {
-        probe.offs_before_loss = rng.below(board.size)
-        continue
-      }
-      :silence_all => {
-        for rail in board {
-          probe.hardware.set_fault(rail.name, :silent)
-          probe.broken.add(rail.name)
-        }
-
-        continue
-      }
-      :repair_all => {
-        for rail in board { probe.hardware.set_fault(rail.name, none) }
-        if not probe.may_stray { probe.broken.clear() }
-        continue
-      }
-      :request => for edit chip in wanted {
-        edit supply = chip.supplies[rng.below(chip.supplies.size)]
-        (supply.low, supply.high) = random_range(edit rng)
-        requests.push(Request {
-          chip: chip.name,
-          rail: supply.rail,
-          low: supply.low,
-          high: supply.high,
-        })
-      }
-      :switch => for _ in 0..rng.below(6) {
-        (chip, to_on) = (rng.below(chips.size), rng.chance(0.4))
-        wanted_switches[chip] = to_on
-        changes.push(Switch { chip: chips[chip].name, is_on: to_on })
-      }
-      :power_up | :power_down | :power_down_quickly | :watch => {}
-    }
-
-    targets = plain_targets(board, wanted, wanted_switches)
-    suits_every_chip = plain_targets(board, wanted, List.filled(chips.size, true)) is not none
-    began = probe.time()
-    is_quick = call is :power_down_quickly
-    turns_off = is_quick or call is :power_down
-    ends_on = call is :power_up or (is_on and not turns_off)
-    goal = if ends_on { targets else off } else { off }
-    previous =
-      replace(edit probe.referee, Referee.new(board, chips, began, probe.commanded, goal, is_quick))
-    probe.referee.follow(previous, must_repeat: call is :power_up or turns_off)
-    probe.commands.clear()
-    story = with Regulators = edit probe {
-      match call {
-        :power_up => power.power_up()
-        :request => power.request(requests)
-        :switch => power.switch(changes)
-        :watch => power.watch(1ms)
-        :power_down_quickly => power.power_down_quickly()
-        else => power.power_down()
-      }
-    } catch refusal {
-      // Whether a ramp exists is compared with a search in core/steps.tests.
-      expect suits_every_chip == (refusal is :no_safe_ramp(_))
-      expect probe.commands.is_empty() and call is not :switch
-      continue
-    }
-
-    check_call(probe, story, began)
-    probe.referee.see_return(story)
-    if story.first_failure() is some(failure) {
-      expect probe.broken.has(failure.rail) or probe.commands.any(command => {
-        (command.is_lost or probe.is_too_far(command))
-          and command.rail == number(failure.rail)
-          and failure.what == :timed_out(command.to)
-      })
-
-      is_on = false
-    } else {
-      if call is :power_up | :request { expect suits_every_chip }
-      is_on = ends_on
-      chips = wanted
-      switches = wanted_switches
-    }
-
-    expect probe.commanded == if is_on { targets } else { off }
-    if not probe.may_stray { expect probe.real() == probe.commanded }
-    expect chips.all(chip => power.is_switched_on(chip.name) == switches[number(chip.name)])
-    expect power.held_rails() == board
-      .map(rail => rail.name)
-      .filter(rail => probe.commanded[number(rail)] > 0 and not is_in_use(chips, switches, rail))
+  Bench {
+    board,
+    power: Sequencer.new(board, chips),
+    probe: Probe { hardware, board, chips, slews, commanded: off, referee, lateness },
+    chips,
+    switches: List.filled(chips.size, true),
   }
+}
+
+fn Probe.tamper(edit self, edit rng: Rng, tampering: Tampering) {
+  match tampering {
+    :break_a_rail => {
+      rail = @pick_rail_to_break(edit rng)
+      fault = random_fault(edit rng, @time())
+      @hardware.set_fault(rail, fault)
+      @may_stray |= fault is :collapses_at(_)
+    }
+    // It reports lost power, and then goes on answering its commands.
+    :dip_a_rail => {
+      rail = @pick_rail_to_break(edit rng)
+      @hardware.set_fault(rail, :collapses_at(@time()))
+      @hardware.set_fault(rail, none)
+      @may_stray = true
+    }
+    :slow_a_rail => {
+      rail = @pick_rail_to_break(edit rng)
+      @hardware.set_slew(rail, rng.between(10, 150))
+      @may_stray = true
+    }
+    :lose_an_off => @offs_before_loss = rng.below(@board.size)
+    :silence_all => for rail in @board {
+      @hardware.set_fault(rail.name, :silent)
+      @broken.add(rail.name)
+    }
+    :repair_all => {
+      for rail in @board { @hardware.set_fault(rail.name, none) }
+      if not @may_stray { @broken.clear() }
+    }
+  }
+}
+
+fn Probe.pick_rail_to_break(edit self, edit rng: Rng) -> Text {
+  rail = @board[rng.below(@board.size)].name
+  @broken.add(rail)
+  rail
+}
+
+fn Bench.draw_attempt(self, edit rng: Rng, call: Call) -> Attempt {
+  var attempt = Attempt { call, chips: @chips, switches: @switches }
+  match call {
+    :request => for edit chip in attempt.chips {
+      edit supply = chip.supplies[rng.below(chip.supplies.size)]
+      (supply.low, supply.high) = random_range(edit rng)
+      attempt.requests.push(wants(chip.name, supply.rail, supply.low, supply.high))
+    }
+    :switch => for _ in 0..rng.below(6) {
+      (chip, is_on) = (rng.below(@chips.size), rng.chance(0.4))
+      attempt.switches[chip] = is_on
+      attempt.changes.push(Switch { chip: @chips[chip].name, is_on })
+    }
+    :power_up | :power_down | :power_down_quickly | :watch => {}
+  }
+
+  attempt
+}
+
+// Makes a call, and checks what it did against the plain model.
+fn Bench.try_call(edit self, attempt: Attempt) {
+  call = attempt.call
+  all_on = List.filled(@chips.size, true)
+  suits_every_chip = plain_targets(@board, attempt.chips, all_on) is not none
+  targets = plain_targets(@board, attempt.chips, attempt.switches)
+  off = List<Millivolts>.filled(@board.size, 0)
+  ends_on = call is :power_up or (@is_running and call is not :power_down | :power_down_quickly)
+
+  began = @probe.time()
+  @probe.begin_call(call, @chips, goal: if ends_on { targets else off } else { off })
+  story = @make_call(attempt) catch refusal {
+    // Whether a ramp exists is compared with a search in core/steps.tests.
+    expect suits_every_chip == (refusal is :no_safe_ramp(_))
+    expect @probe.commands.is_empty() and call is not :switch
+    return
+  }
+
+  check_call(@probe, story, began)
+  @probe.referee.see_return(story)
+  if story.first_failure() is some(failure) {
+    expect @probe.explains(failure)
+    @is_running = false
+  } else {
+    if call is :power_up | :request { expect suits_every_chip }
+    @is_running = ends_on
+    @chips = attempt.chips
+    @switches = attempt.switches
+  }
+
+  expect @probe.commanded == if @is_running { targets } else { off }
+  @check_at_rest()
+}
+
+// Brings in a new referee, who takes over the unconfirmed rails from the last.
+fn Probe.begin_call(edit self, call: Call, chips: [Chip], goal: [Millivolts]) {
+  next =
+    Referee.new(@board, chips, @time(), @commanded, goal, is_quick: call is :power_down_quickly)
+  previous = replace(edit @referee, next)
+  @referee.follow(previous, must_repeat: call is :power_up | :power_down | :power_down_quickly)
+  @commands.clear()
+}
+
+fn Bench.make_call(edit self, attempt: Attempt) -> Timeline fails Refusal {
+  with Regulators = edit @probe {
+    match attempt.call {
+      :power_up => @power.power_up()
+      :power_down => @power.power_down()
+      :power_down_quickly => @power.power_down_quickly()
+      :request => @power.request(attempt.requests)
+      :switch => @power.switch(attempt.changes)
+      :watch => @power.watch(1ms)
+    }
+  }
+}
+
+// Whether the rail that's blamed was broken, or else its command was lost or went too far.
+fn Probe.explains(self, failure: Event) -> Bool {
+  @broken.has(failure.rail) or @commands.any(command => {
+    (command.is_lost or @is_too_far(command))
+      and command.rail == number(failure.rail)
+      and failure.what == :timed_out(command.to)
+  })
+}
+
+// Checks the voltages between calls, and what the sequencer says about its chips and held rails.
+fn Bench.check_at_rest(self) {
+  if not @probe.may_stray { expect @probe.real() == @probe.commanded }
+  expect @chips.all(chip => @power.is_switched_on(chip.name) == @switches[number(chip.name)])
+  expect @power.held_rails() == @board
+    .map(rail => rail.name)
+    .filter(rail => @probe.commanded[number(rail)] > 0 and not is_in_use(@chips, @switches, rail))
 }
