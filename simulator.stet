@@ -36,8 +36,10 @@ type Regulator {
   commanded: Millivolts = 0,
   // The output's latest move began from this level at this time.
   origin: Microvolts = 0,
-  rounded_origin: Millivolts = 0,
   since: Duration = 0s,
+  // What `output` read at that time, which `origin` can't tell. An output at 1.5 mV reads 1 if it
+  // got there from below, and 2 if it got there from above.
+  origin_reading: Millivolts = 0,
   owes_power_good: Bool = false,
   power_lost_at: Duration? = none,
 }
@@ -108,7 +110,7 @@ pub Simulator is Regulators {
 fn Simulator.begin_move(edit self, rail: Size) {
   @raise_due(rail)
   edit regulator = @regulators[rail]
-  regulator.rounded_origin = regulator.output(@clock)
+  regulator.origin_reading = regulator.output(@clock)
   regulator.origin = regulator.exact_output(@clock)
   regulator.since = @clock
 }
@@ -147,10 +149,12 @@ fn Regulator.exact_output(self, now: Duration) -> Microvolts {
   if @aim() > @origin { @origin + moved } else { @origin - moved }
 }
 
-// Returns the last whole millivolt that the output reached.
+// Returns the last whole millivolt that the output reached. So it rounds down if the output is
+// above its reading at the start of the move, and otherwise up. The move's direction wouldn't do,
+// since an output that rose to 1.5 mV and turned back would then read 2 mV, which it never reached.
 fn Regulator.output(self, now: Duration) -> Millivolts {
   exact = @exact_output(now)
-  if exact > @rounded_origin * 1000 { exact / 1000 } else { exact.ceil_div(1000) }
+  if exact > @origin_reading * 1000 { exact / 1000 } else { exact.ceil_div(1000) }
 }
 
 fn Regulator.power_good_at(self) -> Duration? {
