@@ -35,42 +35,42 @@ Boards and targets
   since there would be no safe way down from them.
 - When the gaps can't all be met, the refusal goes by the first one, in the chips' order, that can't
   be met along with those before it, and names the lower of its two rails.
-- A request to a board that isn't running is checked and kept, and sends nothing. If it names a supply
-  twice, the last entry counts. If a rail fails during a request, the old ranges stand.
-- Held rails go by the commanded levels. So a board that isn't running has none, even if an
-  unconfirmed rail is really still on.
+- If a request names a supply twice, the last entry counts.
+- Held rails are listed in the board's order, and go by the commanded levels. So a board that isn't
+  running has none, even if an unconfirmed rail is really still on.
 
 Steps
 - Of the rails that could take a step, the one that has waited longest gets the next command.
 - Each step has the rail's whole timeout, from when its command was sent.
 - A rail waits out its settling delay whenever it reaches a new target, except for off.
 - Orders apply to turning on and off. While both rails are on, either may move.
-- A switch doesn't stop one chip before it starts another, so two that must never be on together need
-  two calls.
 - A quick power-down doesn't look for the fastest order. On a very fast bus, coupled rails can take
   longer than in `power_down`.
 
 Failures
 - On a running board, even a switch or a request that changes nothing reads the interrupts, so it may
   report a rail that was lost between calls.
-- A refused call reads no interrupts, so a rail that has lost power goes unnoticed until the next call.
 - Lost power from a rail that's commanded off is ignored, on a running board too. So a rail that
   shorts while it's off shows as a timeout on its first step up.
 - An interrupt from a regulator that isn't on the board's list is ignored.
 - Of failures that are noticed at the same wakeup, timeouts are in the order of their deadlines.
-- Backing out first turns back the rails that are rising. It then returns the rails that the call
-  raised to where they were, waits for every step down that's under way, and turns all off.
+- Backing out first turns back the rails that are rising, oldest step first, each in a usual step and
+  at least to the level that it was leaving. Second offs come next, in the order of their timeouts. It
+  then returns the rails that the call raised to where they were, waits for every step down that's
+  under way, and turns all off.
 - A step up is only cut short if it's still under way after the wakeup that brings the first failure.
   So a rail that was good, timed out or lost power by then waits for its usual turn. One that's cut
-  short is turned back whatever it reports afterwards, and that counts as its turn.
-- Going down carries on past a step that isn't confirmed. If that rail is really stuck high, its
-  partners and the rails before it fall away from it.
+  short gets no power-good or timeout in the timeline. Its rail is turned back whatever it reports
+  afterwards, and that counts as its turn.
 - A lost rail's steps above 0 mV, including one that was under way, get no power-good or timeout in
   the timeline. A rail that has only timed out is waited for at every step, and each timeout is listed.
-- A second off is sent even if a late answer to the first has come meanwhile. It only holds up the
-  rail's partners and the rails before it, so backing out doesn't pause for it as for other steps.
+- A second off is sent even if a late answer to the first has come meanwhile, and the first timeout is
+  still a failure. It has the rail's whole timeout, but only holds up the rail's partners and the rails
+  before it, so backing out doesn't pause for it as for other steps.
 - Offs are repeated in the order that they last timed out. As with any step, a rail waits for a
   partner's answer or timeout, and for those of the rails after it. Unrelated rails go together.
+- Only a power-good at 0 mV that's read after a repeated off confirms its rail. If it times out, that's
+  the call's failure, and the other unconfirmed rails still get theirs.
 - A repeated off doesn't count as a rail's turn, so the ramp that follows is the usual one.
 - An unconfirmed rail can't be cleared by hand. It keeps the whole board down until it answers, even
   if all its users are switched off.

@@ -1,220 +1,214 @@
 # rails
-A power sequencer. You describe a board's supply rails and what each chip needs of them. It picks
-each rail's voltage, ramps the regulators in small steps, waits for their power-good interrupts, and
-backs out if a rail fails. Every call returns a timeline of what happened.
+This package turns a board's supply rails on and off in a safe order. You describe the rails and what
+each chip needs of them. It picks each rail's voltage, moves the regulators there in small steps, and
+turns everything off if a rail fails. Every call returns a timeline of what happened.
 
-Add it to a project with `stet add PATH_TO_THIS_FOLDER power/rails`.
+## Describing a board
+- A *rail* is a supply voltage, and its regulator can be off or at one of a list of *settings*, in
+  millivolts. A *step* is one command to move it, usually by no more than its `max_step`, and an *off*
+  is a command to go to 0 mV. The regulator has to answer each with a *power-good* interrupt, within
+  the rail's timeout.
+- A chip accepts a range of voltages on each rail that it uses. A rail's *target* is the lowest
+  setting that suits all its users.
+- A *gap* is the most that two rails may ever differ by. Two rails with a gap are *coupled*, and are
+  each other's *partners*. Partners take turns to move, while unrelated rails move together.
+- A rail has *settled* once it has been good at its target for its *settling delay*.
+- An *order* says that one rail comes after another. It starts when the other has settled, and is
+  off before the other falls.
+
+## Powering it up
+This program is example/main.stet. It powers up two chips on simulated regulators.
 
 ```stet
-import power/rails { Chip, Gap, Rail, Sequencer, Supply, Switch, Timeline, evenly_spaced }
-import power/rails/regulators { Regulators }
-import power/rails/simulator { Simulator }
+import rails { Chip, Gap, Rail, Sequencer, Supply, evenly_spaced }
+import rails/regulators { Regulators }
+import rails/simulator { Simulator }
 
 fn main() -> u8 {
   board = [
-    Rail { name: "core", settings: evenly_spaced(300, 1300, 25), max_step: 200, timeout: 200us },
-    Rail { name: "sram", settings: evenly_spaced(300, 1300, 25), max_step: 200, timeout: 200us },
-    Rail { name: "io", settings: [1800, 3300], max_step: 1800, timeout: 500us },
-    Rail { name: "rf", settings: [600, 1200], max_step: 600, timeout: 200us },
+    Rail { name: "core", settings: evenly_spaced(100, 1200, 50), max_step: 400, timeout: 200us },
+    Rail { name: "sram", settings: evenly_spaced(100, 1200, 50), max_step: 400, timeout: 200us },
+    Rail { name: "io", settings: [1800, 2500, 3300], max_step: 3300, timeout: 500us },
   ]
 
   cpu = Chip {
     name: "cpu",
     supplies: [
-      Supply { rail: "core", low: 750, high: 1100, settle: 100us },
-      Supply { rail: "sram", low: 850, high: 1150 },
+      Supply { rail: "core", low: 700, high: 1100, settle: 100us },
+      Supply { rail: "sram", low: 650, high: 1100 },
       Supply { rail: "io", low: 1700, high: 3400, after: ["core"] },
     ],
     gaps: [Gap { a: "core", b: "sram", limit: 300 }],
   }
 
-  radio = Chip { name: "radio", supplies: [Supply { rail: "rf", low: 1100, high: 1300 }] }
+  flash = Chip { name: "flash", supplies: [Supply { rail: "io", low: 2300, high: 3600 }] }
 
-  var power = Sequencer.new(board, [cpu, radio])
+  var power = Sequencer.new(board, [cpu, flash])
   var hardware = Simulator.new(board)
-  with Regulators = edit hardware {
-    if not report(power.power_up()) { return 1 }
-
-    // Only rf goes off, and the processor keeps running.
-    if not report(power.switch([Switch { chip: "radio", is_on: false }])) { return 1 }
-  }
-
-  0
-}
-
-// Prints a call's timeline, and returns whether the call worked.
-fn report(timeline: Timeline) -> Bool {
+  timeline = with Regulators = edit hardware { power.power_up() }
   Console.print("{timeline}")
-  failure = timeline.first_failure() else return true
+
+  failure = timeline.first_failure() else return 0
   Log.line("{failure.rail} failed, and the board has been turned off")
-  false
+  1
 }
 ```
 
-Voltages are in millivolts. For a longer demo, with a shared rail, switches, a refusal and a failure,
-run `stet run demo/main.stet`.
+Run it from this folder with `stet run example/main.stet`, and it prints this timeline:
 
+```text
+      0 us  core set to 300 mV
+     30 us  core good at 300 mV
+     30 us  sram set to 400 mV
+     70 us  sram good at 400 mV
+     70 us  core set to 700 mV
+    110 us  core good at 700 mV
+    110 us  sram set to 650 mV
+    135 us  sram good at 650 mV
+    135 us  sram settled at 650 mV
+    210 us  core settled at 700 mV
+    210 us  io set to 2500 mV
+    460 us  io good at 2500 mV
+    460 us  io settled at 2500 mV
+```
+
+Core and sram take turns, and stay within their gap. Io waits for core to settle, and goes to the
+lowest setting that both chips accept. For a longer tour, run `stet run demo/main.stet`.
+
+To use the package in your own project, run `stet add PATH_TO_THIS_FOLDER power/rails`, and import
+`power/rails` in place of `rails`. To drive real hardware, provide the three operations in
+regulators.stet. `Simulator` provides them for tests, and can make a rail slow, stall, collapse or go
+silent.
+
+## The calls
 | Call | What it does |
 |-|-|
-| `Sequencer.new(rails, chips)` | Takes the whole board, which has to be off. It fails with a `BadBoard` for a mistake such as a misspelled rail. |
-| `power_up()` | Raises every rail that the switches call for, and returns when they have settled. |
-| `switch(changes)` | Switches some chips on or off, all together, and starts or stops a running board's rails to suit. |
-| `request(requests)` | Changes some chips' ranges, and moves a running board's rails to suit. |
-| `watch(duration)` | Watches a running board for a rail that loses power. Nothing watches between calls. |
-| `power_down()` | Turns every rail off, with the same gaps, and the orders in reverse. |
-| `power_down_quickly()` | The same, for when the battery is pulled. Each command takes a rail as far towards off as the gaps allow, whatever its `max_step`. |
-| `level(rail)` | Returns the voltage that a rail was last set to. |
-| `is_switched_on(chip)` | Returns whether a chip is switched on, or none if there's no such chip. |
-| `held_rails()` | Lists the rails that are on although none of their users is switched on, in the board's order. |
+| `Sequencer.new(rails, chips)` | It takes a board that's off, and fails with a `BadBoard` for a mistake such as a misspelled rail. |
+| `power_up()` | It raises the rails, and returns when they have settled. |
+| `request(requests)` | It changes some chips' ranges, and moves the rails to suit. |
+| `switch(changes)` | It switches some chips on or off, and starts or stops rails to suit. |
+| `watch(duration)` | It watches for a rail that loses power. |
+| `power_down()` | It turns every rail off, keeping the gaps and orders. |
+| `power_down_quickly()` | It does the same in the longest steps that those allow, for when the battery is pulled. |
+| `level(rail)` | It returns the voltage that a rail was last set to. |
+| `is_switched_on(chip)` | It returns whether a chip is switched on, or none if there's no such chip. |
+| `held_rails()` | It lists the rails that are on although none of their users is switched on. |
 
-`power_up` and `request` fail with a `Refusal` if there's no setting that the chips accept, or no
-safe way to reach it. If a rail times out or loses power during any call, every rail is turned off,
-and the call still returns its timeline, so **always look at `first_failure()`**.
+`power_up` and `request` fail with a `Refusal` if the chips have no setting in common, or there's no
+safe way to reach it.
 
-Every chip starts switched on. One that's switched off is still wired to its rails. It accepts off or
-its usual range on each, and its gaps, orders and settling delays still apply. So its rail is *held*
-on if it has to come before a rail that's on, or if a gap keeps it from 0 mV. `power_up` and `request`
-are refused as if every chip were switched on, so `switch` is only refused for an `unknown_chip`.
+A board is *running* from a `power_up` that works until a power-down or a failure, even with every
+chip switched off. At other times, a request or a switch sends nothing, and is kept for the next
+`power_up`.
 
-A board is *running* from a `power_up` that works until either kind of power-down or a failure, even
-with every chip switched off. At other times a switch sends nothing, and is kept for the next
-`power_up`. If a rail fails during a switch, the old switches stand.
+A chip that's switched off is still wired to its rails. It accepts off or its usual range on each,
+and its gaps, orders and settling delays still apply, so they may hold one of its rails on.
 
-`power_down_quickly` is never refused, and keeps the ranges and switches for the next `power_up`. It
-records a failure, and carries on just as quickly. Each command has the rail's usual timeout, however
-far the rail has to fall, so **a slow rail may time out here although it wouldn't in `power_down`.**
-Its partners and the rails before it then fall without it, so the real voltages may break a gap or an
-order. The call has no deadline of its own. Coupled rails still take turns, and a rail that doesn't
-answer holds up its partners and the rails before it for its whole timeout.
+## When a rail fails
+A rail fails if it loses power, or if a step times out. The call then *backs out*: it turns back the
+rails that are rising, and steps every rail down to off. It doesn't wait for a rail that has lost
+power, except in its off.
 
-At a call's first failure, each step up that's under way is *cut short*. The next commands take those
-rails down, oldest step first, each in a usual step and at least to the level that it was leaving. A
-step that's cut short gets no power-good or timeout in the timeline.
+An off that times out may have been lost on the bus. If the rail comes after another, it gets a
+*second off* before that one falls. A rail whose last off timed out is *unconfirmed*. The next
+`power_up` or power-down sends it one *repeated off*, and no rail is raised until it answers.
 
-The bus may lose an off. So when a rail that comes after another times out in its step to off, it
-gets a *second off* as the next command, with its whole timeout, and its partners and the rails before
-it wait again. The first timeout is still a failure. A quick power-down sends no second off, so
-**there one lost off can leave a rail on without those before it.**
-
-A rail whose last off in a call times out may still be on, and the sequencer remembers it as
-*unconfirmed*. `power_up` and both power-downs first command each such rail off again, once, and give
-it its whole timeout. Only a power-good at 0 mV that's read after that command confirms it. If one
-times out again, that's the call's failure, and nothing is raised. `request`, `switch`, `watch` and a
-refused call leave an unconfirmed rail as it is. A lost command looks just like a lost answer, so **a
-repeated off goes straight to 0 mV from wherever the rail really is, whatever its gaps and largest
-step,** and that isn't reported as a failure. The same goes for a second off.
-
-A rail that has lost power is stepped down without waiting for it, except in its step to off, so a
-short doesn't hold the board on. The limit is that **a rail that only dipped may trail its commands,
-so its real voltage may leave a gap.**
-
-A new sequencer takes every rail to be off, and can't take over a running board. **After a restart,
-cut the power first.** Otherwise `power_down` sends nothing, and `power_up` drops each live rail to
-its first step, whatever the gaps.
-
-`Simulator` has its own clock, and lets you set each rail's slew rate, or make it stall, collapse or
-go silent. To drive something else, provide the three operations in regulators.stet. A ramp can't
-be canceled halfway, so `wait` may not sleep as a task does, and on a real clock it has to poll.
-**A repeated off has to be answered too,** with a new power-good at 0 mV, even if the rail is off
-already. Otherwise the board can't be powered up again. Every time is measured on the regulators'
-clock. So **a settling delay or a timeout may be up to one tick of that clock short,** and you should
-add a tick to each.
+## Warnings
+- **Always look at `first_failure()`.** A call in which a rail fails still returns its timeline.
+- **Nothing watches between calls,** and a refused call doesn't look either. Until your next call, a
+  rail that has lost power leaves the others on.
+- **After a restart, cut the power first.** A new sequencer can't read the rails, and takes them to be
+  off. So `power_down` sends nothing, and `power_up` drops each live rail to its first step, whatever
+  the gaps.
+- **Two chips that must never be on together need two calls,** since one switch doesn't stop one chip
+  before it starts another.
+- **Going down carries on past a step that times out.** If that rail is really stuck high, its
+  partners and the rails before it fall away from it.
+- **A rail that only dipped may leave its gap.** It isn't waited for once it has reported lost power,
+  so its real voltage may trail its commands.
+- **A second or repeated off goes straight to 0 mV,** from wherever the rail really is, whatever its
+  gaps and `max_step`. That's a long way if its earlier commands were lost, and it isn't reported as a
+  failure.
+- **A slow rail may time out in a quick power-down,** since its longer steps have only the usual
+  timeout. The others then fall without it, so the real voltages may break a gap or an order.
+- **A quick power-down sends no second off,** so one lost off can leave a rail on without those
+  before it.
+- **A quick power-down has no deadline.** Coupled rails still take turns, and a rail that doesn't
+  answer holds up its partners and the rails before it for its whole timeout.
+- **Your regulators have to answer every off** with a new power-good at 0 mV, even if the rail is off
+  already. Otherwise an unconfirmed rail keeps the board from ever powering up again.
+- **Add one tick of the regulators' clock to each settling delay and timeout,** since either may be up
+  to a tick short. If that clock stands still, a call could wait forever.
+- **Your `wait` has to poll,** and may not sleep as a task does, since a ramp can't be canceled
+  halfway.
 
 ## What's proved
-The proofs are about the commands that are sent and the interrupts that are delivered, counted from
-a board that's off. They hold whatever interrupts arrive. A *wakeup* is each time that the sequencer
-reads the interrupts, and a rail's *partners* are the rails that it's coupled to by a gap.
+The proofs are about the commands that are sent and the interrupts that are delivered, from a board
+that's off. They hold whatever interrupts arrive. A *wakeup* is each time that the interrupts are read.
 
-- **The board.** A sequencer has just the settings, ranges, gaps and orders that you described. Each
-  rail keeps its step size and timeout, and gets its users' longest settling delay. No call changes
-  any of that, except that a request that works changes the ranges that it names.
-- **Each command** is one of its regulator's settings, or off. It never puts two coupled rails
-  further apart than their limit, or leaves a rail on without one that has to come before it, going
-  up, going down at either speed or backing out. That goes for every chip's gaps and orders, whether
-  it's switched on or off.
-- **Small steps.** In every call but `power_down_quickly`, each command is within `max_step` unless
-  there's no setting in between, even while backing out.
-- **A quick power-down** never raises a rail, and ends with every rail commanded off, whatever fails.
-  Each of its steps takes a rail as low as the gaps and orders allow, even after a failure, and it
-  sends no second off.
-- **Orders.** A rail doesn't start until each rail before it has been set to its target, has then
-  reported power-good there, and has had its settling delay since, by the regulators' clock. A call
-  that reports no failure has waited like that for every rail that it moved and left on.
-- **Targets.** Between calls, a running board has each rail at the lowest level that the switches,
-  ranges, gaps and orders allow. With every chip switched on, that's the lowest setting that's within
-  all its users' ranges and gaps. A board that isn't running has every rail commanded off.
-- **Refusals.** `power_up`, or a request that names real supplies, is refused exactly when there's no
-  such setting with every chip on, or no sequence of commands gets there safely from off. The refusal
-  says which of the two it was, and if there's no such setting, it names a rail that's part of the
-  conflict. A switch is refused exactly when a name isn't a chip's, and gives the first such name. A
-  refused call sends no command and changes nothing.
-- **Switches.** Every chip starts switched on. Only a switch that reports no failure changes that, and
-  only for the chips that it names. If it names one twice, the last entry counts. It sends nothing
-  unless the board is running.
-- **Other rails are left alone.** A switch or a request that reports no failure has commanded only the
-  rails whose targets changed, and only from the old target towards the new one. So none of such a
-  switch's commands takes a chip that stays on out of its ranges.
-- **It never runs out of safe steps.** A ramp ends at its goal, or else reports a failure and ends
-  with every rail commanded off. No index or sum in the sequencer can panic. Its only two `panic`
-  lines are lookups in `Sequencer.new`, of names that it has just validated.
-- **Failures.** The interrupts are read before every command. Once a failure is recorded, every
-  command in that call lowers its rail or is an off. Two things are always recorded as failures
-  before the next command: lost power from a rail that's on and meant to stay on, and a step that's
-  still unanswered at a wakeup at or after its deadline. `watch` never raises a rail.
-- **Lost rails.** Once a rail that's on reports lost power, none of its steps in that call counts as
-  under way, except the one to off.
-- **Unconfirmed rails.** After any call, each rail that it commanded off has reported power-good at
-  0 mV since, or is remembered as unconfirmed. Both power-downs, and a `power_up` that isn't
-  refused, begin by commanding each unconfirmed rail off again, and no other. No rail's level changes
-  until they have all reported power-good at 0 mV after that. `request`, `switch` and `watch` repeat
-  no earlier call's off, and confirm no rail that it left unconfirmed.
-- **Coupled rails.** No rail is commanded while a partner's step counts as under way. That goes for
-  a second off too, and for a rail whose step was cut short.
+- **The board is as you described it.** A shared rail gets its users' longest settling delay. No call
+  changes the description, except that a request that works changes the ranges that it names.
+- **Each command is safe.** It's one of the regulator's settings or off, and keeps every chip's gaps
+  and orders. No rail is commanded while a partner's step counts as under way.
+- **Steps are small.** Outside a quick power-down, each is within `max_step`, unless there's no
+  setting in between.
+- **A rail waits for those before it** to be set to their targets, report power-good there, and have
+  their settling delays. A call that reports no failure has waited like that for every rail that it
+  moved and left on.
+- **The levels are the lowest.** Between calls, a running board has each rail at the lowest level that
+  the switches, ranges, gaps and orders allow. Any other board has every rail commanded off.
+- **Refusals are exact, and change nothing.** `power_up`, or a request that names real supplies, is
+  refused just when no settings suit every chip, as if all were switched on, or no safe commands reach
+  them from off. The refusal says which, and in the first case names a rail in the conflict. A switch
+  is refused just for an unknown chip, and names the first.
+- **Every chip starts switched on.** Only a switch that reports no failure changes that, and only for
+  the chips that it names. If it names one twice, the last entry counts.
+- **Other rails are left alone.** A switch or a request that reports no failure has only moved rails
+  from their old targets towards new ones. So such a switch takes no chip that stays on out of its
+  ranges.
+- **A ramp never runs out of safe steps.** It ends at its targets, or reports a failure and ends with
+  every rail commanded off. The sequencer can't panic, except at two lookups of names that
+  `Sequencer.new` has just validated.
+- **Failures are noticed.** A wakeup comes before every command. It records a failure for lost power
+  from a rail that's on and meant to stay on, and for a step that's due and still unanswered. Every
+  later command in that call lowers its rail or is an off. `watch` never raises a rail.
+- **A lost rail's steps don't count as under way,** except for its off.
+- **No rail is just assumed to be off.** After any call, each rail that it commanded off has answered,
+  or is unconfirmed. Both power-downs, and a `power_up` that isn't refused, repeat the offs of just
+  those rails, and change no level until all have answered. No other call repeats or confirms one.
+- **A quick power-down takes the longest steps down** that the gaps and orders allow, with no second
+  off, and ends with every rail commanded off, whatever fails.
 
-## Where the proofs stop
-- A failure counts from the wakeup that brings it. If a rail is lost just after a wakeup, the one
-  command that follows it still goes out. If that's the rail's own off, the loss isn't reported. A
-  late power-good still counts if it has arrived by the wakeup.
-- Which steps count as under way is the sequencer's own record. It's only tested that a lost rail
-  causes no other delay, and that coupled rails still wait for each other after a failure.
-- They allow second offs and steps that are cut short, but that those happen when they should is only
-  tested.
-- They don't say how long a call takes, even a quick power-down, or that it returns at all. If the
-  regulators' clock stands still, it could wait forever.
-- They don't say that a healthy board comes up, since they would allow a failure that's made up.
-- Nothing is proved about the simulator, or about real voltages.
+The proofs don't say that a call returns, how long it takes, or that a healthy board comes up. They
+say nothing about the simulator or about real voltages. Which steps count as under way is the
+sequencer's own record.
+
+A failure only counts from the wakeup that brings it. So one command may still go out after a rail is
+lost, and if that's the rail's own off, the loss isn't reported. A late power-good counts if it has
+arrived by the wakeup.
 
 ## What's only tested
-Random boards are driven through random calls, faults, lost offs and late wakeups, while a referee
-follows each call from the regulators' side (tests/referee.tests). Along with fixed cases, they test:
-- That coupled rails take turns, and that no rail waits without a reason, so independent ones move
-  together, and share a slow bus evenly. A quick power-down doesn't pause at a failure.
-- That a step's deadline is its rail's timeout after the command, and that the sequencer never sleeps
-  past a deadline or the end of a settling delay, or with nothing to wait for.
-- That on the way down, a rail waits for those after it to confirm that they're off, or time out.
-  That includes second offs and repeated offs.
-- That just the right rails get a second off, in the right order. Outside a quick power-down, one lost
-  off never leaves a voltage on a healthy rail when a rail before it is commanded off.
-- That a call that has a failure never waits for a step up. Each rising rail is turned back first,
-  oldest step first, and at least to the level that it was leaving.
-- That a rail is only unconfirmed if its off timed out, that it gets just one repeated off in a call,
-  and that no board is started while a simulated rail still has a voltage on it.
-- That `held_rails` and `is_switched_on` give the right answers.
-- That a call in which a rail fails has left the rails with unchanged targets alone until then.
-- That the timeline is right, names the rail that failed first, and never blames a healthy one,
-  unless a quick power-down's step is too far for its timeout. If one wakeup brings both lost power
-  and a timeout, it names the lost power.
-- That the simulated voltages, which trail the commands, keep the gaps and orders too, even if a rail
-  stalls or goes silent. It doesn't hold for a rail that collapses, dips, misses a command, or takes
-  longer than its timeout to fall.
+Fixed cases and random boards, with faults, lost offs and late wakeups, test these:
+- Coupled rails take turns, even after a failure. No rail waits without a reason, so unrelated ones
+  move together and share a slow bus evenly, and a lost rail causes no delay.
+- Each step gets its rail's timeout, and the sequencer never sleeps past a deadline, or with nothing to
+  wait for. A quick power-down doesn't pause at a failure.
+- On the way down, a rail waits for those after it to answer their offs or time out.
+- Rising rails are turned back, and second offs are sent, just when they should be. Outside a quick
+  power-down, one lost off never leaves a healthy rail on without those before it.
+- A rail is only unconfirmed if its off timed out, and gets one repeated off in a call. No board is
+  started while a simulated rail still has a voltage on it.
+- A call in which a rail fails has left the rails with unchanged targets alone until then.
+- The timeline is right, and names the rail that failed first, or the lost power if one wakeup also
+  brings a timeout. It only blames a healthy rail for a lost command, or a quick step that's too long.
+- `held_rails` and `is_switched_on` give the right answers.
+- The simulated voltages keep the gaps and orders too, unless a rail collapses, dips, misses a
+  command, or takes longer than its timeout to fall.
 
 Drawn changes test that the simulator keeps each interrupt until it's read, that a healthy rail keeps
-up with its slew, and that repeating a rail's command, slew or fault never alters its voltage.
-
-Fixed cases alone test which descriptions `Sequencer.new` refuses, which rails `no_safe_ramp` names,
-and what a coarse clock does to a settling delay.
+up with its speed, and that repeating a command, speed or fault never alters a voltage. Fixed cases
+alone test which descriptions are refused, which rails `no_safe_ramp` names, and a coarse clock.
 
 ## Speed
-test/large_board.stet times a board going up and down, with the simulator's own work included. A
-command took about 3 us of processor time with 32 rails, and 40 us with 1,000. Each wakeup looks at
-every rail, and there's one before each command.
+In test/large_board.stet, a command took about 3 us of processor time with 32 rails, and 40 us with
+1,000, including the simulator's work. Each wakeup looks at every rail.
