@@ -39,6 +39,8 @@ fn Run.repeat_offs(edit self, outputs: Outputs, rails: [Size]) {
     }
 
     _ = @wake(outputs, outputs.levels)
+    prove @owed.second_offs.first() is none
+    prove @owed.is_empty()
     if @next_repeat(outputs, queue) is some(place) {
       rail = queue.remove(place)
       outputs.resend_off(rail)

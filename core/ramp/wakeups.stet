@@ -15,10 +15,15 @@ fn Run.wake(edit self, outputs: Outputs, goal: [Millivolts]) -> Duration {
   claim not @is_overdue(result) and @owed.turn_backs == old @owed.turn_backs
   claim if (old self).keeps_partners_still(outputs) { @keeps_partners_still(outputs) }
   claim every rail in old @owed.second_offs { @owed.second_offs.has(rail) }
+  claim every rail in @owed.second_offs {
+    (old @owed.second_offs).has(rail) or (old self).is_in_first_off(outputs, rail)
+  }
+
+  // A rail that's commanded off is waited for until it answers or times out.
   claim every rail, level in outputs.levels {
-    if level == 0 and (old @phases)[rail] is :stepping(_) {
-      @phases[rail] is :stepping(_) or @has_missed_off(rail) or has_reported_off(rail)
-    }
+    level > 0
+      or @phases[rail] == (old @phases)[rail]
+      or (@phases[rail] is :steady and (@has_missed_off(rail) or has_reported_off(rail)))
   }
 
   claim every rail, level in outputs.levels {
