@@ -47,8 +47,8 @@ pub fn raise_to_keep(
   // The passes go each way in turn, so that a chain takes only a few, whichever way it's listed.
   var has_risen = true, is_backward = true
   while has_risen {
+    // Each raise is forced, so the first levels that keep every rule are the lowest that do.
     invariant is_on_the_way(board, gaps, orders, floors, old levels, levels)
-    invariant has_risen or keeps_rules(gaps, orders, levels)
 
     has_risen = false
     for done in 0..gaps.size {

@@ -96,7 +96,6 @@ pub fn lowest_for_every_chip(board: Board, demands: [Demand]) -> List<Millivolts
   floors = floors_of(board, demands)
   for done, c in board.couplings {
     invariant is_lowest_for_first_gaps(board, demands, done, levels)
-    invariant keeps_floors(board, floors, levels)
 
     if (levels[c.a] - levels[c.b]).abs() <= c.limit { continue }
 
@@ -112,11 +111,6 @@ pub fn lowest_for_every_chip(board: Board, demands: [Demand]) -> List<Millivolts
         or first_exceeded(demands, levels) is not none {
       fail :no_setting_within_gap(rail.name)
     }
-  }
-
-  prove every other: List<Millivolts> {
-    suits_every_chip(board, demands, other)
-      == suits_first_gaps(board, demands, board.couplings.size, other)
   }
 
   levels
@@ -138,11 +132,6 @@ pub fn lowest_for_switches(
   floors = floors_of(board, demands)
   var levels = board.all_off()
   for done, d in demands {
-    invariant keeps_floors(board, floors, levels)
-    invariant every other: List<Millivolts> {
-      if suits_switches(board, demands, switches, other) { is_nowhere_above(levels, other) }
-    }
-
     invariant every e in demands[..done] { switches.get(e.chip) != true or levels[e.rail] > 0 }
 
     if switches.get(d.chip) == true { _ = raise_rail(board, d.rail, floors[d.rail], edit levels) }

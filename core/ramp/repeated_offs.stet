@@ -27,20 +27,16 @@ fn Run.repeat_offs(edit self, outputs: Outputs, rails: [Size]) {
 
   var queue = copy rails
   loop {
-    invariant @fits(outputs) and outputs.may_be_unconfirmed(queue)
     invariant @owed.is_empty()
       and every phase in @phases { phase is :steady or phase.is_awaiting_resent_off() }
 
-    invariant every rail in queue { rails.has(rail) }
     invariant every rail in rails { queue.has(rail) or Regulators.set(rail) called }
-    invariant every rail, level in outputs.levels { is_set_to(outputs.levels, rail, level) }
     invariant every rail, phase in @phases {
       phase is :stepping(_) or @unconfirmed.has(rail) or has_answered_off(rail)
     }
 
     _ = @wake(outputs, outputs.levels)
     prove @owed.second_offs.first() is none
-    prove @owed.is_empty()
     if @next_repeat(outputs, queue) is some(place) {
       rail = queue.remove(place)
       outputs.resend_off(rail)

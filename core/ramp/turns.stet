@@ -84,8 +84,12 @@ fn Run.move_to(edit self, edit outputs: Outputs, goal: [Millivolts]) {
     invariant starts_in_order(outputs.board, old outputs.levels, goal, outputs.levels)
 
     now = @wake(outputs, goal)
+
+    // This and the next step like it spare the prover a long search.
+    prove @can_turn_back(outputs, start)
     @end_settling(outputs, now)
     prove @keeps_partners_still(outputs)
+    prove @can_turn_back(outputs, start)
     if @has_failed { return }
 
     if @next_rail(outputs, goal) is some(rail) {

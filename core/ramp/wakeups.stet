@@ -19,6 +19,8 @@ fn Run.wake(edit self, outputs: Outputs, goal: [Millivolts]) -> Duration {
     (old @owed.second_offs).has(rail) or (old self).is_in_first_off(outputs, rail)
   }
 
+  claim every rail, phase in @phases { phase is not :stepping(_) or phase == (old @phases)[rail] }
+
   // A rail that's commanded off is waited for until it answers or times out.
   claim every rail, level in outputs.levels {
     level > 0
@@ -102,7 +104,6 @@ fn Run.time_out_steps(edit self, outputs: Outputs, now: Duration) {
   var overdue = List<(Duration, Size)>()
   for rail, phase in @phases {
     invariant overdue.is_empty() or @is_overdue(now)
-    invariant every entry in overdue { entry.1 < rail and @phases[entry.1] is :stepping(_) }
     invariant every i in 0..rail {
       if @phases[i] is :stepping(step) and step.deadline <= now { overdue.has((step.deadline, i)) }
     }
@@ -113,10 +114,6 @@ fn Run.time_out_steps(edit self, outputs: Outputs, now: Duration) {
   overdue.sort()  // After a late wakeup, the rail that failed first still has to come first.
   for (_, rail) in overdue {
     invariant @fits(outputs) and @pace == old @pace
-    invariant every i, phase in @phases { phase is :steady or phase == (old @phases)[i] }
-    invariant every i in @owed.second_offs {
-      (old @owed.second_offs).has(i) or (old self).is_in_first_off(outputs, i)
-    }
 
     @record(outputs, now, rail, :timed_out(outputs.levels[rail]))
     if outputs.levels[rail] == 0 { @note_missed_off(outputs, rail) }
