@@ -53,16 +53,19 @@ fn Run.cut_rises_short(edit self, outputs: Outputs, start: [Millivolts]) {
   @owed.turn_backs.sort_by(rail => @last_turns[rail])
 }
 
-// The bus may have lost an off that has timed out. If other rails are waiting to fall after this
-// one, it's owed a second off before they do. Otherwise it's left unconfirmed.
+// The bus may have lost an off that has timed out. A rail that comes after another is owed one more
+// before that one falls, unless the run is quick. Any other is left unconfirmed.
 fn Run.note_missed_off(edit self, outputs: Outputs, rail: Size) {
   proved require @has_failed, rail < @phases.size, rail < outputs.levels.size
 
   claim @has_missed_off(rail) and @owed.turn_backs == old @owed.turn_backs
-  claim @owed.second_offs == old @owed.second_offs
-    or (@owed.second_offs == old @owed.second_offs + [rail]
-      and @phases[rail] is :stepping(step)
-      and not step.is_resent_off)
+  claim if @pace is :gentle
+      and (@phases[rail] is :stepping(step) and not step.is_resent_off)
+      and any o in outputs.board.orders { o.then == rail } {
+    @owed.second_offs == old @owed.second_offs + [rail] and @unconfirmed == old @unconfirmed
+  } else {
+    @owed.second_offs == old @owed.second_offs and @unconfirmed == old @unconfirmed + [rail]
+  }
 
   is_first_off = @phases[rail] is :stepping(step) and not step.is_resent_off
   comes_after_another = outputs.board.rails[rail].orders.any(order => order.then == rail)

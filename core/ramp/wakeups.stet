@@ -32,7 +32,7 @@ fn Run.wake(edit self, outputs: Outputs, goal: [Millivolts]) -> Duration {
     level == 0 or @has_lost_power[rail] or is_never_lost(rail)
   }
 
-  // The port doesn't sleep for a time that has passed, such as the start of the call.
+  // The start of the call has passed, so a wait for it only collects what's pending.
   until = if @may_sleep and @next_deadline() is some(deadline) { deadline } else { @began }
   wakeup = Regulators.wait(until)
   @take_interrupts(outputs, goal, wakeup)
@@ -93,6 +93,11 @@ fn Run.time_out_steps(edit self, outputs: Outputs, now: Duration) {
       or (phase is :steady and (outputs.levels[rail] > 0 or @has_missed_off(rail)))
   }
 
+  claim every rail in @unconfirmed {
+    (old @unconfirmed).has(rail)
+      or (outputs.levels[rail] == 0 and (old @phases)[rail] is :stepping(_))
+  }
+
   claim @owed.turn_backs == old @owed.turn_backs
   claim every rail in old @owed.second_offs { @owed.second_offs.has(rail) }
   claim every rail in @owed.second_offs {
@@ -104,6 +109,7 @@ fn Run.time_out_steps(edit self, outputs: Outputs, now: Duration) {
   var overdue = List<(Duration, Size)>()
   for rail, phase in @phases {
     invariant overdue.is_empty() or @is_overdue(now)
+    invariant every entry in overdue { entry.1 < rail and @phases[entry.1] is :stepping(_) }
     invariant every i in 0..rail {
       if @phases[i] is :stepping(step) and step.deadline <= now { overdue.has((step.deadline, i)) }
     }
@@ -114,6 +120,9 @@ fn Run.time_out_steps(edit self, outputs: Outputs, now: Duration) {
   overdue.sort()  // After a late wakeup, the rail that failed first still has to come first.
   for (_, rail) in overdue {
     invariant @fits(outputs) and @pace == old @pace
+    invariant every i in @unconfirmed {
+      (old @unconfirmed).has(i) or (outputs.levels[i] == 0 and (old @phases)[i] is :stepping(_))
+    }
 
     @record(outputs, now, rail, :timed_out(outputs.levels[rail]))
     if outputs.levels[rail] == 0 { @note_missed_off(outputs, rail) }
